@@ -1,0 +1,14 @@
+# Notes
+
+## Open questions about the spec
+- **What is a priority?** The spec doesn't say. Here it's any `Int`, and the smallest leaves first, so a deadline can be its own priority. Floats aren't supported.
+- **Is an entry that's due exactly at the deadline "below" it?** Here it isn't, so it stays.
+- **What is "the chosen share" a share of?** Here it's a whole percentage of all the entries that the queue holds, canceled or not. Reaching the share doesn't cause a rebuild, and exceeding it does.
+
+## Rules that must always hold
+1. Entries leave in the order that a plain heap gives: the smallest priority first, and equal priorities in the order they arrived.
+2. Every entry that I add and don't cancel comes back exactly once, with its own priority and value.
+3. A canceled entry is never returned.
+4. Canceling affects only the entry that I name. A handle whose entry has left or was canceled cancels nothing.
+5. A batch has as many entries as I asked for, unless the queue runs out. Taking what's below a deadline takes all of those entries, and no others.
+6. After any call, canceled entries are within the share that I chose, and the rebuilds that keep them there never change the order.
