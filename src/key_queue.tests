@@ -1,0 +1,51 @@
+import random
+
+type Pair = (Int, Int)
+
+// Each of these sends keys down a different path: to the buffer, to the front, or to both.
+type Pattern = scattered | rising | falling | equal | latest_possible
+
+fn priority_for(pattern: Pattern, ticket: Int, edit rng: random.Rng) -> Int {
+  match pattern {
+    :scattered => rng.between(-300, 300)
+    :rising => ticket
+    :falling => -ticket
+    :equal => 0
+    :latest_possible => Int.max_value()
+  }
+}
+
+type Step = push(Pattern, u8) | remove(u8)
+type Steps = List<Step> where it.size <= 24
+
+// The model is sorted backward, so that its first key is at the end.
+fn check_removal(edit queue: KeyQueue, edit model: List<Pair>) {
+  expect queue.first().map(key => (key.priority, key.ticket)) == model.pop()
+  queue.remove_first()
+}
+
+test "keys leave in the order of a sorted list" (steps: Steps, seed: u64) {
+  var rng = random.new(seed), queue = KeyQueue.new(), model = List<Pair>(), ticket = 0
+  for step in steps {
+    match step {
+      :push(pattern, count) => for _ in 0..count {
+        priority = priority_for(pattern, ticket, edit rng)
+        queue.push(Key { priority, ticket })
+        model.insert(model.partition_point(pair => pair > (priority, ticket)), (priority, ticket))
+        ticket += 1
+      }
+      :remove(count) => for _ in 0..count { check_removal(edit queue, edit model) }
+    }
+  }
+
+  while not model.is_empty() { check_removal(edit queue, edit model) }
+  expect queue.first() is none
+}
+
+test "the front stays short when every key is the most urgent so far" {
+  var queue = KeyQueue.new()
+  for ticket in 0..1000 {
+    queue.push(Key { priority: -ticket, ticket })
+    expect queue.front.size < 2 * block_size
+  }
+}
