@@ -32,6 +32,11 @@ pub fn BlockQueue.push(edit self, priority: Int, take value: T) {
   @keys.push(Key { priority, ticket })
 }
 
+// Adds several entries, which arrive in the order of the list.
+pub fn BlockQueue.push_all(edit self, take entries: List<Entry<T>>) {
+  for entry in take entries { @push(entry.priority, take entry.value) }
+}
+
 // Returns the entry that will leave next, without copying its value, or none if the queue is empty.
 pub fn BlockQueue.peek(self) -> Entry<read T>? {
   key = try @keys.first()
@@ -45,4 +50,23 @@ pub fn BlockQueue.pop(edit self) -> Entry<T>? {
   value = @values.remove(key.ticket) else panic("the first key has no value")
   @keys.remove_first()
   Entry { priority: key.priority, value }
+}
+
+// Removes the `count` most urgent entries, or all of them if there are fewer, and returns them in
+// order.
+pub fn BlockQueue.pop_batch(edit self, count: Size) -> List<Entry<T>> {
+  var batch = List<Entry<T>>()
+  batch.reserve(min(count, @count()))
+  while batch.size < count and @pop() is some(entry) { batch.push(entry) }
+  batch
+}
+
+// Removes every entry whose priority is less than `deadline`, and returns them in order.
+pub fn BlockQueue.pop_below(edit self, deadline: Int) -> List<Entry<T>> {
+  var batch = List<Entry<T>>()
+  while @keys.first() is some(key) and key.priority < deadline and @pop() is some(entry) {
+    batch.push(entry)
+  }
+
+  batch
 }

@@ -4,10 +4,19 @@ fn drain(edit queue: BlockQueue<Text>) -> Text {
   values.join(" ")
 }
 
+fn queue_of(pairs: [(Int, Str)]) -> BlockQueue<Text> {
+  var queue = BlockQueue<Text>.new()
+  queue.push_all(pairs.map(((priority, name)) => Entry<Text> { priority, value: name }))
+  queue
+}
+
+fn names(entries: [Entry<Text>]) -> Text { entries.map(entry => entry.value).join(" ") }
+
 test "an empty queue returns nothing" {
   var queue = BlockQueue<Text>.new()
   expect queue.is_empty() and queue.count() == 0
   expect queue.peek() is none and queue.pop() is none
+  expect queue.pop_batch(3).is_empty() and queue.pop_below(Int.max_value()).is_empty()
 }
 
 test "the smallest priority leaves first, and ties leave in arrival order" {
@@ -36,4 +45,18 @@ test "a value doesn't have to be copyable" {
   var queue = BlockQueue<Job>.new()
   for number in 0..100 { queue.push(-number, Job { number }) }
   expect queue.pop()?.value.number == 99
+}
+
+test "a batch is as large as was asked for, until the queue runs out" {
+  var queue = queue_of([(3, "c"), (1, "a"), (3, "d"), (2, "b")])
+  expect names(queue.pop_batch(0)) == ""
+  expect names(queue.pop_batch(3)) == "a b c"
+  expect names(queue.pop_batch(1 << 56)) == "d"
+}
+
+test "an entry that's due exactly at the deadline stays" {
+  var queue = queue_of([(10, "c"), (9, "b"), (-4, "a"), (11, "d")])
+  expect names(queue.pop_below(Int.min_value())) == ""
+  expect names(queue.pop_below(10)) == "a b"
+  expect drain(edit queue) == "c d"
 }

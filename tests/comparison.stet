@@ -1,0 +1,96 @@
+// Makes the same calls on a BlockQueue and a PlainQueue, and panics if they ever disagree.
+import blockqueue { BlockQueue, Entry }
+import random
+import ./plain { PlainQueue }
+
+// How a group of new entries gets its priorities.
+pub type Pattern = scattered | soon | few_values | rising | falling | extreme
+
+pub type Step =
+  | push(Pattern, u8)
+  | push_all(Pattern, u8)
+  | pop(u8)
+  | pop_batch(u8)
+  // The deadline is this far past the first entry's priority.
+  | pop_below(u8)
+
+pub type Comparison { queue: BlockQueue<Int>, plain: PlainQueue, rng: random.Rng, pushed: Int }
+
+pub fn Comparison.new(seed: u64) -> Comparison {
+  Comparison { queue: BlockQueue.new(), plain: PlainQueue.new(), rng: random.new(seed), pushed: 0 }
+}
+
+pub fn Comparison.count(self) -> Int { @queue.count() }
+
+pub fn Comparison.run(edit self, step: Step) {
+  match step {
+    :push(pattern, count) => for _ in 0..count {
+      entry = @new_entry(pattern)
+      @queue.push(entry.priority, entry.value)
+      @check_state()
+    }
+    :push_all(pattern, count) => {
+      entries = List.filled_by(count, _ => @new_entry(pattern))
+      @queue.push_all(entries)
+    }
+    :pop(count) => for _ in 0..count {
+      check(@queue.pop().map(pair_of) == @plain.pop(), "pop")
+      @check_state()
+    }
+    :pop_batch(count) => {
+      var expected = List<(Int, Int)>()
+      while expected.size < count and @plain.pop() is some(pair) { expected.push(pair) }
+      check(@queue.pop_batch(count).map(pair_of) == expected, "pop_batch")
+    }
+    :pop_below(distance) => {
+      deadline = @after_first(distance)
+      var expected = List<(Int, Int)>()
+      while @plain.peek() is some(pair) and pair.0 < deadline {
+        expected.push(pair)
+        _ = @plain.pop()
+      }
+
+      check(@queue.pop_below(deadline).map(pair_of) == expected, "pop_below")
+    }
+  }
+
+  @check_state()
+}
+
+// Takes out all that's left, so that a lost or misplaced entry can't hide deep in the heap.
+pub fn Comparison.drain(edit self) {
+  while @plain.count() > 0 { @run(:pop_batch(255)) }
+}
+
+fn Comparison.check_state(self) {
+  check(@queue.count() == @plain.count(), "count")
+  check(@queue.is_empty() == (@plain.count() == 0), "is_empty")
+  check(@queue.peek().map(entry => (entry.priority, entry.value)) == @plain.peek(), "peek")
+}
+
+// Adds an entry to the plain queue, and returns it for the real one.
+fn Comparison.new_entry(edit self, pattern: Pattern) -> Entry<Int> {
+  priority = match pattern {
+    :scattered => @rng.between(-1_000_000, 1_000_000)
+    :soon => @after_first(@rng.below(300))
+    :few_values => @rng.below(3)
+    :rising => @pushed
+    :falling => -@pushed
+    :extreme => [Int.min_value(), Int.max_value() - 1, Int.max_value()][@rng.below(3)]
+  }
+
+  @pushed += 1
+  Entry { priority, value: @plain.push(priority) }
+}
+
+// Returns a priority a little after the first entry's, or the last one that there is.
+fn Comparison.after_first(self, distance: Int) -> Int {
+  (first, _) = @plain.peek() else (0, 0)
+  first.saturating_add(distance)
+}
+
+fn pair_of(entry: Entry<Int>) -> (Int, Int) { (entry.priority, entry.value) }
+
+fn check(agrees: Bool, what: Str) {
+  if not agrees { panic("the queues disagree about {what}") }
+}
