@@ -15,26 +15,44 @@ import ./src/table { Table }
 
 pub data Entry<T> { priority: Int, value: T }
 
+// Refers to one entry for as long as it waits, and to nothing afterward. Use it only with the queue
+// that it came from, since another queue may have an entry with the same handle.
+pub type Handle { ticket: Int }
+
+Handle is Equal
+
+// Canceling an entry removes its value at once, but leaves its key behind. Such keys are dropped as
+// they reach the front, so the first key always has a value.
 pub type BlockQueue<T: Owned> { keys: KeyQueue, values: Table<T> }
 
 pub fn BlockQueue.new() -> BlockQueue<T> {
   BlockQueue { keys: KeyQueue.new(), values: Table.new() }
 }
 
-// Returns how many entries are waiting.
+// Returns how many entries are waiting, which leaves out the canceled ones.
 pub fn BlockQueue.count(self) -> Size { @values.size }
+
+// Returns how many canceled entries still take up room.
+pub fn BlockQueue.canceled_count(self) -> Size { @keys.size - @values.size }
 
 pub fn BlockQueue.is_empty(self) -> Bool { @values.size == 0 }
 
-// Adds an entry.
-pub fn BlockQueue.push(edit self, priority: Int, take value: T) {
+// Returns whether an entry is still waiting.
+pub fn BlockQueue.has(self, handle: Handle) -> Bool { @values.has(handle.ticket) }
+
+// Adds an entry, and returns a handle that can cancel it.
+pub fn BlockQueue.push(edit self, priority: Int, take value: T) -> ignorable Handle {
   ticket = @values.insert(value)
   @keys.push(Key { priority, ticket })
+  Handle { ticket }
 }
 
-// Adds several entries, which arrive in the order of the list.
-pub fn BlockQueue.push_all(edit self, take entries: List<Entry<T>>) {
-  for entry in take entries { @push(entry.priority, take entry.value) }
+// Adds several entries, which arrive in the order of the list, and returns a handle for each.
+pub fn BlockQueue.push_all(edit self, take entries: List<Entry<T>>) -> ignorable List<Handle> {
+  var handles = List<Handle>()
+  handles.reserve(entries.size)
+  for entry in take entries { handles.push(@push(entry.priority, take entry.value)) }
+  handles
 }
 
 // Returns the entry that will leave next, without copying its value, or none if the queue is empty.
@@ -49,6 +67,7 @@ pub fn BlockQueue.pop(edit self) -> Entry<T>? {
   key = try @keys.first()
   value = @values.remove(key.ticket) else panic("the first key has no value")
   @keys.remove_first()
+  @drop_canceled()
   Entry { priority: key.priority, value }
 }
 
@@ -69,4 +88,18 @@ pub fn BlockQueue.pop_below(edit self, deadline: Int) -> List<Entry<T>> {
   }
 
   batch
+}
+
+// Cancels an entry and returns its value. If the entry has already left or been canceled, this
+// returns none and changes nothing.
+pub fn BlockQueue.cancel(edit self, handle: Handle) -> ignorable T? {
+  value = try @values.remove(handle.ticket)
+  @drop_canceled()
+  value
+}
+
+fn BlockQueue.drop_canceled(edit self) {
+  while @canceled_count() > 0 and @keys.first() is some(key) and not @values.has(key.ticket) {
+    @keys.remove_first()
+  }
 }

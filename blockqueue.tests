@@ -60,3 +60,31 @@ test "an entry that's due exactly at the deadline stays" {
   expect names(queue.pop_below(10)) == "a b"
   expect drain(edit queue) == "c d"
 }
+
+test "a canceled entry is never returned, wherever it was" {
+  var queue = BlockQueue<Text>.new()
+  first = queue.push(1, "first")
+  queue.push(2, "a")
+  middle = queue.push(2, "middle")
+  queue.push(2, "b")
+  last = queue.push(3, "last")
+  expect queue.cancel(middle) == "middle" and queue.cancel(last) == "last"
+  expect queue.cancel(first) == "first"
+  expect queue.count() == 2 and queue.peek()?.priority == 2
+  expect drain(edit queue) == "a b"
+}
+
+test "a stale handle cancels nothing, even after its memory is reused" {
+  var queue = BlockQueue<Text>.new()
+  left = queue.push(1, "left")
+  canceled = queue.push(2, "canceled")
+  queue.cancel(canceled)
+  expect drain(edit queue) == "left"
+
+  for _ in 0..100 {
+    newest = queue.push(1, "newest")
+    expect queue.cancel(left) is none and queue.cancel(canceled) is none
+    expect queue.has(newest) and not queue.has(left)
+    expect drain(edit queue) == "newest"
+  }
+}

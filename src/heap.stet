@@ -6,8 +6,6 @@ pub type BlockHeap { nodes: List<Block> = [] }
 
 pub fn BlockHeap.new() -> BlockHeap { BlockHeap {} }
 
-pub fn BlockHeap.is_empty(self) -> Bool { @nodes.is_empty() }
-
 // Adds a block, which has to be sorted.
 pub fn BlockHeap.push(edit self, block: Block) {
   @nodes.push(block)

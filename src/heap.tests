@@ -16,7 +16,7 @@ fn check_shape(heap: BlockHeap) {
 
 test "an empty heap has nothing to pop" {
   var heap = BlockHeap.new()
-  expect heap.is_empty() and heap.pop() is none
+  expect heap.pop() is none
 }
 
 test "each pop returns the first keys of a sorted list" (seed: u64, spread: u16) {

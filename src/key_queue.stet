@@ -16,22 +16,25 @@ pub type KeyQueue {
   // Stray keys in no order, followed by padding.
   buffer: Block,
   buffered: Position,
+  pub readonly size: Size,
 }
 
 pub fn KeyQueue.new() -> KeyQueue {
-  KeyQueue { front: [], heap: BlockHeap.new(), buffer: Block.filled(padding), buffered: 0 }
+  KeyQueue { front: [], heap: BlockHeap.new(), buffer: Block.filled(padding), buffered: 0, size: 0 }
 }
 
 pub fn KeyQueue.first(self) -> Key? { try @front.last() }
 
 pub fn KeyQueue.push(edit self, key: Key) {
-  is_all_in_front = @heap.is_empty() and @buffered == 0
+  is_all_in_front = @size == @front.size
+  @size += 1
   if is_all_in_front or key.is_before(@front[0]) { @add_to_front(key) } else { @add_to_buffer(key) }
 }
 
 // Removes the first key, if there is one.
 pub fn KeyQueue.remove_first(edit self) {
-  @front.pop()
+  if @front.pop() is none { return }
+  @size -= 1
   if @front.is_empty() { @refill_front() }
 }
 

@@ -22,6 +22,7 @@ type Steps = List<Step> where it.size <= 24
 fn check_removal(edit queue: KeyQueue, edit model: List<Pair>) {
   expect queue.first().map(key => (key.priority, key.ticket)) == model.pop()
   queue.remove_first()
+  expect queue.size == model.size
 }
 
 test "keys leave in the order of a sorted list" (steps: Steps, seed: u64) {

@@ -1,5 +1,5 @@
 // Makes the same calls on a BlockQueue and a PlainQueue, and panics if they ever disagree.
-import blockqueue { BlockQueue, Entry }
+import blockqueue { BlockQueue, Entry, Handle }
 import random
 import ./plain { PlainQueue }
 
@@ -13,11 +13,22 @@ pub type Step =
   | pop_batch(u8)
   // The deadline is this far past the first entry's priority.
   | pop_below(u8)
+  // These pick among all the handles so far, including those that have gone stale.
+  | cancel_any(u8)
+  | cancel_newest(u8)
+  | cancel_first(u8)
 
-pub type Comparison { queue: BlockQueue<Int>, plain: PlainQueue, rng: random.Rng, pushed: Int }
+pub type Comparison {
+  queue: BlockQueue<Int>,
+  plain: PlainQueue,
+  rng: random.Rng,
+  pushed: Int = 0,
+  // By arrival number.
+  handles: List<Handle> = [],
+}
 
 pub fn Comparison.new(seed: u64) -> Comparison {
-  Comparison { queue: BlockQueue.new(), plain: PlainQueue.new(), rng: random.new(seed), pushed: 0 }
+  Comparison { queue: BlockQueue.new(), plain: PlainQueue.new(), rng: random.new(seed) }
 }
 
 pub fn Comparison.count(self) -> Int { @queue.count() }
@@ -26,12 +37,12 @@ pub fn Comparison.run(edit self, step: Step) {
   match step {
     :push(pattern, count) => for _ in 0..count {
       entry = @new_entry(pattern)
-      @queue.push(entry.priority, entry.value)
+      @handles.push(@queue.push(entry.priority, entry.value))
       @check_state()
     }
     :push_all(pattern, count) => {
       entries = List.filled_by(count, _ => @new_entry(pattern))
-      @queue.push_all(entries)
+      @handles.append(@queue.push_all(entries))
     }
     :pop(count) => for _ in 0..count {
       check(@queue.pop().map(pair_of) == @plain.pop(), "pop")
@@ -52,6 +63,11 @@ pub fn Comparison.run(edit self, step: Step) {
 
       check(@queue.pop_below(deadline).map(pair_of) == expected, "pop_below")
     }
+    :cancel_any(count) => for _ in 0..min(count, @pushed) { @cancel(@rng.below(@pushed)) }
+    :cancel_newest(count) => for back in 1..=min(count, @pushed) { @cancel(@pushed - back) }
+    :cancel_first(count) => for _ in 0..count {
+      if @plain.peek() is some(first) { @cancel(first.1) }
+    }
   }
 
   @check_state()
@@ -62,7 +78,15 @@ pub fn Comparison.drain(edit self) {
   while @plain.count() > 0 { @run(:pop_batch(255)) }
 }
 
+fn Comparison.cancel(edit self, arrival: Int) {
+  handle = @handles[arrival]
+  check(@queue.has(handle) == @plain.has(arrival), "has")
+  check(@queue.cancel(handle) == @plain.cancel(arrival), "cancel")
+  @check_state()
+}
+
 fn Comparison.check_state(self) {
+  check(@queue.canceled_count() == @plain.canceled_count(), "canceled_count")
   check(@queue.count() == @plain.count(), "count")
   check(@queue.is_empty() == (@plain.count() == 0), "is_empty")
   check(@queue.peek().map(entry => (entry.priority, entry.value)) == @plain.peek(), "peek")

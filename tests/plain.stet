@@ -3,22 +3,43 @@
 pub type PlainQueue {
   // Each item is a priority and an arrival number. The number is also the entry's value.
   heap: Heap<(Int, Int)>,
-  arrivals: Int,
+  // By arrival number, whether the entry is still waiting.
+  is_waiting: List<Bool>,
+  waiting: Int,
 }
 
 fn is_earlier(a: (Int, Int), b: (Int, Int)) -> Bool { a < b }
 
-pub fn PlainQueue.new() -> PlainQueue { PlainQueue { heap: Heap(), arrivals: 0 } }
+pub fn PlainQueue.new() -> PlainQueue { PlainQueue { heap: Heap(), is_waiting: [], waiting: 0 } }
 
-pub fn PlainQueue.count(self) -> Int { @heap.size }
+pub fn PlainQueue.count(self) -> Int { @waiting }
+
+pub fn PlainQueue.canceled_count(self) -> Int { @heap.size - @waiting }
+
+pub fn PlainQueue.has(self, arrival: Int) -> Bool { @is_waiting[arrival] }
 
 // Adds an entry, and returns its arrival number.
 pub fn PlainQueue.push(edit self, priority: Int) -> Int {
-  @heap.push((priority, @arrivals), is_earlier)
-  @arrivals += 1
-  @arrivals - 1
+  arrival = @is_waiting.size
+  @heap.push((priority, arrival), is_earlier)
+  @is_waiting.push(true)
+  @waiting += 1
+  arrival
 }
 
 pub fn PlainQueue.peek(self) -> (Int, Int)? { try @heap.peek() }
 
-pub fn PlainQueue.pop(edit self) -> (Int, Int)? { @heap.pop(is_earlier) }
+pub fn PlainQueue.pop(edit self) -> (Int, Int)? {
+  first = try @peek()
+  _ = @cancel(first.1)
+  first
+}
+
+// Returns the entry's value, if it was waiting.
+pub fn PlainQueue.cancel(edit self, arrival: Int) -> Int? {
+  if not @is_waiting[arrival] { return none }
+  @is_waiting[arrival] = false
+  @waiting -= 1
+  while @peek() is some(first) and not @is_waiting[first.1] { @heap.pop(is_earlier) }
+  arrival
+}
