@@ -21,12 +21,17 @@ pub type Handle { ticket: Int }
 
 Handle is Equal
 
-// Canceling an entry removes its value at once, but leaves its key behind. Such keys are dropped as
-// they reach the front, so the first key always has a value.
-pub type BlockQueue<T: Owned> { keys: KeyQueue, values: Table<T> }
+pub type Percent = Int where 0 <= it <= 100
 
-pub fn BlockQueue.new() -> BlockQueue<T> {
-  BlockQueue { keys: KeyQueue.new(), values: Table.new() }
+// Canceling an entry removes its value at once, but leaves its key behind. Such keys are dropped by
+// a rebuild or as they reach the front, so the first key always has a value.
+pub type BlockQueue<T: Owned> { keys: KeyQueue, values: Table<T>, max_canceled_percent: Percent }
+
+// Returns an empty queue, which rebuilds itself whenever more than `max_canceled_percent` of the
+// entries that it holds are canceled. A lower share saves memory, and costs more rebuilds. At 100,
+// it never rebuilds by itself.
+pub fn BlockQueue.new(max_canceled_percent: Percent = 50) -> BlockQueue<T> {
+  BlockQueue { keys: KeyQueue.new(), values: Table.new(), max_canceled_percent }
 }
 
 // Returns how many entries are waiting, which leaves out the canceled ones.
@@ -98,8 +103,20 @@ pub fn BlockQueue.cancel(edit self, handle: Handle) -> ignorable T? {
   value
 }
 
+// Rebuilds the queue without its canceled entries now, as a caller might when it's idle. The order
+// and the handles of the others stay the same.
+pub fn BlockQueue.compact(edit self) {
+  if @canceled_count() > 0 { @keys.retain(key => @values.has(key.ticket)) }
+}
+
+// This follows a pop as well as a cancel, since taking a waiting entry also raises the share of the
+// canceled ones.
 fn BlockQueue.drop_canceled(edit self) {
-  while @canceled_count() > 0 and @keys.first() is some(key) and not @values.has(key.ticket) {
-    @keys.remove_first()
-  }
+  if @canceled_count() == 0 { return }
+  while @keys.first() is some(key) and not @values.has(key.ticket) { @keys.remove_first() }
+  if @has_too_many_canceled() { @compact() }
+}
+
+fn BlockQueue.has_too_many_canceled(self) -> Bool {
+  100 * @canceled_count() > @max_canceled_percent * @keys.size
 }

@@ -88,3 +88,47 @@ test "a stale handle cancels nothing, even after its memory is reused" {
     expect drain(edit queue) == "newest"
   }
 }
+
+// Returns the handles of 200 entries with equal priorities, whose values count up from 0.
+fn push_200(edit queue: BlockQueue<Int>) -> List<Handle> {
+  List.filled_by(200, n => queue.push(7, n))
+}
+
+test "the queue rebuilds once canceled entries exceed the share, and keeps its order" {
+  var queue = BlockQueue<Int>.new(max_canceled_percent: 25)
+  handles = push_200(edit queue)
+  for n in 0..50 { queue.cancel(handles[2 * n + 1]) }
+  expect queue.canceled_count() == 50
+
+  queue.cancel(handles[101])
+  expect queue.canceled_count() == 0 and queue.count() == 149
+
+  // Handles from before the rebuild still work.
+  expect queue.cancel(handles[199]) == 199 and queue.cancel(handles[1]) is none
+  expected = List.filled_by(199, n => n).filter(n => n % 2 == 0 or n > 101)
+  expect queue.pop_batch(200).map(entry => entry.value) == expected
+}
+
+test "taking entries can push the canceled ones over the share" {
+  var queue = BlockQueue<Int>.new()
+  handles = push_200(edit queue)
+  for handle in handles[150..] { queue.cancel(handle) }
+  expect queue.pop_batch(100).size == 100 and queue.canceled_count() == 50
+  expect queue.pop()?.value == 100 and queue.canceled_count() == 0
+}
+
+test "at 0% a canceled entry is never kept" {
+  var queue = BlockQueue<Int>.new(max_canceled_percent: 0)
+  queue.cancel(push_200(edit queue)[100])
+  expect queue.canceled_count() == 0 and queue.count() == 199
+}
+
+test "at 100% only compact rebuilds" {
+  var queue = BlockQueue<Int>.new(max_canceled_percent: 100)
+  handles = push_200(edit queue)
+  for handle in handles[1..] { queue.cancel(handle) }
+  expect queue.canceled_count() == 199
+
+  queue.compact()
+  expect queue.canceled_count() == 0 and queue.pop()?.value == 0 and queue.is_empty()
+}

@@ -6,6 +6,9 @@ pub type BlockHeap { nodes: List<Block> = [] }
 
 pub fn BlockHeap.new() -> BlockHeap { BlockHeap {} }
 
+// Returns all the blocks, level by level from the root.
+pub fn BlockHeap.blocks(self) -> [Block] { @nodes }
+
 // Adds a block, which has to be sorted.
 pub fn BlockHeap.push(edit self, block: Block) {
   @nodes.push(block)

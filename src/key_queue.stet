@@ -38,6 +38,26 @@ pub fn KeyQueue.remove_first(edit self) {
   if @front.is_empty() { @refill_front() }
 }
 
+// Rebuilds the queue with just the keys that pass a test, and frees the room that the others took.
+pub fn KeyQueue.retain(edit self, keep: fn(Key) -> Bool) {
+  // Going from the root down visits the keys roughly in order, so few new blocks have far to rise.
+  var kept = KeyQueue.new()
+  for key in reverse @front {
+    if keep(key) { kept.push(key) }
+  }
+
+  for block in @heap.blocks() { kept.push_some(block, block_size, keep) }
+  kept.push_some(@buffer, @buffered, keep)
+  self = kept
+}
+
+// Adds those of a block's first `count` keys that pass a test.
+fn KeyQueue.push_some(edit self, block: Block, count: Size, keep: fn(Key) -> Bool) {
+  for at in 0..count {
+    if keep(block.key(at)) { @push(block.key(at)) }
+  }
+}
+
 fn KeyQueue.add_to_front(edit self, key: Key) {
   var at = @front.size
   @front.push(key)

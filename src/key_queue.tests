@@ -15,7 +15,7 @@ fn priority_for(pattern: Pattern, ticket: Int, edit rng: random.Rng) -> Int {
   }
 }
 
-type Step = push(Pattern, u8) | remove(u8)
+type Step = push(Pattern, u8) | remove(u8) | drop_multiples(u8)
 type Steps = List<Step> where it.size <= 24
 
 // The model is sorted backward, so that its first key is at the end.
@@ -36,6 +36,11 @@ test "keys leave in the order of a sorted list" (steps: Steps, seed: u64) {
         ticket += 1
       }
       :remove(count) => for _ in 0..count { check_removal(edit queue, edit model) }
+      :drop_multiples(number) => {
+        divisor = 1 + Int(number) % 5
+        queue.retain(key => key.ticket % divisor != 0)
+        model.retain(pair => pair.1 % divisor != 0)
+      }
     }
   }
 

@@ -1,5 +1,5 @@
 // Makes the same calls on a BlockQueue and a PlainQueue, and panics if they ever disagree.
-import blockqueue { BlockQueue, Entry, Handle }
+import blockqueue { BlockQueue, Entry, Handle, Percent }
 import random
 import ./plain { PlainQueue }
 
@@ -17,18 +17,25 @@ pub type Step =
   | cancel_any(u8)
   | cancel_newest(u8)
   | cancel_first(u8)
+  | compact
 
 pub type Comparison {
   queue: BlockQueue<Int>,
   plain: PlainQueue,
+  share: Percent,
   rng: random.Rng,
   pushed: Int = 0,
   // By arrival number.
   handles: List<Handle> = [],
 }
 
-pub fn Comparison.new(seed: u64) -> Comparison {
-  Comparison { queue: BlockQueue.new(), plain: PlainQueue.new(), rng: random.new(seed) }
+pub fn Comparison.new(share: Percent, seed: u64) -> Comparison {
+  Comparison {
+    queue: BlockQueue.new(share),
+    plain: PlainQueue.new(share),
+    share,
+    rng: random.new(seed),
+  }
 }
 
 pub fn Comparison.count(self) -> Int { @queue.count() }
@@ -68,6 +75,10 @@ pub fn Comparison.run(edit self, step: Step) {
     :cancel_first(count) => for _ in 0..count {
       if @plain.peek() is some(first) { @cancel(first.1) }
     }
+    :compact => {
+      @queue.compact()
+      @plain.compact()
+    }
   }
 
   @check_state()
@@ -87,6 +98,7 @@ fn Comparison.cancel(edit self, arrival: Int) {
 
 fn Comparison.check_state(self) {
   check(@queue.canceled_count() == @plain.canceled_count(), "canceled_count")
+  check(@queue.canceled_count() * (100 - @share) <= @queue.count() * @share, "the share")
   check(@queue.count() == @plain.count(), "count")
   check(@queue.is_empty() == (@plain.count() == 0), "is_empty")
   check(@queue.peek().map(entry => (entry.priority, entry.value)) == @plain.peek(), "peek")

@@ -6,11 +6,14 @@ pub type PlainQueue {
   // By arrival number, whether the entry is still waiting.
   is_waiting: List<Bool>,
   waiting: Int,
+  max_canceled_percent: Int,
 }
 
 fn is_earlier(a: (Int, Int), b: (Int, Int)) -> Bool { a < b }
 
-pub fn PlainQueue.new() -> PlainQueue { PlainQueue { heap: Heap(), is_waiting: [], waiting: 0 } }
+pub fn PlainQueue.new(max_canceled_percent: Int) -> PlainQueue {
+  PlainQueue { heap: Heap(), is_waiting: [], waiting: 0, max_canceled_percent }
+}
 
 pub fn PlainQueue.count(self) -> Int { @waiting }
 
@@ -41,5 +44,8 @@ pub fn PlainQueue.cancel(edit self, arrival: Int) -> Int? {
   @is_waiting[arrival] = false
   @waiting -= 1
   while @peek() is some(first) and not @is_waiting[first.1] { @heap.pop(is_earlier) }
+  if @canceled_count() > @heap.size * @max_canceled_percent / 100 { @compact() }
   arrival
 }
+
+pub fn PlainQueue.compact(edit self) { @heap.retain(item => @is_waiting[item.1], is_earlier) }
