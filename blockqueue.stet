@@ -71,7 +71,7 @@ pub fn BlockQueue.peek(self) -> Entry<read T>? {
 pub fn BlockQueue.pop(edit self) -> Entry<T>? {
   key = try @keys.first()
   value = @values.remove(key.ticket) else panic("the first key has no value")
-  @keys.remove_first()
+  @remove_first_key()
   @drop_canceled()
   Entry { priority: key.priority, value }
 }
@@ -109,11 +109,17 @@ pub fn BlockQueue.compact(edit self) {
   if @canceled_count() > 0 { @keys.retain(key => @values.has(key.ticket)) }
 }
 
+// Values are scattered through the table, so each is fetched some time before its turn.
+fn BlockQueue.remove_first_key(edit self) {
+  @keys.remove_first()
+  if @keys.upcoming_ticket() is some(ticket) { @values.prefetch(ticket) }
+}
+
 // This follows a pop as well as a cancel, since taking a waiting entry also raises the share of the
 // canceled ones.
 fn BlockQueue.drop_canceled(edit self) {
   if @canceled_count() == 0 { return }
-  while @keys.first() is some(key) and not @values.has(key.ticket) { @keys.remove_first() }
+  while @keys.first() is some(key) and not @values.has(key.ticket) { @remove_first_key() }
   if @has_too_many_canceled() { @compact() }
 }
 

@@ -22,8 +22,8 @@ pub type Position = Int where 0 <= it < block_size
 // The two halves of a key are in separate arrays, so that a vector can load eight of either.
 pub data Block { priorities: [Int; block_size], tickets: [Int; block_size] }
 
-pub fn Block.filled(key: Key) -> Block {
-  Block { priorities: [key.priority; block_size], tickets: [key.ticket; block_size] }
+pub fn Block.new() -> Block {
+  Block { priorities: [0; block_size], tickets: [0; block_size] }
 }
 
 pub inline fn Block.key(self, at: Position) -> Key {
@@ -38,9 +38,26 @@ pub inline fn Block.set(edit self, at: Position, key: Key) {
 pub inline fn Block.first(self) -> Key { @key(0) }
 pub inline fn Block.last(self) -> Key { @key(block_size - 1) }
 
+// Starts loading the block into the cache. A row's priorities fill one cache line.
+pub inline fn Block.prefetch(self) {
+  for i in 0..block_rows {
+    @priorities.prefetch(i * lanes)
+    @tickets.prefetch(i * lanes)
+  }
+}
+
 // Takes two sorted blocks, and leaves the lower half of their keys in `low` and the upper half in
 // `high`, both sorted.
 pub simd fn split(edit low: Block, edit high: Block) {
+  store_halves(merged(low, high), edit low, edit high)
+}
+
+// Does the same as `low = from` followed by a split, without the copy.
+pub simd fn split_into(edit low: Block, from: Block, edit high: Block) {
+  store_halves(merged(from, high), edit low, edit high)
+}
+
+inline fn merged(low: Block, high: Block) -> [Row; 2 * block_rows] {
   // One block forward and the other backward make a bitonic sequence: it rises, and then falls.
   var rows = [low.row(0); 2 * block_rows]
   for i in 0..block_rows {
@@ -58,6 +75,10 @@ pub simd fn split(edit low: Block, edit high: Block) {
   }
 
   merge_pairs(edit rows, 4)
+  rows
+}
+
+inline fn store_halves(rows: [Row; 2 * block_rows], edit low: Block, edit high: Block) {
   for i in 0..block_rows {
     low.set_row(i, rows[i])
     high.set_row(i, rows[block_rows + i])

@@ -4,7 +4,7 @@ import random
 type Pair = (Int, Int)
 
 fn block_of(pairs: [Pair]) -> Block {
-  var block = Block.filled(Key { priority: 0, ticket: 0 })
+  var block = Block.new()
   for at, pair in pairs { block.set(at, Key { priority: pair.0, ticket: pair.1 }) }
   block
 }
@@ -15,8 +15,11 @@ fn Block.pairs(self) -> List<Pair> {
 
 fn check_split(a: [Pair], b: [Pair]) {
   var low = block_of(a.sorted()), high = block_of(b.sorted())
+  var other_low = Block.new(), other_high = block_of(b.sorted())
+  split_into(edit other_low, low, edit other_high)
   split(edit low, edit high)
   expect low.pairs() + high.pairs() == (a + b).sorted()
+  expect other_low == low and other_high == high
 }
 
 fn check_sort(pairs: [Pair]) {

@@ -1,6 +1,6 @@
 // A binary heap whose nodes are full, sorted blocks. No key in a node comes after any key in its
 // children, so the root holds the heap's first `block_size` keys.
-import ./block { Block, split }
+import ./block { Block, split, split_into }
 
 pub type BlockHeap { nodes: List<Block> = [] }
 
@@ -54,8 +54,11 @@ fn sink_hole(edit nodes: [Block]) -> Size {
     right_ends_first = Int(nodes[left + 1].last().is_before(nodes[left].last()))
     earlier = left + right_ends_first
     later = left + 1 - right_ends_first
-    nodes[hole] = nodes[earlier]
-    nodes.edit_two(hole, later, (edit low, edit high) => split(edit low, edit high))
+    prefetch_children(nodes, earlier)
+    nodes.edit_three(hole, earlier, later, (edit low, edit from, edit high) => {
+      split_into(edit low, from, edit high)
+    })
+
     hole = earlier
   }
 
@@ -63,4 +66,12 @@ fn sink_hole(edit nodes: [Block]) -> Size {
   if only_child >= nodes.size { return hole }
   nodes[hole] = nodes[only_child]
   only_child
+}
+
+// The lower levels of a large heap are out of the cache, so the next two blocks load during a
+// split.
+inline fn prefetch_children(nodes: [Block], parent: Size) {
+  if 2 * parent + 2 >= nodes.size { return }
+  nodes[2 * parent + 1].prefetch()
+  nodes[2 * parent + 2].prefetch()
 }

@@ -26,7 +26,7 @@ test "each pop returns the first keys of a sorted list" (seed: u64, spread: u16)
     if rng.chance(if step < 40 { 0.85 } else { 0.15 }) {
       // Blocks start at different priorities, so some overlap and some don't.
       start = rng.below(100)
-      var block = Block.filled(Key { priority: 0, ticket: 0 })
+      var block = Block.new()
       for at in 0..block_size {
         block.set(at, Key { priority: start + rng.between(0, spread), ticket })
         ticket += 1

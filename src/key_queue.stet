@@ -2,30 +2,37 @@
 //
 // Keys arrive in `buffer`, which joins the heap when it's full, and leave from `front`, which is
 // refilled from the heap when it's empty.
-import ./block { Block, Key, Position, block_size, split }
-import ./heap { BlockHeap }
+import hint
 
-// Fills the unused part of the buffer. No entry has this ticket, so it sorts after every real key.
-const padding = Key { priority: Int.max_value(), ticket: Int.max_value() }
+import ./block { Block, Key, Position, block_size }
+import ./heap { BlockHeap }
 
 pub type KeyQueue {
   // The first keys of the whole queue, in reverse order, so that the next to leave is at the end.
   // It's only empty if the queue is.
   front: List<Key>,
   heap: BlockHeap,
-  // Stray keys in no order, followed by padding.
+  // Its first `buffered` keys are stray ones, in no order.
   buffer: Block,
   buffered: Position,
   pub readonly size: Size,
 }
 
 pub fn KeyQueue.new() -> KeyQueue {
-  KeyQueue { front: [], heap: BlockHeap.new(), buffer: Block.filled(padding), buffered: 0, size: 0 }
+  KeyQueue { front: [], heap: BlockHeap.new(), buffer: Block.new(), buffered: 0, size: 0 }
 }
 
 pub fn KeyQueue.first(self) -> Key? { try @front.last() }
 
-pub fn KeyQueue.push(edit self, key: Key) {
+// Guesses the ticket of the key that will leave a block's worth of keys from now.
+pub fn KeyQueue.upcoming_ticket(self) -> Int? {
+  if @front.size > block_size { return @front[@front.size - 1 - block_size].ticket }
+  root = try @heap.blocks().first()
+  root.tickets[block_size - @front.size]
+}
+
+// The usual path is a store to the buffer. The others are kept out of line, so that it stays short.
+pub inline fn KeyQueue.push(edit self, key: Key) {
   is_all_in_front = @size == @front.size
   @size += 1
   if is_all_in_front or key.is_before(@front[0]) { @add_to_front(key) } else { @add_to_buffer(key) }
@@ -59,6 +66,8 @@ fn KeyQueue.push_some(edit self, block: Block, count: Size, keep: fn(Key) -> Boo
 }
 
 fn KeyQueue.add_to_front(edit self, key: Key) {
+  hint.no_inline()
+
   var at = @front.size
   @front.push(key)
   while at > 0 and @front[at - 1].is_before(key) {
@@ -74,43 +83,40 @@ fn KeyQueue.add_to_front(edit self, key: Key) {
 
 // Moves the later half of the front to the heap, so that inserting into it stays cheap.
 fn KeyQueue.spill_front(edit self) {
-  var block = Block.filled(padding)
+  var block = Block.new()
   for at in 0..block_size { block.set(at, @front[block_size - 1 - at]) }
   @front.remove_range(0, block_size)
   @heap.push(block)
 }
 
-fn KeyQueue.add_to_buffer(edit self, key: Key) {
+inline fn KeyQueue.add_to_buffer(edit self, key: Key) {
   @buffer.set(@buffered, key)
-  if @buffered < block_size - 1 {
-    @buffered += 1
-    return
-  }
+  if @buffered < block_size - 1 { @buffered += 1 } else { @flush_buffer() }
+}
+
+fn KeyQueue.flush_buffer(edit self) {
+  hint.no_inline()
 
   @buffer.sort()
   @heap.push(@buffer)
-  @clear_buffer()
-}
-
-fn KeyQueue.clear_buffer(edit self) {
-  @buffer = Block.filled(padding)
   @buffered = 0
 }
 
-// The next keys to leave are among those in the heap's root and the buffer.
+// The next keys to leave are the heap's root, and any in the buffer that come before its end.
 fn KeyQueue.refill_front(edit self) {
-  if @heap.pop() is some(root) {
-    var next = copy root
-    if @buffered > 0 {
-      // The padding ends up in the upper half, so the buffer keeps its size.
-      @buffer.sort()
-      split(edit next, edit @buffer)
-    }
+  hint.no_inline()
 
-    for at in reverse 0..block_size { @front.push(next.key(at)) }
-  } else if @buffered > 0 {
-    @buffer.sort()
-    for at in reverse 0..@buffered { @front.push(@buffer.key(at)) }
-    @clear_buffer()
+  if @heap.pop() is some(root) {
+    for at in reverse 0..block_size { @front.push(root.key(at)) }
+  }
+
+  // The buffer has less than a block, so this can't make the front spill.
+  end = @front.first()
+  for at in reverse 0..@buffered {
+    key = @buffer.key(at)
+    if end is some(last) and last.is_before(key) { continue }
+    @buffered -= 1
+    @buffer.set(at, @buffer.key(@buffered))
+    @add_to_front(key)
   }
 }

@@ -6,6 +6,8 @@
 // slot, so a lookup never searches. That works because the table skips any ticket whose slot is in
 // use.
 
+import hint
+
 const first_capacity = 16
 
 type Slot<T: Owned> { ticket: Int, value: T }
@@ -43,17 +45,22 @@ pub fn Table.remove(edit self, ticket: Int) -> T? {
   take slot.value
 }
 
+// Starts loading a ticket's slot into the cache.
+pub fn Table.prefetch(self, ticket: Int) { @slots.prefetch(@slot_of(ticket)) }
+
 inline fn Table.slot_of(self, ticket: Int) -> Size { ticket & (@slots.size - 1) }
 
 // Doubles the table. One more bit of each ticket now counts, so its value either stays where it is
 // or moves to the same place in the new half.
 fn Table.grow(edit self) {
+  hint.no_inline()
+
   half = @slots.size
-  var slots = List<Slot<T>?>()
-  slots.reserve_exact(2 * half)
-  for _ in 0..2 * half { slots.push(none) }
+  var slots = replace(edit @slots, [none])
+  slots.reserve_exact(half)
   for at in 0..half {
-    if @slots[at].take() is some(slot) { slots[slot.ticket & (2 * half - 1)] = slot }
+    moves = slots[at] is some(slot) and (slot.ticket & half) != 0
+    slots.push(if moves { slots[at].take() } else { none })
   }
 
   @slots = slots
