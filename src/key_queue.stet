@@ -2,8 +2,6 @@
 //
 // Keys arrive in `buffer`, which joins the heap when it's full, and leave from `front`, which is
 // refilled from the heap when it's empty.
-import hint
-
 import ./block { Block, Key, Position, block_size }
 import ./heap { BlockHeap }
 
@@ -31,7 +29,6 @@ pub fn KeyQueue.upcoming_ticket(self) -> Int? {
   root.tickets[block_size - @front.size]
 }
 
-// The usual path is a store to the buffer. The others are kept out of line, so that it stays short.
 pub inline fn KeyQueue.push(edit self, key: Key) {
   is_all_in_front = @size == @front.size
   @size += 1
@@ -66,8 +63,6 @@ fn KeyQueue.push_some(edit self, block: Block, count: Size, keep: fn(Key) -> Boo
 }
 
 fn KeyQueue.add_to_front(edit self, key: Key) {
-  hint.no_inline()
-
   var at = @front.size
   @front.push(key)
   while at > 0 and @front[at - 1].is_before(key) {
@@ -95,8 +90,6 @@ inline fn KeyQueue.add_to_buffer(edit self, key: Key) {
 }
 
 fn KeyQueue.flush_buffer(edit self) {
-  hint.no_inline()
-
   @buffer.sort()
   @heap.push(@buffer)
   @buffered = 0
@@ -104,8 +97,6 @@ fn KeyQueue.flush_buffer(edit self) {
 
 // The next keys to leave are the heap's root, and any in the buffer that come before its end.
 fn KeyQueue.refill_front(edit self) {
-  hint.no_inline()
-
   if @heap.pop() is some(root) {
     for at in reverse 0..block_size { @front.push(root.key(at)) }
   }

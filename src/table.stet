@@ -6,8 +6,6 @@
 // slot, so a lookup never searches. That works because the table skips any ticket whose slot is in
 // use.
 
-import hint
-
 const first_capacity = 16
 
 type Slot<T: Owned> { ticket: Int, value: T }
@@ -53,8 +51,6 @@ inline fn Table.slot_of(self, ticket: Int) -> Size { ticket & (@slots.size - 1) 
 // Doubles the table. One more bit of each ticket now counts, so its value either stays where it is
 // or moves to the same place in the new half.
 fn Table.grow(edit self) {
-  hint.no_inline()
-
   half = @slots.size
   var slots = replace(edit @slots, [none])
   slots.reserve_exact(half)
