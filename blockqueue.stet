@@ -26,11 +26,19 @@ pub type Percent = Int where 0 <= it <= 100
 // Canceling an entry removes its value at once, but leaves its key behind. Such keys are dropped by
 // a rebuild or as they reach the front, so the first key always has a value.
 pub type BlockQueue<T: Owned> { keys: KeyQueue, values: Table<T>, max_canceled_percent: Percent }
+  // An entry that has left or been canceled is never waiting again.
+  claim every pub method {
+    every handle: Handle {
+      if (old self).is_gone(handle) { @is_gone(handle) }
+    }
+  }
 
 // Returns an empty queue, which rebuilds itself whenever more than `max_canceled_percent` of the
 // entries that it holds are canceled. A lower share saves memory, and costs more rebuilds. At 100,
 // it never rebuilds by itself.
 pub fn BlockQueue.new(max_canceled_percent: Percent = 50) -> BlockQueue<T> {
+  claim every handle: Handle { not result.has(handle) }
+
   BlockQueue { keys: KeyQueue.new(), values: Table.new(), max_canceled_percent }
 }
 
@@ -42,11 +50,18 @@ pub fn BlockQueue.canceled_count(self) -> Size { @keys.size - @values.size }
 
 pub fn BlockQueue.is_empty(self) -> Bool { @values.size == 0 }
 
+// Returns an entry's value, without copying it, if the entry is still waiting.
+pub fn BlockQueue.get(self, handle: Handle) -> read T? { @values.get(handle.ticket) }
+
 // Returns whether an entry is still waiting.
 pub fn BlockQueue.has(self, handle: Handle) -> Bool { @values.has(handle.ticket) }
 
 // Adds an entry, and returns a handle that can cancel it.
 pub fn BlockQueue.push(edit self, priority: Int, take value: T) -> ignorable Handle {
+  claim not (old self).has(result) and not (old self).is_gone(result)
+  claim identical(@get(result), some(old value))
+  claim @differs_only_in(result, old self)
+
   ticket = @values.insert(value)
   @keys.push(Key { priority, ticket })
   Handle { ticket }
@@ -62,6 +77,8 @@ pub fn BlockQueue.push_all(edit self, take entries: List<Entry<T>>) -> ignorable
 
 // Returns the entry that will leave next, without copying its value, or none if the queue is empty.
 pub fn BlockQueue.peek(self) -> Entry<read T>? {
+  claim if result is some(entry) { @holds(entry.value) }
+
   key = try @keys.first()
   value = @values.get(key.ticket) else panic("the first key has no value")
   Entry { priority: key.priority, value }
@@ -69,6 +86,15 @@ pub fn BlockQueue.peek(self) -> Entry<read T>? {
 
 // Removes and returns the most urgent entry, or returns none if the queue is empty.
 pub fn BlockQueue.pop(edit self) -> Entry<T>? {
+  claim if result is some(entry) {
+    (old self).first_handle() is some(handle)
+      and identical((old self).get(handle), some(entry.value))
+      and @is_gone(handle)
+      and @differs_only_in(handle, old self)
+  } else {
+    identical(self, old self)
+  }
+
   key = try @keys.first()
   value = @values.remove(key.ticket) else panic("the first key has no value")
   @remove_first_key()
@@ -79,16 +105,30 @@ pub fn BlockQueue.pop(edit self) -> Entry<T>? {
 // Removes the `count` most urgent entries, or all of them if there are fewer, and returns them in
 // order.
 pub fn BlockQueue.pop_batch(edit self, count: Size) -> List<Entry<T>> {
+  claim result.size <= count
+  claim every entry in result { (old self).holds(entry.value) }
+
   var batch = List<Entry<T>>()
   batch.reserve(min(count, @count()))
-  while batch.size < count and @pop() is some(entry) { batch.push(entry) }
+  while batch.size < count and @pop() is some(entry) {
+    invariant @is_part_of(old self)
+    invariant every taken in batch { (old self).holds(taken.value) }
+
+    batch.push(entry)
+  }
+
   batch
 }
 
 // Removes every entry whose priority is less than `deadline`, and returns them in order.
 pub fn BlockQueue.pop_below(edit self, deadline: Int) -> List<Entry<T>> {
+  claim every entry in result { entry.priority < deadline and (old self).holds(entry.value) }
+
   var batch = List<Entry<T>>()
   while @keys.first() is some(key) and key.priority < deadline and @pop() is some(entry) {
+    invariant @is_part_of(old self)
+    invariant every taken in batch { taken.priority < deadline and (old self).holds(taken.value) }
+
     batch.push(entry)
   }
 
@@ -98,6 +138,10 @@ pub fn BlockQueue.pop_below(edit self, deadline: Int) -> List<Entry<T>> {
 // Cancels an entry and returns its value. If the entry has already left or been canceled, this
 // returns none and changes nothing.
 pub fn BlockQueue.cancel(edit self, handle: Handle) -> ignorable T? {
+  claim identical(result, (old self).get(handle))
+  claim not @has(handle) and @differs_only_in(handle, old self)
+  claim if result is not none { @is_gone(handle) }
+
   value = try @values.remove(handle.ticket)
   @drop_canceled()
   value
@@ -106,6 +150,8 @@ pub fn BlockQueue.cancel(edit self, handle: Handle) -> ignorable T? {
 // Rebuilds the queue without its canceled entries now, as a caller might when it's idle. The order
 // and the handles of the others stay the same.
 pub fn BlockQueue.compact(edit self) {
+  claim identical(@values, old @values)
+
   if @canceled_count() > 0 { @keys.retain(key => @values.has(key.ticket)) }
 }
 
@@ -118,6 +164,8 @@ fn BlockQueue.remove_first_key(edit self) {
 // This follows a pop as well as a cancel, since taking a waiting entry also raises the share of the
 // canceled ones.
 fn BlockQueue.drop_canceled(edit self) {
+  claim identical(@values, old @values)
+
   if @canceled_count() == 0 { return }
   while @keys.first() is some(key) and not @values.has(key.ticket) { @remove_first_key() }
   if @has_too_many_canceled() { @compact() }
@@ -125,4 +173,30 @@ fn BlockQueue.drop_canceled(edit self) {
 
 fn BlockQueue.has_too_many_canceled(self) -> Bool {
   100 * @canceled_count() > @max_canceled_percent * @keys.size
+}
+
+// The claims above are written in terms of these definitions, which are never compiled.
+
+// Whether a handle's entry has left or been canceled.
+pub spec fn BlockQueue.is_gone(self, handle: Handle) -> Bool { @values.is_spent(handle.ticket) }
+
+// Whether some waiting entry has this value.
+pub spec fn BlockQueue.holds(self, value: T) -> Bool {
+  any handle: Handle { identical(@get(handle), some(value)) }
+}
+
+pub spec fn BlockQueue.differs_only_in(self, handle: Handle, before: BlockQueue<T>) -> Bool {
+  every other: Handle { other == handle or identical(@get(other), before.get(other)) }
+}
+
+// Whether every entry that's waiting was also waiting before, and those that were gone still are.
+spec fn BlockQueue.is_part_of(self, before: BlockQueue<T>) -> Bool {
+  every handle: Handle {
+    (not @has(handle) or identical(@get(handle), before.get(handle)))
+      and (not before.is_gone(handle) or @is_gone(handle))
+  }
+}
+
+pub spec fn BlockQueue.first_handle(self) -> Handle? {
+  Handle { ticket: (try @keys.first()).ticket }
 }

@@ -92,6 +92,7 @@ pub fn Comparison.drain(edit self) {
 fn Comparison.cancel(edit self, arrival: Int) {
   handle = @handles[arrival]
   check(@queue.has(handle) == @plain.has(arrival), "has")
+  check(@queue.get(handle) == if @plain.has(arrival) { some(arrival) } else { none }, "get")
   check(@queue.cancel(handle) == @plain.cancel(arrival), "cancel")
   @check_state()
 }
