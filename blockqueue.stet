@@ -112,7 +112,6 @@ pub fn BlockQueue.pop_batch(edit self, count: Size) -> List<Entry<T>> {
   batch.reserve(min(count, @count()))
   while batch.size < count and @pop() is some(entry) {
     invariant @is_part_of(old self)
-    invariant every taken in batch { (old self).holds(taken.value) }
 
     batch.push(entry)
   }

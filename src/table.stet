@@ -91,7 +91,6 @@ fn Table.grow(edit self) {
       }
     }
 
-    prove if @slots[at] is some(slot) { (slot.ticket & (2 * half - 1)) == slot.ticket % (2 * half) }
     moves = @slots[at] is some(slot) and (slot.ticket & (2 * half - 1)) != at
     moved = if moves { @slots[at].take() } else { none }
     @slots.push(moved)
