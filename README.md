@@ -63,11 +63,11 @@ Ten million Ints take about 440 MB. A rebuild happens inside the call that goes 
 
 ## What's proved, and what's tested
 These are proved, for a queue of Ints:
-- A canceled entry is never returned. `peek`, `pop`, `pop_batch` and `pop_below` only give the values of waiting entries, and an entry that was popped or canceled is never waiting again, whatever is called later.
+- A canceled entry is never returned. `peek`, `pop`, `pop_batch` and `pop_below` only give the values of waiting entries, and an entry that `pop` or `cancel` removed is never waiting again, whatever is called later.
 - `cancel` returns the entry's value if it's waiting, and leaves the other entries waiting with their values. So a stale handle cancels nothing.
 - `push` stores its value under a handle that's neither in use nor stale. Neither it, `pop` nor a rebuild changes what another handle refers to.
 - `pop_batch` returns no more than was asked for, and `pop_below` returns nothing at or past the deadline.
 
 The rest is only tested: **the order in which entries leave**, that each comes back once with its own priority, that a batch leaves out nothing, and that canceled entries stay within the share. The tests compare the queue with a plain heap, on generated calls and on two million entries, with and without AVX-512. They also try the merging network on every two sorted blocks of zeros and ones.
 
-That the next key to leave has a value is checked on every call, and some indexes and counters are checked at run time. It isn't proved that every call ends.
+That the next key to leave has a value, and that the table has a free slot, are checked on every call, and some indexes and counters are checked at run time.

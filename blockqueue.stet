@@ -90,6 +90,7 @@ pub fn BlockQueue.pop(edit self) -> Entry<T>? {
     (old self).first_handle() is some(handle)
       and identical((old self).get(handle), some(entry.value))
       and @is_gone(handle)
+      and @count() == (old self).count() - 1
       and @differs_only_in(handle, old self)
   } else {
     identical(self, old self)
@@ -125,6 +126,7 @@ pub fn BlockQueue.pop_below(edit self, deadline: Int) -> List<Entry<T>> {
 
   var batch = List<Entry<T>>()
   while @keys.first() is some(key) and key.priority < deadline and @pop() is some(entry) {
+    decreases @values.size
     invariant @is_part_of(old self)
     invariant every taken in batch { taken.priority < deadline and (old self).holds(taken.value) }
 
@@ -156,6 +158,8 @@ pub fn BlockQueue.compact(edit self) {
 
 // Values are scattered through the table, so each is fetched some time before its turn.
 fn BlockQueue.remove_first_key(edit self) {
+  claim if (old @keys).first() is not none { @keys.size == old @keys.size - 1 }
+
   @keys.remove_first()
   if @keys.upcoming_ticket() is some(ticket) { @values.prefetch(ticket) }
 }
@@ -166,7 +170,12 @@ fn BlockQueue.drop_canceled(edit self) {
   claim identical(@values, old @values)
 
   if @canceled_count() == 0 { return }
-  while @keys.first() is some(key) and not @values.has(key.ticket) { @remove_first_key() }
+  while @keys.first() is some(key) and not @values.has(key.ticket) {
+    decreases @keys.size
+
+    @remove_first_key()
+  }
+
   if @has_too_many_canceled() { @compact() }
 }
 

@@ -37,6 +37,8 @@ pub inline fn KeyQueue.push(edit self, key: Key) {
 
 // Removes the first key, if there is one.
 pub fn KeyQueue.remove_first(edit self) {
+  claim if (old self).first() is not none { @size == old @size - 1 }
+
   if @front.pop() is none { return }
   @size -= 1
   if @front.is_empty() { @refill_front() }

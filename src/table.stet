@@ -38,8 +38,7 @@ pub fn Table.insert(edit self, take value: T) -> Int {
   // With a quarter of the slots free, at most three tickets are skipped for each one that's used,
   // on average over a lap of the table.
   if 4 * @size >= 3 * @slots.size { @grow() }
-  var ticket = @next_ticket
-  while @slots[@slot_of(ticket)] is not none { ticket += 1 }
+  ticket = @first_free_ticket()
   @slots[@slot_of(ticket)] = Slot { ticket, value }
   @next_ticket = ticket + 1
   @size += 1
@@ -68,6 +67,14 @@ pub fn Table.remove(edit self, ticket: Int) -> T? {
 
 // Starts loading a ticket's slot into the cache.
 pub fn Table.prefetch(self, ticket: Int) { @slots.prefetch(@slot_of(ticket)) }
+
+fn Table.first_free_ticket(self) -> Int {
+  for ticket in @next_ticket..@next_ticket + @slots.size {
+    if @slots[@slot_of(ticket)] is none { return ticket }
+  }
+
+  panic("the table didn't grow before it was full")
+}
 
 inline fn Table.slot_of(self, ticket: Int) -> Size { ticket & (@slots.size - 1) }
 
