@@ -1,0 +1,94 @@
+// Times two ordinary callers, a best-first search and a scheduler. Its arguments name the ones to
+// run. It prints a hash of all that the queue returned, and logs the time, so that `stet profile`
+// can check that two builds agree.
+import random
+
+import blockqueue { BlockQueue, Entry, Handle }
+
+// Hashes what comes out of a queue.
+type Tally { hash: u64 = 0 }
+
+fn Tally.record(edit self, number: Int) { @hash = @hash *% 1_000_003 +% u64.wrap(number) }
+
+// Adds hundreds of entries in each round and takes a few, so most of them never leave.
+fn search(edit rng: random.Rng, edit tally: Tally) {
+  var queue = BlockQueue<Int>.new(), added = 0, last_taken = 0
+  while added < 5_000_000 {
+    count = rng.between(100, 500)
+    queue.push_all(List.filled_by(count, n => {
+      Entry { priority: last_taken + rng.between(0, 100_000), value: added + n }
+    }))
+
+    added += count
+    for entry in queue.pop_batch(rng.between(8, 32)) {
+      last_taken = entry.priority
+      tally.record(entry.value)
+    }
+  }
+
+  tally.record(queue.count())
+}
+
+const millisecond = 1_000_000
+const ticks_in_a_second = 1000
+const longest_wait = 5 * ticks_in_a_second * millisecond
+
+// Keeps about a million tasks waiting, and cancels some of those from the last second.
+fn schedule(edit rng: random.Rng, edit tally: Tally) {
+  var queue = BlockQueue<Int>.new(), added = 0, now = 1_799_400_000_000_000_000
+
+  // The handles from each of the last second's ticks.
+  var recent = List.filled_by(ticks_in_a_second, _ => List<Handle>())
+  for tick in 0..60_000 {
+    now += millisecond
+    var handles = queue.push_all(List.filled_by(rng.between(100, 900), n => {
+      Entry { priority: now + rng.below(longest_wait), value: added + n }
+    }))
+
+    for _ in 0..rng.between(5, 15) {
+      handles.push(queue.push(now + rng.below(longest_wait), added + handles.size))
+    }
+
+    count = handles.size
+    added += count
+    recent[tick % ticks_in_a_second] = handles
+    for _ in 0..count * 3 / 10 {
+      batch = recent[rng.below(min(tick + 1, ticks_in_a_second))]
+      if queue.cancel(batch[rng.below(batch.size)]) is some(task) { tally.record(task) }
+    }
+
+    for entry in queue.pop_below(now) { tally.record(entry.value) }
+    tally.record(queue.canceled_count())
+  }
+
+  tally.record(queue.count())
+}
+
+type Caller = search | scheduler
+
+fn main() -> u8 {
+  var callers = List<Caller>()
+  for arg in Env.args() {
+    caller = Caller.all.first_where(each => arg == each.name) else {
+      Log.line("each argument has to be `search` or `scheduler`")
+      return 2
+    }
+
+    callers.push(caller)
+  }
+
+  if callers.is_empty() { callers = copy Caller.all }
+  for caller in callers {
+    var rng = random.new(1), tally = Tally {}
+    start = Clock.monotonic()
+    match caller {
+      :search => for _ in 0..10 { search(edit rng, edit tally) }
+      :scheduler => schedule(edit rng, edit tally)
+    }
+
+    Log.line("{caller} took {(Clock.monotonic() - start).ms()} ms")
+    Console.print("{caller.name} returned {tally.hash}")
+  }
+
+  0
+}
