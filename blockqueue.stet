@@ -37,7 +37,7 @@ pub type BlockQueue<T: Owned> { keys: KeyQueue, values: Table<T>, max_canceled_p
 // entries that it holds are canceled. A lower share saves memory, and costs more rebuilds. At 100,
 // it never rebuilds by itself.
 pub fn BlockQueue.new(max_canceled_percent: Percent = 50) -> BlockQueue<T> {
-  claim every handle: Handle { not result.has(handle) }
+  tested claim every handle: Handle { not result.has(handle) }
 
   BlockQueue { keys: KeyQueue.new(), values: Table.new(), max_canceled_percent }
 }
@@ -58,9 +58,9 @@ pub fn BlockQueue.has(self, handle: Handle) -> Bool { @values.has(handle.ticket)
 
 // Adds an entry, and returns a handle that can cancel it.
 pub fn BlockQueue.push(edit self, priority: Int, take value: T) -> ignorable Handle {
-  claim not (old self).has(result) and not (old self).is_gone(result)
-  claim identical(@get(result), some(old value))
-  claim @differs_only_in(result, old self)
+  tested claim not (old self).has(result) and not (old self).is_gone(result)
+  tested claim identical(@get(result), some(old value))
+  tested claim @differs_only_in(result, old self)
 
   ticket = @values.insert(value)
   @keys.push(Key { priority, ticket })
@@ -77,7 +77,7 @@ pub fn BlockQueue.push_all(edit self, take entries: List<Entry<T>>) -> ignorable
 
 // Returns the entry that will leave next, without copying its value, or none if the queue is empty.
 pub fn BlockQueue.peek(self) -> Entry<read T>? {
-  claim if result is some(entry) { @holds(entry.value) }
+  tested claim if result is some(entry) { @holds(entry.value) }
 
   key = try @keys.first()
   value = @values.get(key.ticket) else panic("the first key has no value")
@@ -86,7 +86,7 @@ pub fn BlockQueue.peek(self) -> Entry<read T>? {
 
 // Removes and returns the most urgent entry, or returns none if the queue is empty.
 pub fn BlockQueue.pop(edit self) -> Entry<T>? {
-  claim if result is some(entry) {
+  tested claim if result is some(entry) {
     (old self).first_handle() is some(handle)
       and identical((old self).get(handle), some(entry.value))
       and @is_gone(handle)
@@ -106,8 +106,8 @@ pub fn BlockQueue.pop(edit self) -> Entry<T>? {
 // Removes the `count` most urgent entries, or all of them if there are fewer, and returns them in
 // order.
 pub fn BlockQueue.pop_batch(edit self, count: Size) -> List<Entry<T>> {
-  claim result.size <= count
-  claim every entry in result { (old self).holds(entry.value) }
+  tested claim result.size <= count
+  tested claim every entry in result { (old self).holds(entry.value) }
 
   var batch = List<Entry<T>>()
   batch.reserve(min(count, @count()))
@@ -122,7 +122,7 @@ pub fn BlockQueue.pop_batch(edit self, count: Size) -> List<Entry<T>> {
 
 // Removes every entry whose priority is less than `deadline`, and returns them in order.
 pub fn BlockQueue.pop_below(edit self, deadline: Int) -> List<Entry<T>> {
-  claim every entry in result { entry.priority < deadline and (old self).holds(entry.value) }
+  tested claim every entry in result { entry.priority < deadline and (old self).holds(entry.value) }
 
   var batch = List<Entry<T>>()
   while @keys.first() is some(key) and key.priority < deadline and @pop() is some(entry) {
@@ -139,9 +139,9 @@ pub fn BlockQueue.pop_below(edit self, deadline: Int) -> List<Entry<T>> {
 // Cancels an entry and returns its value. If the entry has already left or been canceled, this
 // returns none and changes nothing.
 pub fn BlockQueue.cancel(edit self, handle: Handle) -> ignorable T? {
-  claim identical(result, (old self).get(handle))
-  claim not @has(handle) and @differs_only_in(handle, old self)
-  claim if result is not none { @is_gone(handle) }
+  tested claim identical(result, (old self).get(handle))
+  tested claim not @has(handle) and @differs_only_in(handle, old self)
+  tested claim if result is not none { @is_gone(handle) }
 
   value = try @values.remove(handle.ticket)
   @drop_canceled()
@@ -151,14 +151,14 @@ pub fn BlockQueue.cancel(edit self, handle: Handle) -> ignorable T? {
 // Rebuilds the queue without its canceled entries now, as a caller might when it's idle. The order
 // and the handles of the others stay the same.
 pub fn BlockQueue.compact(edit self) {
-  claim identical(@values, old @values)
+  tested claim identical(@values, old @values)
 
   if @canceled_count() > 0 { @keys.retain(key => @values.has(key.ticket)) }
 }
 
 // Values are scattered through the table, so each is fetched some time before its turn.
 fn BlockQueue.remove_first_key(edit self) {
-  claim if (old @keys).first() is not none { @keys.size == old @keys.size - 1 }
+  tested claim if (old @keys).first() is not none { @keys.size == old @keys.size - 1 }
 
   @keys.remove_first()
   if @keys.upcoming_ticket() is some(ticket) { @values.prefetch(ticket) }
@@ -167,7 +167,7 @@ fn BlockQueue.remove_first_key(edit self) {
 // This follows a pop as well as a cancel, since taking a waiting entry also raises the share of the
 // canceled ones.
 fn BlockQueue.drop_canceled(edit self) {
-  claim identical(@values, old @values)
+  tested claim identical(@values, old @values)
 
   if @canceled_count() == 0 { return }
   while @keys.first() is some(key) and not @values.has(key.ticket) {

@@ -1,114 +1,142 @@
 // Holds the values of the waiting entries, each under its own ticket, so that the heap only has to
 // move keys.
 //
-// A ticket does three jobs. Tickets only rise, so one gives an entry's order of arrival. None is
-// issued twice, so one is a handle that can't go stale. And its low bits are the number of its
-// slot, so a lookup never searches. That works because the table skips any ticket whose slot is in
-// use.
+// Tickets count up from 0, so one gives an entry's order of arrival, and is a handle that can't go
+// stale. The recent tickets have a slot each in a ring, which needn't store them. A value that's
+// still waiting when its slot is needed again moves to a Map, and the ring grows to keep that rare.
 
-const first_capacity = 16
+// The ring grows, and frees its oldest slots, by this share of its size at a time.
+const steps_in_ring = 16
+const least_step = 8
 
-type Slot<T: Owned> { ticket: Int, value: T }
+// Moving a value to the Map costs far more than storing it did, so a step's slots are only freed if
+// at most one in this many has a value.
+const slots_per_straggler = 64
 
-pub type Table<T: Owned> { slots: List<Slot<T>?>, next_ticket: Int, pub readonly size: Size }
-  claim @slots.size.is_power_of_two() and @next_ticket >= 0
-  claim every at, item in @slots {
-    if item is some(slot) {
-      0 <= slot.ticket < @next_ticket and slot.ticket % @slots.size == at
-    }
+// But once the ring has this many slots for each value, it doesn't grow any more.
+const most_slots_per_value = 3
+
+pub type Table<T: Owned> {
+  // The ring, which has a slot for each ticket in `first_ticket..next_ticket`.
+  slots: List<T?>,
+  first_ticket: Int,
+  pub readonly next_ticket: Int,
+  // The ticket of slot 0. Earlier ones are from the last lap, and are at the end of the ring.
+  lap_start: Int,
+  // The values whose tickets are before `first_ticket`.
+  stragglers: Map<Int, T>,
+  pub readonly size: Size,
+}
+  claim 0 <= @first_ticket <= @next_ticket <= @first_ticket + @slots.size
+  claim 0 <= @lap_start <= @next_ticket <= @lap_start + @slots.size
+  claim every ticket: Int {
+    if @stragglers.has(ticket) { 0 <= ticket < @first_ticket }
   }
 
-// Whether a ticket's value has been removed, or the ticket was skipped.
+// Whether a ticket's value has been removed.
 pub spec fn Table.is_spent(self, ticket: Int) -> Bool { ticket < @next_ticket and not @has(ticket) }
 
 pub fn Table.new() -> Table<T> {
-  claim every ticket: Int { not result.has(ticket) }
+  tested claim every ticket: Int { not result.has(ticket) }
 
-  Table { slots: List.filled_by(first_capacity, _ => none), next_ticket: 0, size: 0 }
+  Table { slots: [], first_ticket: 0, next_ticket: 0, lap_start: 0, stragglers: Map(), size: 0 }
 }
 
 // Stores a value, and returns a ticket that's higher than any before it.
-pub fn Table.insert(edit self, take value: T) -> Int {
-  claim result >= old @next_ticket and @next_ticket == result + 1
-  claim identical(@get(result), some(old value))
-  claim every other: Int {
+pub inline fn Table.insert(edit self, take value: T) -> Int {
+  tested claim result >= old @next_ticket and @next_ticket == result + 1
+  tested claim identical(@get(result), some(old value))
+  tested claim every other: Int {
     other == result or identical(@get(other), (old self).get(other))
   }
 
-  // With a quarter of the slots free, at most three tickets are skipped for each one that's used,
-  // on average over a lap of the table.
-  if 4 * @size >= 3 * @slots.size { @grow() }
-  ticket = @first_free_ticket()
-  @slots[@slot_of(ticket)] = Slot { ticket, value }
-  @next_ticket = ticket + 1
+  if @room() == 0 { @make_room(1) }
+  ticket = @next_ticket
+  if ticket - @lap_start == @slots.size { @lap_start = ticket }
+  @slots[ticket - @lap_start] = value
+  @next_ticket += 1
   @size += 1
   ticket
 }
 
-pub fn Table.get(self, ticket: Int) -> read T? {
-  if @slots[@slot_of(ticket)] is some(slot) and slot.ticket == ticket { slot.value } else { none }
+pub inline fn Table.get(self, ticket: Int) -> read T? {
+  if ticket < @first_ticket { return @stragglers.get(ticket) }
+  if ticket < @next_ticket and @slots[@slot_of(ticket)] is some(value) { value } else { none }
 }
 
-pub fn Table.has(self, ticket: Int) -> Bool { @get(ticket) is not none }
+pub inline fn Table.has(self, ticket: Int) -> Bool { @get(ticket) is not none }
 
-pub fn Table.remove(edit self, ticket: Int) -> T? {
-  claim identical(result, (old self).get(ticket)) and not @has(ticket)
-  claim every other: Int {
+pub inline fn Table.remove(edit self, ticket: Int) -> T? {
+  tested claim identical(result, (old self).get(ticket)) and not @has(ticket)
+  tested claim every other: Int {
     other == ticket or identical(@get(other), (old self).get(other))
   }
 
-  claim @next_ticket == old @next_ticket
+  tested claim @next_ticket == old @next_ticket
 
-  if not @has(ticket) { return none }
-  slot = try @slots[@slot_of(ticket)].take()
+  if ticket < @first_ticket { return @remove_straggler(ticket) }
+  if ticket >= @next_ticket { return none }
+  value = try @slots[@slot_of(ticket)].take()
   @size -= 1
-  take slot.value
+  value
 }
 
 // Starts loading a ticket's slot into the cache.
-pub fn Table.prefetch(self, ticket: Int) { @slots.prefetch(@slot_of(ticket)) }
+pub inline fn Table.prefetch(self, ticket: Int) { @slots.prefetch(@slot_of(ticket)) }
 
-fn Table.first_free_ticket(self) -> Int {
-  for ticket in @next_ticket..@next_ticket + @slots.size {
-    if @slots[@slot_of(ticket)] is none { return ticket }
-  }
-
-  panic("the table didn't grow before it was full")
+fn Table.remove_straggler(edit self, ticket: Int) -> T? {
+  value = try @stragglers.swap_remove(ticket)
+  @size -= 1
+  value
 }
 
-inline fn Table.slot_of(self, ticket: Int) -> Size { ticket & (@slots.size - 1) }
+// Tickets from both laps leave in no pattern, so this uses a mask and not a branch.
+inline fn Table.slot_of(self, ticket: Int) -> Int {
+  offset = ticket - @lap_start
+  offset + (@slots.size & (offset >> 63))
+}
 
-// Doubles the table. One more bit of each ticket now counts, so its value either stays where it is
-// or moves to the same place in the new half.
-fn Table.grow(edit self) {
-  claim every ticket: Int { identical(@get(ticket), (old self).get(ticket)) }
+// Returns how many more tickets the ring has slots for.
+inline fn Table.room(self) -> Int { @slots.size - (@next_ticket - @first_ticket) }
 
-  half = @slots.size
-  prove (2 * half).is_power_of_two()
-  proof one_more_bit(half)
-  @slots.reserve_exact(half)
-  for at in 0..half {
-    invariant @slots.size == half + at
-    invariant every i in at..half { identical(@slots[i], old @slots[i]) }
-    invariant every i in 0..at {
-      if old @slots[i] is some(slot) and slot.ticket % (2 * half) != i {
-        @slots[i] is none and identical(@slots[half + i], old @slots[i])
-      } else {
-        @slots[half + i] is none and identical(@slots[i], old @slots[i])
-      }
+fn Table.make_room(edit self, count: Size) {
+  step = max(@slots.size / steps_in_ring, least_step)
+  while @room() < count {
+    decreases count - @room()
+
+    oldest = min(step, @next_ticket - @first_ticket)
+    is_roomy = @slots.size >= most_slots_per_value * (@size + count)
+    if oldest > 0 and (is_roomy or @are_oldest_nearly_empty(oldest)) {
+      @free_oldest(oldest)
+    } else {
+      @grow(max(step, count - @room()))
     }
-
-    moves = @slots[at] is some(slot) and (slot.ticket & (2 * half - 1)) != at
-    moved = if moves { @slots[at].take() } else { none }
-    @slots.push(moved)
   }
 }
 
-proof fn one_more_bit(half: Int) {
-  require half > 0
-  claim every ticket: Int {
-    ticket < 0
-      or ticket % (2 * half) == ticket % half
-      or ticket % (2 * half) == ticket % half + half
+fn Table.are_oldest_nearly_empty(self, count: Size) -> Bool {
+  var held = 0
+  for ticket in @first_ticket..@first_ticket + count {
+    held += Int(@slots[@slot_of(ticket)] is not none)
+    if held > count / slots_per_straggler { return false }
   }
+
+  true
+}
+
+fn Table.free_oldest(edit self, count: Size) {
+  for ticket in @first_ticket..@first_ticket + count {
+    if @slots[@slot_of(ticket)].take() is some(value) { @stragglers[ticket] = value }
+  }
+
+  @first_ticket += count
+}
+
+// Adds empty slots after the newest ticket's, which moves those from the last lap up.
+fn Table.grow(edit self, count: Size) {
+  tested claim every ticket: Int { identical(@get(ticket), (old self).get(ticket)) }
+
+  end = @slots.size
+  for _ in 0..count { @slots.push(none) }
+  for at in reverse end - (@lap_start - @first_ticket)..end { @slots.swap(at, at + count) }
 }

@@ -32,5 +32,31 @@ test "a steady turnover needs no more memory, even beside a value that stays" {
   var table = Table<Int>.new()
   stays = table.insert(-1)
   for n in 0..1000 { expect table.remove(table.insert(n)) == n }
-  expect table.slots.size == first_capacity and table.get(stays) == -1
+  expect table.slots.size <= 16 and table.get(stays) == -1
+}
+
+test "values keep their tickets when the ring grows partway through a lap" {
+  for turnover in 0..100 {
+    var table = Table<Int>.new()
+    for n in 0..turnover + 20 {
+      expect table.insert(n) == n
+      if n >= 20 { expect table.remove(n - 20) == n - 20 }
+    }
+
+    for n in turnover + 20..500 { expect table.insert(n) == n }
+    for n in 0..500 {
+      expect table.get(n) == if n < turnover { none } else { some(n) }
+    }
+  }
+}
+
+test "the ring's size follows how many values wait, and not how long they do" {
+  var table = Table<Int>.new()
+  for n in 0..20_000 {
+    expect table.insert(n) == n
+    if n % 20 != 0 { expect table.remove(n) == n }
+  }
+
+  expect table.size == 1000 and table.slots.size < 3300
+  for n in 0..20_000 by 20 { expect table.remove(n) == n }
 }
