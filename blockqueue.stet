@@ -160,8 +160,7 @@ pub fn BlockQueue.compact(edit self) {
 fn BlockQueue.remove_first_key(edit self) {
   tested claim if (old @keys).first() is not none { @keys.size == old @keys.size - 1 }
 
-  @keys.remove_first()
-  if @keys.upcoming_ticket() is some(ticket) { @values.prefetch(ticket) }
+  @keys.remove_first(ticket => @values.prefetch(ticket))
 }
 
 // This follows a pop as well as a cancel, since taking a waiting entry also raises the share of the

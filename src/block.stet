@@ -52,11 +52,6 @@ pub simd fn split(edit low: Block, edit high: Block) {
   store_halves(merged(low, high), edit low, edit high)
 }
 
-// Does the same as `low = from` followed by a split, without the copy.
-pub simd fn split_into(edit low: Block, from: Block, edit high: Block) {
-  store_halves(merged(from, high), edit low, edit high)
-}
-
 inline fn merged(low: Block, high: Block) -> [Row; 2 * block_rows] {
   // One block forward and the other backward make a bitonic sequence: it rises, and then falls.
   var rows = [low.row(0); 2 * block_rows]

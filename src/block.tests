@@ -15,11 +15,8 @@ fn Block.pairs(self) -> List<Pair> {
 
 fn check_split(a: [Pair], b: [Pair]) {
   var low = block_of(a.sorted()), high = block_of(b.sorted())
-  var other_low = Block.new(), other_high = block_of(b.sorted())
-  split_into(edit other_low, low, edit other_high)
   split(edit low, edit high)
   expect low.pairs() + high.pairs() == (a + b).sorted()
-  expect other_low == low and other_high == high
 }
 
 fn check_sort(pairs: [Pair]) {

@@ -1,77 +1,139 @@
-// A binary heap whose nodes are full, sorted blocks. No key in a node comes after any key in its
-// children, so the root holds the heap's first `block_size` keys.
-import ./block { Block, split, split_into }
+// A heap whose nodes are full, sorted blocks. No key in a node comes after any key in its children.
+//
+// It's kept as a few binary trees, much as a binomial heap is. A new block is a tree by itself, and
+// two trees of the same rank are linked into one. So a push takes about two splits on average
+// however large the heap is, and a key only moves toward a root as its turn comes near.
+import ./block { Block, Key, split }
 
-pub type BlockHeap { nodes: List<Block> = [] }
+// A position in `blocks` and `nodes`, or `no_node`. An optional would make a Node much larger.
+type NodeId = Int
+const no_node = -1
+
+// The block's last key is repeated here, so that a path can be followed before its blocks load.
+data Node { last: Key, left: NodeId = no_node, right: NodeId = no_node }
+
+// A tree of rank r was made from 2^r blocks, and no path down it has more than r steps.
+data Tree { root: NodeId, rank: Int }
+
+pub type BlockHeap {
+  blocks: List<Block> = [],
+  nodes: List<Node> = [],
+  unused: List<NodeId> = [],
+  // From the highest rank to the lowest.
+  trees: List<Tree> = [],
+}
 
 pub fn BlockHeap.new() -> BlockHeap { BlockHeap {} }
 
-// Returns all the blocks, level by level from the root.
-pub fn BlockHeap.blocks(self) -> [Block] { @nodes }
+// Visits all the blocks, in no particular order.
+pub fn BlockHeap.each_block(self, visit: fn(Block)) {
+  var is_used = List.filled(@blocks.size, true)
+  for id in @unused { is_used[id] = false }
+  for id, block in @blocks {
+    if is_used[id] { visit(block) }
+  }
+}
 
 // Adds a block, which has to be sorted.
 pub fn BlockHeap.push(edit self, block: Block) {
-  @nodes.push(block)
-  sift_up(edit @nodes, @nodes.size - 1)
+  var tree = Tree { root: @add_node(block), rank: 0 }
+  while @trees.last() is some(other) and other.rank == tree.rank {
+    decreases @trees.size
+
+    tree = Tree { root: @link(other.root, tree.root), rank: tree.rank + 1 }
+    @trees.pop()
+  }
+
+  @trees.push(tree)
 }
 
 // Removes the heap's first `block_size` keys, and returns them in order.
 pub fn BlockHeap.pop(edit self) -> Block? {
-  last = try @nodes.pop()
-  if @nodes.is_empty() { return last }
+  if @trees.is_empty() { return none }
+  at = @gather_first_keys()
+  root = @trees[at].root
+  rest = @link(@nodes[root].left, @nodes[root].right)
+  if rest == no_node { @trees.remove(at) } else { @trees[at].root = rest }
+  @unused.push(root)
+  @blocks[root]
+}
 
-  // Sinking the last block from the root would take two splits at each level. Sinking the hole
-  // takes one, and a block that was already a leaf seldom rises far from the bottom.
-  root = @nodes[0]
-  hole = sink_hole(edit @nodes)
-  @nodes[hole] = last
-  sift_up(edit @nodes, hole)
+fn BlockHeap.add_node(edit self, block: Block) -> NodeId {
+  node = Node { last: block.last() }
+  if @unused.pop() is some(id) {
+    @blocks[id] = block
+    @nodes[id] = node
+    return id
+  }
+
+  @blocks.push(block)
+  @nodes.push(node)
+  @nodes.size - 1
+}
+
+// Moves the heap's first `block_size` keys into one root, and returns the position of its tree.
+fn BlockHeap.gather_first_keys(edit self) -> Size {
+  // A root that starts after another one ends has none of them.
+  var end = @nodes[@trees[0].root].last
+  for tree in @trees {
+    if @nodes[tree.root].last.is_before(end) { end = @nodes[tree.root].last }
+  }
+
+  // Small trees go first. They're then in order among themselves, and need no more splits until
+  // their first block leaves.
+  var leader: Size? = none
+  for at in reverse 0..@trees.size {
+    root = @trees[at].root
+    if end.is_before(@blocks[root].first()) { continue }
+    rival = leader else at
+    (low, high) = @by_last_key(@trees[rival].root, root)
+    if low != high and @blocks[high].first().is_before(@nodes[low].last) { @split(low, high) }
+    leader = if low == root { at } else { rival }
+  }
+
+  leader else panic("the root that ends first was passed over")
+}
+
+// Joins two trees, either of which may be empty, and returns the root of the result.
+//
+// The root that gets the lower half of the two blocks takes the other as a child, and its own two
+// children are linked in turn.
+fn BlockHeap.link(edit self, a: NodeId, b: NodeId) -> NodeId {
+  if a == no_node or b == no_node { return max(a, b) }
+  var (parent, child) = @by_last_key(a, b)
+  root = parent
+  for _ in 0..@nodes.size {
+    left = @nodes[parent].left
+    right = @nodes[parent].right
+    @nodes[parent].left = child
+    if left == no_node or right == no_node {
+      @nodes[parent].right = max(left, right)
+      break
+    }
+
+    // The lower levels of a large heap are out of the cache, so the next two blocks load during a
+    // split.
+    @blocks[left].prefetch()
+    @blocks[right].prefetch()
+    next = @by_last_key(left, right)
+    @nodes[parent].right = next.0
+    @split(parent, child)
+    (parent, child) = next
+  }
+
+  @split(parent, child)
   root
 }
 
-// Moves a leaf's early keys up toward the root, until the heap is in order.
-fn sift_up(edit nodes: [Block], leaf: Size) {
-  var child = leaf
-  while child > 0 {
-    decreases child
-
-    parent = (child - 1) / 2
-    if not nodes[child].first().is_before(nodes[parent].last()) { return }
-    nodes.edit_two(parent, child, (edit low, edit high) => split(edit low, edit high))
-    child = parent
-  }
+// Puts the node whose block ends earlier first, without a branch.
+inline fn BlockHeap.by_last_key(self, a: NodeId, b: NodeId) -> (NodeId, NodeId) {
+  difference = (a ^ b) & -Int(@nodes[b].last.is_before(@nodes[a].last))
+  (a ^ difference, b ^ difference)
 }
 
-// Overwrites the root, by filling each node from its children. Returns the leaf that's left empty.
-fn sink_hole(edit nodes: [Block]) -> Size {
-  var hole: Size = 0
-  while 2 * hole + 2 < nodes.size {
-    decreases nodes.size - hole
-
-    // The upper half has to go to the child that ends later. Its last key stays the same, so it's
-    // still in order with its own children.
-    left = 2 * hole + 1
-    right_ends_first = Int(nodes[left + 1].last().is_before(nodes[left].last()))
-    earlier = left + right_ends_first
-    later = left + 1 - right_ends_first
-    prefetch_children(nodes, earlier)
-    nodes.edit_three(hole, earlier, later, (edit low, edit from, edit high) => {
-      split_into(edit low, from, edit high)
-    })
-
-    hole = earlier
-  }
-
-  only_child = 2 * hole + 1
-  if only_child >= nodes.size { return hole }
-  nodes[hole] = nodes[only_child]
-  only_child
-}
-
-// The lower levels of a large heap are out of the cache, so the next two blocks load during a
-// split.
-inline fn prefetch_children(nodes: [Block], parent: Size) {
-  if 2 * parent + 2 >= nodes.size { return }
-  nodes[2 * parent + 1].prefetch()
-  nodes[2 * parent + 2].prefetch()
+// `high` has to be the node that ends later. Its last key then stays the same, and no key of `low`
+// gets later, so both are still in order with their children.
+inline fn BlockHeap.split(edit self, low: NodeId, high: NodeId) {
+  @blocks.edit_two(low, high, (edit lower, edit upper) => split(edit lower, edit upper))
+  @nodes[low].last = @blocks[low].last()
 }

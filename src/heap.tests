@@ -7,11 +7,21 @@ fn pairs_of(block: Block) -> List<Pair> {
   List.filled_by(block_size, at => (block.priorities[at], block.tickets[at]))
 }
 
-fn check_shape(heap: BlockHeap) {
-  for at, node in heap.nodes {
-    above = if at == 0 { [] } else { pairs_of(heap.nodes[(at - 1) / 2]) }
-    expect (above + pairs_of(node)).is_sorted()
-  }
+// Returns how many blocks a tree has.
+fn check_tree(heap: BlockHeap, id: NodeId, above: List<Pair>, rank: Int) -> Int {
+  if id == no_node { return 0 }
+  node = heap.nodes[id]
+  pairs = pairs_of(heap.blocks[id])
+  expect rank >= 0 and (above + pairs).is_sorted() and node.last == heap.blocks[id].last()
+  1 + [node.left, node.right].sum(child => check_tree(heap, child, pairs, rank - 1))
+}
+
+fn check_shape(heap: BlockHeap, key_count: Int) {
+  expect every at in 1..heap.trees.size { heap.trees[at - 1].rank > heap.trees[at].rank }
+  linked = heap.trees.sum(tree => check_tree(heap, tree.root, [], tree.rank))
+  var visited = 0
+  heap.each_block(_ => { visited += 1 })
+  expect linked * block_size == key_count and visited == linked
 }
 
 test "an empty heap has nothing to pop" {
@@ -40,7 +50,6 @@ test "each pop returns the first keys of a sorted list" (seed: u64, spread: u16)
       model.remove_range(0, block_size)
     }
 
-    expect heap.nodes.size * block_size == model.size
-    check_shape(heap)
+    check_shape(heap, model.size)
   }
 }

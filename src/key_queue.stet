@@ -22,37 +22,29 @@ pub fn KeyQueue.new() -> KeyQueue {
 
 pub fn KeyQueue.first(self) -> Key? { try @front.last() }
 
-// Guesses the ticket of the key that will leave a block's worth of keys from now.
-pub fn KeyQueue.upcoming_ticket(self) -> Int? {
-  if @front.size > block_size { return @front[@front.size - 1 - block_size].ticket }
-  root = try @heap.blocks().first()
-  root.tickets[block_size - @front.size]
-}
-
 pub inline fn KeyQueue.push(edit self, key: Key) {
   is_all_in_front = @size == @front.size
   @size += 1
   if is_all_in_front or key.is_before(@front[0]) { @add_to_front(key) } else { @add_to_buffer(key) }
 }
 
-// Removes the first key, if there is one.
-pub fn KeyQueue.remove_first(edit self) {
-  claim if (old self).first() is not none { @size == old @size - 1 }
+// Removes the first key, if there is one. `prefetch` is given the tickets that will leave soon.
+pub fn KeyQueue.remove_first(edit self, prefetch: fn(Int)) {
+  tested claim if (old self).first() is not none { @size == old @size - 1 }
 
   if @front.pop() is none { return }
   @size -= 1
-  if @front.is_empty() { @refill_front() }
+  if @front.is_empty() { @refill_front(prefetch) }
 }
 
 // Rebuilds the queue with just the keys that pass a test, and frees the room that the others took.
 pub fn KeyQueue.retain(edit self, keep: fn(Key) -> Bool) {
-  // Going from the root down visits the keys roughly in order, so few new blocks have far to rise.
   var kept = KeyQueue.new()
   for key in reverse @front {
     if keep(key) { kept.push(key) }
   }
 
-  for block in @heap.blocks() { kept.push_some(block, block_size, keep) }
+  @heap.each_block(block => kept.push_some(block, block_size, keep))
   kept.push_some(@buffer, @buffered, keep)
   self = kept
 }
@@ -97,10 +89,12 @@ fn KeyQueue.flush_buffer(edit self) {
   @buffered = 0
 }
 
-// The next keys to leave are the heap's root, and any in the buffer that come before its end.
-fn KeyQueue.refill_front(edit self) {
+// The next keys to leave are the heap's first block, and any in the buffer that come before its
+// end.
+fn KeyQueue.refill_front(edit self, prefetch: fn(Int)) {
   if @heap.pop() is some(root) {
     for at in reverse 0..block_size { @front.push(root.key(at)) }
+    for ticket in root.tickets { prefetch(ticket) }
   }
 
   // The buffer has less than a block, so this can't make the front spill.

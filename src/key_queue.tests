@@ -21,7 +21,7 @@ type Steps = List<Step> where it.size <= 24
 // The model is sorted backward, so that its first key is at the end.
 fn check_removal(edit queue: KeyQueue, edit model: List<Pair>) {
   expect queue.first().map(key => (key.priority, key.ticket)) == model.pop()
-  queue.remove_first()
+  queue.remove_first(_ => {})
   expect queue.size == model.size
 }
 
