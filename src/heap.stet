@@ -3,30 +3,30 @@
 // It's kept as a few binary trees, much as a binomial heap is. A new block is a tree by itself, and
 // two trees of the same rank are linked into one. So a push takes about two splits on average
 // however large the heap is, and a key only moves toward a root as its turn comes near.
-import ./block { Block, Key, split }
+import ./network { Row, block_rows, lanes }
 
 // A position in `blocks` and `nodes`, or `no_node`. An optional would make a Node much larger.
 type NodeId = Int
 const no_node = -1
 
 // The block's last key is repeated here, so that a path can be followed before its blocks load.
-data Node { last: Key, left: NodeId = no_node, right: NodeId = no_node }
+data Node<K: Plain> { last: K, left: NodeId = no_node, right: NodeId = no_node }
 
 // A tree of rank r was made from 2^r blocks, and no path down it has more than r steps.
 data Tree { root: NodeId, rank: Int }
 
-pub type BlockHeap {
-  blocks: List<Block> = [],
-  nodes: List<Node> = [],
+pub type BlockHeap<R: Row> {
+  blocks: List<[R; block_rows]> = [],
+  nodes: List<Node<R.Key>> = [],
   unused: List<NodeId> = [],
   // From the highest rank to the lowest.
   trees: List<Tree> = [],
 }
 
-pub fn BlockHeap.new() -> BlockHeap { BlockHeap {} }
+pub fn BlockHeap.new() -> BlockHeap<R> { BlockHeap {} }
 
 // Visits all the blocks, in no particular order.
-pub fn BlockHeap.each_block(self, visit: fn(Block)) {
+pub fn BlockHeap.each_block(self, visit: fn([R; block_rows])) {
   var is_used = List.filled(@blocks.size, true)
   for id in @unused { is_used[id] = false }
   for id, block in @blocks {
@@ -34,9 +34,9 @@ pub fn BlockHeap.each_block(self, visit: fn(Block)) {
   }
 }
 
-// Adds a block, which has to be sorted.
-pub fn BlockHeap.push(edit self, block: Block) {
-  var tree = Tree { root: @add_node(block), rank: 0 }
+// Adds a block of keys, which can be in any order.
+pub inline fn BlockHeap.push(edit self, block: [R; block_rows]) {
+  var tree = Tree { root: @add_node(network.sorted(block)), rank: 0 }
   while @trees.last() is some(other) and other.rank == tree.rank {
     decreases @trees.size
 
@@ -47,19 +47,19 @@ pub fn BlockHeap.push(edit self, block: Block) {
   @trees.push(tree)
 }
 
-// Removes the heap's first `block_size` keys, and returns them in order.
-pub fn BlockHeap.pop(edit self) -> Block? {
+// Removes the heap's first `block_size` keys, and returns them in order along the rows.
+pub inline fn BlockHeap.pop(edit self) -> [R; block_rows]? {
   if @trees.is_empty() { return none }
   at = @gather_first_keys()
   root = @trees[at].root
   rest = @link(@nodes[root].left, @nodes[root].right)
   if rest == no_node { @trees.remove(at) } else { @trees[at].root = rest }
   @unused.push(root)
-  @blocks[root]
+  network.transposed(@blocks[root])
 }
 
-fn BlockHeap.add_node(edit self, block: Block) -> NodeId {
-  node = Node { last: block.last() }
+inline fn BlockHeap.add_node(edit self, block: [R; block_rows]) -> NodeId {
+  node = Node { last: last_key(block) }
   if @unused.pop() is some(id) {
     @blocks[id] = block
     @nodes[id] = node
@@ -76,7 +76,7 @@ fn BlockHeap.gather_first_keys(edit self) -> Size {
   // A root that starts after another one ends has none of them.
   var end = @nodes[@trees[0].root].last
   for tree in @trees {
-    if @nodes[tree.root].last.is_before(end) { end = @nodes[tree.root].last }
+    if R.is_before(@nodes[tree.root].last, end) { end = @nodes[tree.root].last }
   }
 
   // Small trees go first. They're then in order among themselves, and need no more splits until
@@ -84,10 +84,10 @@ fn BlockHeap.gather_first_keys(edit self) -> Size {
   var leader: Size? = none
   for at in reverse 0..@trees.size {
     root = @trees[at].root
-    if end.is_before(@blocks[root].first()) { continue }
+    if R.is_before(end, @first_key(root)) { continue }
     rival = leader else at
     (low, high) = @by_last_key(@trees[rival].root, root)
-    if low != high and @blocks[high].first().is_before(@nodes[low].last) { @split(low, high) }
+    if low != high and R.is_before(@first_key(high), @nodes[low].last) { @split(low, high) }
     leader = if low == root { at } else { rival }
   }
 
@@ -113,8 +113,8 @@ fn BlockHeap.link(edit self, a: NodeId, b: NodeId) -> NodeId {
 
     // The lower levels of a large heap are out of the cache, so the next two blocks load during a
     // split.
-    @blocks[left].prefetch()
-    @blocks[right].prefetch()
+    @prefetch(left)
+    @prefetch(right)
     next = @by_last_key(left, right)
     @nodes[parent].right = next.0
     @split(parent, child)
@@ -127,13 +127,22 @@ fn BlockHeap.link(edit self, a: NodeId, b: NodeId) -> NodeId {
 
 // Puts the node whose block ends earlier first, without a branch.
 inline fn BlockHeap.by_last_key(self, a: NodeId, b: NodeId) -> (NodeId, NodeId) {
-  difference = (a ^ b) & -Int(@nodes[b].last.is_before(@nodes[a].last))
+  difference = (a ^ b) & -Int(R.is_before(@nodes[b].last, @nodes[a].last))
   (a ^ difference, b ^ difference)
 }
 
 // `high` has to be the node that ends later. Its last key then stays the same, and no key of `low`
 // gets later, so both are still in order with their children.
-inline fn BlockHeap.split(edit self, low: NodeId, high: NodeId) {
-  @blocks.edit_two(low, high, (edit lower, edit upper) => split(edit lower, edit upper))
-  @nodes[low].last = @blocks[low].last()
+simd fn BlockHeap.split(edit self, low: NodeId, high: NodeId) {
+  @blocks.edit_two(low, high, (edit lower, edit upper) => network.split(edit lower, edit upper))
+  @nodes[low].last = last_key(@blocks[low])
+}
+
+inline fn BlockHeap.first_key(self, id: NodeId) -> R.Key { @blocks[id][0].key(0) }
+
+inline fn last_key<R: Row>(block: [R; block_rows]) -> R.Key { block[block_rows - 1].key(lanes - 1) }
+
+// Starts loading a block into the cache.
+inline fn BlockHeap.prefetch(self, id: NodeId) {
+  for i in 0..block_rows { @blocks[id].prefetch(i) }
 }

@@ -1,22 +1,25 @@
 import random
-import ./block { Key, block_size }
+import ./block { Block, Key, WideRow }
+import ./network { block_size }
 
 type Pair = (Int, Int)
 
-fn pairs_of(block: Block) -> List<Pair> {
-  List.filled_by(block_size, at => (block.priorities[at], block.tickets[at]))
+fn pairs_of(rows: [WideRow; block_rows]) -> List<Pair> {
+  List.filled_by(block_size, at => {
+    (rows[at / lanes].priorities[at % lanes], rows[at / lanes].tickets[at % lanes])
+  })
 }
 
 // Returns how many blocks a tree has.
-fn check_tree(heap: BlockHeap, id: NodeId, above: List<Pair>, rank: Int) -> Int {
+fn check_tree(heap: BlockHeap<WideRow>, id: NodeId, above: List<Pair>, rank: Int) -> Int {
   if id == no_node { return 0 }
   node = heap.nodes[id]
-  pairs = pairs_of(heap.blocks[id])
-  expect rank >= 0 and (above + pairs).is_sorted() and node.last == heap.blocks[id].last()
+  pairs = pairs_of(network.transposed(heap.blocks[id]))
+  expect rank >= 0 and (above + pairs).is_sorted() and node.last == last_key(heap.blocks[id])
   1 + [node.left, node.right].sum(child => check_tree(heap, child, pairs, rank - 1))
 }
 
-fn check_shape(heap: BlockHeap, key_count: Int) {
+fn check_shape(heap: BlockHeap<WideRow>, key_count: Int) {
   expect every at in 1..heap.trees.size { heap.trees[at - 1].rank > heap.trees[at].rank }
   linked = heap.trees.sum(tree => check_tree(heap, tree.root, [], tree.rank))
   var visited = 0
@@ -25,12 +28,12 @@ fn check_shape(heap: BlockHeap, key_count: Int) {
 }
 
 test "an empty heap has nothing to pop" {
-  var heap = BlockHeap.new()
+  var heap = BlockHeap<WideRow>.new()
   expect heap.pop() is none
 }
 
 test "each pop returns the first keys of a sorted list" (seed: u64, spread: u16) {
-  var rng = random.new(seed), heap = BlockHeap.new(), model = List<Pair>(), ticket = 0
+  var rng = random.new(seed), heap = BlockHeap<WideRow>.new(), model = List<Pair>(), ticket = 0
   for step in 0..90 {
     // The heap mostly grows in the first 40 steps, and then it mostly shrinks.
     if rng.chance(if step < 40 { 0.85 } else { 0.15 }) {
@@ -42,9 +45,8 @@ test "each pop returns the first keys of a sorted list" (seed: u64, spread: u16)
         ticket += 1
       }
 
-      block.sort()
-      heap.push(block)
-      model = (model + pairs_of(block)).sorted()
+      heap.push(block.rows())
+      model = (model + pairs_of(block.rows())).sorted()
     } else if heap.pop() is some(block) {
       expect pairs_of(block) == model[..block_size]
       model.remove_range(0, block_size)

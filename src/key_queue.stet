@@ -2,14 +2,15 @@
 //
 // Keys arrive in `buffer`, which joins the heap when it's full, and leave from `front`, which is
 // refilled from the heap when it's empty.
-import ./block { Block, Key, Position, block_size }
-import ./heap { BlockHeap }
+import ./block { Block, Key, Position }
+import ./key_heap { KeyHeap }
+import ./network { block_size }
 
 pub type KeyQueue {
   // The first keys of the whole queue, in reverse order, so that the next to leave is at the end.
   // It's only empty if the queue is.
   front: List<Key>,
-  heap: BlockHeap,
+  heap: KeyHeap,
   // Its first `buffered` keys are stray ones, in no order.
   buffer: Block,
   buffered: Position,
@@ -17,7 +18,7 @@ pub type KeyQueue {
 }
 
 pub fn KeyQueue.new() -> KeyQueue {
-  KeyQueue { front: [], heap: BlockHeap.new(), buffer: Block.new(), buffered: 0, size: 0 }
+  KeyQueue { front: [], heap: KeyHeap.new(), buffer: Block.new(), buffered: 0, size: 0 }
 }
 
 pub fn KeyQueue.first(self) -> Key? { try @front.last() }
@@ -84,7 +85,6 @@ inline fn KeyQueue.add_to_buffer(edit self, key: Key) {
 }
 
 fn KeyQueue.flush_buffer(edit self) {
-  @buffer.sort()
   @heap.push(@buffer)
   @buffered = 0
 }
@@ -92,7 +92,8 @@ fn KeyQueue.flush_buffer(edit self) {
 // The next keys to leave are the heap's first block, and any in the buffer that come before its
 // end.
 fn KeyQueue.refill_front(edit self, prefetch: fn(Int)) {
-  if @heap.pop() is some(root) {
+  var root = Block.new()
+  if @heap.pop(edit root) {
     for at in reverse 0..block_size { @front.push(root.key(at)) }
     for ticket in root.tickets { prefetch(ticket) }
   }
