@@ -25,12 +25,23 @@ pub type BlockHeap<R: Row> {
 
 pub fn BlockHeap.new() -> BlockHeap<R> { BlockHeap {} }
 
+pub fn BlockHeap.is_empty(self) -> Bool { @trees.is_empty() }
+
 // Visits all the blocks, in no particular order.
-pub fn BlockHeap.each_block(self, visit: fn([R; block_rows])) {
+pub inline fn BlockHeap.each_block(self, visit: fn([R; block_rows])) {
   var is_used = List.filled(@blocks.size, true)
   for id in @unused { is_used[id] = false }
   for id, block in @blocks {
     if is_used[id] { visit(block) }
+  }
+}
+
+// Changes how every key is written, which has to leave them in the same order. `change` is also
+// given the stale rows of unused blocks.
+pub inline fn BlockHeap.recode(edit self, change: fn(R) -> R) {
+  for id in 0..@blocks.size {
+    for i in 0..block_rows { @blocks[id][i] = change(@blocks[id][i]) }
+    @nodes[id].last = last_key(@blocks[id])
   }
 }
 

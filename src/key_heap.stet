@@ -1,27 +1,87 @@
 // The heap, as the rest of the queue sees it: blocks of keys go in, and sorted blocks come out.
+//
+// It packs its keys into one word each for as long as they fit, and otherwise holds them in full.
 import ./block { Block, WideRow }
 import ./heap { BlockHeap }
-import ./network { block_rows }
+import ./network { block_rows, lanes }
+import ./packing { Extent, PackedRow, Packing }
 
-pub type KeyHeap { heap: BlockHeap<WideRow> }
+// Only one of the two heaps has keys.
+pub type KeyHeap {
+  // This is none if the keys are in `wide`, or if there have been none yet.
+  packing: Packing? = none,
+  packed: BlockHeap<PackedRow> = BlockHeap.new(),
+  wide: BlockHeap<WideRow> = BlockHeap.new(),
+}
 
-pub fn KeyHeap.new() -> KeyHeap { KeyHeap { heap: BlockHeap.new() } }
+pub fn KeyHeap.new() -> KeyHeap { KeyHeap {} }
 
 // Adds a block of keys, which can be in any order.
-pub simd fn KeyHeap.push(edit self, block: Block) { @heap.push(block.rows()) }
+pub fn KeyHeap.push(edit self, block: Block) {
+  if @push_packed(block) { return }
+  if @wide.is_empty() { @make_fit(block) }
+  if not @push_packed(block) { @push_wide(block) }
+}
 
 // Moves the heap's first keys to `block`, in order, or returns false if it's empty.
-pub simd fn KeyHeap.pop(edit self, edit block: Block) -> Bool {
-  rows = @heap.pop() else return false
+pub fn KeyHeap.pop(edit self, edit block: Block) -> Bool {
+  if @packing is some(packing) { @pop_packed(packing, edit block) } else { @pop_wide(edit block) }
+}
+
+// Visits all the keys, a block at a time and in no particular order.
+pub simd fn KeyHeap.each_block(self, visit: fn(Block)) {
+  var block = Block.new()
+  if @packing is some(packing) {
+    @packed.each_block(rows => {
+      for i in 0..block_rows { block.set_row(i, packing.unpack(rows[i])) }
+      visit(block)
+    })
+  }
+
+  @wide.each_block(rows => {
+    for i in 0..block_rows { block.set_row(i, rows[i]) }
+    visit(block)
+  })
+}
+
+// Returns false if the keys don't fit.
+simd fn KeyHeap.push_packed(edit self, block: Block) -> Bool {
+  packing = @packing else return false
+  rows = block.rows()
+  if not packing.fits(rows) { return false }
+  var packed = [PackedRow { words: [0.0; lanes] }; block_rows]
+  for i in 0..block_rows { packed[i] = packing.pack(rows[i]) }
+  @packed.push(packed)
+  true
+}
+
+simd fn KeyHeap.push_wide(edit self, block: Block) { @wide.push(block.rows()) }
+
+simd fn KeyHeap.pop_packed(edit self, packing: Packing, edit block: Block) -> Bool {
+  rows = @packed.pop() else return false
+  for i in 0..block_rows { block.set_row(i, packing.unpack(rows[i])) }
+  true
+}
+
+simd fn KeyHeap.pop_wide(edit self, edit block: Block) -> Bool {
+  rows = @wide.pop() else return false
   for i in 0..block_rows { block.set_row(i, rows[i]) }
   true
 }
 
-// Visits all the keys, a block at a time and in no particular order.
-pub fn KeyHeap.each_block(self, visit: fn(Block)) {
-  var block = Block.new()
-  @heap.each_block(rows => {
-    for i in 0..block_rows { block.set_row(i, rows[i]) }
-    visit(block)
-  })
+// Finds a packing for the heap's keys and a new block's, or moves to wide keys if there is none.
+simd fn KeyHeap.make_fit(edit self, block: Block) {
+  var extent = Extent.new()
+  extent.add(block)
+  @each_block(held => extent.add(held))
+  packing = Packing.around(extent) else return @widen()
+  if @packing is some(previous) { @packed.recode(row => packing.pack(previous.unpack(row))) }
+  @packing = packing
+}
+
+fn KeyHeap.widen(edit self) {
+  if @packing is none { return }
+  var widened = KeyHeap.new()
+  @each_block(block => widened.push_wide(block))
+  self = widened
 }
