@@ -138,13 +138,14 @@ pub fn BlockQueue.pop_below(edit self, deadline: Int) -> List<Entry<T>> {
 
 // Cancels an entry and returns its value. If the entry has already left or been canceled, this
 // returns none and changes nothing.
-pub fn BlockQueue.cancel(edit self, handle: Handle) -> ignorable T? {
+pub inline fn BlockQueue.cancel(edit self, handle: Handle) -> ignorable T? {
   tested claim identical(result, (old self).get(handle))
   tested claim not @has(handle) and @differs_only_in(handle, old self)
   tested claim if result is not none { @is_gone(handle) }
 
-  value = try @values.remove(handle.ticket)
-  @drop_canceled()
+  // Neither test reads the entry's slot, so a run of cancels can wait for several slots at once.
+  value = @values.remove(handle.ticket)
+  if @keys.first()?.ticket == handle.ticket or @has_too_many_canceled() { @drop_canceled() }
   value
 }
 
@@ -179,7 +180,7 @@ fn BlockQueue.drop_canceled(edit self) {
 }
 
 fn BlockQueue.has_too_many_canceled(self) -> Bool {
-  100 * @canceled_count() > @max_canceled_percent * @keys.size
+  100 * @count() < (100 - @max_canceled_percent) * @keys.size
 }
 
 // The claims above are written in terms of these definitions, which are never compiled.

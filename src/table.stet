@@ -4,10 +4,11 @@
 // Tickets count up from 0, so one gives an entry's order of arrival, and is a handle that can't go
 // stale. The recent tickets have a slot each in a ring, which needn't store them. A value that's
 // still waiting when its slot is needed again moves to a Map, and the ring grows to keep that rare.
+import ./bits { Bits, word_size }
 
-// The ring grows, and frees its oldest slots, by this share of its size at a time.
+// The ring grows, and frees its oldest slots, by this share of its size at a time. A step is a
+// whole number of the words in `held`.
 const steps_in_ring = 16
-const least_step = 8
 
 // Moving a value to the Map costs far more than storing it did, so a step's slots are only freed if
 // at most one in this many has a value.
@@ -19,6 +20,9 @@ const most_slots_per_value = 3
 pub type Table<T: Owned> {
   // The ring, which has a slot for each ticket in `first_ticket..next_ticket`.
   slots: List<T?>,
+  // The ring's tickets that have a value, less `first_ticket`. This is small enough to stay in the
+  // cache, so a ticket that has none is turned away without a wait for its slot.
+  held: Bits,
   first_ticket: Int,
   pub readonly next_ticket: Int,
   // The ticket of slot 0. Earlier ones are from the last lap, and are at the end of the ring.
@@ -29,6 +33,10 @@ pub type Table<T: Owned> {
 }
   claim 0 <= @first_ticket <= @next_ticket <= @first_ticket + @slots.size
   claim 0 <= @lap_start <= @next_ticket <= @lap_start + @slots.size
+  claim every number: Int {
+    if @held.has(number) { number < @next_ticket - @first_ticket }
+  }
+
   claim every ticket: Int {
     if @stragglers.has(ticket) { 0 <= ticket < @first_ticket }
   }
@@ -39,7 +47,15 @@ pub spec fn Table.is_spent(self, ticket: Int) -> Bool { ticket < @next_ticket an
 pub fn Table.new() -> Table<T> {
   tested claim every ticket: Int { not result.has(ticket) }
 
-  Table { slots: [], first_ticket: 0, next_ticket: 0, lap_start: 0, stragglers: Map(), size: 0 }
+  Table {
+    slots: [],
+    held: Bits.new(),
+    first_ticket: 0,
+    next_ticket: 0,
+    lap_start: 0,
+    stragglers: Map(),
+    size: 0,
+  }
 }
 
 // Stores a value, and returns a ticket that's higher than any before it.
@@ -54,6 +70,7 @@ pub inline fn Table.insert(edit self, take value: T) -> Int {
   ticket = @next_ticket
   if ticket - @lap_start == @slots.size { @lap_start = ticket }
   @slots[ticket - @lap_start] = value
+  @held.add(ticket - @first_ticket)
   @next_ticket += 1
   @size += 1
   ticket
@@ -61,10 +78,14 @@ pub inline fn Table.insert(edit self, take value: T) -> Int {
 
 pub inline fn Table.get(self, ticket: Int) -> read T? {
   if ticket < @first_ticket { return @stragglers.get(ticket) }
-  if ticket < @next_ticket and @slots[@slot_of(ticket)] is some(value) { value } else { none }
+  if not @held.has(ticket - @first_ticket) { return none }
+  if @slots[@slot_of(ticket)] is some(value) { value } else { none }
 }
 
-pub inline fn Table.has(self, ticket: Int) -> Bool { @get(ticket) is not none }
+pub inline fn Table.has(self, ticket: Int) -> Bool {
+  if ticket < @first_ticket { return @stragglers.has(ticket) }
+  @held.has(ticket - @first_ticket)
+}
 
 pub inline fn Table.remove(edit self, ticket: Int) -> T? {
   tested claim identical(result, (old self).get(ticket)) and not @has(ticket)
@@ -75,14 +96,21 @@ pub inline fn Table.remove(edit self, ticket: Int) -> T? {
   tested claim @next_ticket == old @next_ticket
 
   if ticket < @first_ticket { return @remove_straggler(ticket) }
-  if ticket >= @next_ticket { return none }
-  value = try @slots[@slot_of(ticket)].take()
+  if not @held.remove(ticket - @first_ticket) { return none }
   @size -= 1
-  value
+  @slots[@slot_of(ticket)].take()
 }
 
-// Starts loading a ticket's slot into the cache.
-pub inline fn Table.prefetch(self, ticket: Int) { @slots.prefetch(@slot_of(ticket)) }
+// Starts loading a ticket's value into the cache, if it has one in the ring.
+pub inline fn Table.prefetch(self, ticket: Int) {
+  if ticket < @first_ticket { return }
+
+  // Asking for slot 0 again is cheaper than a branch. A slot can lie across two cache lines, so
+  // this also asks for the start of the next one.
+  wanted = @slot_of(ticket) & -Int(@held.has(ticket - @first_ticket))
+  @slots.prefetch(wanted)
+  @slots.prefetch(wanted + 1)
+}
 
 fn Table.remove_straggler(edit self, ticket: Int) -> T? {
   value = try @stragglers.swap_remove(ticket)
@@ -100,36 +128,37 @@ inline fn Table.slot_of(self, ticket: Int) -> Int {
 inline fn Table.room(self) -> Int { @slots.size - (@next_ticket - @first_ticket) }
 
 fn Table.make_room(edit self, count: Size) {
-  step = max(@slots.size / steps_in_ring, least_step)
+  step_words = @slots.size / (steps_in_ring * word_size) + 1
   while @room() < count {
     decreases count - @room()
 
-    oldest = min(step, @next_ticket - @first_ticket)
-    is_roomy = @slots.size >= most_slots_per_value * (@size + count)
-    if oldest > 0 and (is_roomy or @are_oldest_nearly_empty(oldest)) {
-      @free_oldest(oldest)
+    oldest_words = min(step_words, (@next_ticket - @first_ticket) / word_size)
+    if oldest_words > 0 and @should_free(oldest_words, count) {
+      @free_oldest(oldest_words)
     } else {
-      @grow(max(step, count - @room()))
+      @grow(max(step_words * word_size, count - @room()))
     }
   }
 }
 
-fn Table.are_oldest_nearly_empty(self, count: Size) -> Bool {
-  var held = 0
-  for ticket in @first_ticket..@first_ticket + count {
-    held += Int(@slots[@slot_of(ticket)] is not none)
-    if held > count / slots_per_straggler { return false }
-  }
-
-  true
+fn Table.should_free(self, words: Size, coming: Size) -> Bool {
+  @slots.size >= most_slots_per_value * (@size + coming)
+    or @held.first_words(words).sum(word => word.count_ones()) * slots_per_straggler
+      <= words * word_size
 }
 
-fn Table.free_oldest(edit self, count: Size) {
-  for ticket in @first_ticket..@first_ticket + count {
-    if @slots[@slot_of(ticket)].take() is some(value) { @stragglers[ticket] = value }
+fn Table.free_oldest(edit self, words: Size) {
+  for at, word in @held.first_words(words) {
+    if word == 0 { continue }
+    first = @first_ticket + at * word_size
+    for k in 0..word_size {
+      if ((word >> k) & 1) == 0 { continue }
+      if @slots[@slot_of(first + k)].take() is some(value) { @stragglers[first + k] = value }
+    }
   }
 
-  @first_ticket += count
+  @held.shift_down(words)
+  @first_ticket += words * word_size
 }
 
 // Adds empty slots after the newest ticket's, which moves those from the last lap up.
@@ -139,4 +168,5 @@ fn Table.grow(edit self, count: Size) {
   end = @slots.size
   for _ in 0..count { @slots.push(none) }
   for at in reverse end - (@lap_start - @first_ticket)..end { @slots.swap(at, at + count) }
+  @held.reserve(@slots.size)
 }

@@ -32,11 +32,11 @@ test "a steady turnover needs no more memory, even beside a value that stays" {
   var table = Table<Int>.new()
   stays = table.insert(-1)
   for n in 0..1000 { expect table.remove(table.insert(n)) == n }
-  expect table.slots.size <= 16 and table.get(stays) == -1
+  expect table.slots.size <= 2 * word_size and table.get(stays) == -1
 }
 
 test "values keep their tickets when the ring grows partway through a lap" {
-  for turnover in 0..100 {
+  for turnover in 0..300 by 7 {
     var table = Table<Int>.new()
     for n in 0..turnover + 20 {
       expect table.insert(n) == n

@@ -1,0 +1,23 @@
+type Step = add(u8) | remove(u8) | shift_down(u8)
+type Steps = List<Step> where it.size <= 40
+
+test "it behaves like a Set" (steps: Steps) {
+  var bits = Bits.new(), model = Set<Int>()
+  bits.reserve(256)
+  for step in steps {
+    match step {
+      :add(number) => {
+        bits.add(number)
+        model.add(number)
+      }
+      :remove(number) => expect bits.remove(number) == model.swap_remove(number)
+      :shift_down(pick) => {
+        words = Int(pick) % 3
+        bits.shift_down(words)
+        model = Set.of(model.map(n => n - words * word_size).filter(n => n >= 0))
+      }
+    }
+  }
+
+  for number in -70..330 { expect bits.has(number) == model.has(number) }
+}
