@@ -27,6 +27,20 @@ pub inline fn Block.set(edit self, at: Position, key: Key) {
   @tickets[at] = key.ticket
 }
 
+pub inline fn Block.last(self) -> Key { @key(block_size - 1) }
+
+// Puts a block's keys in order.
+pub simd fn Block.sort(edit self) { @set_rows(network.transposed(network.sorted(@rows()))) }
+
+// Takes two sorted blocks, and leaves the lower half of their keys here and the upper half in
+// `high`, both sorted.
+pub simd fn Block.split_with(edit self, edit high: Block) {
+  var lower = network.transposed(@rows()), upper = network.transposed(high.rows())
+  network.split(edit lower, edit upper)
+  @set_rows(network.transposed(lower))
+  high.set_rows(network.transposed(upper))
+}
+
 // Returns the keys in the form that the networks work on, with the first eight in row 0.
 pub inline fn Block.rows(self) -> [WideRow; block_rows] {
   var rows = [WideRow { priorities: [0; lanes], tickets: [0; lanes] }; block_rows]
@@ -36,6 +50,10 @@ pub inline fn Block.rows(self) -> [WideRow; block_rows] {
   }
 
   rows
+}
+
+pub inline fn Block.set_rows(edit self, rows: [WideRow; block_rows]) {
+  for i in 0..block_rows { @set_row(i, rows[i]) }
 }
 
 pub inline fn Block.set_row(edit self, number: Int, row: WideRow) {

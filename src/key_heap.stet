@@ -23,9 +23,13 @@ pub fn KeyHeap.push(edit self, block: Block) {
   if not @push_packed(block) { @push_wide(block) }
 }
 
-// Moves the heap's first keys to `block`, in order, or returns false if it's empty.
-pub fn KeyHeap.pop(edit self, edit block: Block) -> Bool {
+// Moves the heap's first keys to `block`, in order, or returns false if it's empty. `prefetch` is
+// given each of their tickets.
+pub fn KeyHeap.pop(edit self, edit block: Block, prefetch: fn(Int)) -> Bool {
+  if @packed.is_empty() and @wide.is_empty() { return false }
   if @packing is some(packing) { @pop_packed(packing, edit block) } else { @pop_wide(edit block) }
+  for ticket in block.tickets { prefetch(ticket) }
+  true
 }
 
 // Visits all the keys, a block at a time and in no particular order.
@@ -39,7 +43,7 @@ pub simd fn KeyHeap.each_block(self, visit: fn(Block)) {
   }
 
   @wide.each_block(rows => {
-    for i in 0..block_rows { block.set_row(i, rows[i]) }
+    block.set_rows(rows)
     visit(block)
   })
 }
@@ -57,16 +61,14 @@ simd fn KeyHeap.push_packed(edit self, block: Block) -> Bool {
 
 simd fn KeyHeap.push_wide(edit self, block: Block) { @wide.push(block.rows()) }
 
-simd fn KeyHeap.pop_packed(edit self, packing: Packing, edit block: Block) -> Bool {
-  rows = @packed.pop() else return false
+simd fn KeyHeap.pop_packed(edit self, packing: Packing, edit block: Block) {
+  rows = @packed.pop() else return
   for i in 0..block_rows { block.set_row(i, packing.unpack(rows[i])) }
-  true
 }
 
-simd fn KeyHeap.pop_wide(edit self, edit block: Block) -> Bool {
-  rows = @wide.pop() else return false
-  for i in 0..block_rows { block.set_row(i, rows[i]) }
-  true
+simd fn KeyHeap.pop_wide(edit self, edit block: Block) {
+  rows = @wide.pop() else return
+  block.set_rows(rows)
 }
 
 // Finds a packing for the heap's keys and a new block's, or moves to wide keys if there is none.

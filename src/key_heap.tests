@@ -24,7 +24,7 @@ fn push_block(
 
 fn check_pop(edit heap: KeyHeap, edit model: List<Pair>) {
   var block = Block.new()
-  expect heap.pop(edit block) == not model.is_empty()
+  expect heap.pop(edit block, _ => {}) == not model.is_empty()
   if model.is_empty() { return }
   model.sort()
   expect List.filled_by(block_size, at => (block.priorities[at], block.tickets[at]))

@@ -6,77 +6,92 @@ import ./block { Block, Key, Position }
 import ./key_heap { KeyHeap }
 import ./network { block_size }
 
+// These fill up a block that's being sorted. No real key has their tickets.
+const earliest_filler = Key { priority: Int.min_value(), ticket: -1 }
+const latest_filler = Key { priority: Int.max_value(), ticket: Int.max_value() }
+
+type Start = Int where 0 <= it <= block_size
+
 pub type KeyQueue {
-  // The first keys of the whole queue, in reverse order, so that the next to leave is at the end.
-  // It's only empty if the queue is.
-  front: List<Key>,
-  heap: KeyHeap,
+  // From `start` to its end, the first keys of the whole queue, in order. There's at least one
+  // unless the queue is empty.
+  front: Block = Block.new(),
+  start: Start = block_size,
+  heap: KeyHeap = KeyHeap.new(),
   // Its first `buffered` keys are stray ones, in no order.
-  buffer: Block,
-  buffered: Position,
-  pub readonly size: Size,
+  buffer: Block = Block.new(),
+  buffered: Position = 0,
+  pub readonly size: Size = 0,
 }
 
-pub fn KeyQueue.new() -> KeyQueue {
-  KeyQueue { front: [], heap: KeyHeap.new(), buffer: Block.new(), buffered: 0, size: 0 }
-}
+pub fn KeyQueue.new() -> KeyQueue { KeyQueue {} }
 
-pub fn KeyQueue.first(self) -> Key? { try @front.last() }
+pub inline fn KeyQueue.first(self) -> Key? {
+  if @start < block_size { @front.key(@start) } else { none }
+}
 
 pub inline fn KeyQueue.push(edit self, key: Key) {
-  is_all_in_front = @size == @front.size
+  if @is_all_in_front() or key.is_before(@front.last()) {
+    @add_to_front(key)
+  } else {
+    @add_to_buffer(key)
+  }
+
   @size += 1
-  if is_all_in_front or key.is_before(@front[0]) { @add_to_front(key) } else { @add_to_buffer(key) }
 }
 
 // Removes the first key, if there is one. `prefetch` is given the tickets that will leave soon.
-pub fn KeyQueue.remove_first(edit self, prefetch: fn(Int)) {
+pub inline fn KeyQueue.remove_first(edit self, prefetch: fn(Int)) {
   tested claim if (old self).first() is not none { @size == old @size - 1 }
 
-  if @front.pop() is none { return }
+  if @start == block_size { return }
+  @start += 1
   @size -= 1
-  if @front.is_empty() { @refill_front(prefetch) }
+  if @start == block_size and @size > 0 { @refill_front(prefetch) }
 }
 
 // Rebuilds the queue with just the keys that pass a test, and frees the room that the others took.
 pub fn KeyQueue.retain(edit self, keep: fn(Key) -> Bool) {
   var kept = KeyQueue.new()
-  for key in reverse @front {
-    if keep(key) { kept.push(key) }
-  }
-
-  @heap.each_block(block => kept.push_some(block, block_size, keep))
-  kept.push_some(@buffer, @buffered, keep)
+  kept.push_some(@front, @start, block_size, keep)
+  @heap.each_block(block => kept.push_some(block, 0, block_size, keep))
+  kept.push_some(@buffer, 0, @buffered, keep)
   self = kept
 }
 
-// Adds those of a block's first `count` keys that pass a test.
-fn KeyQueue.push_some(edit self, block: Block, count: Size, keep: fn(Key) -> Bool) {
-  for at in 0..count {
+// Adds those of a block's keys in `from..to` that pass a test.
+fn KeyQueue.push_some(edit self, block: Block, from: Size, to: Size, keep: fn(Key) -> Bool) {
+  for at in from..to {
     if keep(block.key(at)) { @push(block.key(at)) }
   }
 }
 
-fn KeyQueue.add_to_front(edit self, key: Key) {
-  var at = @front.size
-  @front.push(key)
-  while at > 0 and @front[at - 1].is_before(key) {
-    decreases at
+inline fn KeyQueue.is_all_in_front(self) -> Bool { @size == block_size - @start }
 
-    @front[at] = @front[at - 1]
-    at -= 1
+fn KeyQueue.add_to_front(edit self, key: Key) {
+  if @start == 0 {
+    @spill_front()
+    if @front.last().is_before(key) { return @add_to_buffer(key) }
   }
 
-  @front[at] = key
-  if @front.size == 2 * block_size { @spill_front() }
+  @start -= 1
+  var at = @start
+  while at < block_size - 1 and @front.key(at + 1).is_before(key) {
+    decreases block_size - at
+
+    @front.set(at, @front.key(at + 1))
+    at += 1
+  }
+
+  @front.set(at, key)
 }
 
-// Moves the later half of the front to the heap, so that inserting into it stays cheap.
+// Makes room in a full front, by moving its later half to the buffer.
 fn KeyQueue.spill_front(edit self) {
-  var block = Block.new()
-  for at in 0..block_size { block.set(at, @front[block_size - 1 - at]) }
-  @front.remove_range(0, block_size)
-  @heap.push(block)
+  half = block_size / 2
+  for at in half..block_size { @add_to_buffer(@front.key(at)) }
+  for at in 0..half { @front.set(half + at, @front.key(at)) }
+  @start = half
 }
 
 inline fn KeyQueue.add_to_buffer(edit self, key: Key) {
@@ -89,22 +104,31 @@ fn KeyQueue.flush_buffer(edit self) {
   @buffered = 0
 }
 
-// The next keys to leave are the heap's first block, and any in the buffer that come before its
-// end.
-fn KeyQueue.refill_front(edit self, prefetch: fn(Int)) {
-  var root = Block.new()
-  if @heap.pop(edit root) {
-    for at in reverse 0..block_size { @front.push(root.key(at)) }
-    for ticket in root.tickets { prefetch(ticket) }
+// The next keys to leave are the lower half of the heap's first block and the buffer.
+simd fn KeyQueue.refill_front(edit self, prefetch: fn(Int)) {
+  if not @heap.pop(edit @front, prefetch) { return @move_buffer_to_front() }
+  @start = 0
+
+  // In a large queue, the whole buffer nearly always comes later.
+  last = @front.last()
+  var earlier = 0
+  for at in 0..block_size {
+    earlier += Int((at < @buffered) & @buffer.key(at).is_before(last))
   }
 
-  // The buffer has less than a block, so this can't make the front spill.
-  end = @front.first()
-  for at in reverse 0..@buffered {
-    key = @buffer.key(at)
-    if end is some(last) and last.is_before(key) { continue }
-    @buffered -= 1
-    @buffer.set(at, @buffer.key(@buffered))
-    @add_to_front(key)
-  }
+  if earlier == 0 { return }
+  @sort_buffer(latest_filler)
+  @front.split_with(edit @buffer)
+}
+
+fn KeyQueue.move_buffer_to_front(edit self) {
+  @sort_buffer(earliest_filler)
+  @front = @buffer
+  @start = block_size - @buffered
+  @buffered = 0
+}
+
+fn KeyQueue.sort_buffer(edit self, filler: Key) {
+  for at in @buffered..block_size { @buffer.set(at, filler) }
+  @buffer.sort()
 }

@@ -3,7 +3,7 @@ import random
 type Pair = (Int, Int)
 
 // Each of these sends keys down a different path: to the buffer, to the front, or to both.
-type Pattern = scattered | rising | falling | equal | latest_possible
+type Pattern = scattered | rising | falling | equal | earliest_possible | latest_possible
 
 fn priority_for(pattern: Pattern, ticket: Int, edit rng: random.Rng) -> Int {
   match pattern {
@@ -11,6 +11,7 @@ fn priority_for(pattern: Pattern, ticket: Int, edit rng: random.Rng) -> Int {
     :rising => ticket
     :falling => -ticket
     :equal => 0
+    :earliest_possible => Int.min_value()
     :latest_possible => Int.max_value()
   }
 }
@@ -48,10 +49,11 @@ test "keys leave in the order of a sorted list" (steps: Steps, seed: u64) {
   expect queue.first() is none
 }
 
-test "the front stays short when every key is the most urgent so far" {
+test "keys stay in order when every one is the most urgent so far" {
   var queue = KeyQueue.new()
-  for ticket in 0..1000 {
-    queue.push(Key { priority: -ticket, ticket })
-    expect queue.front.size < 2 * block_size
+  for ticket in 0..1000 { queue.push(Key { priority: -ticket, ticket }) }
+  for ticket in reverse 0..1000 {
+    expect queue.first() == Key { priority: -ticket, ticket }
+    queue.remove_first(_ => {})
   }
 }
