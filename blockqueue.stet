@@ -69,9 +69,10 @@ pub fn BlockQueue.push(edit self, priority: Int, take value: T) -> ignorable Han
 
 // Adds several entries, which arrive in the order of the list, and returns a handle for each.
 pub fn BlockQueue.push_all(edit self, take entries: List<Entry<T>>) -> ignorable List<Handle> {
-  var handles = List<Handle>()
-  handles.reserve(entries.size)
-  for entry in take entries { handles.push(@push(entry.priority, take entry.value)) }
+  first = @values.next_ticket
+  handles = List.filled_by(entries.size, at => Handle { ticket: first + at })
+  @keys.push_all(entries.size, first, at => entries[at].priority)
+  @values.insert_all(entries, (take entry) => take entry.value)
   handles
 }
 

@@ -15,6 +15,17 @@ pub inline fn Bits.has(self, number: Int) -> Bool {
 
 pub inline fn Bits.add(edit self, number: Int) { @words[number >> 6] |= u64(1) << (number & 63) }
 
+// Adds `count` numbers in a row.
+pub fn Bits.add_range(edit self, first: Size, count: Size) {
+  if count == 0 { return }
+  last = first + count - 1
+  for at in (first >> 6)..=(last >> 6) {
+    from_first = if at == first >> 6 { u64.max_value() <<% (first & 63) } else { u64.max_value() }
+    to_last = if at == last >> 6 { u64.max_value() >> (63 - (last & 63)) } else { u64.max_value() }
+    @words[at] |= from_first & to_last
+  }
+}
+
 // Removes a number, and returns whether it was there.
 pub inline fn Bits.remove(edit self, number: Int) -> Bool {
   edit word = @words.get(number >> 6) else return false

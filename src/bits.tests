@@ -1,4 +1,4 @@
-type Step = add(u8) | remove(u8) | shift_down(u8)
+type Step = add(u8) | add_range(u8, u8) | remove(u8) | shift_down(u8)
 type Steps = List<Step> where it.size <= 40
 
 test "it behaves like a Set" (steps: Steps) {
@@ -9,6 +9,10 @@ test "it behaves like a Set" (steps: Steps) {
       :add(number) => {
         bits.add(number)
         model.add(number)
+      }
+      :add_range(a, b) => {
+        bits.add_range(min(a, b), max(a, b) - min(a, b))
+        for number in min(a, b)..max(a, b) { model.add(number) }
       }
       :remove(number) => expect bits.remove(number) == model.swap_remove(number)
       :shift_down(pick) => {

@@ -40,6 +40,41 @@ pub inline fn KeyQueue.push(edit self, key: Key) {
   @size += 1
 }
 
+// Adds `count` keys whose tickets count up from `first_ticket`, which is higher than any so far.
+pub simd fn KeyQueue.push_all(
+  edit self,
+  count: Size,
+  first_ticket: Int,
+  priority_at: fn(Size) -> Int,
+) {
+  var done = 0
+  while done < count {
+    decreases count - done
+
+    // The keys are copied to the buffer first, and only count as there if they all belong there.
+    run = min(count - done, block_size - @buffered)
+    edit priorities = @buffer.priorities[@buffered..@buffered + run]
+    var least = Int.max_value()
+    for k, edit priority in priorities {
+      priority = priority_at(done + k)
+      least = min(least, priority)
+    }
+
+    if @is_all_in_front() or least < @front.last().priority {
+      for at in done..done + run {
+        @push(Key { priority: priority_at(at), ticket: first_ticket + at })
+      }
+    } else {
+      first = first_ticket + done
+      for k, edit ticket in @buffer.tickets[@buffered..@buffered + run] { ticket = first + k }
+      @size += run
+      if @buffered + run < block_size { @buffered += run } else { @flush_buffer() }
+    }
+
+    done += run
+  }
+}
+
 // Removes the first key, if there is one. `prefetch` is given the tickets that will leave soon.
 pub inline fn KeyQueue.remove_first(edit self, prefetch: fn(Int)) {
   tested claim if (old self).first() is not none { @size == old @size - 1 }

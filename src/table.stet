@@ -76,6 +76,27 @@ pub inline fn Table.insert(edit self, take value: T) -> Int {
   ticket
 }
 
+// Stores the value of each item, under consecutive tickets from `next_ticket`.
+pub inline fn Table.insert_all<T: Owned, Item: Owned>(
+  edit self,
+  take items: List<Item>,
+  value_of: fn(take Item) -> T,
+) {
+  count = items.size
+  if @room() < count { @make_room(count) }
+  first = @next_ticket - @lap_start
+  if first + count > @slots.size {
+    for item in take items { _ = @insert(value_of(item)) }
+    return
+  }
+
+  edit slots = @slots[first..first + count]
+  for at, item in take items { slots[at] = value_of(item) }
+  @held.add_range(@next_ticket - @first_ticket, count)
+  @next_ticket += count
+  @size += count
+}
+
 pub inline fn Table.get(self, ticket: Int) -> read T? {
   if ticket < @first_ticket { return @stragglers.get(ticket) }
   if not @held.has(ticket - @first_ticket) { return none }
