@@ -99,7 +99,7 @@ pub fn BlockQueue.pop(edit self) -> Entry<T>? {
 
   key = try @keys.first()
   value = @values.remove(key.ticket) else panic("the first key has no value")
-  @remove_first_key()
+  @remove_keys(1)
   @drop_canceled()
   Entry { priority: key.priority, value }
 }
@@ -112,12 +112,7 @@ pub fn BlockQueue.pop_batch(edit self, count: Size) -> List<Entry<T>> {
 
   var batch = List<Entry<T>>()
   batch.reserve(min(count, @count()))
-  while batch.size < count and @pop() is some(entry) {
-    invariant @is_part_of(old self)
-
-    batch.push(entry)
-  }
-
+  @pop_while(count, _ => true, edit batch)
   batch
 }
 
@@ -126,14 +121,7 @@ pub fn BlockQueue.pop_below(edit self, deadline: Int) -> List<Entry<T>> {
   tested claim every entry in result { entry.priority < deadline and (old self).holds(entry.value) }
 
   var batch = List<Entry<T>>()
-  while @keys.first() is some(key) and key.priority < deadline and @pop() is some(entry) {
-    decreases @values.size
-    invariant @is_part_of(old self)
-    invariant every taken in batch { taken.priority < deadline and (old self).holds(taken.value) }
-
-    batch.push(entry)
-  }
-
+  @pop_while(@count(), priority => priority < deadline, edit batch)
   batch
 }
 
@@ -158,11 +146,44 @@ pub fn BlockQueue.compact(edit self) {
   if @canceled_count() > 0 { @keys.retain(key => @values.has(key.ticket)) }
 }
 
-// Values are scattered through the table, so each is fetched some time before its turn.
-fn BlockQueue.remove_first_key(edit self) {
-  tested claim if (old @keys).first() is not none { @keys.size == old @keys.size - 1 }
+// Moves entries to `batch` while they're due, until it has `most`. The result is the same as from
+// one pop after another, but the keys are taken a run at a time.
+fn BlockQueue.pop_while(
+  edit self,
+  most: Size,
+  is_due: fn(Int) -> Bool,
+  edit batch: List<Entry<T>>,
+) {
+  while batch.size < most and @keys.first() is some(first) and is_due(first.priority) {
+    decreases @keys.size
 
-  @keys.remove_first(ticket => @values.prefetch(ticket))
+    // A rebuild has to come after the very entry that calls for it, or `canceled_count` would
+    // depend on how entries were taken.
+    var run = min(@keys.ready_count(), most - batch.size)
+    if @has_too_many_canceled(after_taking: run) { run = 1 }
+
+    batch.reserve(run)
+    var taken = 0
+    while taken < run {
+      key = @keys.ready_key(taken)
+      if not is_due(key.priority) { break }
+      if @values.remove(key.ticket) is some(value) {
+        batch.push(Entry { priority: key.priority, value })
+      }
+
+      taken += 1
+    }
+
+    @remove_keys(taken)
+    @drop_canceled()
+  }
+}
+
+// Values are scattered through the table, so each is fetched some time before its turn.
+inline fn BlockQueue.remove_keys(edit self, count: Size) {
+  tested claim @keys.size == old @keys.size - count
+
+  @keys.remove_ready(count, ticket => @values.prefetch(ticket))
 }
 
 // This follows a pop as well as a cancel, since taking a waiting entry also raises the share of the
@@ -174,14 +195,14 @@ fn BlockQueue.drop_canceled(edit self) {
   while @keys.first() is some(key) and not @values.has(key.ticket) {
     decreases @keys.size
 
-    @remove_first_key()
+    @remove_keys(1)
   }
 
   if @has_too_many_canceled() { @compact() }
 }
 
-fn BlockQueue.has_too_many_canceled(self) -> Bool {
-  100 * @count() < (100 - @max_canceled_percent) * @keys.size
+inline fn BlockQueue.has_too_many_canceled(self, after_taking: Size = 0) -> Bool {
+  100 * (@count() - after_taking) < (100 - @max_canceled_percent) * (@keys.size - after_taking)
 }
 
 // The claims above are written in terms of these definitions, which are never compiled.
@@ -196,14 +217,6 @@ pub spec fn BlockQueue.holds(self, value: T) -> Bool {
 
 pub spec fn BlockQueue.differs_only_in(self, handle: Handle, before: BlockQueue<T>) -> Bool {
   every other: Handle { other == handle or identical(@get(other), before.get(other)) }
-}
-
-// Whether every entry that's waiting was also waiting before, and those that were gone still are.
-spec fn BlockQueue.is_part_of(self, before: BlockQueue<T>) -> Bool {
-  every handle: Handle {
-    (not @has(handle) or identical(@get(handle), before.get(handle)))
-      and (not before.is_gone(handle) or @is_gone(handle))
-  }
 }
 
 pub spec fn BlockQueue.first_handle(self) -> Handle? {

@@ -75,13 +75,20 @@ pub simd fn KeyQueue.push_all(
   }
 }
 
-// Removes the first key, if there is one. `prefetch` is given the tickets that will leave soon.
-pub inline fn KeyQueue.remove_first(edit self, prefetch: fn(Int)) {
-  tested claim if (old self).first() is not none { @size == old @size - 1 }
+// Returns how many of the first keys are in order and ready to leave, which is 0 only if the queue
+// is empty.
+pub inline fn KeyQueue.ready_count(self) -> Size { block_size - @start }
 
-  if @start == block_size { return }
-  @start += 1
-  @size -= 1
+pub inline fn KeyQueue.ready_key(self, at: Size) -> Key { @front.key(@start + at) }
+
+// Removes the first `count` keys. `prefetch` is given the tickets that will leave soon.
+pub inline fn KeyQueue.remove_ready(edit self, count: Size, prefetch: fn(Int)) {
+  require count <= @ready_count()
+
+  tested claim @size == old @size - count
+
+  @start += count
+  @size -= count
   if @start == block_size and @size > 0 { @refill_front(prefetch) }
 }
 
@@ -101,7 +108,7 @@ fn KeyQueue.push_some(edit self, block: Block, from: Size, to: Size, keep: fn(Ke
   }
 }
 
-inline fn KeyQueue.is_all_in_front(self) -> Bool { @size == block_size - @start }
+inline fn KeyQueue.is_all_in_front(self) -> Bool { @size == @ready_count() }
 
 fn KeyQueue.add_to_front(edit self, key: Key) {
   if @start == 0 {

@@ -22,7 +22,7 @@ type Steps = List<Step> where it.size <= 24
 // The model is sorted backward, so that its first key is at the end.
 fn check_removal(edit queue: KeyQueue, edit model: List<Pair>) {
   expect queue.first().map(key => (key.priority, key.ticket)) == model.pop()
-  queue.remove_first(_ => {})
+  queue.remove_ready(min(queue.size, 1), _ => {})
   expect queue.size == model.size
 }
 
@@ -54,6 +54,6 @@ test "keys stay in order when every one is the most urgent so far" {
   for ticket in 0..1000 { queue.push(Key { priority: -ticket, ticket }) }
   for ticket in reverse 0..1000 {
     expect queue.first() == Key { priority: -ticket, ticket }
-    queue.remove_first(_ => {})
+    queue.remove_ready(1, _ => {})
   }
 }
