@@ -12,8 +12,13 @@ const no_node = -1
 // The block's last key is repeated here, so that a path can be followed before its blocks load.
 data Node<K: Plain> { last: K, left: NodeId = no_node, right: NodeId = no_node }
 
-// A tree of rank r was made from 2^r blocks, and no path down it has more than r steps.
+// A tree of rank r was made from 2^r blocks, and a link in it takes at most r splits.
 data Tree { root: NodeId, rank: Int }
+
+// A large tree is slow to take keys from, since each block that leaves needs a whole path of others
+// from memory. So if about as many keys are leaving as arriving, a tree of this rank is sorted
+// into a chain while it's still in the cache. Its keys would have needed those splits anyway.
+const chain_rank = 8
 
 pub type BlockHeap<R: Row> {
   blocks: List<[R; block_rows]> = [],
@@ -21,6 +26,8 @@ pub type BlockHeap<R: Row> {
   unused: List<NodeId> = [],
   // From the highest rank to the lowest.
   trees: List<Tree> = [],
+  // How many blocks have left since a tree last reached `chain_rank`.
+  recent_pops: Int = 0,
 }
 
 pub fn BlockHeap.new() -> BlockHeap<R> { BlockHeap {} }
@@ -47,12 +54,20 @@ pub inline fn BlockHeap.recode(edit self, change: fn(R) -> R) {
 
 // Adds a block of keys, which can be in any order.
 pub inline fn BlockHeap.push(edit self, block: [R; block_rows]) {
-  var tree = Tree { root: @add_node(network.sorted(block)), rank: 0 }
+  @add_tree(@add_node(network.sorted(block)))
+}
+
+fn BlockHeap.add_tree(edit self, leaf: NodeId) {
+  var tree = Tree { root: leaf, rank: 0 }
   while @trees.last() is some(other) and other.rank == tree.rank {
     decreases @trees.size
 
     tree = Tree { root: @link(other.root, tree.root), rank: tree.rank + 1 }
     @trees.pop()
+    if tree.rank == chain_rank {
+      if 2 * @recent_pops >= 1 << chain_rank { @make_chain(tree.root) }
+      @recent_pops = 0
+    }
   }
 
   @trees.push(tree)
@@ -66,6 +81,7 @@ pub inline fn BlockHeap.pop(edit self) -> [R; block_rows]? {
   rest = @link(@nodes[root].left, @nodes[root].right)
   if rest == no_node { @trees.remove(at) } else { @trees[at].root = rest }
   @unused.push(root)
+  @recent_pops += 1
   network.transposed(@blocks[root])
 }
 
@@ -105,6 +121,18 @@ fn BlockHeap.gather_first_keys(edit self) -> Size {
   leader else panic("the root that ends first was passed over")
 }
 
+// Sorts a tree's keys, which leaves each node with at most one child.
+fn BlockHeap.make_chain(edit self, root: NodeId) {
+  var id = root
+  for _ in 0..@nodes.size {
+    next = @link(@nodes[id].left, @nodes[id].right)
+    @nodes[id].left = next
+    @nodes[id].right = no_node
+    if next == no_node { return }
+    id = next
+  }
+}
+
 // Joins two trees, either of which may be empty, and returns the root of the result.
 //
 // The root that gets the lower half of the two blocks takes the other as a child, and its own two
@@ -118,7 +146,9 @@ fn BlockHeap.link(edit self, a: NodeId, b: NodeId) -> NodeId {
     right = @nodes[parent].right
     @nodes[parent].left = child
     if left == no_node or right == no_node {
-      @nodes[parent].right = max(left, right)
+      only = max(left, right)
+      @nodes[parent].right = only
+      if only != no_node { @prefetch(only) }
       break
     }
 
@@ -155,5 +185,6 @@ inline fn last_key<R: Row>(block: [R; block_rows]) -> R.Key { block[block_rows -
 
 // Starts loading a block into the cache.
 inline fn BlockHeap.prefetch(self, id: NodeId) {
+  @nodes.prefetch(id)
   for i in 0..block_rows { @blocks[id].prefetch(i) }
 }

@@ -10,13 +10,14 @@ fn pairs_of(rows: [WideRow; block_rows]) -> List<Pair> {
   })
 }
 
-// Returns how many blocks a tree has.
+// Returns how many blocks a tree has. No path may have more forks than the tree's rank.
 fn check_tree(heap: BlockHeap<WideRow>, id: NodeId, above: List<Pair>, rank: Int) -> Int {
   if id == no_node { return 0 }
   node = heap.nodes[id]
   pairs = pairs_of(network.transposed(heap.blocks[id]))
   expect rank >= 0 and (above + pairs).is_sorted() and node.last == last_key(heap.blocks[id])
-  1 + [node.left, node.right].sum(child => check_tree(heap, child, pairs, rank - 1))
+  below = if node.left == no_node or node.right == no_node { rank } else { rank - 1 }
+  1 + [node.left, node.right].sum(child => check_tree(heap, child, pairs, below))
 }
 
 fn check_shape(heap: BlockHeap<WideRow>, key_count: Int) {
@@ -54,4 +55,28 @@ test "each pop returns the first keys of a sorted list" (seed: u64, spread: u16)
 
     check_shape(heap, model.size)
   }
+}
+
+test "a steady turnover sorts large trees into chains, and keeps the order" {
+  var rng = random.new(1), heap = BlockHeap<WideRow>.new(), model = Heap<Pair>(), chains = 0
+  for step in 0..3 << chain_rank {
+    var block = Block.new()
+    for at in 0..block_size {
+      key = Key { priority: step + rng.below(400), ticket: step * block_size + at }
+      block.set(at, key)
+      model.push((key.priority, key.ticket), (a, b) => a < b)
+    }
+
+    heap.push(block.rows())
+    if heap.trees.last() is some(tree) and tree.rank == chain_rank {
+      chains += Int(heap.nodes[tree.root].right == no_node)
+    }
+
+    if step >= 300 and heap.pop() is some(rows) {
+      for pair in pairs_of(rows) { expect model.pop((a, b) => a < b) == pair }
+    }
+  }
+
+  expect chains > 0
+  check_shape(heap, model.size)
 }
