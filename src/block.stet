@@ -35,8 +35,7 @@ pub simd fn Block.sort(edit self) { @set_rows(network.transposed(network.sorted(
 // Takes two sorted blocks, and leaves the lower half of their keys here and the upper half in
 // `high`, both sorted.
 pub simd fn Block.split_with(edit self, edit high: Block) {
-  var lower = network.transposed(@rows()), upper = network.transposed(high.rows())
-  network.split(edit lower, edit upper)
+  (lower, upper) = network.split(network.transposed(@rows()), network.transposed(high.rows()))
   @set_rows(network.transposed(lower))
   high.set_rows(network.transposed(upper))
 }

@@ -3,7 +3,8 @@
 // It's kept as a few binary trees, much as a binomial heap is. A new block is a tree by itself, and
 // two trees of the same rank are linked into one. So a push takes about two splits on average
 // however large the heap is, and a key only moves toward a root as its turn comes near.
-import ./network { Row, block_rows, lanes }
+import ./block { Block, WideRow }
+import ./network { Row, Rows, block_rows, block_size, lanes }
 
 // A position in `blocks` and `nodes`, or `no_node`. An optional would make a Node much larger.
 type NodeId = Int
@@ -20,8 +21,10 @@ data Tree { root: NodeId, rank: Int }
 // into a chain while it's still in the cache. Its keys would have needed those splits anyway.
 const chain_rank = 8
 
+const fetches_per_split = 8
+
 pub type BlockHeap<R: Row> {
-  blocks: List<[R; block_rows]> = [],
+  blocks: List<Rows<R>> = [],
   nodes: List<Node<R.Key>> = [],
   unused: List<NodeId> = [],
   // From the highest rank to the lowest.
@@ -35,7 +38,7 @@ pub fn BlockHeap.new() -> BlockHeap<R> { BlockHeap {} }
 pub fn BlockHeap.is_empty(self) -> Bool { @trees.is_empty() }
 
 // Visits all the blocks, in no particular order.
-pub inline fn BlockHeap.each_block(self, visit: fn([R; block_rows])) {
+pub inline fn BlockHeap.each_block(self, visit: fn(Rows<R>)) {
   var is_used = List.filled(@blocks.size, true)
   for id in @unused { is_used[id] = false }
   for id, block in @blocks {
@@ -53,16 +56,19 @@ pub inline fn BlockHeap.recode(edit self, change: fn(R) -> R) {
 }
 
 // Adds a block of keys, which can be in any order.
-pub inline fn BlockHeap.push(edit self, block: [R; block_rows]) {
-  @add_tree(@add_node(network.sorted(block)))
+pub inline fn BlockHeap.push(edit self, block: Rows<R>) {
+  id = @unused.pop() else @add_node(block[0])
+  network.store(network.sorted(block), edit @blocks[id])
+  @add_tree(id)
 }
 
 fn BlockHeap.add_tree(edit self, leaf: NodeId) {
+  @nodes[leaf] = Node { last: last_key(@blocks[leaf]) }
   var tree = Tree { root: leaf, rank: 0 }
   while @trees.last() is some(other) and other.rank == tree.rank {
     decreases @trees.size
 
-    tree = Tree { root: @link(other.root, tree.root), rank: tree.rank + 1 }
+    tree = Tree { root: @link(other.root, tree.root, () => {}), rank: tree.rank + 1 }
     @trees.pop()
     if tree.rank == chain_rank {
       if 2 * @recent_pops >= 1 << chain_rank { @make_chain(tree.root) }
@@ -73,28 +79,37 @@ fn BlockHeap.add_tree(edit self, leaf: NodeId) {
   @trees.push(tree)
 }
 
-// Removes the heap's first `block_size` keys, and returns them in order along the rows.
-pub inline fn BlockHeap.pop(edit self) -> [R; block_rows]? {
-  if @trees.is_empty() { return none }
+// Moves the heap's first `block_size` keys to `block`, in order. The heap can't be empty.
+//
+// `prefetch` is given each of their tickets. The processor can only wait for a few loads at once,
+// so those calls are spread among the splits that mend the heap.
+pub fn BlockHeap.pop(edit self, edit block: Block, widen: fn(R) -> WideRow, prefetch: fn(Int)) {
   at = @gather_first_keys()
   root = @trees[at].root
-  rest = @link(@nodes[root].left, @nodes[root].right)
+  read_sorted(@blocks[root], widen, edit block)
+
+  var fetched = 0
+  rest = @link(@nodes[root].left, @nodes[root].right, () => {
+    if fetched <= block_size - fetches_per_split {
+      for k in 0..fetches_per_split { prefetch(block.tickets[fetched + k]) }
+      fetched += fetches_per_split
+    }
+  })
+
+  for ticket in block.tickets[fetched..] { prefetch(ticket) }
   if rest == no_node { @trees.remove(at) } else { @trees[at].root = rest }
   @unused.push(root)
   @recent_pops += 1
-  network.transposed(@blocks[root])
 }
 
-inline fn BlockHeap.add_node(edit self, block: [R; block_rows]) -> NodeId {
-  node = Node { last: last_key(block) }
-  if @unused.pop() is some(id) {
-    @blocks[id] = block
-    @nodes[id] = node
-    return id
-  }
+simd fn read_sorted<R: Row>(sorted: Rows<R>, widen: fn(R) -> WideRow, edit block: Block) {
+  rows = network.transposed(sorted)
+  for i in 0..block_rows { block.set_row(i, widen(rows[i])) }
+}
 
-  @blocks.push(block)
-  @nodes.push(node)
+inline fn BlockHeap.add_node(edit self, filler: R) -> NodeId {
+  @blocks.push([filler; block_rows])
+  @nodes.push(Node { last: filler.key(0) })
   @nodes.size - 1
 }
 
@@ -125,7 +140,7 @@ fn BlockHeap.gather_first_keys(edit self) -> Size {
 fn BlockHeap.make_chain(edit self, root: NodeId) {
   var id = root
   for _ in 0..@nodes.size {
-    next = @link(@nodes[id].left, @nodes[id].right)
+    next = @link(@nodes[id].left, @nodes[id].right, () => {})
     @nodes[id].left = next
     @nodes[id].right = no_node
     if next == no_node { return }
@@ -136,8 +151,8 @@ fn BlockHeap.make_chain(edit self, root: NodeId) {
 // Joins two trees, either of which may be empty, and returns the root of the result.
 //
 // The root that gets the lower half of the two blocks takes the other as a child, and its own two
-// children are linked in turn.
-fn BlockHeap.link(edit self, a: NodeId, b: NodeId) -> NodeId {
+// children are linked in turn. `meanwhile` is called between the splits.
+fn BlockHeap.link(edit self, a: NodeId, b: NodeId, meanwhile: fn()) -> NodeId {
   if a == no_node or b == no_node { return max(a, b) }
   var (parent, child) = @by_last_key(a, b)
   root = parent
@@ -158,6 +173,7 @@ fn BlockHeap.link(edit self, a: NodeId, b: NodeId) -> NodeId {
     @prefetch(right)
     next = @by_last_key(left, right)
     @nodes[parent].right = next.0
+    meanwhile()
     @split(parent, child)
     (parent, child) = next
   }
@@ -175,13 +191,15 @@ inline fn BlockHeap.by_last_key(self, a: NodeId, b: NodeId) -> (NodeId, NodeId) 
 // `high` has to be the node that ends later. Its last key then stays the same, and no key of `low`
 // gets later, so both are still in order with their children.
 simd fn BlockHeap.split(edit self, low: NodeId, high: NodeId) {
-  @blocks.edit_two(low, high, (edit lower, edit upper) => network.split(edit lower, edit upper))
+  (lower, upper) = network.split(@blocks[low], @blocks[high])
+  network.store(lower, edit @blocks[low])
+  network.store(upper, edit @blocks[high])
   @nodes[low].last = last_key(@blocks[low])
 }
 
 inline fn BlockHeap.first_key(self, id: NodeId) -> R.Key { @blocks[id][0].key(0) }
 
-inline fn last_key<R: Row>(block: [R; block_rows]) -> R.Key { block[block_rows - 1].key(lanes - 1) }
+inline fn last_key<R: Row>(block: Rows<R>) -> R.Key { block[block_rows - 1].key(lanes - 1) }
 
 // Starts loading a block into the cache.
 inline fn BlockHeap.prefetch(self, id: NodeId) {

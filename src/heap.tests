@@ -1,6 +1,5 @@
 import random
-import ./block { Block, Key, WideRow }
-import ./network { block_size }
+import ./block { Key }
 
 type Pair = (Int, Int)
 
@@ -28,10 +27,15 @@ fn check_shape(heap: BlockHeap<WideRow>, key_count: Int) {
   expect linked * block_size == key_count and visited == linked
 }
 
-test "an empty heap has nothing to pop" {
-  var heap = BlockHeap<WideRow>.new()
-  expect heap.pop() is none
+// Also checks that each ticket was prefetched.
+fn pop_pairs(edit heap: BlockHeap<WideRow>) -> List<Pair> {
+  var block = Block.new(), fetched = List<Int>()
+  heap.pop(edit block, row => row, ticket => fetched.push(ticket))
+  expect fetched == block.tickets.list()
+  pairs_of(block.rows())
 }
+
+test "an empty heap has nothing to pop" { expect BlockHeap<WideRow>.new().is_empty() }
 
 test "each pop returns the first keys of a sorted list" (seed: u64, spread: u16) {
   var rng = random.new(seed), heap = BlockHeap<WideRow>.new(), model = List<Pair>(), ticket = 0
@@ -48,8 +52,8 @@ test "each pop returns the first keys of a sorted list" (seed: u64, spread: u16)
 
       heap.push(block.rows())
       model = (model + pairs_of(block.rows())).sorted()
-    } else if heap.pop() is some(block) {
-      expect pairs_of(block) == model[..block_size]
+    } else if not heap.is_empty() {
+      expect pop_pairs(edit heap) == model[..block_size]
       model.remove_range(0, block_size)
     }
 
@@ -72,8 +76,8 @@ test "a steady turnover sorts large trees into chains, and keeps the order" {
       chains += Int(heap.nodes[tree.root].right == no_node)
     }
 
-    if step >= 300 and heap.pop() is some(rows) {
-      for pair in pairs_of(rows) { expect model.pop((a, b) => a < b) == pair }
+    if step >= 300 {
+      for pair in pop_pairs(edit heap) { expect model.pop((a, b) => a < b) == pair }
     }
   }
 

@@ -27,8 +27,12 @@ pub fn KeyHeap.push(edit self, block: Block) {
 // given each of their tickets.
 pub fn KeyHeap.pop(edit self, edit block: Block, prefetch: fn(Int)) -> Bool {
   if @packed.is_empty() and @wide.is_empty() { return false }
-  if @packing is some(packing) { @pop_packed(packing, edit block) } else { @pop_wide(edit block) }
-  for ticket in block.tickets { prefetch(ticket) }
+  if @packing is some(packing) {
+    @packed.pop(edit block, row => packing.unpack(row), prefetch)
+  } else {
+    @wide.pop(edit block, row => row, prefetch)
+  }
+
   true
 }
 
@@ -60,16 +64,6 @@ simd fn KeyHeap.push_packed(edit self, block: Block) -> Bool {
 }
 
 simd fn KeyHeap.push_wide(edit self, block: Block) { @wide.push(block.rows()) }
-
-simd fn KeyHeap.pop_packed(edit self, packing: Packing, edit block: Block) {
-  rows = @packed.pop() else return
-  for i in 0..block_rows { block.set_row(i, packing.unpack(rows[i])) }
-}
-
-simd fn KeyHeap.pop_wide(edit self, edit block: Block) {
-  rows = @wide.pop() else return
-  block.set_rows(rows)
-}
 
 // Finds a packing for the heap's keys and a new block's, or moves to wide keys if there is none.
 simd fn KeyHeap.make_fit(edit self, block: Block) {

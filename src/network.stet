@@ -24,6 +24,8 @@ pub trait Row: Plain {
   shuffled(self, other: Self, picks: Picks) -> Self
 }
 
+pub type Rows<R: Row> = [R; block_rows]
+
 // For each lane of a new row, the lane of two other rows that it comes from. The second row's lanes
 // are numbered from 8.
 pub type Picks = [Int; lanes]
@@ -37,32 +39,28 @@ pub inline fn pick<N: Plain>(a: [N; lanes], b: [N; lanes], picks: Picks) -> [N; 
   picked
 }
 
-// Takes two sorted blocks, and leaves the lower half of their keys in `low` and the upper half in
-// `high`, both sorted.
-pub inline fn split<R: Row>(edit low: [R; block_rows], edit high: [R; block_rows]) {
+// Takes two sorted blocks, and returns the lower and the upper half of their keys, both sorted.
+pub inline fn split<R: Row>(low: Rows<R>, high: Rows<R>) -> (Rows<R>, Rows<R>) {
   // One block forward and the other backward make a bitonic sequence: it rises, and then falls.
   // Each stage compares keys that are half as far apart as the last did: 64, then 32 to 8 across
   // the lanes, and then 4 to 1 down the rows.
-  var a = low, b = high
+  var lower = [low[0]; block_rows], upper = [high[0]; block_rows]
   for i in 0..block_rows {
-    (a[i], b[i]) = low[i].in_order(mirrored(high[block_rows - 1 - i], 8))
+    var (a, b) = low[i].in_order(mirrored(high[block_rows - 1 - i], 8))
+    (a, b) = order_lanes(a, b, 4)
+    (a, b) = order_lanes(a, b, 2)
+    (a, b) = order_lanes(a, b, 1)
+    (lower[i], upper[i]) = zip(a, b, 8)
   }
 
-  for stage in 0..3 {
-    // The pairs are independent, so the processor overlaps them if this is the inner loop.
-    for i in 0..block_rows { (a[i], b[i]) = order_lanes(a[i], b[i], 4 >> stage) }
-  }
-
-  for i in 0..block_rows { (a[i], b[i]) = zip(a[i], b[i], 8) }
-  merge_columns(edit a)
-  low = a
-  merge_columns(edit b)
-  high = b
+  merge_columns(edit lower)
+  merge_columns(edit upper)
+  (lower, upper)
 }
 
 // Returns a block's keys in order.
-pub inline fn sorted<R: Row>(block: [R; block_rows]) -> [R; block_rows] {
-  var rows = block
+pub inline fn sorted<R: Row>(block: Rows<R>) -> Rows<R> {
+  var rows = loaded(block)
   sort_columns(edit rows)
   merge_lanes(edit rows, 1)
   merge_lanes(edit rows, 2)
@@ -71,22 +69,35 @@ pub inline fn sorted<R: Row>(block: [R; block_rows]) -> [R; block_rows] {
 }
 
 // Turns a block's columns into rows, so that sorted keys can be read along each row in turn.
-pub inline fn transposed<R: Row>(block: [R; block_rows]) -> [R; block_rows] {
-  var rows = block
-  for stage in 0..3 {
-    distance = 1 << stage
-    for i in 0..block_rows {
-      if (i & distance) == 0 {
-        (rows[i], rows[i + distance]) = exchange(rows[i], rows[i + distance], distance)
-      }
-    }
+pub inline fn transposed<R: Row>(block: Rows<R>) -> Rows<R> {
+  var rows = loaded(block)
+  for i in 0..4 { (rows[i], rows[i + 4]) = exchange(rows[i], rows[i + 4], 4) }
+  for i in 0..2 {
+    (rows[i], rows[i + 2]) = exchange(rows[i], rows[i + 2], 2)
+    (rows[i + 4], rows[i + 6]) = exchange(rows[i + 4], rows[i + 6], 2)
+  }
+
+  for i in 0..4 {
+    (rows[2 * i], rows[2 * i + 1]) = exchange(rows[2 * i], rows[2 * i + 1], 1)
   }
 
   rows
 }
 
+// Blocks go in and out of registers a row at a time. If one is copied whole, the compiler may work
+// in its memory instead, and store every stage of a network.
+inline fn loaded<R: Row>(block: Rows<R>) -> Rows<R> {
+  var rows = [block[0]; block_rows]
+  store(block, edit rows)
+  rows
+}
+
+pub inline fn store<R: Row>(rows: Rows<R>, edit block: Rows<R>) {
+  for i in 0..block_rows { block[i] = rows[i] }
+}
+
 // This is the smallest network for eight keys.
-inline fn sort_columns<R: Row>(edit rows: [R; block_rows]) {
+inline fn sort_columns<R: Row>(edit rows: Rows<R>) {
   for i in 0..2 {
     order(edit rows, i, i + 2)
     order(edit rows, i + 4, i + 6)
@@ -101,7 +112,7 @@ inline fn sort_columns<R: Row>(edit rows: [R; block_rows]) {
 
 // Sorts each group of 2^stages lanes, whose two halves have to be sorted. As in `split`, each key
 // first meets its mirror image, which is in the opposite row.
-inline fn merge_lanes<R: Row>(edit rows: [R; block_rows], stages: Int) {
+inline fn merge_lanes<R: Row>(edit rows: Rows<R>, stages: Int) {
   group = 1 << stages
   for i in 0..block_rows / 2 {
     var (a, b) = rows[i].in_order(mirrored(rows[block_rows - 1 - i], group))
@@ -114,7 +125,7 @@ inline fn merge_lanes<R: Row>(edit rows: [R; block_rows], stages: Int) {
 }
 
 // Sorts each column, which has to be bitonic.
-inline fn merge_columns<R: Row>(edit rows: [R; block_rows]) {
+inline fn merge_columns<R: Row>(edit rows: Rows<R>) {
   for i in 0..4 { order(edit rows, i, i + 4) }
   for i in 0..2 {
     order(edit rows, i, i + 2)
@@ -124,7 +135,7 @@ inline fn merge_columns<R: Row>(edit rows: [R; block_rows]) {
   for i in 0..4 { order(edit rows, 2 * i, 2 * i + 1) }
 }
 
-inline fn order<R: Row>(edit rows: [R; block_rows], low: Int, high: Int) {
+inline fn order<R: Row>(edit rows: Rows<R>, low: Int, high: Int) {
   (rows[low], rows[high]) = rows[low].in_order(rows[high])
 }
 

@@ -16,8 +16,7 @@ fn block_of(pairs: [Pair]) -> [WideRow; block_rows] {
 }
 
 fn check_split(a: [Pair], b: [Pair]) {
-  var low = block_of(a.sorted()), high = block_of(b.sorted())
-  split(edit low, edit high)
+  (low, high) = split(block_of(a.sorted()), block_of(b.sorted()))
   both = (a + b).sorted()
   expect low == block_of(both[..block_size]) and high == block_of(both[block_size..])
 }
