@@ -54,12 +54,9 @@ pub simd fn KeyQueue.push_all(
     // The keys are copied to the buffer first, and only count as there if they all belong there.
     run = min(count - done, block_size - @buffered)
     edit priorities = @buffer.priorities[@buffered..@buffered + run]
+    for k, edit priority in priorities { priority = priority_at(done + k) }
     var least = Int.max_value()
-    for k, edit priority in priorities {
-      priority = priority_at(done + k)
-      least = min(least, priority)
-    }
-
+    for priority in priorities { least = min(least, priority) }
     if @is_all_in_front() or least < @front.last().priority {
       for at in done..done + run {
         @push(Key { priority: priority_at(at), ticket: first_ticket + at })

@@ -18,8 +18,10 @@ const slots_per_straggler = 64
 const most_slots_per_value = 3
 
 pub type Table<T: Owned> {
-  // The ring, which has a slot for each ticket in `first_ticket..next_ticket`.
+  // The ring, which has a slot for each ticket in `first_ticket..next_ticket`. Its last slots
+  // aren't made until they're needed, which saves writing them twice.
   slots: List<T?>,
+  ring_size: Size,
   // The ring's tickets that have a value, less `first_ticket`. This is small enough to stay in the
   // cache, so a ticket that has none is turned away without a wait for its slot.
   held: Bits,
@@ -31,8 +33,9 @@ pub type Table<T: Owned> {
   stragglers: Map<Int, T>,
   pub readonly size: Size,
 }
-  claim 0 <= @first_ticket <= @next_ticket <= @first_ticket + @slots.size
+  claim 0 <= @first_ticket <= @next_ticket <= @first_ticket + @ring_size
   claim 0 <= @lap_start <= @next_ticket <= @lap_start + @slots.size
+  claim @slots.size == @ring_size or (@slots.size < @ring_size and @lap_start <= @first_ticket)
   claim every number: Int {
     if @held.has(number) { number < @next_ticket - @first_ticket }
   }
@@ -49,6 +52,7 @@ pub fn Table.new() -> Table<T> {
 
   Table {
     slots: [],
+    ring_size: 0,
     held: Bits.new(),
     first_ticket: 0,
     next_ticket: 0,
@@ -68,8 +72,9 @@ pub inline fn Table.insert(edit self, take value: T) -> Int {
 
   if @room() == 0 { @make_room(1) }
   ticket = @next_ticket
-  if ticket - @lap_start == @slots.size { @lap_start = ticket }
-  @slots[ticket - @lap_start] = value
+  if ticket - @lap_start == @ring_size { @lap_start = ticket }
+  at = ticket - @lap_start
+  if at == @slots.size { @slots.push(value) } else { @slots[at] = value }
   @held.add(ticket - @first_ticket)
   @next_ticket += 1
   @size += 1
@@ -85,13 +90,17 @@ pub inline fn Table.insert_all<T: Owned, Item: Owned>(
   count = items.size
   if @room() < count { @make_room(count) }
   first = @next_ticket - @lap_start
-  if first + count > @slots.size {
+  if first + count <= @slots.size {
+    edit slots = @slots[first..first + count]
+    for at, item in take items { slots[at] = value_of(item) }
+  } else if first == @slots.size and first + count <= @ring_size {
+    @slots.reserve(count)
+    for item in take items { @slots.push(value_of(item)) }
+  } else {
     for item in take items { _ = @insert(value_of(item)) }
     return
   }
 
-  edit slots = @slots[first..first + count]
-  for at, item in take items { slots[at] = value_of(item) }
   @held.add_range(@next_ticket - @first_ticket, count)
   @next_ticket += count
   @size += count
@@ -146,10 +155,10 @@ inline fn Table.slot_of(self, ticket: Int) -> Int {
 }
 
 // Returns how many more tickets the ring has slots for.
-inline fn Table.room(self) -> Int { @slots.size - (@next_ticket - @first_ticket) }
+inline fn Table.room(self) -> Int { @ring_size - (@next_ticket - @first_ticket) }
 
 fn Table.make_room(edit self, count: Size) {
-  step_words = @slots.size / (steps_in_ring * word_size) + 1
+  step_words = @ring_size / (steps_in_ring * word_size) + 1
   while @room() < count {
     decreases count - @room()
 
@@ -163,7 +172,7 @@ fn Table.make_room(edit self, count: Size) {
 }
 
 fn Table.should_free(self, words: Size, coming: Size) -> Bool {
-  @slots.size >= most_slots_per_value * (@size + coming)
+  @ring_size >= most_slots_per_value * (@size + coming)
     or @held.first_words(words).sum(word => word.count_ones()) * slots_per_straggler
       <= words * word_size
 }
@@ -186,8 +195,10 @@ fn Table.free_oldest(edit self, words: Size) {
 fn Table.grow(edit self, count: Size) {
   tested claim every ticket: Int { identical(@get(ticket), (old self).get(ticket)) }
 
-  end = @slots.size
+  end = @ring_size
+  @ring_size += count
+  @held.reserve(@ring_size)
+  if @lap_start <= @first_ticket { return }
   for _ in 0..count { @slots.push(none) }
   for at in reverse end - (@lap_start - @first_ticket)..end { @slots.swap(at, at + count) }
-  @held.reserve(@slots.size)
 }
