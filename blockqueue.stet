@@ -9,6 +9,8 @@
 
 pub module
 
+import masks
+
 import ./src/block { Key }
 import ./src/key_queue { KeyQueue }
 import ./src/table { Table }
@@ -148,7 +150,7 @@ pub fn BlockQueue.compact(edit self) {
 
 // Moves entries to `batch` while they're due, until it has `most`. The result is the same as from
 // one pop after another, but the keys are taken a run at a time.
-fn BlockQueue.pop_while(
+simd fn BlockQueue.pop_while(
   edit self,
   most: Size,
   is_due: fn(Int) -> Bool,
@@ -160,21 +162,28 @@ fn BlockQueue.pop_while(
     // A rebuild has to come after the very entry that calls for it, or `canceled_count` would
     // depend on how entries were taken.
     var run = min(@keys.ready_count(), most - batch.size)
-    if @has_too_many_canceled(after_taking: run) { run = 1 }
-
-    batch.reserve(run)
-    var taken = 0
-    while taken < run {
-      key = @keys.ready_key(taken)
-      if not is_due(key.priority) { break }
-      if @values.remove(key.ticket) is some(value) {
-        batch.push(Entry { priority: key.priority, value })
-      }
-
-      taken += 1
+    if not is_due(@keys.ready_key(run - 1).priority) {
+      run = 1
+      while is_due(@keys.ready_key(run).priority) { run += 1 }
     }
 
-    @remove_keys(taken)
+    if @has_too_many_canceled(after_taking: run) { run = 1 }
+
+    // Canceled keys come in no pattern, so they're found first, without a branch.
+    var waiting: u64 = 0
+    for at in reverse 0..run {
+      waiting = (waiting <<% 1) | u64(@values.has(@keys.ready_key(at).ticket))
+    }
+
+    batch.reserve(run)
+    while waiting != 0 {
+      key = @keys.ready_key(masks.first_set_bit(waiting))
+      waiting = masks.clear_first_set_bit(waiting)
+      value = @values.remove(key.ticket) else panic("a waiting entry has no value")
+      batch.push(Entry { priority: key.priority, value })
+    }
+
+    @remove_keys(run)
     @drop_canceled()
   }
 }

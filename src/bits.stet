@@ -13,6 +13,8 @@ pub inline fn Bits.has(self, number: Int) -> Bool {
   @words.get(number >> 6) is some(word) and ((word >> (number & 63)) & 1) == 1
 }
 
+pub inline fn Bits.prefetch(self, number: Int) { @words.prefetch(number >> 6) }
+
 pub inline fn Bits.add(edit self, number: Int) { @words[number >> 6] |= u64(1) << (number & 63) }
 
 // Adds `count` numbers in a row.

@@ -131,15 +131,14 @@ pub inline fn Table.remove(edit self, ticket: Int) -> T? {
   @slots[@slot_of(ticket)].take()
 }
 
-// Starts loading a ticket's value into the cache, if it has one in the ring.
+// Starts loading what `remove` will read for a ticket into the cache, if it's in the ring.
 pub inline fn Table.prefetch(self, ticket: Int) {
-  if ticket < @first_ticket { return }
+  @held.prefetch(ticket - @first_ticket)
 
-  // Asking for slot 0 again is cheaper than a branch. A slot can lie across two cache lines, so
-  // this also asks for the start of the next one.
-  wanted = @slot_of(ticket) & -Int(@held.has(ticket - @first_ticket))
-  @slots.prefetch(wanted)
-  @slots.prefetch(wanted + 1)
+  // A slot can lie across two cache lines, so this also asks for the start of the next one.
+  slot = @slot_of(ticket)
+  @slots.prefetch(slot)
+  @slots.prefetch(slot + 1)
 }
 
 fn Table.remove_straggler(edit self, ticket: Int) -> T? {
