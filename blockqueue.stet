@@ -59,7 +59,7 @@ pub fn BlockQueue.get(self, handle: Handle) -> read T? { @values.get(handle.tick
 pub fn BlockQueue.has(self, handle: Handle) -> Bool { @values.has(handle.ticket) }
 
 // Adds an entry, and returns a handle that can cancel it.
-pub fn BlockQueue.push(edit self, priority: Int, take value: T) -> ignorable Handle {
+pub inline fn BlockQueue.push(edit self, priority: Int, take value: T) -> ignorable Handle {
   tested claim not (old self).has(result) and not (old self).is_gone(result)
   tested claim identical(@get(result), some(old value))
   tested claim @differs_only_in(result, old self)
@@ -88,7 +88,7 @@ pub fn BlockQueue.peek(self) -> Entry<read T>? {
 }
 
 // Removes and returns the most urgent entry, or returns none if the queue is empty.
-pub fn BlockQueue.pop(edit self) -> Entry<T>? {
+pub inline fn BlockQueue.pop(edit self) -> Entry<T>? {
   tested claim if result is some(entry) {
     (old self).first_handle() is some(handle)
       and identical((old self).get(handle), some(entry.value))
@@ -197,10 +197,13 @@ inline fn BlockQueue.remove_keys(edit self, count: Size) {
 
 // This follows a pop as well as a cancel, since taking a waiting entry also raises the share of the
 // canceled ones.
-fn BlockQueue.drop_canceled(edit self) {
+inline fn BlockQueue.drop_canceled(edit self) {
+  if @keys.size != @count() { @drop_first_or_rebuild() }
+}
+
+fn BlockQueue.drop_first_or_rebuild(edit self) {
   tested claim identical(@values, old @values)
 
-  if @canceled_count() == 0 { return }
   while @keys.first() is some(key) and not @values.has(key.ticket) {
     decreases @keys.size
 
