@@ -9,10 +9,9 @@
 
 pub module
 
-import masks
-
 import ./src/block { Key }
 import ./src/key_queue { KeyQueue }
+import ./src/network { block_size }
 import ./src/table { Table }
 
 pub data Entry<T> { priority: Int, value: T }
@@ -39,7 +38,7 @@ pub type BlockQueue<T: Owned> { keys: KeyQueue, values: Table<T>, max_canceled_p
 // entries that it holds are canceled. A lower share saves memory, and costs more rebuilds. At 100,
 // it never rebuilds by itself.
 pub fn BlockQueue.new(max_canceled_percent: Percent = 50) -> BlockQueue<T> {
-  tested claim every handle: Handle { not result.has(handle) }
+  claim every handle: Handle { not result.has(handle) }
 
   BlockQueue { keys: KeyQueue.new(), values: Table.new(), max_canceled_percent }
 }
@@ -60,9 +59,9 @@ pub fn BlockQueue.has(self, handle: Handle) -> Bool { @values.has(handle.ticket)
 
 // Adds an entry, and returns a handle that can cancel it.
 pub inline fn BlockQueue.push(edit self, priority: Int, take value: T) -> ignorable Handle {
-  tested claim not (old self).has(result) and not (old self).is_gone(result)
-  tested claim identical(@get(result), some(old value))
-  tested claim @differs_only_in(result, old self)
+  claim not (old self).has(result) and not (old self).is_gone(result)
+  claim identical(@get(result), some(old value))
+  claim @differs_only_in(result, old self)
 
   ticket = @values.insert(value)
   @keys.push(Key { priority, ticket })
@@ -80,7 +79,7 @@ pub fn BlockQueue.push_all(edit self, take entries: List<Entry<T>>) -> ignorable
 
 // Returns the entry that will leave next, without copying its value, or none if the queue is empty.
 pub fn BlockQueue.peek(self) -> Entry<read T>? {
-  tested claim if result is some(entry) { @holds(entry.value) }
+  claim if result is some(entry) { @holds(entry.value) }
 
   key = try @keys.first()
   value = @values.get(key.ticket) else panic("the first key has no value")
@@ -89,7 +88,7 @@ pub fn BlockQueue.peek(self) -> Entry<read T>? {
 
 // Removes and returns the most urgent entry, or returns none if the queue is empty.
 pub inline fn BlockQueue.pop(edit self) -> Entry<T>? {
-  tested claim if result is some(entry) {
+  claim if result is some(entry) {
     (old self).first_handle() is some(handle)
       and identical((old self).get(handle), some(entry.value))
       and @is_gone(handle)
@@ -109,8 +108,8 @@ pub inline fn BlockQueue.pop(edit self) -> Entry<T>? {
 // Removes the `count` most urgent entries, or all of them if there are fewer, and returns them in
 // order.
 pub fn BlockQueue.pop_batch(edit self, count: Size) -> List<Entry<T>> {
-  tested claim result.size <= count
-  tested claim every entry in result { (old self).holds(entry.value) }
+  claim result.size <= count
+  claim every entry in result { (old self).holds(entry.value) }
 
   var batch = List<Entry<T>>()
   batch.reserve(min(count, @count()))
@@ -120,7 +119,7 @@ pub fn BlockQueue.pop_batch(edit self, count: Size) -> List<Entry<T>> {
 
 // Removes every entry whose priority is less than `deadline`, and returns them in order.
 pub fn BlockQueue.pop_below(edit self, deadline: Int) -> List<Entry<T>> {
-  tested claim every entry in result { entry.priority < deadline and (old self).holds(entry.value) }
+  claim every entry in result { entry.priority < deadline and (old self).holds(entry.value) }
 
   var batch = List<Entry<T>>()
   @pop_while(@count(), priority => priority < deadline, edit batch)
@@ -130,9 +129,9 @@ pub fn BlockQueue.pop_below(edit self, deadline: Int) -> List<Entry<T>> {
 // Cancels an entry and returns its value. If the entry has already left or been canceled, this
 // returns none and changes nothing.
 pub inline fn BlockQueue.cancel(edit self, handle: Handle) -> ignorable T? {
-  tested claim identical(result, (old self).get(handle))
-  tested claim not @has(handle) and @differs_only_in(handle, old self)
-  tested claim if result is not none { @is_gone(handle) }
+  claim identical(result, (old self).get(handle))
+  claim not @has(handle) and @differs_only_in(handle, old self)
+  claim if result is not none { @is_gone(handle) }
 
   // Neither test reads the entry's slot, so a run of cancels can wait for several slots at once.
   value = @values.remove(handle.ticket)
@@ -143,42 +142,50 @@ pub inline fn BlockQueue.cancel(edit self, handle: Handle) -> ignorable T? {
 // Rebuilds the queue without its canceled entries now, as a caller might when it's idle. The order
 // and the handles of the others stay the same.
 pub fn BlockQueue.compact(edit self) {
-  tested claim identical(@values, old @values)
+  claim identical(@values, old @values)
 
   if @canceled_count() > 0 { @keys.retain(key => @values.has(key.ticket)) }
 }
 
-// Moves entries to `batch` while they're due, until it has `most`. The result is the same as from
-// one pop after another, but the keys are taken a run at a time.
+// Moves entries to an empty batch while they're due, until it has `most`. The result is the same as
+// from one pop after another, but the keys are taken a run at a time.
 simd fn BlockQueue.pop_while(
   edit self,
   most: Size,
   is_due: fn(Int) -> Bool,
   edit batch: List<Entry<T>>,
 ) {
-  while batch.size < most and @keys.first() is some(first) and is_due(first.priority) {
-    decreases @keys.size
+  require batch.is_empty()
 
-    // A rebuild has to come after the very entry that calls for it, or `canceled_count` would
-    // depend on how entries were taken.
-    var run = min(@keys.ready_count(), most - batch.size)
-    if not is_due(@keys.ready_key(run - 1).priority) {
-      run = 1
-      while is_due(@keys.ready_key(run).priority) { run += 1 }
+  claim batch.size <= most and @is_part_of(old self)
+  claim every entry in batch { is_due(entry.priority) and (old self).holds(entry.value) }
+
+  var waiting = [u8(0); block_size]
+  loop {
+    decreases most - batch.size
+    invariant batch.size <= most and @is_part_of(old self)
+    invariant every entry in batch { is_due(entry.priority) and (old self).holds(entry.value) }
+
+    run = @next_run(most - batch.size, is_due)
+    if run == 0 { return }
+
+    // Canceled keys come in no pattern, so they're sifted out first, without a branch.
+    var found = 0
+    for at in 0..run {
+      invariant found <= at and every i in 0..found { waiting[i] < run }
+
+      waiting[found] = u8(at)
+      found += Int(@values.has(@keys.ready_key(at).ticket))
     }
 
-    if @has_too_many_canceled(after_taking: run) { run = 1 }
+    if found == 0 { panic("the first key has no value") }
+    batch.reserve(found)
+    spec before = batch.size
+    for done, at in waiting[..found] {
+      invariant batch.size == before + done and @is_part_of(old self)
+      invariant every entry in batch { is_due(entry.priority) and (old self).holds(entry.value) }
 
-    // Canceled keys come in no pattern, so they're found first, without a branch.
-    var waiting: u64 = 0
-    for at in reverse 0..run {
-      waiting = (waiting <<% 1) | u64(@values.has(@keys.ready_key(at).ticket))
-    }
-
-    batch.reserve(run)
-    while waiting != 0 {
-      key = @keys.ready_key(masks.first_set_bit(waiting))
-      waiting = masks.clear_first_set_bit(waiting)
+      key = @keys.ready_key(at)
       value = @values.remove(key.ticket) else panic("a waiting entry has no value")
       batch.push(Entry { priority: key.priority, value })
     }
@@ -188,9 +195,22 @@ simd fn BlockQueue.pop_while(
   }
 }
 
+// Returns how many of the first keys are due and can be taken together, up to `most`.
+inline fn BlockQueue.next_run(self, most: Size, is_due: fn(Int) -> Bool) -> Size {
+  claim result <= most and every at in 0..result { is_due(@keys.ready_key(at).priority) }
+
+  limit = min(@keys.ready_count(), most)
+  var run = 0
+  while run < limit and is_due(@keys.ready_key(run).priority) { run += 1 }
+
+  // A rebuild has to come after the very entry that calls for it, or `canceled_count` would depend
+  // on how entries were taken.
+  if @has_too_many_canceled(after_taking: run) { min(run, 1) } else { run }
+}
+
 // Values are scattered through the table, so each is fetched some time before its turn.
 inline fn BlockQueue.remove_keys(edit self, count: Size) {
-  tested claim @keys.size == old @keys.size - count
+  claim @keys.size == old @keys.size - count
 
   @keys.remove_ready(count, ticket => @values.prefetch(ticket))
 }
@@ -202,7 +222,7 @@ inline fn BlockQueue.drop_canceled(edit self) {
 }
 
 fn BlockQueue.drop_first_or_rebuild(edit self) {
-  tested claim identical(@values, old @values)
+  claim identical(@values, old @values)
 
   while @keys.first() is some(key) and not @values.has(key.ticket) {
     decreases @keys.size
@@ -229,6 +249,14 @@ pub spec fn BlockQueue.holds(self, value: T) -> Bool {
 
 pub spec fn BlockQueue.differs_only_in(self, handle: Handle, before: BlockQueue<T>) -> Bool {
   every other: Handle { other == handle or identical(@get(other), before.get(other)) }
+}
+
+// Whether every entry that's waiting was also waiting before, and those that were gone still are.
+spec fn BlockQueue.is_part_of(self, before: BlockQueue<T>) -> Bool {
+  every handle: Handle {
+    (not @has(handle) or identical(@get(handle), before.get(handle)))
+      and (not before.is_gone(handle) or @is_gone(handle))
+  }
 }
 
 pub spec fn BlockQueue.first_handle(self) -> Handle? {

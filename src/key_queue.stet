@@ -82,7 +82,7 @@ pub inline fn KeyQueue.ready_key(self, at: Size) -> Key { @front.key(@start + at
 pub inline fn KeyQueue.remove_ready(edit self, count: Size, prefetch: fn(Int)) {
   require count <= @ready_count()
 
-  tested claim @size == old @size - count
+  claim @size == old @size - count
 
   @start += count
   @size -= count

@@ -37,7 +37,10 @@ pub type Table<T: Owned> {
   claim 0 <= @lap_start <= @next_ticket <= @lap_start + @slots.size
   claim @slots.size == @ring_size or (@slots.size < @ring_size and @lap_start <= @first_ticket)
   claim every number: Int {
-    if @held.has(number) { number < @next_ticket - @first_ticket }
+    if @held.holds(number) {
+      number < @next_ticket - @first_ticket
+        and @slots[@place_of(@first_ticket + number)] is not none
+    }
   }
 
   claim every ticket: Int {
@@ -47,8 +50,13 @@ pub type Table<T: Owned> {
 // Whether a ticket's value has been removed.
 pub spec fn Table.is_spent(self, ticket: Int) -> Bool { ticket < @next_ticket and not @has(ticket) }
 
+// What `slot_of` returns, for claims.
+spec fn Table.place_of(self, ticket: Int) -> Int {
+  if ticket < @lap_start { ticket - @lap_start + @slots.size } else { ticket - @lap_start }
+}
+
 pub fn Table.new() -> Table<T> {
-  tested claim every ticket: Int { not result.has(ticket) }
+  claim every ticket: Int { not result.has(ticket) }
 
   Table {
     slots: [],
@@ -64,9 +72,9 @@ pub fn Table.new() -> Table<T> {
 
 // Stores a value, and returns a ticket that's higher than any before it.
 pub inline fn Table.insert(edit self, take value: T) -> Int {
-  tested claim result >= old @next_ticket and @next_ticket == result + 1
-  tested claim identical(@get(result), some(old value))
-  tested claim every other: Int {
+  claim result >= old @next_ticket and @next_ticket == result + 1
+  claim identical(@get(result), some(old value))
+  claim every other: Int {
     other == result or identical(@get(other), (old self).get(other))
   }
 
@@ -87,6 +95,11 @@ pub inline fn Table.insert_all<T: Owned, Item: Owned>(
   take items: List<Item>,
   value_of: fn(take Item) -> T,
 ) {
+  claim @next_ticket == old @next_ticket + old items.size
+  claim every ticket: Int {
+    if ticket < old @next_ticket { identical(@get(ticket), (old self).get(ticket)) }
+  }
+
   count = items.size
   if @room() < count { @make_room(count) }
   first = @next_ticket - @lap_start
@@ -118,12 +131,12 @@ pub inline fn Table.has(self, ticket: Int) -> Bool {
 }
 
 pub inline fn Table.remove(edit self, ticket: Int) -> T? {
-  tested claim identical(result, (old self).get(ticket)) and not @has(ticket)
-  tested claim every other: Int {
+  claim identical(result, (old self).get(ticket)) and not @has(ticket)
+  claim every other: Int {
     other == ticket or identical(@get(other), (old self).get(other))
   }
 
-  tested claim @next_ticket == old @next_ticket
+  claim @next_ticket == old @next_ticket
 
   if ticket < @first_ticket { return @remove_straggler(ticket) }
   if not @held.remove(ticket - @first_ticket) { return none }
@@ -147,19 +160,27 @@ fn Table.remove_straggler(edit self, ticket: Int) -> T? {
   value
 }
 
+inline fn Table.slot_of(self, ticket: Int) -> Int { wrapped(ticket - @lap_start, @slots.size) }
+
 // Tickets from both laps leave in no pattern, so this uses a mask and not a branch.
-inline fn Table.slot_of(self, ticket: Int) -> Int {
-  offset = ticket - @lap_start
-  offset + (@slots.size & (offset >> 63))
+inline fn wrapped(offset: Int, size: Size) -> Int {
+  claim result == if offset < 0 { offset + size } else { offset }
+
+  offset + (size & (offset >> 63))
 }
 
 // Returns how many more tickets the ring has slots for.
 inline fn Table.room(self) -> Int { @ring_size - (@next_ticket - @first_ticket) }
 
 fn Table.make_room(edit self, count: Size) {
+  claim @room() >= count and @next_ticket == old @next_ticket
+  claim every ticket: Int { identical(@get(ticket), (old self).get(ticket)) }
+
   step_words = @ring_size / (steps_in_ring * word_size) + 1
   while @room() < count {
     decreases count - @room()
+    invariant @next_ticket == old @next_ticket
+    invariant every ticket: Int { identical(@get(ticket), (old self).get(ticket)) }
 
     oldest_words = min(step_words, (@next_ticket - @first_ticket) / word_size)
     if oldest_words > 0 and @should_free(oldest_words, count) {
@@ -172,17 +193,28 @@ fn Table.make_room(edit self, count: Size) {
 
 fn Table.should_free(self, words: Size, coming: Size) -> Bool {
   @ring_size >= most_slots_per_value * (@size + coming)
-    or @held.first_words(words).sum(word => word.count_ones()) * slots_per_straggler
-      <= words * word_size
+    or @held.count_below(words) * slots_per_straggler <= words * word_size
 }
 
 fn Table.free_oldest(edit self, words: Size) {
-  for at, word in @held.first_words(words) {
-    if word == 0 { continue }
-    first = @first_ticket + at * word_size
-    for k in 0..word_size {
-      if ((word >> k) & 1) == 0 { continue }
-      if @slots[@slot_of(first + k)].take() is some(value) { @stragglers[first + k] = value }
+  require words * word_size <= @next_ticket - @first_ticket
+
+  claim @room() == (old self).room() + words * word_size
+  claim every ticket: Int { identical(@get(ticket), (old self).get(ticket)) }
+
+  for at in 0..words {
+    invariant @slots.size == old @slots.size
+    invariant are_moved(old self, at * word_size, @slots, @stragglers)
+
+    if @held.is_word_empty(at) { continue }
+    for number in at * word_size..(at + 1) * word_size {
+      invariant @slots.size == old @slots.size
+      invariant are_moved(old self, number, @slots, @stragglers)
+
+      if not @held.has(number) { continue }
+      ticket = @first_ticket + number
+      slot = wrapped(ticket - @lap_start, @slots.size)
+      @stragglers[ticket] = @slots[slot].take() else panic("a held ticket has no value")
     }
   }
 
@@ -190,14 +222,43 @@ fn Table.free_oldest(edit self, words: Size) {
   @first_ticket += words * word_size
 }
 
+// Whether the values of a ring's first `count` tickets have moved to the Map, and no others have.
+spec fn are_moved<T: Owned>(
+  before: Table<T>,
+  count: Int,
+  slots: [T?],
+  stragglers: Map<Int, T>,
+) -> Bool {
+  end = before.first_ticket + count
+  (every ticket: Int {
+    identical(stragglers.get(ticket), if ticket < end { before.get(ticket) } else { none })
+  })
+    and every ticket in end..before.next_ticket {
+      identical(slots[before.place_of(ticket)], before.slots[before.place_of(ticket)])
+    }
+}
+
 // Adds empty slots after the newest ticket's, which moves those from the last lap up.
 fn Table.grow(edit self, count: Size) {
-  tested claim every ticket: Int { identical(@get(ticket), (old self).get(ticket)) }
+  claim @room() == (old self).room() + count
+  claim every ticket: Int { identical(@get(ticket), (old self).get(ticket)) }
 
   end = @ring_size
   @ring_size += count
   @held.reserve(@ring_size)
   if @lap_start <= @first_ticket { return }
-  for _ in 0..count { @slots.push(none) }
-  for at in reverse end - (@lap_start - @first_ticket)..end { @slots.swap(at, at + count) }
+  for added in 0..count {
+    invariant @slots.size == end + added
+      and every i in 0..end { identical(@slots[i], old @slots[i]) }
+
+    @slots.push(none)
+  }
+
+  for at in reverse end - (@lap_start - @first_ticket)..end {
+    invariant @slots.size == end + count
+    invariant every i in 0..at { identical(@slots[i], old @slots[i]) }
+    invariant every i in at..end { identical(@slots[i + count], old @slots[i]) }
+
+    @slots.swap(at, at + count)
+  }
 }
