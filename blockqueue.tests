@@ -132,3 +132,35 @@ test "at 100% only compact rebuilds" {
   queue.compact()
   expect queue.canceled_count() == 0 and queue.pop()?.value == 0 and queue.is_empty()
 }
+
+test "a batch stops to rebuild just where single pops would" {
+  var queue = BlockQueue<Int>.new()
+  handles = push_200(edit queue)
+  for n in 0..50 {
+    queue.cancel(handles[if n < 20 { 105 + n } else { 150 + n }])
+  }
+
+  // The 101st pop goes over the share. Had it gone on, 30 of the 70 left would be within it.
+  expect queue.pop_batch(110).size == 110
+  expect queue.count() == 40 and queue.canceled_count() == 0
+}
+
+test "entries that outlast thousands of others keep their handles and their turn" {
+  var queue = BlockQueue<Text>.new()
+  lasting = queue.push_all(["a", "b", "c"].map(name => Entry<Text> { priority: 9, value: name }))
+  for _ in 0..100 {
+    queue.push_all(List.filled_by(30, _ => Entry<Text> { priority: 1, value: "brief" }))
+    expect queue.pop_below(2).size == 30
+  }
+
+  queue.push(9, "d")
+  expect queue.cancel(lasting[1]) == "b" and queue.cancel(lasting[1]) is none
+  expect queue.get(lasting[2]) == "c" and names(queue.pop_batch(9)) == "a c d"
+}
+
+test "a value can itself be none" {
+  var queue = BlockQueue<Int?>.new()
+  handles = queue.push_all([Entry<Int?> { priority: 1, value: none }])
+  queue.push(2, none)
+  expect queue.has(handles[0]) and queue.pop_batch(5).map(entry => entry.priority) == [1, 2]
+}

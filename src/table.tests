@@ -1,5 +1,5 @@
 // A removal's number picks one of the tickets issued so far, whether or not it's still in use.
-type Step = insert(u8) | remove(u16) | come_and_go(u8)
+type Step = insert(u8) | insert_all(u8) | remove(u16) | come_and_go(u8)
 type Steps = List<Step> where it.size <= 40
 
 test "it behaves like a Map whose keys only rise" (steps: Steps) {
@@ -10,6 +10,15 @@ test "it behaves like a Map whose keys only rise" (steps: Steps) {
         value = "value {issued.size}"
         issued.push(table.insert(value))
         model[issued[issued.size - 1]] = value
+      }
+      :insert_all(count) => {
+        values = List.filled_by(count % 80, n => "value {issued.size + n}")
+        for n, value in values {
+          issued.push(table.next_ticket + n)
+          model[table.next_ticket + n] = value
+        }
+
+        table.insert_all(values, (take value) => value)
       }
       :remove(pick) => if not issued.is_empty() {
         ticket = issued[Int(pick) % issued.size]

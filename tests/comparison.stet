@@ -4,7 +4,7 @@ import random
 import ./plain { PlainQueue }
 
 // How a group of new entries gets its priorities.
-pub type Pattern = scattered | soon | few_values | rising | falling | extreme
+pub type Pattern = scattered | soon | in_seconds | few_values | rising | falling | extreme
 
 pub type Step =
   | push(Pattern, u8)
@@ -110,6 +110,7 @@ fn Comparison.new_entry(edit self, pattern: Pattern) -> Entry<Int> {
   priority = match pattern {
     :scattered => @rng.between(-1_000_000, 1_000_000)
     :soon => @after_first(@rng.below(300))
+    :in_seconds => @after_first(@rng.below(5_000_000_000))
     :few_values => @rng.below(3)
     :rising => @pushed
     :falling => -@pushed

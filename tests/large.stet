@@ -5,8 +5,8 @@ import blockqueue { Percent }
 
 import ./comparison { Comparison, Pattern, Step }
 
-fn any_push(edit rng: random.Rng) -> Step {
-  pattern = Pattern.all[rng.below(Pattern.all.size)]
+fn any_push(patterns: [Pattern], edit rng: random.Rng) -> Step {
+  pattern = patterns[rng.below(patterns.size)]
   count = u8(rng.below(256))
   if rng.chance(0.5) { :push(pattern, count) } else { :push_all(pattern, count) }
 }
@@ -24,12 +24,12 @@ fn any_removal(edit rng: random.Rng) -> Step {
 }
 
 // Grows a queue to `size` entries, keeps it busy at about that size, and then empties it.
-fn compare(size: Int, share: Percent) {
+fn compare(size: Int, share: Percent, patterns: [Pattern]) {
   var rng = random.new(size), comparison = Comparison.new(share, rng.next())
-  while comparison.count() < size { comparison.run(any_push(edit rng)) }
+  while comparison.count() < size { comparison.run(any_push(patterns, edit rng)) }
   for _ in 0..size / 100 + 2000 {
     comparison.run(
-      if comparison.count() < size { any_push(edit rng) } else { any_removal(edit rng) }
+      if comparison.count() < size { any_push(patterns, edit rng) } else { any_removal(edit rng) }
     )
   }
 
@@ -38,10 +38,31 @@ fn compare(size: Int, share: Percent) {
   Console.print("{size.with_commas()} entries, with {share}% allowed to be canceled: same order")
 }
 
+// Adds and takes at about the same rate, for long enough that the keys drift out of their packing,
+// the table's ring goes round many times, and the heap makes chains.
+fn compare_turnover(size: Int, rounds: Int) {
+  var comparison = Comparison.new(50, u64(size))
+  for _ in 0..rounds {
+    comparison.run(:push_all(:in_seconds, 250))
+    comparison.run(:push(:in_seconds, 5))
+    comparison.run(:cancel_any(100))
+    while comparison.count() > size { comparison.run(:pop_batch(70)) }
+  }
+
+  comparison.drain()
+  Console.print("{size.with_commas()} entries, for {rounds.with_commas()} rounds: same order")
+}
+
 fn main() {
-  compare(300, 0)
-  compare(5000, 1)
-  compare(100_000, 100)
-  compare(200_000, 50)
-  compare(2_000_000, 10)
+  // One extreme priority makes the heap hold all its keys in full, and not packed.
+  for patterns in [Pattern.all.list(), Pattern.all.filter(pattern => pattern is not :extreme)] {
+    compare(300, 0, patterns)
+    compare(5000, 1, patterns)
+    compare(100_000, 100, patterns)
+    compare(200_000, 50, patterns)
+    compare(2_000_000, 10, patterns)
+  }
+
+  compare_turnover(1000, 5000)
+  compare_turnover(100_000, 10_000)
 }
