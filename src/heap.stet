@@ -13,12 +13,12 @@ const no_node = -1
 // The block's last key is repeated here, so that a path can be followed before its blocks load.
 data Node<K: Plain> { last: K, left: NodeId = no_node, right: NodeId = no_node }
 
-// A tree of rank r was made from 2^r blocks, and a link in it takes at most r splits.
+// A tree of rank r was made from 2^r blocks, and no path down it has more than r forks.
 data Tree { root: NodeId, rank: Int }
 
 // A large tree is slow to take keys from, since each block that leaves needs a whole path of others
-// from memory. So if about as many keys are leaving as arriving, a tree of this rank is sorted
-// into a chain while it's still in the cache. Its keys would have needed those splits anyway.
+// from memory. So if at least half as many keys leave as arrive, a tree of this rank is sorted into
+// a chain while it's still in the cache. Most of its keys would have needed those splits anyway.
 const chain_rank = 8
 
 const fetches_per_split = 8
@@ -36,6 +36,8 @@ pub type BlockHeap<R: Row> {
 pub fn BlockHeap.new() -> BlockHeap<R> { BlockHeap {} }
 
 pub fn BlockHeap.is_empty(self) -> Bool { @trees.is_empty() }
+
+pub fn BlockHeap.is_mostly_unused(self) -> Bool { 2 * @unused.size > @blocks.size }
 
 // Visits all the blocks, in no particular order.
 pub inline fn BlockHeap.each_block(self, visit: fn(Rows<R>)) {

@@ -20,7 +20,7 @@ pub fn KeyHeap.new() -> KeyHeap { KeyHeap {} }
 pub fn KeyHeap.push(edit self, block: Block) {
   if @push_packed(block) { return }
   if @wide.is_empty() { @make_fit(block) }
-  if not @push_packed(block) { @push_wide(block) }
+  @push_either(block)
 }
 
 // Moves the heap's first keys to `block`, in order, or returns false if it's empty. `prefetch` is
@@ -52,6 +52,10 @@ pub simd fn KeyHeap.each_block(self, visit: fn(Block)) {
   })
 }
 
+fn KeyHeap.push_either(edit self, block: Block) {
+  if not @push_packed(block) { @push_wide(block) }
+}
+
 // Returns false if the keys don't fit.
 simd fn KeyHeap.push_packed(edit self, block: Block) -> Bool {
   packing = @packing else return false
@@ -70,14 +74,16 @@ simd fn KeyHeap.make_fit(edit self, block: Block) {
   var extent = Extent.new()
   extent.add(block)
   @each_block(held => extent.add(held))
-  packing = Packing.around(extent) else return @widen()
-  if @packing is some(previous) { @packed.recode(row => packing.pack(previous.unpack(row))) }
-  @packing = packing
-}
+  packing = Packing.around(extent)
 
-fn KeyHeap.widen(edit self) {
-  if @packing is none { return }
-  var widened = KeyHeap.new()
-  @each_block(block => widened.push_wide(block))
-  self = widened
+  // Repacking in place passes over the unused blocks too. A heap that has shrunk is made anew, so
+  // that it doesn't pay for its old size each time.
+  if packing is some(next) and @packing is some(previous) and not @packed.is_mostly_unused() {
+    @packed.recode(row => next.pack(previous.unpack(row)))
+    @packing = next
+  } else {
+    var remade = KeyHeap { packing }
+    @each_block(held => remade.push_either(held))
+    self = remade
+  }
 }

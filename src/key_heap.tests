@@ -74,3 +74,14 @@ test "keys that are too spread are held in full, until the heap has emptied" {
   expect heap.wide.is_empty()
   check_pop(edit heap, edit model)
 }
+
+test "a heap that has shrunk gives up its unused blocks when it's repacked" {
+  var heap = KeyHeap.new(), model = List<Pair>()
+  for step in 0..10 { push_block(edit heap, edit model, 0, 10, step * block_size) }
+  for _ in 0..8 { check_pop(edit heap, edit model) }
+  expect heap.packed.is_mostly_unused()
+
+  push_block(edit heap, edit model, -(1 << 45), 10, 1000)
+  expect heap.wide.is_empty() and not heap.packed.is_mostly_unused()
+  for _ in 0..4 { check_pop(edit heap, edit model) }
+}

@@ -50,7 +50,7 @@ pub type Table<T: Owned> {
 // Whether a ticket's value has been removed.
 pub spec fn Table.is_spent(self, ticket: Int) -> Bool { ticket < @next_ticket and not @has(ticket) }
 
-// What `slot_of` returns, for claims.
+// Where a ticket's slot is. This is `slot_of` for claims, whose numbers have no limit.
 spec fn Table.place_of(self, ticket: Int) -> Int {
   if ticket < @lap_start { ticket - @lap_start + @slots.size } else { ticket - @lap_start }
 }
