@@ -14,7 +14,7 @@
 6. After any call, canceled entries are within the share that I chose, and the rebuilds that keep them there never change the order.
 
 ## Other rules that a user would notice
-- `cancel` hands the value back at once. Only the entry's 16-byte key waits for a rebuild.
+- `cancel` hands the value back at once. Only the entry's key, of 8 or 16 bytes, waits for a rebuild.
 - A canceled entry that reaches the front is dropped then, so `canceled_count` can fall without a rebuild.
 - Taking entries can cause a rebuild too, since it raises the share of the canceled ones.
 - A rebuild frees the room of canceled keys. The table of values keeps its largest size until the queue is dropped.

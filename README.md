@@ -41,25 +41,40 @@ Each entry has a key, which is its priority and a ticket that rises with each ar
 
 | File | What it holds |
 |-|-|
-| src/block.stet | Blocks of 32 keys, and the SIMD networks that sort one or split two into lower and upper halves |
-| src/heap.stet | The heap of sorted blocks |
-| src/key_queue.stet | The buffer that gathers new keys into a block, and the short run of keys that leave next |
-| src/table.stet | The values, by ticket |
+| src/network.stet | The SIMD networks that sort a block of 64 keys, or split two into lower and upper halves |
+| src/heap.stet | The heap of sorted blocks, as a few trees that are linked as they grow |
+| src/block.stet, src/packing.stet | Keys in full, and packed into one word |
+| src/key_heap.stet | The choice between those two |
+| src/key_queue.stet | The buffer that gathers new keys into a block, and the block of keys that leave next |
+| src/table.stet, src/bits.stet | The values, by ticket |
+
+A key is packed into 8 bytes while the spread of the priorities, times the number of arrivals since the oldest entry, stays below about 2^57. Otherwise it takes 16, until the queue is nearly empty or is rebuilt. The answers are the same, but a priority such as `Int.max_value()` among small ones costs speed and memory.
 
 ## Speed
-These are nanoseconds for each entry, with the standard binary `Heap` in parentheses, on one core of an AMD EPYC with AVX-512. With just AVX2, the queue takes about a third longer. To time your own machine, run `stet build bench/main.stet -o tmp/bench && tmp/bench 1000 1000000`.
+These times are from one core of a shared 2 GHz Xeon with AVX-512. With just AVX2, the queue takes about a fifth longer.
+
+bench/callers.stet has two ordinary callers, and its times include their own work. Run it with `stet build bench/callers.stet -o tmp/callers && tmp/callers`.
+
+| Caller | Time | Peak memory |
+|-|-:|-:|
+| Ten searches, each of which adds 5 million entries in batches and takes 1 in 15 | 1.2 s | 87 MB |
+| A scheduler that adds 30 million tasks, cancels about a quarter and holds a million | 3.0 s | 43 MB |
+
+bench/main.stet makes single calls, with priorities spread over 2^40, so its larger queues can't pack their keys. These are nanoseconds for each entry, with the standard binary `Heap` in parentheses. Run it with `stet build bench/main.stet -o tmp/bench && tmp/bench 1000 1000000`.
 
 | Entries | 1,000 | 1,000,000 | 10,000,000 |
 |-|-:|-:|-:|
-| Fill, then drain | 32 (45) | 74 (285) | 98 (1,024) |
-| The same, with 8 priorities | 30 (42) | 61 (164) | 86 (417) |
-| Take 1, add 1 | 26 (39) | 51 (317) | 77 (861) |
-| Fill, cancel 3 in 4, drain | 43 (47) | 62 (232) | 89 (916) |
-| Add 256, take 16 | 22 (16) | 29 (19) | 26 (23) |
+| Fill, then drain | 49 (96) | 157 (850) | 197 (1,675) |
+| The same, with 8 priorities | 45 (79) | 83 (420) | 73 (692) |
+| Take 1, add 1 | 57 (73) | 122 (821) | 151 (1,334) |
+| Fill, cancel 3 in 4, drain | 96 (112) | 76 (872) | 103 (1,753) |
+| Add 256, take 16 | 31 (31) | 46 (49) | 43 (58) |
 
-The gain is in taking entries out. If nearly all of yours are never taken, as in the last row, and you don't need to cancel, a binary heap is faster.
+Batches are faster than single calls. For a queue of a hundred entries or fewer, a binary heap is usually faster. An entry that waits while several times the queue's size come and go has its value moved to a Map, where it's slower to reach.
 
-Ten million Ints take about 440 MB. A rebuild happens inside the call that goes over the share, and takes time in proportion to the queue's size, so a very low share makes canceling slow.
+Ten million Ints take about 170 MB, or 250 MB if their keys can't be packed. A rebuild happens inside the call that goes over the share, and takes time in proportion to the queue's size, so a very low share makes canceling slow. Keys that outgrow their packing are repacked inside a push, which takes time in proportion to the size too, but is rare.
+
+package.counts tells the compiler which branches are common. After a change to the busy code, make it again with `stet build bench/callers.stet -o tmp/callers --profile --for-package -- tmp/callers`.
 
 ## What's proved, and what's tested
 These are proved, for a queue of Ints:
@@ -68,6 +83,6 @@ These are proved, for a queue of Ints:
 - `push` stores its value under a handle that's neither in use nor stale. Neither it, `pop` nor a rebuild changes what another handle refers to.
 - `pop_batch` returns no more than was asked for, and `pop_below` returns nothing at or past the deadline.
 
-The rest is only tested: **the order in which entries leave**, that each comes back once with its own priority, that a batch leaves out nothing, and that canceled entries stay within the share. The tests compare the queue with a plain heap, on generated calls and on two million entries, with and without AVX-512. They also try the merging network on every two sorted blocks of zeros and ones.
+The rest is only tested: **the order in which entries leave**, that each comes back once with its own priority, that `push_all` stores each value under the handle that it returns, that a batch leaves out nothing, and that canceled entries stay within the share. The tests compare the queue with a plain heap, on generated calls and on two million entries, with keys packed and in full, and with and without AVX-512. They also try each part of the networks on all of its inputs of zeros and ones.
 
-That the next key to leave has a value, and that the table has a free slot, are checked on every call, and some indexes and counters are checked at run time.
+That the next key to leave has a value is checked on every call, and some indexes and counters are checked at run time.
