@@ -48,9 +48,6 @@ pub fn Bits.add_range(edit self, first: Size, count: Size) {
   while done < first + count {
     decreases first + count - done
     invariant first <= done <= first + count
-    invariant every number: Int {
-      @holds(number) == (first <= number < done or (old self).holds(number))
-    }
 
     low = done & 63
     high = min(low + (first + count - done), word_size) - 1

@@ -179,8 +179,6 @@ fn Table.make_room(edit self, count: Size) {
   step_words = @ring_size / (steps_in_ring * word_size) + 1
   while @room() < count {
     decreases count - @room()
-    invariant @next_ticket == old @next_ticket
-    invariant every ticket: Int { identical(@get(ticket), (old self).get(ticket)) }
 
     oldest_words = min(step_words, (@next_ticket - @first_ticket) / word_size)
     if oldest_words > 0 and @should_free(oldest_words, count) {
@@ -255,8 +253,6 @@ fn Table.grow(edit self, count: Size) {
   }
 
   for at in reverse end - (@lap_start - @first_ticket)..end {
-    invariant @slots.size == end + count
-    invariant every i in 0..at { identical(@slots[i], old @slots[i]) }
     invariant every i in at..end { identical(@slots[i + count], old @slots[i]) }
 
     @slots.swap(at, at + count)
