@@ -47,29 +47,13 @@ pub fn Comparison.run(edit self, step: Step) {
       @handles.push(@queue.push(entry.priority, entry.value))
       @check_state()
     }
-    :push_all(pattern, count) => {
-      entries = List.filled_by(count, _ => @new_entry(pattern))
-      @handles.append(@queue.push_all(entries))
-    }
+    :push_all(pattern, count) => @push_all(pattern, count)
     :pop(count) => for _ in 0..count {
       check(@queue.pop().map(pair_of) == @plain.pop(), "pop")
       @check_state()
     }
-    :pop_batch(count) => {
-      var expected = List<(Int, Int)>()
-      while expected.size < count and @plain.pop() is some(pair) { expected.push(pair) }
-      check(@queue.pop_batch(count).map(pair_of) == expected, "pop_batch")
-    }
-    :pop_below(distance) => {
-      deadline = @after_first(distance)
-      var expected = List<(Int, Int)>()
-      while @plain.peek() is some(pair) and pair.0 < deadline {
-        expected.push(pair)
-        _ = @plain.pop()
-      }
-
-      check(@queue.pop_below(deadline).map(pair_of) == expected, "pop_below")
-    }
+    :pop_batch(count) => @pop_batch(count)
+    :pop_below(distance) => @pop_below(@after_first(distance))
     :cancel_any(count) => for _ in 0..min(count, @pushed) { @cancel(@rng.below(@pushed)) }
     :cancel_newest(count) => for back in 1..=min(count, @pushed) { @cancel(@pushed - back) }
     :cancel_first(count) => for _ in 0..count {
@@ -84,9 +68,36 @@ pub fn Comparison.run(edit self, step: Step) {
   @check_state()
 }
 
+// A Step's batch is small, but these three take one of any size.
+pub fn Comparison.push_all(edit self, pattern: Pattern, count: Size) {
+  entries = List.filled_by(count, _ => @new_entry(pattern))
+  handles = @queue.push_all(entries)
+  check(handles.map(handle => @queue.get(handle) else -1) == entries.map(e => e.value), "push_all")
+  @handles.append(handles)
+  @check_state()
+}
+
+pub fn Comparison.pop_batch(edit self, count: Size) {
+  var expected = List<(Int, Int)>()
+  while expected.size < count and @plain.pop() is some(pair) { expected.push(pair) }
+  check(@queue.pop_batch(count).map(pair_of) == expected, "pop_batch")
+  @check_state()
+}
+
+pub fn Comparison.pop_below(edit self, deadline: Int) {
+  var expected = List<(Int, Int)>()
+  while @plain.peek() is some(pair) and pair.0 < deadline {
+    expected.push(pair)
+    _ = @plain.pop()
+  }
+
+  check(@queue.pop_below(deadline).map(pair_of) == expected, "pop_below")
+  @check_state()
+}
+
 // Takes out all that's left, so that a lost or misplaced entry can't hide deep in the heap.
 pub fn Comparison.drain(edit self) {
-  while @plain.count() > 0 { @run(:pop_batch(255)) }
+  while @plain.count() > 0 { @pop_batch(255) }
 }
 
 fn Comparison.cancel(edit self, arrival: Int) {

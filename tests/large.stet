@@ -53,6 +53,18 @@ fn compare_turnover(size: Int, rounds: Int) {
   Console.print("{size.with_commas()} entries, for {rounds.with_commas()} rounds: same order")
 }
 
+// Adds and takes more than a million entries in each call.
+fn compare_batches(pattern: Pattern) {
+  var comparison = Comparison.new(1, 1)
+  comparison.push_all(pattern, 2_500_000)
+  for _ in 0..80 { comparison.run(:cancel_any(250)) }
+  comparison.pop_batch(1_100_000)
+  comparison.push_all(pattern, 1_100_000)
+  comparison.pop_below(Int.max_value())
+  comparison.pop_batch(1 << 56)
+  Console.print("batches of over a million, with {pattern.name} priorities: same order")
+}
+
 fn main() {
   // One extreme priority makes the heap hold all its keys in full, and not packed.
   for patterns in [Pattern.all.list(), Pattern.all.filter(pattern => pattern is not :extreme)] {
@@ -63,6 +75,8 @@ fn main() {
     compare(2_000_000, 10, patterns)
   }
 
+  compare_batches(:scattered)
+  compare_batches(:extreme)
   compare_turnover(1000, 5000)
   compare_turnover(100_000, 10_000)
 }
