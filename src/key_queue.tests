@@ -16,7 +16,7 @@ fn priority_for(pattern: Pattern, ticket: Int, edit rng: random.Rng) -> Int {
   }
 }
 
-type Step = push(Pattern, u8) | remove(u8) | drop_multiples(u8)
+type Step = push(Pattern, u8) | push_all(Pattern, u8) | remove(u8) | drop_multiples(u8)
 type Steps = List<Step> where it.size <= 24
 
 // The model is sorted backward, so that its first key is at the end.
@@ -26,8 +26,8 @@ fn check_removal(edit queue: KeyQueue, edit model: List<Pair>) {
   expect queue.size == model.size
 }
 
-test "keys leave in the order of a sorted list" (steps: Steps, seed: u64) {
-  var rng = random.new(seed), queue = KeyQueue.new(), model = List<Pair>(), ticket = 0
+fn check_steps(steps: Steps, first_ticket: Int, seed: u64) {
+  var rng = random.new(seed), queue = KeyQueue.new(), model = List<Pair>(), ticket = first_ticket
   for step in steps {
     match step {
       :push(pattern, count) => for _ in 0..count {
@@ -35,6 +35,13 @@ test "keys leave in the order of a sorted list" (steps: Steps, seed: u64) {
         queue.push(Key { priority, ticket })
         model.insert(model.partition_point(pair => pair > (priority, ticket)), (priority, ticket))
         ticket += 1
+      }
+      :push_all(pattern, count) => {
+        pairs =
+          List.filled_by(count, n => (priority_for(pattern, ticket + n, edit rng), ticket + n))
+        queue.push_all(count, ticket, at => pairs[at].0)
+        model = (model + pairs).sorted().reversed()
+        ticket += count
       }
       :remove(count) => for _ in 0..count { check_removal(edit queue, edit model) }
       :drop_multiples(number) => {
@@ -47,6 +54,24 @@ test "keys leave in the order of a sorted list" (steps: Steps, seed: u64) {
 
   while not model.is_empty() { check_removal(edit queue, edit model) }
   expect queue.first() is none
+}
+
+test "keys leave in the order of a sorted list" (steps: Steps, seed: u64) {
+  check_steps(steps, 0, seed)
+}
+
+// A scheduler that adds a million tasks a second passes ticket 2^31 within the hour.
+const late_tickets = [(1 << 31) - 100, (1 << 32) - 100, (1 << 53) - 100, Int.max_value() - 10_000]
+
+test "keys leave in order however many have come before" (steps: Steps, pick: u8, seed: u64) {
+  check_steps(steps, late_tickets[pick % late_tickets.size], seed)
+}
+
+// The scattered keys spill from the front to the buffer, behind a few with the last priority. They
+// come before the heap's first block, so the buffer is padded, sorted and merged with that.
+test "a key with the last priority and a late ticket isn't lost among the buffer's padding" {
+  first_ticket = late_tickets[each(0..late_tickets.size)]
+  check_steps([:push(:latest_possible, 200), :push(:scattered, 40)], first_ticket, 1)
 }
 
 test "keys stay in order when every one is the most urgent so far" {

@@ -69,3 +69,22 @@ test "the ring's size follows how many values wait, and not how long they do" {
   expect table.size == 1000 and table.slots.size < 3300
   for n in 0..20_000 by 20 { expect table.remove(n) == n }
 }
+
+test "tickets go on past 2^31, 2^32 and 2^53" {
+  start = each(1 << 31, 1 << 32, 1 << 53) - 1000
+  var table = Table {
+    ..Table<Int>.new(),
+    first_ticket: start,
+    next_ticket: start,
+    lap_start: start,
+  }
+
+  stays = table.insert(-1)
+  for n in 1..2000 by 10 {
+    expect table.insert(n) == start + n
+    table.insert_all(List.filled_by(9, at => n + 1 + at), (take value) => value)
+    for at in n..n + 10 { expect table.remove(start + at) == at }
+  }
+
+  expect table.size == 1 and table.get(stays) == -1
+}
