@@ -1,8 +1,10 @@
 // Keys, and blocks of them.
-import ./network { Lane, Picks, Row, block_rows, block_size, lanes, pick }
+import ./network { Lane, Picks, Rank, Row, block_rows, block_size, lanes, pick }
 
 // An entry's place in the order. Tickets rise with each arrival, so they settle ties.
 pub data Key { priority: Int, ticket: Int }
+
+pub spec fn Key.rank(self) -> Rank { i128((@priority << 64) + @ticket + (1 << 63)) }
 
 // This uses `|` and `&`, and not `or` and `and`, so that it compiles without branches.
 pub inline fn Key.is_before(self, other: Key) -> Bool {
@@ -65,6 +67,14 @@ pub data WideRow { priorities: [Int; lanes], tickets: [Int; lanes] }
 
 pub WideRow is Row {
   Key = Key
+
+  spec fn rank_of(key: Key) -> Rank { key.rank() }
+
+  spec fn rank(self, lane: Lane) -> Rank {
+    opaque
+
+    Key { priority: @priorities[lane], ticket: @tickets[lane] }.rank()
+  }
 
   inline fn key(self, lane: Lane) -> Key {
     Key { priority: @priorities[lane], ticket: @tickets[lane] }

@@ -3,7 +3,7 @@
 // It packs its keys into one word each for as long as they fit, and otherwise holds them in full.
 import ./block { Block, WideRow }
 import ./heap { BlockHeap }
-import ./network { block_rows, lanes }
+import ./network { block_rows }
 import ./packing { Extent, PackedRow, Packing }
 
 // Only one of the two heaps has keys.
@@ -61,7 +61,7 @@ simd fn KeyHeap.push_packed(edit self, block: Block) -> Bool {
   packing = @packing else return false
   rows = block.rows()
   if not packing.fits(rows) { return false }
-  var packed = [PackedRow { words: [0.0; lanes] }; block_rows]
+  var packed = [PackedRow.new(); block_rows]
   for i in 0..block_rows { packed[i] = packing.pack(rows[i]) }
   @packed.push(packed)
   true

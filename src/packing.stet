@@ -5,7 +5,7 @@
 // that has to fit. The word is held as a float, since positive floats are in the same order as
 // their bits, and x86 has much faster minimums for them than for 64-bit integers.
 import ./block { Block, WideRow }
-import ./network { Lane, Picks, Row, block_rows, lanes, pick }
+import ./network { Lane, Picks, Rank, Row, block_rows, lanes, pick }
 
 // Words of this many bits stay clear of the NaNs, and adding `least_normal` keeps them clear of the
 // subnormal floats, which some processors are slow at or treat as zero.
@@ -78,12 +78,13 @@ pub inline fn Packing.fits(self, rows: [WideRow; block_rows]) -> Bool {
   excess == 0
 }
 
-// The keys have to fit.
+// The keys have to fit. Any that don't still give words, and never a NaN.
 pub inline fn Packing.pack(self, row: WideRow) -> PackedRow {
   var words = [0.0; lanes]
   for k in 0..lanes {
     high = @priorities.offset(row.priorities[k]) <<% @tickets.bits
-    words[k] = F64.from_bits((high | @tickets.offset(row.tickets[k])) +% least_normal)
+    word = (high | @tickets.offset(row.tickets[k])) & ((1 << word_bits) - 1)
+    words[k] = F64.from_bits(word + least_normal)
   }
 
   PackedRow { words }
@@ -101,13 +102,28 @@ pub inline fn Packing.unpack(self, row: PackedRow) -> WideRow {
   wide
 }
 
-pub data PackedRow { words: [F64; lanes] }
+pub type PackedRow { words: [F64; lanes] }
+  claim every k in 0..lanes { is_word(@words[k].bits()) }
+
+spec fn is_word(bits: Int) -> Bool { least_normal <= bits < least_normal + (1 << word_bits) }
+
+pub inline fn PackedRow.new() -> PackedRow {
+  PackedRow { words: [F64.from_bits(least_normal); lanes] }
+}
 
 pub PackedRow is Row {
-  Key = F64
+  Key = u64
 
-  inline fn key(self, lane: Lane) -> F64 { @words[lane] }
-  inline fn is_before(a: F64, b: F64) -> Bool { a < b }
+  spec fn rank_of(key: u64) -> Rank { key }
+
+  spec fn rank(self, lane: Lane) -> Rank {
+    opaque
+
+    @words[lane].bits()
+  }
+
+  inline fn key(self, lane: Lane) -> u64 { @words[lane].bits() }
+  inline fn is_before(a: u64, b: u64) -> Bool { a < b }
 
   inline fn in_order(self, other: PackedRow) -> (PackedRow, PackedRow) {
     var low = self, high = other

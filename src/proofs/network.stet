@@ -1,0 +1,456 @@
+// Why the networks sort, and keep their keys.
+//
+// Take any limit, and look only at which keys are below it. A sorted run is then *cut*: its first
+// few keys are below the limit, and the rest aren't. Each stage is shown to turn runs that are cut
+// at c and d into one that's cut at c + d. A run that's cut at every limit is sorted.
+
+part of network
+
+spec fn row_copies<R: Row>(row: R, rank: Rank) -> Int {
+  opaque
+  lane_copies(row, 0, rank)
+    + lane_copies(row, 1, rank)
+    + lane_copies(row, 2, rank)
+    + lane_copies(row, 3, rank)
+    + lane_copies(row, 4, rank)
+    + lane_copies(row, 5, rank)
+    + lane_copies(row, 6, rank)
+    + lane_copies(row, 7, rank)
+}
+
+spec fn lane_copies<R: Row>(row: R, lane: Lane, rank: Rank) -> Int {
+  opaque
+  Int(row.rank(lane) == rank)
+}
+
+spec fn has_same_keys<R: Row>(pair: (R, R), a: R, b: R) -> Bool {
+  every rank: Rank {
+    row_copies(pair.0, rank) + row_copies(pair.1, rank) == row_copies(a, rank) + row_copies(b, rank)
+  }
+}
+
+// Whether each group of lanes is sorted down its columns.
+spec fn has_sorted_groups<R: Row>(rows: Rows<R>, group: Int) -> Bool {
+  opaque
+
+  require group > 0
+
+  (every k in 0..lanes {
+    every i in 1..block_rows { rows[i - 1].rank(k) <= rows[i].rank(k) }
+  })
+    and every k in 1..lanes {
+      k % group == 0 or rows[block_rows - 1].rank(k - 1) <= rows[0].rank(k)
+    }
+}
+
+spec fn is_group(from: Int, width: Int) -> Bool {
+  (width == 1 or width == 2 or width == 4 or width == 8) and 0 <= from < lanes and from % width == 0
+}
+
+// Whether just the first `count` of some lanes are below a limit.
+spec fn is_cut<R: Row>(row: R, from: Int, width: Int, limit: Rank, count: Int) -> Bool {
+  every k in 0..lanes {
+    if from <= k < from + width { (row.rank(k) < limit) == (k - from < count) }
+  }
+}
+
+// How many of a row's keys are among the first `count` of a group.
+spec fn share(count: Int, row: Int) -> Int { count / block_rows + Int(row < count % block_rows) }
+
+spec fn is_group_cut<R: Row>(
+  rows: Rows<R>,
+  from: Int,
+  width: Int,
+  limit: Rank,
+  count: Int,
+) -> Bool {
+  every i in 0..block_rows { is_cut(rows[i], from, width, limit, share(count, i)) }
+}
+
+// Where a sorted group is cut.
+spec fn count_below<R: Row>(rows: Rows<R>, from: Int, width: Int, limit: Rank) -> Int {
+  opaque
+
+  require 0 <= from and 0 < width and from + width <= lanes
+  claim 0 <= result <= block_rows * width
+  claim every n in 0..result { rank_at(rows, block_rows * from + n) < limit }
+  claim result == block_rows * width or rank_at(rows, block_rows * from + result) >= limit
+
+  for n in 0..block_rows * width {
+    if rank_at(rows, block_rows * from + n) >= limit { return n }
+  }
+
+  block_rows * width
+}
+
+proof fn group_rises<R: Row>(rows: Rows<R>, from: Int, width: Int, a: Int, b: Int) {
+  require is_group(from, width), has_sorted_groups(rows, width)
+  require block_rows * from <= a <= b < block_rows * (from + width)
+  decreases b
+  claim rank_at(rows, a) <= rank_at(rows, b)
+
+  if a < b {
+    group_rises(rows, from, width, a, b - 1)
+    unfold has_sorted_groups(rows, width)
+    prove rank_at(rows, b - 1) <= rank_at(rows, b) by { cases width, b % block_rows == 0 }
+  }
+}
+
+proof fn group_is_cut<R: Row>(rows: Rows<R>, from: Int, width: Int, limit: Rank) {
+  require is_group(from, width), has_sorted_groups(rows, width)
+  claim is_group_cut(rows, from, width, limit, count_below(rows, from, width, limit))
+
+  count = count_below(rows, from, width, limit)
+  prove every i in 0..block_rows {
+    every k in from..from + width { (rows[i].rank(k) < limit) == (k - from < share(count, i)) }
+  } by {
+    n = block_rows * (k - from) + i
+    prove rows[i].rank(k) == rank_at(rows, block_rows * from + n)
+    prove (k - from < share(count, i)) == (n < count)
+    if n >= count {
+      group_rises(rows, from, width, block_rows * from + count, block_rows * from + n)
+    }
+  }
+}
+
+// Whether the keys that are below a limit are the first `top` and the last `bottom` of a column. At
+// a `base` of 0 a key has to be among either, and at 1 among both.
+spec fn is_bitonic<R: Row>(
+  rows: Rows<R>,
+  lane: Lane,
+  limit: Rank,
+  top: Int,
+  bottom: Int,
+  base: Int,
+) -> Bool {
+  every i in 0..block_rows {
+    (rows[i].rank(lane) < limit) == (base < Int(i < top) + Int(block_rows - 1 - i < bottom))
+  }
+}
+
+spec fn is_bitonic_row<R: Row>(row: R, limit: Rank, top: Int, bottom: Int, base: Int) -> Bool {
+  every k in 0..lanes {
+    (row.rank(k) < limit) == (base < Int(k < top) + Int(lanes - 1 - k < bottom))
+  }
+}
+
+// These say what each stage does. The lemma after each one applies it to a single limit.
+
+spec fn has_merged_columns<R: Row>(after: Rows<R>, before: Rows<R>) -> Bool {
+  opaque
+  every k in 0..lanes {
+    every limit: Rank {
+      every top in 0..block_rows {
+        every bottom in 0..block_rows {
+          every base in -1..3 {
+            if is_bitonic(before, k, limit, top, bottom, base) {
+              every i in 0..block_rows {
+                (after[i].rank(k) < limit) == (block_rows * base + i < top + bottom)
+              }
+            }
+          }
+        }
+      }
+    }
+  }
+}
+
+proof fn column_is_cut<R: Row>(
+  across: Rows<R>,
+  after: Rows<R>,
+  lane: Lane,
+  place: Int,
+  limit: Rank,
+  a: Int,
+  b: Int,
+) {
+  require has_merged_columns(after, across), a >= 0, b >= 0
+  require every i in 0..block_rows {
+    (across[i].rank(lane) < limit) == (place < share(a, i) + share(b, block_rows - 1 - i))
+  }
+
+  claim every i in 0..block_rows {
+    (after[i].rank(lane) < limit) == (block_rows * place + i < a + b)
+  }
+
+  base = max(-1, min(2, place - a / block_rows - b / block_rows))
+  prove is_bitonic(across, lane, limit, a % block_rows, b % block_rows, base)
+  unfold has_merged_columns(after, across)
+}
+
+spec fn sorts_row<R: Row>(after: R, before: R) -> Bool {
+  opaque
+  every limit: Rank {
+    every top in 0..=lanes {
+      every bottom in 0..=lanes {
+        every base in 0..2 {
+          if is_bitonic_row(before, limit, top, bottom, base) {
+            is_cut(after, 0, lanes, limit, top + bottom - lanes * base)
+          }
+        }
+      }
+    }
+  }
+}
+
+proof fn row_is_cut<R: Row>(after: R, before: R, limit: Rank, top: Int, bottom: Int, base: Int) {
+  require sorts_row(after, before), 0 <= top <= lanes, 0 <= bottom <= lanes, 0 <= base < 2
+  require is_bitonic_row(before, limit, top, bottom, base)
+  claim is_cut(after, 0, lanes, limit, top + bottom - lanes * base)
+
+  unfold sorts_row(after, before)
+}
+
+spec fn are_split<R: Row>(pair: (R, R), a: R, b: R) -> Bool {
+  opaque
+  every limit: Rank {
+    every c in 0..=lanes {
+      every d in 0..=lanes {
+        if is_cut(a, 0, lanes, limit, c) and is_cut(b, 0, lanes, limit, d) {
+          is_cut(pair.0, 0, lanes, limit, c + d) and is_cut(pair.1, 0, lanes, limit, c + d - lanes)
+        }
+      }
+    }
+  }
+}
+
+proof fn split_rows_are_cut<R: Row>(pair: (R, R), a: R, b: R, limit: Rank, c: Int, d: Int) {
+  require are_split(pair, a, b), 0 <= c <= lanes, 0 <= d <= lanes
+  require is_cut(a, 0, lanes, limit, c), is_cut(b, 0, lanes, limit, d)
+  claim is_cut(pair.0, 0, lanes, limit, c + d) and is_cut(pair.1, 0, lanes, limit, c + d - lanes)
+
+  unfold are_split(pair, a, b)
+}
+
+spec fn are_merged<R: Row>(row: R, a: R, b: R, group: Int) -> Bool {
+  opaque
+
+  require group > 0
+
+  half = group / 2
+  every from in 0..lanes {
+    every limit: Rank {
+      every c in 0..=half {
+        every d in 0..=half {
+          if from % group == 0
+              and is_cut(a, from, half, limit, c)
+              and is_cut(b, from + half, half, limit, d) {
+            is_cut(row, from, group, limit, c + d)
+          }
+        }
+      }
+    }
+  }
+}
+
+proof fn merged_row_is_cut<R: Row>(
+  row: R,
+  a: R,
+  b: R,
+  from: Int,
+  group: Int,
+  limit: Rank,
+  c: Int,
+  d: Int,
+) {
+  half = group / 2
+
+  require is_group(from, group), are_merged(row, a, b, group), 0 <= c <= half, 0 <= d <= half
+  require is_cut(a, from, half, limit, c), is_cut(b, from + half, half, limit, d)
+
+  claim is_cut(row, from, group, limit, c + d)
+  unfold are_merged(row, a, b, group)
+}
+
+// These put the stages together. In each, `across` is the state between two stages.
+
+proof fn rows_are_split<R: Row>(a: R, b: R, across: (R, R), after: (R, R)) {
+  require every k in 0..lanes { across.0.rank(k) == min(a.rank(k), b.rank(lanes - 1 - k)) }
+  require every k in 0..lanes { across.1.rank(k) == max(a.rank(k), b.rank(lanes - 1 - k)) }
+  require sorts_row(after.0, across.0), sorts_row(after.1, across.1)
+  claim are_split(after, a, b)
+
+  prove every limit: Rank {
+    every c in 0..=lanes {
+      every d in 0..=lanes {
+        if is_cut(a, 0, lanes, limit, c) and is_cut(b, 0, lanes, limit, d) {
+          is_cut(after.0, 0, lanes, limit, c + d)
+            and is_cut(after.1, 0, lanes, limit, c + d - lanes)
+        }
+      }
+    }
+  } by {
+    row_is_cut(after.0, across.0, limit, c, d, 0)
+    row_is_cut(after.1, across.1, limit, c, d, 1)
+  }
+
+  unfold are_split(after, a, b)
+}
+
+proof fn split_is_cut<R: Row>(
+  low: Rows<R>,
+  high: Rows<R>,
+  across: (Rows<R>, Rows<R>),
+  after: (Rows<R>, Rows<R>),
+  limit: Rank,
+) {
+  require is_sorted(low), is_sorted(high)
+  require every i in 0..block_rows {
+    are_split((across.0[i], across.1[i]), low[i], high[block_rows - 1 - i])
+  }
+
+  require has_merged_columns(after.0, across.0), has_merged_columns(after.1, across.1)
+
+  (a, b) = (count_below(low, 0, lanes, limit), count_below(high, 0, lanes, limit))
+  claim every k in 0..lanes {
+    every i in 0..block_rows { (after.0[i].rank(k) < limit) == (block_rows * k + i < a + b) }
+  }
+
+  claim every k in 0..lanes {
+    every i in 0..block_rows {
+      (after.1[i].rank(k) < limit) == (block_rows * (lanes + k) + i < a + b)
+    }
+  }
+
+  group_is_cut(low, 0, lanes, limit)
+  group_is_cut(high, 0, lanes, limit)
+  prove every i in 0..block_rows {
+    count = share(a, i) + share(b, block_rows - 1 - i)
+    is_cut(across.0[i], 0, lanes, limit, count)
+      and is_cut(across.1[i], 0, lanes, limit, count - lanes)
+  } by {
+    split_rows_are_cut(
+      (across.0[i], across.1[i]),
+      low[i],
+      high[block_rows - 1 - i],
+      limit,
+      share(a, i),
+      share(b, block_rows - 1 - i),
+    )
+  }
+
+  prove every k in 0..lanes {
+    every i in 0..block_rows { (after.0[i].rank(k) < limit) == (block_rows * k + i < a + b) }
+  } by {
+    column_is_cut(across.0, after.0, k, k, limit, a, b)
+  }
+
+  prove every k in 0..lanes {
+    every i in 0..block_rows {
+      (after.1[i].rank(k) < limit) == (block_rows * (lanes + k) + i < a + b)
+    }
+  } by {
+    column_is_cut(across.1, after.1, k, lanes + k, limit, a, b)
+  }
+}
+
+proof fn split_sorts<R: Row>(
+  low: Rows<R>,
+  high: Rows<R>,
+  across: (Rows<R>, Rows<R>),
+  after: (Rows<R>, Rows<R>),
+) {
+  require is_sorted(low), is_sorted(high)
+  require every i in 0..block_rows {
+    are_split((across.0[i], across.1[i]), low[i], high[block_rows - 1 - i])
+  }
+
+  require has_merged_columns(after.0, across.0), has_merged_columns(after.1, across.1)
+  claim is_sorted(after.0) and is_sorted(after.1) and last_rank(after.0) <= first_rank(after.1)
+
+  prove every k in 0..lanes {
+    every i in 1..block_rows { after.0[i - 1].rank(k) <= after.0[i].rank(k) }
+  } by {
+    split_is_cut(low, high, across, after, after.0[i - 1].rank(k))
+  }
+
+  prove every k in 0..lanes {
+    every i in 1..block_rows { after.1[i - 1].rank(k) <= after.1[i].rank(k) }
+  } by {
+    split_is_cut(low, high, across, after, after.1[i - 1].rank(k))
+  }
+
+  prove every k in 1..lanes { after.0[7].rank(k - 1) <= after.0[0].rank(k) } by {
+    split_is_cut(low, high, across, after, after.0[7].rank(k - 1))
+  }
+
+  prove every k in 1..lanes { after.1[7].rank(k - 1) <= after.1[0].rank(k) } by {
+    split_is_cut(low, high, across, after, after.1[7].rank(k - 1))
+  }
+
+  split_is_cut(low, high, across, after, last_rank(after.0))
+  unfold has_sorted_groups(after.0, lanes)
+  unfold has_sorted_groups(after.1, lanes)
+}
+
+proof fn merged_keys_rise<R: Row>(
+  before: Rows<R>,
+  across: Rows<R>,
+  after: Rows<R>,
+  from: Int,
+  group: Int,
+  i: Int,
+  k: Int,
+  j: Int,
+  l: Int,
+) {
+  require is_group(from, group), group > 1, has_sorted_groups(before, group / 2)
+  require every r in 0..block_rows {
+    are_merged(across[r], before[r], before[block_rows - 1 - r], group)
+  }
+
+  require has_merged_columns(after, across)
+  require 0 <= i < block_rows, 0 <= j < block_rows, from <= k <= l < from + group, k < l or i < j
+  claim after[i].rank(k) <= after[j].rank(l)
+
+  half = group / 2
+  limit = after[i].rank(k)
+  prove is_group(from, half) and is_group(from + half, half) and from + group <= lanes by {
+    cases group
+  }
+
+  (a, b) = (count_below(before, from, half, limit), count_below(before, from + half, half, limit))
+  group_is_cut(before, from, half, limit)
+  group_is_cut(before, from + half, half, limit)
+  prove every r in 0..block_rows {
+    is_cut(across[r], from, group, limit, share(a, r) + share(b, block_rows - 1 - r))
+  } by {
+    merged_row_is_cut(
+      across[r],
+      before[r],
+      before[block_rows - 1 - r],
+      from,
+      group,
+      limit,
+      share(a, r),
+      share(b, block_rows - 1 - r),
+    )
+  }
+
+  column_is_cut(across, after, k, k - from, limit, a, b)
+  column_is_cut(across, after, l, l - from, limit, a, b)
+}
+
+proof fn merging_sorts<R: Row>(before: Rows<R>, across: Rows<R>, after: Rows<R>, group: Int) {
+  require group == 2 or group == 4 or group == 8, has_sorted_groups(before, group / 2)
+  require every r in 0..block_rows {
+    are_merged(across[r], before[r], before[block_rows - 1 - r], group)
+  }
+
+  require has_merged_columns(after, across)
+  claim has_sorted_groups(after, group)
+
+  prove every k in 0..lanes {
+    every i in 1..block_rows { after[i - 1].rank(k) <= after[i].rank(k) }
+  } by {
+    merged_keys_rise(before, across, after, k - k % group, group, i - 1, k, i, k)
+  }
+
+  prove every k in 1..lanes {
+    if k % group != 0 { after[7].rank(k - 1) <= after[0].rank(k) }
+  } by {
+    merged_keys_rise(before, across, after, k - k % group, group, 7, k - 1, 0, k)
+  }
+
+  unfold has_sorted_groups(after, group)
+}
