@@ -7,7 +7,7 @@ import ./block { Block, WideRow }
 import ./network { Row, Rows, block_rows, block_size, lanes }
 
 // A position in `blocks` and `nodes`, or `no_node`. An optional would make a Node much larger.
-type NodeId = Int
+pub type NodeId = Int
 const no_node = -1
 
 // The block's last key is repeated here, so that a path can be followed before its blocks load.
@@ -24,7 +24,7 @@ const chain_rank = 8
 const fetches_per_split = 8
 
 pub type BlockHeap<R: Row> {
-  blocks: List<Rows<R>> = [],
+  pub readonly blocks: List<Rows<R>> = [],
   nodes: List<Node<R.Key>> = [],
   unused: List<NodeId> = [],
   // From the highest rank to the lowest.
@@ -39,13 +39,16 @@ pub fn BlockHeap.is_empty(self) -> Bool { @trees.is_empty() }
 
 pub fn BlockHeap.is_mostly_unused(self) -> Bool { 2 * @unused.size > @blocks.size }
 
-// Visits all the blocks, in no particular order.
-pub inline fn BlockHeap.each_block(self, visit: fn(Rows<R>)) {
-  var is_used = List.filled(@blocks.size, true)
+// Returns where all the blocks are, in no particular order.
+pub fn BlockHeap.block_ids(self) -> List<NodeId> {
+  var is_used = List.filled(@blocks.size, true), ids = List<NodeId>()
   for id in @unused { is_used[id] = false }
-  for id, block in @blocks {
-    if is_used[id] { visit(block) }
+  ids.reserve(@blocks.size)
+  for id in 0..@blocks.size {
+    if is_used[id] { ids.push(id) }
   }
+
+  ids
 }
 
 // Changes how every key is written, which has to leave them in the same order. `change` is also

@@ -22,9 +22,7 @@ fn check_tree(heap: BlockHeap<WideRow>, id: NodeId, above: List<Pair>, rank: Int
 fn check_shape(heap: BlockHeap<WideRow>, key_count: Int) {
   expect every at in 1..heap.trees.size { heap.trees[at - 1].rank > heap.trees[at].rank }
   linked = heap.trees.sum(tree => check_tree(heap, tree.root, [], tree.rank))
-  var visited = 0
-  heap.each_block(_ => { visited += 1 })
-  expect linked * block_size == key_count and visited == linked
+  expect linked * block_size == key_count and heap.block_ids().size == linked
 }
 
 // Also checks that each ticket was prefetched.

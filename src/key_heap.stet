@@ -2,7 +2,7 @@
 //
 // It packs its keys into one word each for as long as they fit, and otherwise holds them in full.
 import ./block { Block, WideRow }
-import ./heap { BlockHeap }
+import ./heap { BlockHeap, NodeId }
 import ./network { block_rows }
 import ./packing { Extent, PackedRow, Packing }
 
@@ -36,20 +36,18 @@ pub fn KeyHeap.pop(edit self, edit block: Block, prefetch: fn(Int)) -> Bool {
   true
 }
 
-// Visits all the keys, a block at a time and in no particular order.
-pub simd fn KeyHeap.each_block(self, visit: fn(Block)) {
-  var block = Block.new()
-  if @packing is some(packing) {
-    @packed.each_block(rows => {
-      for i in 0..block_rows { block.set_row(i, packing.unpack(rows[i])) }
-      visit(block)
-    })
-  }
+// Returns where all the blocks are, in no particular order.
+pub fn KeyHeap.block_ids(self) -> List<NodeId> {
+  if @packing is none { @wide.block_ids() } else { @packed.block_ids() }
+}
 
-  @wide.each_block(rows => {
-    block.set_rows(rows)
-    visit(block)
-  })
+// Copies one of those blocks, whose keys are in no particular order either.
+pub simd fn KeyHeap.read_block(self, id: NodeId, edit block: Block) {
+  if @packing is some(packing) {
+    for i in 0..block_rows { block.set_row(i, packing.unpack(@packed.blocks[id][i])) }
+  } else {
+    block.set_rows(@wide.blocks[id])
+  }
 }
 
 fn KeyHeap.push_either(edit self, block: Block) {
@@ -71,10 +69,7 @@ simd fn KeyHeap.push_wide(edit self, block: Block) { @wide.push(block.rows()) }
 
 // Finds a packing for the heap's keys and a new block's, or moves to wide keys if there is none.
 simd fn KeyHeap.make_fit(edit self, block: Block) {
-  var extent = Extent.new()
-  extent.add(block)
-  @each_block(held => extent.add(held))
-  packing = Packing.around(extent)
+  packing = Packing.around(@extent_with(block))
 
   // Repacking in place passes over the unused blocks too. A heap that has shrunk is made anew, so
   // that it doesn't pay for its old size each time.
@@ -82,8 +77,28 @@ simd fn KeyHeap.make_fit(edit self, block: Block) {
     @packed.recode(row => next.pack(previous.unpack(row)))
     @packing = next
   } else {
-    var remade = KeyHeap { packing }
-    @each_block(held => remade.push_either(held))
-    self = remade
+    self = @remade(packing)
   }
+}
+
+simd fn KeyHeap.extent_with(self, block: Block) -> Extent {
+  var extent = Extent.new(), held = Block.new()
+  extent.add(block)
+  for id in @block_ids() {
+    @read_block(id, edit held)
+    extent.add(held)
+  }
+
+  extent
+}
+
+// Returns a heap with the same keys, and another packing.
+fn KeyHeap.remade(self, packing: Packing?) -> KeyHeap {
+  var remade = KeyHeap { packing }, held = Block.new()
+  for id in @block_ids() {
+    @read_block(id, edit held)
+    remade.push_either(held)
+  }
+
+  remade
 }

@@ -91,9 +91,13 @@ pub inline fn KeyQueue.remove_ready(edit self, count: Size, prefetch: fn(Int)) {
 
 // Rebuilds the queue with just the keys that pass a test, and frees the room that the others took.
 pub fn KeyQueue.retain(edit self, keep: fn(Key) -> Bool) {
-  var kept = KeyQueue.new()
+  var kept = KeyQueue.new(), block = Block.new()
   kept.push_some(@front, @start, block_size, keep)
-  @heap.each_block(block => kept.push_some(block, 0, block_size, keep))
+  for id in @heap.block_ids() {
+    @heap.read_block(id, edit block)
+    kept.push_some(block, 0, block_size, keep)
+  }
+
   kept.push_some(@buffer, 0, @buffered, keep)
   self = kept
 }
