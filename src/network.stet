@@ -9,6 +9,8 @@
 
 part proofs/network
 
+import ./lists
+
 pub const lanes = 8
 pub const block_rows = 8
 pub const block_size = block_rows * lanes
@@ -125,6 +127,8 @@ pub inline fn transposed<R: Row>(block: Rows<R>) -> Rows<R> {
     every k in 0..lanes { result[i].rank(k) == block[k].rank(i) }
   }
 
+  claim every rank: Rank { copies(result, rank) == copies(block, rank) }
+
   var rows = loaded(block)
   for i in 0..4 { (rows[i], rows[i + 4]) = exchange(rows[i], rows[i + 4], 4) }
   for i in 0..2 {
@@ -160,6 +164,14 @@ inline fn sort_columns<R: Row>(edit rows: Rows<R>) {
   claim has_sorted_groups(rows, 1)
   claim every rank: Rank { copies(rows, rank) == copies(old rows, rank) }
 
+  order_as_cubes(edit rows)
+  sort_cubes(edit rows)
+}
+
+inline fn order_as_cubes<R: Row>(edit rows: Rows<R>) {
+  claim every k in 0..lanes { is_cube(rows, k) }
+  claim every rank: Rank { copies(rows, rank) == copies(old rows, rank) }
+
   for i in 0..2 {
     order(edit rows, i, i + 2)
     order(edit rows, i + 4, i + 6)
@@ -167,6 +179,13 @@ inline fn sort_columns<R: Row>(edit rows: Rows<R>) {
 
   for i in 0..4 { order(edit rows, i, i + 4) }
   for i in 0..4 { order(edit rows, 2 * i, 2 * i + 1) }
+}
+
+inline fn sort_cubes<R: Row>(edit rows: Rows<R>) {
+  proved require every k in 0..lanes { is_cube(rows, k) }
+  claim has_sorted_groups(rows, 1)
+  claim every rank: Rank { copies(rows, rank) == copies(old rows, rank) }
+
   for i in 2..4 { order(edit rows, i, i + 2) }
   for i in 0..2 { order(edit rows, 2 * i + 1, 2 * i + 4) }
   for i in 0..3 { order(edit rows, 2 * i + 1, 2 * i + 2) }
@@ -304,4 +323,14 @@ pub spec fn copies<R: Row>(rows: Rows<R>, rank: Rank) -> Int {
     + row_copies(rows[5], rank)
     + row_copies(rows[6], rank)
     + row_copies(rows[7], rank)
+}
+
+// The ranks of a block's keys, along each row in turn.
+pub spec fn ranks_of<R: Row>(rows: Rows<R>) -> [Rank] {
+  opaque
+
+  claim result.size == block_size
+  claim every at in 0..block_size { result[at] == rows[at / lanes].rank(at % lanes) }
+
+  range_list(0, block_size).map(at => rows[at / lanes].rank(at % lanes))
 }

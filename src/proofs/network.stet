@@ -47,6 +47,14 @@ spec fn is_group(from: Int, width: Int) -> Bool {
   (width == 1 or width == 2 or width == 4 or width == 8) and 0 <= from < lanes and from % width == 0
 }
 
+// Whether a column's keys rise along each edge of a cube, whose corners are the rows' numbers.
+spec fn is_cube<R: Row>(rows: Rows<R>, lane: Lane) -> Bool {
+  (every i in 0..4 { rows[i].rank(lane) <= rows[i + 4].rank(lane) })
+    and (every i in 0..2 { rows[i].rank(lane) <= rows[i + 2].rank(lane) })
+    and (every i in 4..6 { rows[i].rank(lane) <= rows[i + 2].rank(lane) })
+    and every i in 0..4 { rows[2 * i].rank(lane) <= rows[2 * i + 1].rank(lane) }
+}
+
 // Whether just the first `count` of some lanes are below a limit.
 spec fn is_cut<R: Row>(row: R, from: Int, width: Int, limit: Rank, count: Int) -> Bool {
   every k in 0..lanes {
@@ -453,4 +461,118 @@ proof fn merging_sorts<R: Row>(before: Rows<R>, across: Rows<R>, after: Rows<R>,
   }
 
   unfold has_sorted_groups(after, group)
+}
+
+// These are for the heap, which thinks of a block as a list of ranks.
+
+pub proof fn copies_are_counted<R: Row>(rows: Rows<R>, rank: Rank) {
+  claim ranks_of(rows).count_of(rank) == copies(rows, rank)
+
+  ranks = ranks_of(rows)
+  prove every i in 0..block_rows {
+    ranks[..lanes * (i + 1)].count_of(rank)
+      == ranks[..lanes * i].count_of(rank) + row_copies(rows[i], rank)
+  } by {
+    prove every k in 0..lanes {
+      ranks[..lanes * i + k + 1].count_of(rank)
+        == ranks[..lanes * i + k].count_of(rank) + lane_copies(rows[i], k, rank)
+    } by {
+      unfold lane_copies(rows[i], k, rank)
+    }
+
+    unfold row_copies(rows[i], rank)
+  }
+
+  prove ranks[..block_size] == ranks
+}
+
+pub proof fn keys_rise<R: Row>(rows: Rows<R>, a: Int, b: Int) {
+  require is_sorted(rows), 0 <= a <= b < block_size
+  claim rank_at(rows, a) <= rank_at(rows, b)
+
+  group_rises(rows, 0, lanes, a, b)
+}
+
+pub proof fn ends_are_bounds<R: Row>(rows: Rows<R>) {
+  require is_sorted(rows)
+  claim copies(rows, first_rank(rows)) > 0 and copies(rows, last_rank(rows)) > 0
+  claim first_rank(rows) < last_rank(rows) or copies(rows, first_rank(rows)) > 1
+  claim every rank: Rank {
+    copies(rows, rank) == 0
+      or (copies(rows, rank) > 0 and first_rank(rows) <= rank <= last_rank(rows))
+  }
+
+  ranks = ranks_of(rows)
+  prove every at in 0..block_size { first_rank(rows) <= ranks[at] <= last_rank(rows) } by {
+    down = block_rows * (at % lanes) + at / lanes
+    keys_rise(rows, 0, down)
+    keys_rise(rows, down, block_size - 1)
+  }
+
+  prove every rank: Rank { copies(rows, rank) == ranks.count_of(rank) } by {
+    copies_are_counted(rows, rank)
+  }
+
+  count_of_positive(ranks, ranks[0])
+  count_of_positive(ranks, ranks[block_size - 1])
+  if first_rank(rows) >= last_rank(rows) { lists.two_places_count_twice(ranks, 0, block_size - 1) }
+}
+
+pub proof fn same_copies_are_reordered<R: Row>(a: Rows<R>, b: Rows<R>) {
+  require every rank: Rank { copies(a, rank) == copies(b, rank) }
+  claim is_permutation(ranks_of(a), ranks_of(b))
+
+  prove every rank: Rank { ranks_of(a).count_of(rank) == ranks_of(b).count_of(rank) } by {
+    copies_are_counted(a, rank)
+    copies_are_counted(b, rank)
+  }
+}
+
+// A sorted block's transpose has the same keys, in order along its rows.
+pub proof fn reading_keeps_order<R: Row>(sorted: Rows<R>, rows: Rows<R>) {
+  require is_sorted(sorted)
+  require every i in 0..block_rows {
+    every k in 0..lanes { rows[i].rank(k) == sorted[k].rank(i) }
+  }
+
+  require every rank: Rank { copies(rows, rank) == copies(sorted, rank) }
+  claim is_permutation(ranks_of(rows), ranks_of(sorted))
+  claim every at in 0..block_size { ranks_of(rows)[at] == rank_at(sorted, at) }
+  claim every b in 0..block_size {
+    every a in 0..b { ranks_of(rows)[a] <= ranks_of(rows)[b] }
+  } by {
+    keys_rise(sorted, a, b)
+  }
+
+  same_copies_are_reordered(rows, sorted)
+}
+
+// Where the halves of two sorted blocks start and end.
+pub proof fn halves_have_ends<R: Row>(low: Rows<R>, high: Rows<R>, lower: Rows<R>, upper: Rows<R>) {
+  require is_sorted(low), is_sorted(high), last_rank(low) <= last_rank(high)
+  require is_sorted(lower), is_sorted(upper), last_rank(lower) <= first_rank(upper)
+  require every rank: Rank {
+    copies(lower, rank) + copies(upper, rank) == copies(low, rank) + copies(high, rank)
+  }
+
+  claim min(first_rank(low), first_rank(high)) <= first_rank(lower)
+  claim last_rank(lower) <= last_rank(low) and last_rank(upper) == last_rank(high)
+
+  ends_are_bounds(low)
+  ends_are_bounds(high)
+  ends_are_bounds(lower)
+  ends_are_bounds(upper)
+  if last_rank(lower) > last_rank(low) {
+    // Then all of `low` would be in `lower`, which would have no room for its own last key.
+    prove every rank: Rank {
+      ranks_of(low).count_of(rank) <= ranks_of(lower).count_of(rank)
+    } by {
+      copies_are_counted(low, rank)
+      copies_are_counted(lower, rank)
+    }
+
+    copies_are_counted(low, last_rank(lower))
+    copies_are_counted(lower, last_rank(lower))
+    lists.part_is_smaller(ranks_of(low), ranks_of(lower), last_rank(lower))
+  }
 }
