@@ -576,3 +576,21 @@ pub proof fn halves_have_ends<R: Row>(low: Rows<R>, high: Rows<R>, lower: Rows<R
     lists.part_is_smaller(ranks_of(low), ranks_of(lower), last_rank(lower))
   }
 }
+
+// The transpose of a block that's in order along its rows is sorted.
+pub proof fn writing_keeps_order<R: Row>(rows: Rows<R>, sorted: Rows<R>) {
+  require every at in 1..block_size { ranks_of(rows)[at - 1] <= ranks_of(rows)[at] }
+  require every i in 0..block_rows {
+    every k in 0..lanes { sorted[i].rank(k) == rows[k].rank(i) }
+  }
+
+  require every rank: Rank { copies(sorted, rank) == copies(rows, rank) }
+  claim is_sorted(sorted) and is_permutation(ranks_of(sorted), ranks_of(rows))
+
+  same_copies_are_reordered(sorted, rows)
+  prove every i in 0..block_rows {
+    every k in 0..lanes { sorted[i].rank(k) == ranks_of(rows)[lanes * k + i] }
+  }
+
+  unfold has_sorted_groups(sorted, lanes)
+}
