@@ -68,3 +68,45 @@ pub proof fn part_is_smaller<T: Exact>(piece: [T], whole: [T], item: T) {
     part_is_smaller(rest, whole.without(at), item)
   }
 }
+
+pub proof fn mapping_adds_no_repeats<T: Exact, U: Exact>(items: [T], f: fn(T) -> U) {
+  require has_no_repeats(items)
+  require every a in items {
+    every b in items { a == b or f(a) != f(b) }
+  }
+
+  claim has_no_repeats(items.map(f))
+
+  no_repeats_are_distinct(items)
+  no_repeats_are_distinct(items.map(f))
+}
+
+pub proof fn mapping_hides_no_repeats<T: Exact, U: Exact>(items: [T], f: fn(T) -> U) {
+  require has_no_repeats(items.map(f))
+  claim has_no_repeats(items)
+
+  no_repeats_are_distinct(items)
+  no_repeats_are_distinct(items.map(f))
+}
+
+pub proof fn no_repeats_are_distinct<T: Exact>(items: [T]) {
+  decreases items.size
+  claim has_no_repeats(items) == every b in 0..items.size {
+    every a in 0..b { items[a] != items[b] }
+  }
+
+  unfold has_no_repeats(items)
+  if has_no_repeats(items) {
+    prove every b in 0..items.size {
+      every a in 0..b { items[a] != items[b] }
+    } by {
+      two_places_count_twice(items, a, b)
+    }
+  } else {
+    if items.last() is some(last) {
+      rest = items[..items.size - 1]
+      no_repeats_are_distinct(rest)
+      unfold has_no_repeats(rest)
+    }
+  }
+}

@@ -95,10 +95,12 @@ inline fn Range.at(self, offset: u64) -> Int {
 }
 
 pub inline fn Packing.fits(self, rows: [WideRow; block_rows]) -> Bool {
-  claim if result {
-    every i in 0..block_rows {
-      every k in 0..lanes { @has(rows[i].key(k)) }
-    }
+  claim result == every i in 0..block_rows {
+    every k in 0..lanes { @has(rows[i].key(k)) }
+  }
+
+  spec all_fit = every i in 0..block_rows {
+    every k in 0..lanes { @has(rows[i].key(k)) }
   }
 
   var priorities = [u64(0); lanes], tickets = [u64(0); lanes], excess: u64 = 0
@@ -110,11 +112,18 @@ pub inline fn Packing.fits(self, rows: [WideRow; block_rows]) -> Bool {
       }
     }
 
+    invariant if all_fit {
+      every k in 0..lanes {
+        priorities[k] < 1 << @priorities.bits and tickets[k] < 1 << @tickets.bits
+      }
+    }
+
     for k in 0..lanes { priorities[k] |= @priorities.offset(rows[i].priorities[k]) }
     for k in 0..lanes { tickets[k] |= @tickets.offset(rows[i].tickets[k]) }
   }
 
   for k in 0..lanes {
+    invariant if all_fit { excess == 0 }
     invariant if excess == 0 {
       every j in 0..k {
         priorities[j] < 1 << @priorities.bits and tickets[j] < 1 << @tickets.bits
@@ -129,9 +138,7 @@ pub inline fn Packing.fits(self, rows: [WideRow; block_rows]) -> Bool {
 
 // The keys have to fit. Any that don't still give words, and never a NaN.
 pub inline fn Packing.pack(self, row: WideRow) -> PackedRow {
-  claim every k in 0..lanes {
-    if @has(row.key(k)) { @key_of(result.rank(k)) == row.key(k) }
-  }
+  claim every k in 0..lanes { result.rank(k) == @word_of(row.key(k)) }
 
   var words = [0.0; lanes]
   for k in 0..lanes { words[k] = F64.from_bits(@encode(row.key(k))) }
@@ -226,6 +233,14 @@ pub spec fn Packing.key_of(self, word: Rank) -> Key {
   opaque
 
   @decode(u64.wrap(word))
+}
+
+pub spec fn Packing.word_of(self, key: Key) -> Rank {
+  opaque
+
+  claim is_word(result) and (not @has(key) or @key_of(result) == key)
+
+  @encode(key)
 }
 
 // Words are in the same order as the keys that they stand for.

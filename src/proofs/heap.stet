@@ -487,3 +487,97 @@ proof fn has_keys_if_it_has_trees<R: Row>(heap: BlockHeap<R>) {
     prove heap.has(heap.trees[0].root)
   }
 }
+
+// Writing each key another way leaves a heap valid, if the keys stay in the same order.
+pub proof fn recoding_keeps_order<R: Row>(
+  before: BlockHeap<R>,
+  after: BlockHeap<R>,
+  recoded: fn(Rank) -> Rank,
+) {
+  require before.is_valid(), after.has_shape_of(before)
+  require every id in 0..before.blocks.size {
+    are_recoded(before.blocks[id], after.blocks[id], recoded)
+  }
+
+  require every a in before.ranks() {
+    every b in before.ranks() { (a < b) == (recoded(a) < recoded(b)) }
+  }
+
+  claim after.is_valid() and after.ranks() == before.ranks().map(recoded)
+
+  size = before.blocks.size
+  recoding_blocks(before.blocks, after.blocks, before.is_used, size, recoded)
+  unfold are_sound(before.blocks, before.is_used)
+  lists.mapping_adds_no_repeats(before.ranks(), recoded)
+  prove every id in 0..size {
+    every i in 0..block_rows {
+      every k in 0..lanes {
+        if before.is_used[id] { before.ranks().has(before.blocks[id][i].rank(k)) }
+      }
+    }
+  } by {
+    block_is_among(before.blocks, before.is_used, id, i, k)
+  }
+
+  prove every id in 0..size {
+    if before.is_used[id] { is_sorted(after.blocks[id]) }
+  } by {
+    block_is_sound(before.blocks, before.is_used, id)
+    network.same_order_is_sorted(before.blocks[id], after.blocks[id])
+  }
+
+  prove are_sound(after.blocks, after.is_used) by { unfold are_sound(after.blocks, after.is_used) }
+  prove every id in 0..size {
+    every other in 0..size {
+      if before.is_used[id] and before.is_used[other] and before.last(id) <= before.first(other) {
+        after.last(id) <= after.first(other)
+      }
+    }
+  }
+}
+
+pub spec fn are_recoded<R: Row>(
+  before: Rows<R>,
+  after: Rows<R>,
+  recoded: fn(Rank) -> Rank,
+) -> Bool {
+  every i in 0..block_rows {
+    every k in 0..lanes { after[i].rank(k) == recoded(before[i].rank(k)) }
+  }
+}
+
+proof fn recoding_blocks<R: Row>(
+  before: [Rows<R>],
+  after: [Rows<R>],
+  is_used: [Bool],
+  end: Int,
+  recoded: fn(Rank) -> Rank,
+) {
+  require 0 <= end <= before.size, after.size == before.size, is_used.size == before.size
+  require every id in 0..before.size { are_recoded(before[id], after[id], recoded) }
+  decreases end
+  claim ranks_before(end, after, is_used) == ranks_before(end, before, is_used).map(recoded)
+
+  if end > 0 {
+    recoding_blocks(before, after, is_used, end - 1, recoded)
+    prove ranks_of(after[end - 1]) == ranks_of(before[end - 1]).map(recoded)
+    map_join(ranks_before(end - 1, before, is_used), ranks_of(before[end - 1]), recoded)
+  }
+}
+
+proof fn block_is_among<R: Row>(
+  blocks: [Rows<R>],
+  is_used: [Bool],
+  id: Int,
+  row: Int,
+  lane: network.Lane,
+) {
+  require is_used.size == blocks.size, 0 <= id < blocks.size, is_used[id], 0 <= row < block_rows
+
+  rank = blocks[id][row].rank(lane)
+  claim all_ranks(blocks, is_used).has(rank)
+
+  prove ranks_of(blocks[id])[row * lanes + lane] == rank
+  count_of_positive(ranks_of(blocks[id]), rank)
+  changing_a_block(blocks, is_used, blocks, is_used.with_item_at(id, false), id, blocks.size, rank)
+}

@@ -594,3 +594,21 @@ pub proof fn writing_keeps_order<R: Row>(rows: Rows<R>, sorted: Rows<R>) {
 
   unfold has_sorted_groups(sorted, lanes)
 }
+
+pub proof fn same_order_is_sorted<R: Row>(before: Rows<R>, after: Rows<R>) {
+  require is_sorted(before)
+  require every k in 0..lanes {
+    every i in 1..block_rows {
+      if before[i - 1].rank(k) <= before[i].rank(k) { after[i - 1].rank(k) <= after[i].rank(k) }
+    }
+  }
+
+  require every k in 1..lanes {
+    if before[7].rank(k - 1) <= before[0].rank(k) { after[7].rank(k - 1) <= after[0].rank(k) }
+  }
+
+  claim is_sorted(after)
+
+  unfold has_sorted_groups(before, lanes)
+  unfold has_sorted_groups(after, lanes)
+}
