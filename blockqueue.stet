@@ -72,7 +72,7 @@ pub inline fn BlockQueue.push(edit self, priority: Int, take value: T) -> ignora
 pub fn BlockQueue.push_all(edit self, take entries: List<Entry<T>>) -> ignorable List<Handle> {
   first = @values.next_ticket
   handles = List.filled_by(entries.size, at => Handle { ticket: first + at })
-  @keys.push_all(entries.size, first, at => entries[at].priority)
+  @keys.push_all(entries, first, entry => entry.priority)
   @values.insert_all(entries, (take entry) => take entry.value)
   handles
 }

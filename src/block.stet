@@ -51,11 +51,14 @@ pub simd fn Block.split_with(edit self, edit high: Block) {
   claim are_in_order(@keys()) and are_in_order(high.keys()) and @last().rank() <= high.key(0).rank()
   claim is_permutation(@keys() + high.keys(), (old self).keys() + (old high).keys())
 
+  claim @last().rank() <= (old self).last().rank()
+
   (a, b) = (@columns(), high.columns())
   (lower, upper) = network.split(a, b)
   @set_columns(lower)
   high.set_columns(upper)
   proof splitting_keeps_keys(a, b, lower, upper)
+  proof network.halves_have_ends(a, b, lower, upper)
 }
 
 // Returns the keys in the form that the networks work on, with the first eight in row 0.
@@ -101,6 +104,7 @@ pub inline fn Block.set_row(edit self, number: Int, row: WideRow) {
 inline fn Block.columns(self) -> [WideRow; block_rows] {
   proved require are_in_order(@keys())
   claim network.is_sorted(result) and is_permutation(keys_of(result), @keys())
+  claim network.last_rank(result) == @last().rank()
 
   rows = @rows()
   columns = network.transposed(rows)

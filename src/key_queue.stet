@@ -2,12 +2,16 @@
 //
 // Keys arrive in `buffer`, which joins the heap when it's full, and leave from `front`, which is
 // refilled from the heap when it's empty.
-import ./block { Block, Key, Position }
+
+part proofs/key_queue
+
+import ./block { Block, Key, Position, are_in_order }
 import ./key_heap { KeyHeap }
+import ./lists { has_no_repeats }
 import ./network { block_size }
 
-// These fill up a block that's being sorted. No real key has their tickets.
-const earliest_filler = Key { priority: Int.min_value(), ticket: -1 }
+// These fill up a block that's being sorted. No key comes before the one, or after the other.
+const earliest_filler = Key { priority: Int.min_value(), ticket: Int.min_value() }
 const latest_filler = Key { priority: Int.max_value(), ticket: Int.max_value() }
 
 type Start = Int where 0 <= it <= block_size
@@ -24,131 +28,327 @@ pub type KeyQueue {
   pub readonly size: Size = 0,
 }
 
-pub fn KeyQueue.new() -> KeyQueue { KeyQueue {} }
+pub fn KeyQueue.new() -> KeyQueue {
+  claim result.is_valid() and result.keys().is_empty()
+
+  KeyQueue {}
+}
 
 pub inline fn KeyQueue.first(self) -> Key? {
+  claim result == @ready().first()
+
   if @start < block_size { @front.key(@start) } else { none }
 }
 
 pub inline fn KeyQueue.push(edit self, key: Key) {
+  proved require @is_valid() and has_no_repeats(@keys() + [key])
+  claim @is_valid() and is_permutation(@keys(), (old self).keys() + [key])
+
   if @is_all_in_front() or key.is_before(@front.last()) {
     @add_to_front(key)
   } else {
+    proof lists.parts_have_no_repeats(@keys() + [key], @ready(), @later() + [key])
     @add_to_buffer(key)
   }
 
   @size += 1
+  proof lists.reordering_adds_no_repeats((old self).keys() + [key], @keys())
 }
 
-// Adds `count` keys whose tickets count up from `first_ticket`, which is higher than any so far.
-pub simd fn KeyQueue.push_all(
+// Adds a key for each item. Their tickets count up from `first_ticket`, which is higher than any so
+// far.
+pub simd fn KeyQueue.push_all<Item>(
   edit self,
-  count: Size,
+  items: [Item],
   first_ticket: Int,
-  priority_at: fn(Size) -> Int,
+  priority_of: fn(Item) -> Int,
 ) {
+  spec added = numbered(items.map(priority_of), first_ticket)
+  proved require @is_valid() and first_ticket + items.size - 1 <= Int.max_value()
+  proved require every key in @keys() { key.ticket < first_ticket }
+  claim @is_valid() and is_permutation(@keys(), (old self).keys() + added)
+
   var done = 0
-  while done < count {
-    decreases count - done
+  while done < items.size {
+    decreases items.size - done
+    invariant 0 <= done <= items.size
+      and @is_valid()
+      and is_permutation(@keys(), (old self).keys() + added[..done])
 
-    // The keys are copied to the buffer first, and only count as there if they all belong there.
-    run = min(count - done, block_size - @buffered)
-    edit priorities = @buffer.priorities[@buffered..@buffered + run]
-    for k, edit priority in priorities { priority = priority_at(done + k) }
-    var least = Int.max_value()
-    for priority in priorities { least = min(least, priority) }
-    if @is_all_in_front() or least < @front.last().priority {
-      for at in done..done + run {
-        @push(Key { priority: priority_at(at), ticket: first_ticket + at })
-      }
-    } else {
-      first = first_ticket + done
-      for k, edit ticket in @buffer.tickets[@buffered..@buffered + run] { ticket = first + k }
-      @size += run
-      if @buffered + run < block_size { @buffered += run } else { @flush_buffer() }
-    }
-
+    proof tickets_are_earlier(@keys(), (old self).keys(), added, first_ticket, done)
+    run = min(items.size - done, block_size - @buffered)
+    prove numbered(items[done..done + run].map(priority_of), first_ticket + done)
+      == added[done..done + run]
+    @push_run(items[done..done + run], first_ticket + done, priority_of)
+    prove added[..done + run] == added[..done] + added[done..done + run]
     done += run
+  }
+}
+
+// Does that for as many items as the buffer has room for.
+inline fn KeyQueue.push_run<Item>(
+  edit self,
+  items: [Item],
+  first_ticket: Int,
+  priority_of: fn(Item) -> Int,
+) {
+  spec added = numbered(items.map(priority_of), first_ticket)
+  proved require @is_valid()
+    and first_ticket + items.size - 1 <= Int.max_value()
+    and items.size <= block_size - @buffered
+  proved require every key in @keys() { key.ticket < first_ticket }
+  claim @is_valid() and is_permutation(@keys(), (old self).keys() + added)
+
+  // The keys are copied to the buffer first, and only count as there if they all belong there.
+  end = @buffered + items.size
+  edit priorities = @buffer.priorities[@buffered..end]
+  for k, edit priority in priorities { priority = priority_of(items[k]) }
+  var least = Int.max_value()
+  for priority in priorities { least = min(least, priority) }
+  prove every k in 0..items.size {
+    @buffer.priorities[@buffered + k] == added[k].priority and least <= added[k].priority
+  }
+
+  prove @strays() == (old self).strays()
+  prove @keys() == (old self).keys() and @is_valid()
+  if @is_all_in_front() or least < @front.last().priority {
+    for at, item in items {
+      invariant @is_valid() and is_permutation(@keys(), (old self).keys() + added[..at])
+
+      proof tickets_are_earlier(@keys(), (old self).keys(), added, first_ticket, at)
+      proof new_tickets_are_new(@keys(), [added[at]], first_ticket + at)
+      @push(Key { priority: priority_of(item), ticket: first_ticket + at })
+      prove added[..at + 1] == added[..at] + [added[at]]
+    }
+  } else {
+    for k, edit ticket in @buffer.tickets[@buffered..end] { ticket = first_ticket + k }
+    prove @buffer.keys()[..end] == (old self).strays() + added
+    proof new_tickets_are_new((old self).keys(), added, first_ticket)
+    proof lists.parts_have_no_repeats(
+      (old self).keys() + added,
+      @ready(),
+      @heap.keys() + @buffer.keys()[..end],
+    )
+    prove (old self).keys()[block_size - 1 - @start] == @front.last()
+    prove every key in added { @front.last().rank() <= key.rank() }
+    @size += items.size
+    @fill_buffer_to(end)
+    proof lists.reordering_adds_no_repeats((old self).keys() + added, @keys())
   }
 }
 
 // Returns how many of the first keys are in order and ready to leave, which is 0 only if the queue
 // is empty.
-pub inline fn KeyQueue.ready_count(self) -> Size { block_size - @start }
+pub inline fn KeyQueue.ready_count(self) -> Size {
+  claim result == @ready().size
 
-pub inline fn KeyQueue.ready_key(self, at: Size) -> Key { @front.key(@start + at) }
+  block_size - @start
+}
+
+pub inline fn KeyQueue.ready_key(self, at: Size) -> Key {
+  claim at < @ready().size and result == @ready()[at]
+
+  @front.key(@start + at)
+}
 
 // Removes the first `count` keys. `prefetch` is given the tickets that will leave soon.
 pub inline fn KeyQueue.remove_ready(edit self, count: Size, prefetch: fn(Int)) {
   require count <= @ready_count()
+  proved require @is_valid()
 
   claim @size == old @size - count
+  claim @is_valid() and is_permutation((old self).keys(), (old self).ready()[..count] + @keys())
 
   @start += count
   @size -= count
+  prove (old self).keys() == (old self).ready()[..count] + @keys()
+  proof lists.parts_have_no_repeats((old self).keys(), (old self).ready()[..count], @keys())
+  spec left = @keys()
   if @start == block_size and @size > 0 { @refill_front(prefetch) }
+  proof lists.reordering_adds_no_repeats(left, @keys())
 }
 
 // Rebuilds the queue with just the keys that pass a test, and frees the room that the others took.
 pub fn KeyQueue.retain(edit self, keep: fn(Key) -> Bool) {
+  proved require @is_valid()
+  claim @is_valid() and is_permutation(@keys(), (old self).keys().filter(keep))
+
   var kept = KeyQueue.new(), block = Block.new()
-  kept.push_some(@front, @start, block_size, keep)
-  for id in @heap.block_ids() {
+  proof lists.parts_have_no_repeats(@keys(), @ready(), @later())
+  kept.push_some(@front, @start, block_size, keep, proof_only([]))
+  ids = @heap.block_ids()
+  for done, id in ids {
+    spec seen = @ready() + ids[..done].flat_map(other => @heap.keys_at(other))
+
+    invariant kept.is_valid() and is_permutation(kept.keys(), seen.filter(keep))
+
     @heap.read_block(id, edit block)
-    kept.push_some(block, 0, block_size, keep)
+    proof key_heap.next_block(@heap, ids, done)
+    proof lists.parts_have_no_repeats(
+      @keys(),
+      seen + block.keys(),
+      ids[done + 1..].flat_map(other => @heap.keys_at(other)) + @strays(),
+    )
+    kept.push_some(block, 0, block_size, keep, proof_only(seen))
+    prove seen + block.keys()[0..block_size]
+      == @ready() + ids[..done + 1].flat_map(other => @heap.keys_at(other))
   }
 
-  kept.push_some(@buffer, 0, @buffered, keep)
+  prove @keys() == @ready() + @heap.keys() + @buffer.keys()[0..@buffered]
+  kept.push_some(@buffer, 0, @buffered, keep, proof_only(@ready() + @heap.keys()))
   self = kept
 }
 
-// Adds those of a block's keys in `from..to` that pass a test.
-fn KeyQueue.push_some(edit self, block: Block, from: Size, to: Size, keep: fn(Key) -> Bool) {
+// Adds those of a block's keys in `from..to` that pass a test, as those in `seen` were added.
+fn KeyQueue.push_some(
+  edit self,
+  block: Block,
+  from: Size,
+  to: Size,
+  keep: fn(Key) -> Bool,
+  seen: ProofOnly<List<Key>>,
+) {
+  proved require from <= to <= block_size and has_no_repeats(seen + block.keys()[from..to])
+  proved require @is_valid() and is_permutation(@keys(), seen.filter(keep))
+  claim @is_valid() and is_permutation(@keys(), (seen + block.keys()[from..to]).filter(keep))
+
   for at in from..to {
-    if keep(block.key(at)) { @push(block.key(at)) }
+    spec done = seen + block.keys()[from..at]
+
+    invariant @is_valid() and is_permutation(@keys(), done.filter(keep))
+
+    key = block.key(at)
+    prove seen + block.keys()[from..at + 1] == done + [key]
+    prove seen + block.keys()[from..to] == done + [key] + block.keys()[at + 1..to]
+    proof lists.parts_have_no_repeats(
+      seen + block.keys()[from..to],
+      done + [key],
+      block.keys()[at + 1..to],
+    )
+    proof permutation_partition(done, keep, other => not keep(other))
+    proof lists.parts_have_no_repeats(
+      done + [key],
+      @keys() + [key],
+      done.filter(other => not keep(other)),
+    )
+    if keep(key) { @push(key) }
   }
 }
 
 inline fn KeyQueue.is_all_in_front(self) -> Bool { @size == @ready_count() }
 
 fn KeyQueue.add_to_front(edit self, key: Key) {
+  proved require @is_ordered() and has_no_repeats(@keys() + [key])
+  proved require @later().is_empty() or key.rank() <= @front.last().rank()
+  claim @is_ordered() and is_permutation(@keys(), (old self).keys() + [key]) and @size == old @size
+
   if @start == 0 {
+    proof lists.parts_have_no_repeats(@keys() + [key], @keys(), [key])
     @spill_front()
+    proof lists.parts_have_no_repeats((old self).keys() + [key], @ready(), @later() + [key])
     if @front.last().is_before(key) { return @add_to_buffer(key) }
   }
 
+  @insert_in_front(key)
+}
+
+inline fn KeyQueue.insert_in_front(edit self, key: Key) {
+  proved require @is_ordered() and @start > 0
+  proved require @later().is_empty() or key.rank() <= @front.last().rank()
+  claim @is_ordered() and is_permutation(@keys(), (old self).keys() + [key]) and @size == old @size
+
+  spec before = @front.keys()
   @start -= 1
   var at = @start
   while at < block_size - 1 and @front.key(at + 1).is_before(key) {
     decreases block_size - at
+    invariant @start <= at < block_size
+    invariant every i in @start..at {
+      @front.keys()[i] == before[i + 1] and before[i + 1].rank() < key.rank()
+    }
+
+    invariant every i in at + 1..block_size { @front.keys()[i] == before[i] }
 
     @front.set(at, @front.key(at + 1))
     at += 1
   }
 
   @front.set(at, key)
+  prove @ready() == before[@start + 1..at + 1] + [key] + before[at + 1..]
+  prove (old self).ready() == before[@start + 1..at + 1] + before[at + 1..]
+  proof inserting_keeps_order(before[@start + 1..at + 1], key, before[at + 1..])
 }
 
 // Makes room in a full front, by moving its later half to the buffer.
 fn KeyQueue.spill_front(edit self) {
+  proved require @is_ordered() and has_no_repeats(@keys()) and @start == 0
+  claim @is_ordered()
+    and is_permutation(@keys(), (old self).keys())
+    and @size == old @size
+    and 0 < @start < block_size
+
   half = block_size / 2
-  for at in half..block_size { @add_to_buffer(@front.key(at)) }
-  for at in 0..half { @front.set(half + at, @front.key(at)) }
+  spec before = @front.keys()
+  for at in half..block_size {
+    invariant @heap.is_valid() and @front == old @front and @size == old @size
+    invariant is_permutation(@later(), (old self).later() + before[half..at])
+
+    prove before == before[..half] + before[half..at] + [before[at]] + before[at + 1..]
+    proof lists.parts_have_no_repeats(
+      (old self).keys(),
+      @later() + [before[at]],
+      before[..half] + before[at + 1..],
+    )
+    @add_to_buffer(@front.key(at))
+    prove before[half..at + 1] == before[half..at] + [before[at]]
+  }
+
+  for at in 0..half {
+    invariant every i in 0..half { @front.keys()[i] == before[i] }
+    invariant every i in 0..at { @front.keys()[half + i] == before[i] }
+
+    @front.set(half + at, @front.key(at))
+  }
+
   @start = half
+  prove @ready() == before[..half] and (old self).ready() == before[..half] + before[half..]
+  prove @front.last() == before[half - 1]
+    and before[half - 1].rank() <= before[block_size - 1].rank()
+  prove every key in before[half..] { @front.last().rank() <= key.rank() }
 }
 
 inline fn KeyQueue.add_to_buffer(edit self, key: Key) {
+  proved require @heap.is_valid() and has_no_repeats(@later() + [key])
+  claim @heap.is_valid() and is_permutation(@later(), (old self).later() + [key])
+  claim @front == old @front and @start == old @start and @size == old @size
+
   @buffer.set(@buffered, key)
-  if @buffered < block_size - 1 { @buffered += 1 } else { @flush_buffer() }
+  prove @heap.keys() + @buffer.keys()[..@buffered + 1] == (old self).later() + [key]
+  @fill_buffer_to(@buffered + 1)
 }
 
-fn KeyQueue.flush_buffer(edit self) {
-  @heap.push(@buffer)
-  @buffered = 0
+// Counts the buffer's first `end` keys as there, and moves them to the heap if that's all of them.
+inline fn KeyQueue.fill_buffer_to(edit self, end: Size) {
+  proved require end <= block_size
+    and @heap.is_valid()
+    and has_no_repeats(@heap.keys() + @buffer.keys()[..end])
+  claim @heap.is_valid()
+    and is_permutation(@later(), (old @heap).keys() + (old @buffer).keys()[..end])
+  claim @front == old @front and @start == old @start and @size == old @size
+
+  if end < block_size {
+    @buffered = end
+  } else {
+    @heap.push(@buffer)
+    @buffered = 0
+  }
 }
 
 // The next keys to leave are the lower half of the heap's first block and the buffer.
 simd fn KeyQueue.refill_front(edit self, prefetch: fn(Int)) {
+  proved require @heap.is_valid() and @start == block_size
+  claim @is_ordered() and is_permutation(@keys(), (old self).keys()) and @size == old @size
+
   if not @heap.pop(edit @front, prefetch) { return @move_buffer_to_front() }
   @start = 0
 
@@ -156,22 +356,84 @@ simd fn KeyQueue.refill_front(edit self, prefetch: fn(Int)) {
   last = @front.last()
   var earlier = 0
   for at in 0..block_size {
+    invariant 0 <= earlier <= at
+    invariant if earlier == 0 {
+      every i in 0..min(at, @buffered) { last.rank() <= @buffer.key(i).rank() }
+    }
+
     earlier += Int((at < @buffered) & @buffer.key(at).is_before(last))
   }
 
-  if earlier == 0 { return }
+  prove @ready() == @front.keys()
+  if earlier > 0 { @merge_buffer_with_front() }
+}
+
+inline fn KeyQueue.merge_buffer_with_front(edit self) {
+  proved require @heap.is_valid() and @start == 0 and are_in_order(@front.keys())
+  proved require every key in @heap.keys() { @front.last().rank() <= key.rank() }
+  claim @is_ordered() and is_permutation(@keys(), (old self).keys()) and @size == old @size
+
+  spec keys = @front.keys() + @strays()
+  spec fillers = padding(latest_filler, block_size - @buffered)
   @sort_buffer(latest_filler)
+  prove is_permutation(@front.keys() + @buffer.keys(), keys + fillers)
   @front.split_with(edit @buffer)
+  proof padding_stays_last(@front.keys(), @buffer.keys(), keys, @buffered)
+  prove @ready() == @front.keys()
+  prove every key in @strays() { @front.last().rank() <= key.rank() }
 }
 
 fn KeyQueue.move_buffer_to_front(edit self) {
+  proved require @heap.is_valid() and @heap.keys().is_empty() and @start == block_size
+  claim @is_ordered() and is_permutation(@keys(), (old self).keys()) and @size == old @size
+
   @sort_buffer(earliest_filler)
+  proof padding_stays_first(@buffer.keys(), (old self).strays())
   @front = @buffer
   @start = block_size - @buffered
   @buffered = 0
 }
 
 fn KeyQueue.sort_buffer(edit self, filler: Key) {
-  for at in @buffered..block_size { @buffer.set(at, filler) }
+  claim identical(self, KeyQueue { ..old self, buffer: @buffer }) and are_in_order(@buffer.keys())
+  claim is_permutation(
+    @buffer.keys(),
+    (old self).strays() + padding(filler, block_size - @buffered),
+  )
+
+  for at in @buffered..block_size {
+    invariant every i in 0..at {
+      @buffer.keys()[i] == if i < @buffered { (old @buffer).keys()[i] } else { filler }
+    }
+
+    @buffer.set(at, filler)
+  }
+
+  prove @buffer.keys() == (old self).strays() + padding(filler, block_size - @buffered)
   @buffer.sort()
+}
+
+// The first keys, in order.
+pub spec fn KeyQueue.ready(self) -> [Key] { @front.keys()[@start..] }
+
+// All the keys, starting with those.
+pub spec fn KeyQueue.keys(self) -> [Key] { @ready() + @later() }
+
+pub spec fn KeyQueue.is_valid(self) -> Bool {
+  @is_ordered() and has_no_repeats(@keys()) and @size == @keys().size
+}
+
+// The keys that some priorities get, if their tickets count up from one.
+pub spec fn numbered(priorities: [Int], first_ticket: Int) -> [Key] {
+  opaque
+
+  require Int.min_value() <= first_ticket and first_ticket + priorities.size - 1 <= Int.max_value()
+  claim result.size == priorities.size
+  claim every at in 0..result.size {
+    result[at].priority == priorities[at] and result[at].ticket == first_ticket + at
+  }
+
+  priority = priorities.last() else return []
+  before = priorities[..priorities.size - 1]
+  numbered(before, first_ticket) + [Key { priority, ticket: first_ticket + before.size }]
 }

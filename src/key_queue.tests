@@ -39,7 +39,7 @@ fn check_steps(steps: Steps, first_ticket: Int, seed: u64) {
       :push_all(pattern, count) => {
         pairs =
           List.filled_by(count, n => (priority_for(pattern, ticket + n, edit rng), ticket + n))
-        queue.push_all(count, ticket, at => pairs[at].0)
+        queue.push_all(pairs, ticket, pair => pair.0)
         model = (model + pairs).sorted().reversed()
         ticket += count
       }

@@ -549,14 +549,15 @@ pub proof fn reading_keeps_order<R: Row>(sorted: Rows<R>, rows: Rows<R>) {
 
 // Where the halves of two sorted blocks start and end.
 pub proof fn halves_have_ends<R: Row>(low: Rows<R>, high: Rows<R>, lower: Rows<R>, upper: Rows<R>) {
-  require is_sorted(low), is_sorted(high), last_rank(low) <= last_rank(high)
+  require is_sorted(low), is_sorted(high)
   require is_sorted(lower), is_sorted(upper), last_rank(lower) <= first_rank(upper)
   require every rank: Rank {
     copies(lower, rank) + copies(upper, rank) == copies(low, rank) + copies(high, rank)
   }
 
   claim min(first_rank(low), first_rank(high)) <= first_rank(lower)
-  claim last_rank(lower) <= last_rank(low) and last_rank(upper) == last_rank(high)
+  claim last_rank(lower) <= last_rank(low)
+    and last_rank(upper) == max(last_rank(low), last_rank(high))
 
   ends_are_bounds(low)
   ends_are_bounds(high)
