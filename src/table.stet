@@ -57,6 +57,7 @@ spec fn Table.place_of(self, ticket: Int) -> Int {
 
 pub fn Table.new() -> Table<T> {
   claim every ticket: Int { not result.has(ticket) }
+  claim result.size == 0 and result.next_ticket == 0
 
   Table {
     slots: [],
@@ -72,7 +73,7 @@ pub fn Table.new() -> Table<T> {
 
 // Stores a value, and returns a ticket that's higher than any before it.
 pub inline fn Table.insert(edit self, take value: T) -> Int {
-  claim result >= old @next_ticket and @next_ticket == result + 1
+  claim result == old @next_ticket and @next_ticket == result + 1 and @size == old @size + 1
   claim identical(@get(result), some(old value))
   claim every other: Int {
     other == result or identical(@get(other), (old self).get(other))
@@ -95,7 +96,11 @@ pub inline fn Table.insert_all<T: Owned, Item: Owned>(
   take items: List<Item>,
   value_of: fn(take Item) -> T,
 ) {
-  claim @next_ticket == old @next_ticket + old items.size
+  claim @next_ticket == old @next_ticket + old items.size and @size == old @size + old items.size
+  claim every at in 0..old items.size {
+    identical(@get(old @next_ticket + at), some(value_of(old items[at])))
+  }
+
   claim every ticket: Int {
     if ticket < old @next_ticket { identical(@get(ticket), (old self).get(ticket)) }
   }
@@ -136,7 +141,7 @@ pub inline fn Table.remove(edit self, ticket: Int) -> T? {
     other == ticket or identical(@get(other), (old self).get(other))
   }
 
-  claim @next_ticket == old @next_ticket
+  claim @next_ticket == old @next_ticket and @size == old @size - Int(result is not none)
 
   if ticket < @first_ticket { return @remove_straggler(ticket) }
   if not @held.remove(ticket - @first_ticket) { return none }
