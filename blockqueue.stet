@@ -9,10 +9,11 @@
 
 pub module
 
-part src/contents
+part src/contents, src/proofs/contents
 
 import ./src/block { Key }
-import ./src/key_queue { KeyQueue }
+import ./src/key_queue { KeyQueue, numbered, ready_keys_are_first }
+import ./src/lists { has_no_repeats }
 import ./src/network { block_size }
 import ./src/table { Table }
 
@@ -27,6 +28,7 @@ Handle is Equal
 pub type Percent = Int where 0 <= it <= 100
 
 pub type BlockQueue<T: Owned> { contents: Contents<T> }
+  claim @contents.is_valid() and @contents.is_settled()
   // An entry that has left or been canceled is never waiting again.
   claim every pub method {
     every handle: Handle {
@@ -34,11 +36,45 @@ pub type BlockQueue<T: Owned> { contents: Contents<T> }
     }
   }
 
+  // An entry keeps the priority that it was given, and the queue keeps its share.
+  claim every pub method {
+    (old self).priorities().is_prefix_of(@priorities()) and @share() == (old self).share()
+  }
+
+// The line has each waiting entry once, and no others. The smallest priority is first, and equal
+// priorities are in the order they arrived.
+pub proof fn line_is_in_order<T: Owned>(queue: BlockQueue<T>) {
+  line = queue.line()
+  claim every handle: Handle { queue.has(handle) == line.has(handle) }
+  claim queue.count() == line.size and queue.is_empty() == line.is_empty()
+  claim every handle in line { 0 <= handle.arrival() < queue.priorities().size }
+  claim every later in 0..line.size {
+    every earlier in 0..later {
+      a = line[earlier].arrival()
+      b = line[later].arrival()
+      queue.priorities()[a] < queue.priorities()[b]
+        or (queue.priorities()[a] == queue.priorities()[b] and a < b)
+    }
+  }
+
+  line_is_sorted(queue.contents)
+}
+
+// Canceled entries are always within the chosen share of all that a queue holds.
+pub proof fn canceled_are_within_share<T: Owned>(queue: BlockQueue<T>) {
+  claim 100 * queue.canceled_count() <= queue.share() * (queue.count() + queue.canceled_count())
+
+  counting_keys(queue.contents)
+}
+
 // Returns an empty queue, which rebuilds itself whenever more than `max_canceled_percent` of the
 // entries that it holds are canceled. A lower share saves memory, and costs more rebuilds. At 100,
 // it never rebuilds by itself.
 pub fn BlockQueue.new(max_canceled_percent: Percent = 50) -> BlockQueue<T> {
   claim every handle: Handle { not result.has(handle) }
+  claim result.line().is_empty()
+    and result.priorities().is_empty()
+    and result.share() == max_canceled_percent
 
   BlockQueue {
     contents: Contents { keys: KeyQueue.new(), values: Table.new(), max_canceled_percent },
@@ -54,7 +90,11 @@ pub fn BlockQueue.canceled_count(self) -> Size { @contents.keys.size - @contents
 pub fn BlockQueue.is_empty(self) -> Bool { @contents.values.size == 0 }
 
 // Returns an entry's value, without copying it, if the entry is still waiting.
-pub fn BlockQueue.get(self, handle: Handle) -> read T? { @contents.values.get(handle.ticket) }
+pub fn BlockQueue.get(self, handle: Handle) -> read T? {
+  claim (result is not none) == @has(handle)
+
+  @contents.values.get(handle.ticket)
+}
 
 // Returns whether an entry is still waiting.
 pub fn BlockQueue.has(self, handle: Handle) -> Bool { @contents.values.has(handle.ticket) }
@@ -64,25 +104,53 @@ pub inline fn BlockQueue.push(edit self, priority: Int, take value: T) -> ignora
   claim not (old self).has(result) and not (old self).is_gone(result)
   claim identical(@get(result), some(old value))
   claim @differs_only_in(result, old self)
+  claim result.arrival() == (old self).priorities().size
+    and @priorities() == (old self).priorities() + [priority]
+  claim @count() == (old self).count() + 1
 
-  ticket = @contents.values.insert(value)
-  @contents.keys.push(Key { priority, ticket })
-  Handle { ticket }
+  Handle { ticket: @contents.add(priority, value) }
 }
 
 // Adds several entries, which arrive in the order of the list, and returns a handle for each.
 pub fn BlockQueue.push_all(edit self, take entries: List<Entry<T>>) -> ignorable List<Handle> {
+  spec arrivals = (old self).priorities().size
+  claim result.size == old entries.size and @count() == (old self).count() + result.size
+  claim @priorities().size == arrivals + result.size
+  claim every at, handle in result {
+    handle.arrival() == arrivals + at and @is_waiting(handle, old entries[at])
+  }
+
+  claim every handle in result {
+    not (old self).has(handle) and not (old self).is_gone(handle)
+  }
+
+  claim every other: Handle {
+    result.has(other) or identical(@get(other), (old self).get(other))
+  }
+
   first = @contents.values.next_ticket
   handles = List.filled_by(entries.size, at => Handle { ticket: first + at })
-  @contents.keys.push_all(entries, first, entry => entry.priority)
-  @contents.values.insert_all(entries, (take entry) => take entry.value)
+  prove handles.is_empty() or handles[handles.size - 1].ticket == first + handles.size - 1
+  @contents.add_all(entries)
+  prove every other: Handle {
+    if first <= other.ticket < first + handles.size { handles[other.ticket - first] == other }
+  }
+
   handles
 }
 
 // Returns the entry that will leave next, without copying its value, or none if the queue is empty.
 pub fn BlockQueue.peek(self) -> Entry<read T>? {
   claim if result is some(entry) { @holds(entry.value) }
+  claim if result is some(entry) {
+    @first_handle() is some(handle)
+      and @priority_of(handle) == entry.priority
+      and identical(@get(handle), some(entry.value))
+  } else {
+    @is_empty()
+  }
 
+  proof first_key_is_first(@contents)
   key = try @contents.keys.first()
   value = @contents.values.get(key.ticket) else panic("the first key has no value")
   Entry { priority: key.priority, value }
@@ -92,39 +160,50 @@ pub fn BlockQueue.peek(self) -> Entry<read T>? {
 pub inline fn BlockQueue.pop(edit self) -> Entry<T>? {
   claim if result is some(entry) {
     (old self).first_handle() is some(handle)
-      and identical((old self).get(handle), some(entry.value))
+      and (old self).is_waiting(handle, entry)
       and @is_gone(handle)
       and @count() == (old self).count() - 1
       and @differs_only_in(handle, old self)
+      and @line() == (old self).line()[1..]
   } else {
-    identical(self, old self)
+    @is_empty() and identical(self, old self)
   }
 
+  proof first_key_is_first(@contents)
   key = try @contents.keys.first()
-  value = @contents.values.remove(key.ticket) else panic("the first key has no value")
+  entry = @contents.take_first(key)
   @contents.remove_keys(1)
   @contents.drop_canceled()
-  Entry { priority: key.priority, value }
+  entry
 }
 
 // Removes the `count` most urgent entries, or all of them if there are fewer, and returns them in
 // order.
 pub fn BlockQueue.pop_batch(edit self, count: Size) -> List<Entry<T>> {
-  claim result.size <= count
+  claim result.size == min(count, (old self).count())
+  claim @has_given_up(result, old self)
   claim every entry in result { (old self).holds(entry.value) }
 
   var batch = List<Entry<T>>()
   batch.reserve(min(count, @count()))
   @contents.pop_while(count, _ => true, edit batch)
+  proof batch_has_left(self, batch, old self)
   batch
 }
 
 // Removes every entry whose priority is less than `deadline`, and returns them in order.
 pub fn BlockQueue.pop_below(edit self, deadline: Int) -> List<Entry<T>> {
   claim every entry in result { entry.priority < deadline and (old self).holds(entry.value) }
+  claim every handle in @line() {
+    @priority_of(handle) is some(priority) and priority >= deadline
+  }
+
+  claim @has_given_up(result, old self)
 
   var batch = List<Entry<T>>()
   @contents.pop_while(@count(), priority => priority < deadline, edit batch)
+  proof batch_has_left(self, batch, old self)
+  proof line_is_sorted(@contents)
   batch
 }
 
@@ -134,9 +213,10 @@ pub inline fn BlockQueue.cancel(edit self, handle: Handle) -> ignorable T? {
   claim identical(result, (old self).get(handle))
   claim not @has(handle) and @differs_only_in(handle, old self)
   claim if result is not none { @is_gone(handle) }
+  claim @line() == (old self).line().filter(other => other != handle)
 
   // Neither test reads the entry's slot, so a run of cancels can wait for several slots at once.
-  value = @contents.values.remove(handle.ticket)
+  value = @contents.remove_value(handle)
   if @contents.keys.first()?.ticket == handle.ticket or @contents.has_too_many_canceled() {
     @contents.drop_canceled()
   }
@@ -148,11 +228,34 @@ pub inline fn BlockQueue.cancel(edit self, handle: Handle) -> ignorable T? {
 // and the handles of the others stay the same.
 pub fn BlockQueue.compact(edit self) {
   claim identical(@contents.values, old @contents.values)
+  claim @line() == (old self).line() and @canceled_count() == 0
 
   @contents.compact()
 }
 
 // The claims above are written in terms of these definitions, which are never compiled.
+
+// The handles of the waiting entries, in the order that they'll leave.
+pub spec fn BlockQueue.line(self) -> [Handle] { @contents.line }
+
+// The priority that each entry so far was given, in the order they arrived.
+pub spec fn BlockQueue.priorities(self) -> [Int] { @contents.priorities }
+
+// How many entries arrived before this one.
+pub spec fn Handle.arrival(self) -> Int { @ticket }
+
+pub spec fn BlockQueue.priority_of(self, handle: Handle) -> Int? {
+  @priorities().get(handle.arrival())
+}
+
+pub spec fn BlockQueue.first_handle(self) -> Handle? { @line().first() }
+
+pub spec fn BlockQueue.share(self) -> Percent { @contents.max_canceled_percent }
+
+// Whether an entry is waiting under a handle, with its priority and its value.
+pub spec fn BlockQueue.is_waiting(self, handle: Handle, entry: Entry<T>) -> Bool {
+  @priority_of(handle) == entry.priority and identical(@get(handle), some(entry.value))
+}
 
 // Whether a handle's entry has left or been canceled.
 pub spec fn BlockQueue.is_gone(self, handle: Handle) -> Bool {
@@ -168,6 +271,12 @@ pub spec fn BlockQueue.differs_only_in(self, handle: Handle, before: BlockQueue<
   every other: Handle { other == handle or identical(@get(other), before.get(other)) }
 }
 
-pub spec fn BlockQueue.first_handle(self) -> Handle? {
-  Handle { ticket: (try @contents.keys.first()).ticket }
+// Whether a batch is the entries that were first in line, those are gone, and all the others still
+// wait with their values.
+pub spec fn BlockQueue.has_given_up(self, batch: [Entry<T>], before: BlockQueue<T>) -> Bool {
+  line = before.line()
+  batch.size <= line.size
+    and (every at, entry in batch { before.is_waiting(line[at], entry) and @is_gone(line[at]) })
+    and @line() == line[batch.size..]
+    and every handle in @line() { identical(@get(handle), before.get(handle)) }
 }

@@ -5,7 +5,91 @@ part of blockqueue
 
 // Canceling an entry removes its value at once, but leaves its key behind. Such keys are dropped by
 // a rebuild or as they reach the front, so the first key always has a value between calls.
-type Contents<T: Owned> { keys: KeyQueue, values: Table<T>, max_canceled_percent: Percent }
+type Contents<T: Owned> {
+  keys: KeyQueue,
+  values: Table<T>,
+  max_canceled_percent: Percent,
+  // By ticket, the priority that each entry was given.
+  priorities: ProofOnly<List<Int>> = proof_only([]),
+  // The waiting entries, in the order that they should leave.
+  line: ProofOnly<List<Handle>> = proof_only([]),
+}
+
+// Adds an entry, and returns its ticket.
+inline fn Contents.add(edit self, priority: Int, take value: T) -> Int {
+  proved require @is_valid() and @is_settled()
+  claim @is_valid() and @is_settled() and @max_canceled_percent == old @max_canceled_percent
+  claim result == old @priorities.size and @priorities == old @priorities + [priority]
+  claim @values.size == old @values.size + 1 and identical(@values.get(result), some(old value))
+  claim every other: Int {
+    other == result or identical(@values.get(other), (old @values).get(other))
+  }
+
+  ticket = @values.insert(value)
+  key = Key { priority, ticket }
+  proof keys_are_earlier(old self)
+  proof key_queue.new_tickets_are_new(@keys.keys(), [key], ticket)
+  @keys.push(key)
+  @priorities = proof_only(@priorities + [priority])
+  @line = proof_only(with_arrivals(@line, @priorities, ticket, ticket + 1))
+  proof adding_entries(old self, self, [key])
+  ticket
+}
+
+// Adds entries under consecutive tickets.
+inline fn Contents.add_all(edit self, take entries: List<Entry<T>>) {
+  spec first = old @priorities.size
+  spec count = old entries.size
+  proved require @is_valid() and @is_settled() and first + count - 1 <= Int.max_value()
+  claim @is_valid() and @is_settled() and @max_canceled_percent == old @max_canceled_percent
+  claim @priorities == old @priorities + (old entries).map(entry => entry.priority)
+  claim @values.size == old @values.size + count
+  claim every at in 0..count {
+    identical(@values.get(first + at), some(old entries[at].value))
+  }
+
+  claim every other: Int {
+    first <= other < first + count or identical(@values.get(other), (old @values).get(other))
+  }
+
+  spec priorities = entries.map(entry => entry.priority)
+  proof keys_are_earlier(self)
+  @keys.push_all(entries, @values.next_ticket, entry => entry.priority)
+  @values.insert_all(entries, (take entry) => take entry.value)
+  @priorities = proof_only(@priorities + priorities)
+  @line = proof_only(with_arrivals(@line, @priorities, first, first + count))
+  prove every ticket in first..first + count { @values.has(ticket) } by {
+    prove identical(@values.get(first + (ticket - first)), some(old entries[ticket - first].value))
+  }
+
+  proof adding_entries(old self, self, numbered(priorities, first))
+}
+
+// Removes an entry's value, if it's waiting, and leaves its key.
+inline fn Contents.remove_value(edit self, handle: Handle) -> T? {
+  proved require @is_valid()
+  claim @is_valid()
+    and @line == (old @line).filter(other => other != handle)
+    and @has_lost_only(handle, old self)
+  claim identical(result, (old @values).get(handle.ticket))
+
+  proof leaving_the_line(self, handle)
+  value = @values.remove(handle.ticket)
+  @line = proof_only(@line.filter(other => other != handle))
+  value
+}
+
+// Returns the entry that's first in line, and leaves its key.
+inline fn Contents.take_first(edit self, key: Key) -> Entry<T> {
+  proved require @is_valid() and @line.size > 0 and key == key_of(@line[0], @priorities)
+  claim @is_valid() and @line == (old @line)[1..] and @has_lost_only(old @line[0], old self)
+  claim (old self).is_waiting(old @line[0], result) and result.priority == key.priority
+
+  proof line_is_sorted(self)
+  proof leaving_the_line(self, @line[0])
+  value = @remove_value(Handle { ticket: key.ticket }) else panic("the first key has no value")
+  Entry { priority: key.priority, value }
+}
 
 // Moves entries to an empty batch while they're due, until it has `most`. The result is the same as
 // from one pop after another, but the keys are taken a run at a time.
@@ -16,48 +100,49 @@ simd fn Contents.pop_while(
   edit batch: List<Entry<T>>,
 ) {
   require batch.is_empty()
+  proved require @is_valid() and @is_settled()
 
-  claim batch.size <= most and @is_part_of(old self)
-  claim every entry in batch { is_due(entry.priority) and (old self).holds(entry.value) }
+  claim @is_valid() and @is_settled() and @has_given_up(batch, old self)
+  claim batch.size <= most and every entry in batch { is_due(entry.priority) }
+  claim batch.size == most or @line.is_empty() or not is_due(key_of(@line[0], @priorities).priority)
 
   var waiting = [u8(0); block_size]
   loop {
     decreases most - batch.size
-    invariant batch.size <= most and @is_part_of(old self)
-    invariant every entry in batch { is_due(entry.priority) and (old self).holds(entry.value) }
+    invariant @is_valid() and @is_settled() and @has_given_up(batch, old self)
+    invariant batch.size <= most and every entry in batch { is_due(entry.priority) }
 
+    proof first_key_is_first(self)
     run = @next_run(most - batch.size, is_due)
     if run == 0 { return }
-
-    // Canceled keys come in no pattern, so they're sifted out first, without a branch.
-    var found = 0
-    for at in 0..run {
-      invariant found <= at and every i in 0..found { waiting[i] < run }
-
-      waiting[found] = u8(at)
-      found += Int(@values.has(@keys.ready_key(at).ticket))
-    }
-
+    found = @sift(run, edit waiting)
     if found == 0 { panic("the first key has no value") }
     batch.reserve(found)
+    spec start = self
     spec before = batch.size
     for done, at in waiting[..found] {
-      invariant batch.size == before + done and @is_part_of(old self)
-      invariant every entry in batch { is_due(entry.priority) and (old self).holds(entry.value) }
+      invariant @is_valid() and @has_given_up(batch, old self) and identical(@keys, start.keys)
+      invariant batch.size == before + done and @line == start.line[done..]
+      invariant every entry in batch { is_due(entry.priority) }
 
-      key = @keys.ready_key(at)
-      value = @values.remove(key.ticket) else panic("a waiting entry has no value")
-      batch.push(Entry { priority: key.priority, value })
+      spec (earlier, taken) = (self, batch)
+      batch.push(@take_first(@keys.ready_key(at)))
+      proof giving_up_one(old self, earlier, self, taken, batch)
     }
 
+    proof passed_keys_have_no_values(start, self, run, found)
+    spec emptied = self
     @remove_keys(run)
     @drop_canceled()
+    prove @has_given_up(batch, old self) by { unfold emptied.has_given_up(batch, old self) }
   }
 }
 
 // Returns how many of the first keys are due and can be taken together, up to `most`.
 inline fn Contents.next_run(self, most: Size, is_due: fn(Int) -> Bool) -> Size {
-  claim result <= most and every at in 0..result { is_due(@keys.ready_key(at).priority) }
+  spec ready = @keys.ready()
+  claim result <= min(most, ready.size) and every at in 0..result { is_due(ready[at].priority) }
+  claim result > 0 or most == 0 or ready.is_empty() or not is_due(ready[0].priority)
 
   limit = min(@keys.ready_count(), most)
   var run = 0
@@ -68,24 +153,58 @@ inline fn Contents.next_run(self, most: Size, is_due: fn(Int) -> Bool) -> Size {
   if @has_too_many_canceled(after_taking: run) { min(run, 1) } else { run }
 }
 
+// Lists which of the first `run` keys have values, and returns how many do. Canceled keys come in
+// no pattern, so this has no branch.
+inline fn Contents.sift(self, run: Size, edit waiting: [u8; block_size]) -> Size {
+  proved require @is_valid() and run <= @keys.ready().size
+  claim result <= run and @has_passed(run, result)
+  claim every i in 0..result {
+    waiting[i] < run and @keys.ready()[waiting[i]] == key_of(@line[i], @priorities)
+  }
+
+  var found = 0
+  for at in 0..run {
+    invariant 0 <= found <= at and @has_passed(at, found)
+    invariant every i in 0..found {
+      waiting[i] < run and @keys.ready()[waiting[i]] == key_of(@line[i], @priorities)
+    }
+
+    proof passing_a_key(self, at, found)
+    waiting[found] = u8(at)
+    found += Int(@values.has(@keys.ready_key(at).ticket))
+  }
+
+  found
+}
+
 // Values are scattered through the table, so each is fetched some time before its turn.
 inline fn Contents.remove_keys(edit self, count: Size) {
+  proved require @is_valid() and count <= @keys.ready().size
+  proved require every at in 0..count { not @values.has(@keys.ready()[at].ticket) }
   claim @keys.size == old @keys.size - count
+  claim @is_valid() and @has_same_entries(old self)
 
   @keys.remove_ready(count, ticket => @values.prefetch(ticket))
+  proof dropping_keys(old self, self, (old @keys).ready()[..count])
 }
 
 // This follows a pop as well as a cancel, since taking a waiting entry also raises the share of the
 // canceled ones.
 inline fn Contents.drop_canceled(edit self) {
+  proved require @is_valid()
+  claim @is_valid() and @is_settled() and @has_same_entries(old self)
+
+  proof counting_keys(self)
   if @keys.size != @values.size { @drop_first_or_rebuild() }
 }
 
 fn Contents.drop_first_or_rebuild(edit self) {
-  claim identical(@values, old @values)
+  proved require @is_valid()
+  claim @is_valid() and @is_settled() and @has_same_entries(old self)
 
   while @keys.first() is some(key) and not @values.has(key.ticket) {
     decreases @keys.size
+    invariant @is_valid() and @has_same_entries(old self)
 
     @remove_keys(1)
   }
@@ -98,19 +217,20 @@ inline fn Contents.has_too_many_canceled(self, after_taking: Size = 0) -> Bool {
 }
 
 fn Contents.compact(edit self) {
-  claim identical(@values, old @values)
+  proved require @is_valid()
+  claim @is_valid() and @is_settled() and @has_same_entries(old self) and @keys.size == @values.size
 
-  if @keys.size > @values.size { @keys.retain(key => @values.has(key.ticket)) }
-}
-
-spec fn Contents.holds(self, value: T) -> Bool {
-  any ticket: Int { identical(@values.get(ticket), some(value)) }
-}
-
-// Whether every entry that's waiting was also waiting before, and those that were gone still are.
-spec fn Contents.is_part_of(self, before: Contents<T>) -> Bool {
-  every ticket: Int {
-    (not @values.has(ticket) or identical(@values.get(ticket), before.values.get(ticket)))
-      and (not before.values.is_spent(ticket) or @values.is_spent(ticket))
+  proof counting_keys(self)
+  if @keys.size > @values.size {
+    spec keys = @keys.keys()
+    @keys.retain(key => @values.has(key.ticket))
+    proof permutation_partition(
+      keys,
+      key => not @values.has(key.ticket),
+      key => @values.has(key.ticket),
+    )
+    proof dropping_keys(old self, self, keys.filter(key => not @values.has(key.ticket)))
+    proof ready_keys_are_first(@keys)
+    proof counting_keys(self)
   }
 }

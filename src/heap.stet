@@ -441,7 +441,13 @@ inline fn BlockHeap.by_last_key(self, a: NodeId, b: NodeId) -> (NodeId, NodeId) 
   claim result
     == if R.rank_of(@nodes[b].last) < R.rank_of(@nodes[a].last) { (b, a) } else { (a, b) }
 
-  difference = (a ^ b) & -Int(R.is_before(@nodes[b].last, @nodes[a].last))
+  swapped_if(R.is_before(@nodes[b].last, @nodes[a].last), a, b)
+}
+
+inline fn swapped_if(swaps: Bool, a: NodeId, b: NodeId) -> (NodeId, NodeId) {
+  claim result == if swaps { (b, a) } else { (a, b) }
+
+  difference = (a ^ b) & -Int(swaps)
   (a ^ difference, b ^ difference)
 }
 

@@ -110,3 +110,12 @@ pub proof fn no_repeats_are_distinct<T: Exact>(items: [T]) {
     }
   }
 }
+
+pub proof fn same_items_are_reordered<T: Exact>(a: [T], b: [T]) {
+  require has_no_repeats(a), has_no_repeats(b)
+  require (every item in a { b.has(item) }), every item in b { a.has(item) }
+  claim is_permutation(a, b)
+
+  unfold has_no_repeats(a)
+  unfold has_no_repeats(b)
+}

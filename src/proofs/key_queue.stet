@@ -117,3 +117,19 @@ proof fn padding_stays_last(low: [Key], high: [Key], keys: [Key], buffered: Int)
 
   prove high == high[..buffered] + padding(latest_filler, count)
 }
+
+// Once keys are added, the first is either one of those or the one that was first before.
+pub proof fn first_is_old_or_added(before: KeyQueue, after: KeyQueue, added: [Key]) {
+  require before.is_valid(), after.is_valid(), is_permutation(after.keys(), before.keys() + added)
+  require after.ready().size > 0
+  claim added.has(after.ready()[0]) or before.ready().first() == after.ready()[0]
+
+  ready_keys_are_first(before)
+  ready_keys_are_first(after)
+  permutation_has_same_items(after.keys(), before.keys() + added)
+  first = after.keys()[0]
+  if not added.has(first) {
+    prove before.keys().has(first) and after.keys().has(before.keys()[0])
+    prove before.keys()[0].rank() <= first.rank() and first.rank() <= before.keys()[0].rank()
+  }
+}

@@ -1,0 +1,388 @@
+// Why the keys and the values agree with the line of waiting entries.
+
+part of blockqueue
+
+spec fn key_of(handle: Handle, priorities: [Int]) -> Key {
+  Key { priority: priorities.get(handle.ticket) else 0, ticket: handle.ticket }
+}
+
+spec fn is_sorted(line: [Handle], priorities: [Int]) -> Bool {
+  every b in 0..line.size {
+    every a in 0..b {
+      key_of(line[a], priorities).rank() < key_of(line[b], priorities).rank()
+    }
+  }
+}
+
+// Whether each key has its entry's priority, and each entry in line has a key and is in its place.
+spec fn agree(keys: [Key], line: [Handle], priorities: [Int]) -> Bool {
+  opaque
+
+  (every key in keys {
+    0 <= key.ticket < priorities.size and priorities[key.ticket] == key.priority
+  })
+    and (every handle in line {
+      0 <= handle.ticket < priorities.size and keys.has(key_of(handle, priorities))
+    })
+    and is_sorted(line, priorities)
+}
+
+spec fn Contents.is_valid(self) -> Bool {
+  @keys.is_valid()
+    and agree(@keys.keys(), @line, @priorities)
+    and @values.size == @line.size
+    and @values.next_ticket == @priorities.size
+    and every ticket: Int { @values.has(ticket) == @line.has(Handle { ticket }) }
+}
+
+// Whether the first key has a value, and the canceled ones are within their share.
+spec fn Contents.is_settled(self) -> Bool {
+  (@keys.ready().is_empty() or @values.has(@keys.ready()[0].ticket))
+    and 100 * @values.size >= (100 - @max_canceled_percent) * @keys.size
+}
+
+spec fn Contents.is_waiting(self, handle: Handle, entry: Entry<T>) -> Bool {
+  @priorities.get(handle.ticket) == entry.priority
+    and identical(@values.get(handle.ticket), some(entry.value))
+}
+
+spec fn Contents.has_same_entries(self, before: Contents<T>) -> Bool {
+  identical(self, Contents { ..before, keys: @keys })
+}
+
+spec fn Contents.has_lost_only(self, handle: Handle, before: Contents<T>) -> Bool {
+  identical(self, Contents { ..before, values: @values, line: @line })
+    and not @values.has(handle.ticket)
+    and every other: Int {
+      other == handle.ticket or identical(@values.get(other), before.values.get(other))
+    }
+}
+
+spec fn Contents.has_given_up(self, batch: [Entry<T>], before: Contents<T>) -> Bool {
+  @priorities == before.priorities
+    and @max_canceled_percent == before.max_canceled_percent
+    and batch.size <= before.line.size
+    and @line == before.line[batch.size..]
+    and (every at, entry in batch { before.is_waiting(before.line[at], entry) })
+    and every ticket: Int {
+      not @values.has(ticket) or identical(@values.get(ticket), before.values.get(ticket))
+    }
+}
+
+// Whether the first `count` keys include those of just the first `found` entries in line.
+spec fn Contents.has_passed(self, count: Int, found: Int) -> Bool {
+  0 <= found <= @line.size and 0 <= count <= @keys.ready().size and every i in 0..@line.size {
+    (i < found)
+      == (count > 0 and key_of(@line[i], @priorities).rank() <= @keys.ready()[count - 1].rank())
+  }
+}
+
+// A sorted line, with one more entry in its place.
+spec fn with_arrival(line: [Handle], priorities: [Int], handle: Handle) -> [Handle] {
+  opaque
+
+  claim result.size == line.size + 1
+  claim every other: Handle { result.has(other) == (other == handle or line.has(other)) }
+  claim if is_sorted(line, priorities) and not line.has(handle) { is_sorted(result, priorities) }
+
+  last = line.last() else return [handle]
+  if key_of(last, priorities).rank() < key_of(handle, priorities).rank() { return line + [handle] }
+  with_arrival(line[..line.size - 1], priorities, handle) + [last]
+}
+
+// The same, with the entry for each ticket in `first..end`.
+spec fn with_arrivals(line: [Handle], priorities: [Int], first: Int, end: Int) -> [Handle] {
+  opaque
+
+  require 0 <= first <= end <= Int.max_value() + 1
+  decreases end
+  claim result.size == line.size + end - first
+  claim every other: Handle {
+    result.has(other) == (first <= other.ticket < end or line.has(other))
+  }
+
+  claim if is_sorted(line, priorities) and every other in line { other.ticket < first } {
+    is_sorted(result, priorities)
+  }
+
+  if end == first { return line }
+  with_arrival(with_arrivals(line, priorities, first, end - 1), priorities, Handle {
+    ticket: end - 1,
+  })
+}
+
+proof fn line_is_sorted<T: Owned>(contents: Contents<T>) {
+  require contents.is_valid()
+  claim is_sorted(contents.line, contents.priorities)
+  claim every handle in contents.line { 0 <= handle.ticket < contents.priorities.size }
+
+  unfold agree(contents.keys.keys(), contents.line, contents.priorities)
+}
+
+proof fn keys_are_earlier<T: Owned>(contents: Contents<T>) {
+  require contents.is_valid()
+  claim every key in contents.keys.keys() { key.ticket < contents.priorities.size }
+
+  unfold agree(contents.keys.keys(), contents.line, contents.priorities)
+}
+
+proof fn joining_the_line(
+  keys: [Key],
+  line: [Handle],
+  priorities: [Int],
+  added: [Key],
+  more_keys: [Key],
+  more_priorities: [Int],
+) {
+  (first, end) = (priorities.size, more_priorities.size)
+
+  require agree(keys, line, priorities), is_permutation(more_keys, keys + added)
+  require end == first + added.size,
+    end <= Int.max_value() + 1,
+    priorities.is_prefix_of(more_priorities)
+  require every at, key in added {
+    key.ticket == first + at and key.priority == more_priorities[first + at]
+  }
+
+  claim agree(more_keys, with_arrivals(line, more_priorities, first, end), more_priorities)
+
+  unfold agree(keys, line, priorities)
+  longer = with_arrivals(line, more_priorities, first, end)
+  permutation_has_same_items(more_keys, keys + added)
+  prove every handle in line {
+    key_of(handle, more_priorities) == key_of(handle, priorities)
+  }
+
+  prove is_sorted(line, more_priorities)
+  prove every key in keys + added {
+    0 <= key.ticket < end and more_priorities[key.ticket] == key.priority
+  }
+
+  prove every handle in longer {
+    0 <= handle.ticket < end and (keys + added).has(key_of(handle, more_priorities))
+  } by {
+    if not line.has(handle) {
+      prove added[handle.ticket - first] == key_of(handle, more_priorities)
+    }
+  }
+
+  unfold agree(more_keys, longer, more_priorities)
+}
+
+proof fn adding_entries<T: Owned>(before: Contents<T>, after: Contents<T>, added: [Key]) {
+  (first, end) = (before.priorities.size, after.priorities.size)
+
+  require before.is_valid(),
+    before.is_settled(),
+    after.max_canceled_percent == before.max_canceled_percent
+  require after.keys.is_valid(), is_permutation(after.keys.keys(), before.keys.keys() + added)
+  require end == first + added.size,
+    end == after.values.next_ticket,
+    before.priorities.is_prefix_of(after.priorities)
+  require every at, key in added {
+    key.ticket == first + at and key.priority == after.priorities[first + at]
+  }
+
+  require after.line == with_arrivals(before.line, after.priorities, first, end)
+  require after.values.size == before.values.size + added.size
+  require every ticket: Int {
+    after.values.has(ticket) == (first <= ticket < end or before.values.has(ticket))
+  }
+
+  claim after.is_valid() and after.is_settled()
+
+  joining_the_line(
+    before.keys.keys(),
+    before.line,
+    before.priorities,
+    added,
+    after.keys.keys(),
+    after.priorities,
+  )
+  ready_keys_are_first(before.keys)
+  ready_keys_are_first(after.keys)
+  permutation_size(after.keys.keys(), before.keys.keys() + added)
+  prove (100 - after.max_canceled_percent) * added.size <= 100 * added.size
+  if after.keys.ready().size > 0 {
+    key_queue.first_is_old_or_added(before.keys, after.keys, added)
+  }
+}
+
+proof fn leaving_the_line<T: Owned>(contents: Contents<T>, handle: Handle) {
+  (keys, line, priorities) = (contents.keys.keys(), contents.line, contents.priorities)
+
+  require contents.is_valid()
+
+  rest = line.filter(other => other != handle)
+  claim agree(keys, rest, priorities) and rest.size == line.size - Int(line.has(handle))
+  claim every other: Handle { rest.has(other) == (other != handle and line.has(other)) }
+  claim line.first() != handle or rest == line[1..]
+
+  unfold agree(keys, line, priorities)
+  filter_is(line, other => other != handle)
+  if line.find(handle) is some(at) {
+    prove line == line[..at] + [handle] + line[at + 1..]
+    prove every other in line[..at] { other != handle }
+    prove every other in line[at + 1..] { other != handle }
+    prove rest == line[..at] + line[at + 1..]
+    prove every i in 0..rest.size {
+      rest[i] == line[if i < at { i } else { i + 1 }]
+    }
+  } else {
+    prove rest == line
+  }
+
+  unfold agree(keys, rest, priorities)
+}
+
+proof fn dropping_keys<T: Owned>(before: Contents<T>, after: Contents<T>, dropped: [Key]) {
+  require before.is_valid(), after.has_same_entries(before), after.keys.is_valid()
+  require is_permutation(before.keys.keys(), dropped + after.keys.keys())
+  require every key in dropped { not before.values.has(key.ticket) }
+  claim after.is_valid()
+
+  unfold agree(before.keys.keys(), before.line, before.priorities)
+  permutation_has_same_items(before.keys.keys(), dropped + after.keys.keys())
+  prove every handle in after.line { after.keys.keys().has(key_of(handle, after.priorities)) } by {
+    prove before.values.has(handle.ticket)
+    prove not dropped.has(key_of(handle, after.priorities))
+  }
+
+  prove every key in after.keys.keys() { before.keys.keys().has(key) }
+  unfold agree(after.keys.keys(), after.line, after.priorities)
+}
+
+// There's a key for each value, so any more keys than that are canceled ones.
+proof fn counting_keys<T: Owned>(contents: Contents<T>) {
+  require contents.is_valid()
+
+  (keys, values) = (contents.keys.keys(), contents.values)
+  claim values.size == keys.count(key => values.has(key.ticket))
+    and values.size <= contents.keys.size
+  claim contents.keys.size > values.size or contents.is_settled()
+
+  unfold agree(keys, contents.line, contents.priorities)
+  ready_keys_are_first(contents.keys)
+  waiting = keys.filter(key => values.has(key.ticket))
+  lined = contents.line.map(handle => key_of(handle, contents.priorities))
+  filter_is(keys, key => values.has(key.ticket))
+  permutation_partition(keys, key => values.has(key.ticket), key => not values.has(key.ticket))
+  lists.parts_have_no_repeats(keys, waiting, keys.filter(key => not values.has(key.ticket)))
+  lists.no_repeats_are_distinct(lined)
+  prove every key in waiting { lined.has(key) } by {
+    at = contents.line.find(Handle { ticket: key.ticket }) else 0
+    prove lined[at] == key
+  }
+
+  prove every at in 0..lined.size { waiting.has(lined[at]) } by {
+    prove values.has(contents.line[at].ticket)
+  }
+
+  lists.same_items_are_reordered(waiting, lined)
+  permutation_size(waiting, lined)
+}
+
+// The next key either has no value, or is that of the next entry in line.
+proof fn passing_a_key<T: Owned>(contents: Contents<T>, at: Int, found: Int) {
+  require contents.is_valid(), contents.has_passed(at, found), at < contents.keys.ready().size
+
+  key = contents.keys.ready()[at]
+  claim contents.has_passed(at + 1, found + Int(contents.values.has(key.ticket)))
+  claim not contents.values.has(key.ticket)
+    or key == key_of(contents.line[found], contents.priorities)
+
+  (keys, line, priorities) = (contents.keys.keys(), contents.line, contents.priorities)
+  unfold agree(keys, line, priorities)
+  ready_keys_are_first(contents.keys)
+  lists.no_repeats_are_distinct(keys)
+  prove keys[at] == key
+    and (at == 0
+      or (keys[at - 1] == contents.keys.ready()[at - 1] and keys[at - 1].rank() < key.rank()))
+  prove every i in found..line.size { key.rank() <= key_of(line[i], priorities).rank() } by {
+    place = keys.find(key_of(line[i], priorities)) else 0
+    prove keys[place] == key_of(line[i], priorities)
+    prove place >= at
+  }
+
+  if contents.values.has(key.ticket) {
+    i = line.find(Handle { ticket: key.ticket }) else 0
+    prove key_of(line[i], priorities) == key
+    prove i == found
+  } else {
+    prove every i in 0..line.size { key_of(line[i], priorities) != key } by {
+      prove contents.values.has(line[i].ticket)
+    }
+  }
+}
+
+proof fn first_key_is_first<T: Owned>(contents: Contents<T>) {
+  require contents.is_valid(), contents.is_settled()
+  claim contents.keys.ready().is_empty() == contents.line.is_empty()
+  claim contents.line.is_empty()
+    or contents.keys.ready()[0] == key_of(contents.line[0], contents.priorities)
+  claim contents.line.is_empty() or 0 <= contents.line[0].ticket < contents.priorities.size
+
+  line_is_sorted(contents)
+  counting_keys(contents)
+  ready_keys_are_first(contents.keys)
+  if not contents.keys.ready().is_empty() { passing_a_key(contents, 0, 0) }
+}
+
+proof fn passed_keys_have_no_values<T: Owned>(
+  before: Contents<T>,
+  after: Contents<T>,
+  count: Int,
+  found: Int,
+) {
+  require before.is_valid(), before.has_passed(count, found), after.is_valid()
+  require after.line == before.line[found..]
+  claim every at in 0..count { not after.values.has(before.keys.ready()[at].ticket) }
+
+  unfold agree(before.keys.keys(), before.line, before.priorities)
+  ready_keys_are_first(before.keys)
+  prove every at in 0..count { not after.values.has(before.keys.ready()[at].ticket) } by {
+    key = before.keys.ready()[at]
+    prove key == before.keys.keys()[at]
+      and before.keys.ready()[count - 1] == before.keys.keys()[count - 1]
+    if after.line.find(Handle { ticket: key.ticket }) is some(i) {
+      prove key_of(before.line[found + i], before.priorities) == key
+    }
+  }
+}
+
+proof fn giving_up_one<T: Owned>(
+  start: Contents<T>,
+  before: Contents<T>,
+  after: Contents<T>,
+  batch: [Entry<T>],
+  longer: [Entry<T>],
+) {
+  require before.has_given_up(batch, start), before.line.size > 0, after.line == before.line[1..]
+  require after.has_lost_only(before.line[0], before)
+  require longer.size == batch.size + 1,
+    identical(longer[..batch.size], batch),
+    before.is_waiting(before.line[0], longer[batch.size])
+  claim after.has_given_up(longer, start)
+
+  prove before.values.has(before.line[0].ticket) and before.line[0] == start.line[batch.size]
+}
+
+proof fn batch_has_left<T: Owned>(after: BlockQueue<T>, batch: [Entry<T>], before: BlockQueue<T>) {
+  require after.contents.has_given_up(batch, before.contents)
+  claim after.has_given_up(batch, before)
+  claim every entry in batch { before.holds(entry.value) }
+  claim every handle: Handle {
+    if before.is_gone(handle) { after.is_gone(handle) }
+  }
+
+  line_is_sorted(before.contents)
+  prove every at in 0..batch.size { after.is_gone(before.line()[at]) } by {
+    if after.line().find(before.line()[at]) is some(i) {
+      prove before.line()[batch.size + i] == before.line()[at]
+    }
+  }
+
+  prove every at in 0..batch.size { before.holds(batch[at].value) } by {
+    prove identical(before.get(before.line()[at]), some(batch[at].value))
+  }
+}
