@@ -141,6 +141,7 @@ pub fn BlockQueue.push_all(edit self, take entries: List<Entry<T>>) -> ignorable
 
 // Returns the entry that will leave next, without copying its value, or none if the queue is empty.
 pub fn BlockQueue.peek(self) -> Entry<read T>? {
+  claim never panics
   claim if result is some(entry) { @holds(entry.value) }
   claim if result is some(entry) {
     @first_handle() is some(handle)

@@ -82,6 +82,7 @@ inline fn Contents.remove_value(edit self, handle: Handle) -> T? {
 // Returns the entry that's first in line, and leaves its key.
 inline fn Contents.take_first(edit self, key: Key) -> Entry<T> {
   proved require @is_valid() and @line.size > 0 and key == key_of(@line[0], @priorities)
+  proved require @values.has(key.ticket)
   claim @is_valid() and @line == (old @line)[1..] and @has_lost_only(old @line[0], old self)
   claim (old self).is_waiting(old @line[0], result) and result.priority == key.priority
 
@@ -102,6 +103,7 @@ simd fn Contents.pop_while(
   require batch.is_empty()
   proved require @is_valid() and @is_settled()
 
+  claim terminates
   claim @is_valid() and @is_settled() and @has_given_up(batch, old self)
   claim batch.size <= most and every entry in batch { is_due(entry.priority) }
   claim batch.size == most or @line.is_empty() or not is_due(key_of(@line[0], @priorities).priority)
@@ -116,7 +118,9 @@ simd fn Contents.pop_while(
     run = @next_run(most - batch.size, is_due)
     if run == 0 { return }
     found = @sift(run, edit waiting)
-    if found == 0 { panic("the first key has no value") }
+
+    // The first key has a value, so each run takes at least one entry.
+    prove found > 0
     batch.reserve(found)
     spec start = self
     spec before = batch.size

@@ -349,6 +349,7 @@ inline fn BlockHeap.link_children(edit self, id: NodeId) -> NodeId {
 // children are linked in turn. `meanwhile` is called between the splits.
 fn BlockHeap.link(edit self, a: NodeId, b: NodeId, meanwhile: fn()) -> NodeId {
   proved require @is_forest() and @can_link(a, b)
+  claim terminates
   claim @is_forest() and @has_same_lists(old self) and is_permutation(@ranks(), (old self).ranks())
   claim (result == a or result == b) and (result != no_node or a == b)
   claim every id in 0..@blocks.size {
