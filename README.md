@@ -41,12 +41,12 @@ Each entry has a key, which is its priority and a ticket that rises with each ar
 
 | File | What it holds |
 |-|-|
-| src/network.stet | The SIMD networks that sort a block of 64 keys, or split two into lower and upper halves |
-| src/heap.stet | The heap of sorted blocks, as a few trees that are linked as they grow |
-| src/block.stet, src/packing.stet | Keys in full, and packed into one word |
-| src/key_heap.stet | The choice between those two |
-| src/key_queue.stet | The buffer that gathers new keys into a block, and the block of keys that leave next |
-| src/table.stet, src/bits.stet | The values, by ticket |
+| network.stet | The SIMD networks that sort a block of 64 keys, or split two into lower and upper halves |
+| heap.stet | The heap of sorted blocks, as a few trees that are linked as they grow |
+| block.stet, packing.stet | Keys in full, and packed into one word |
+| key_heap.stet | The choice between those two |
+| key_queue.stet | The buffer that gathers new keys into a block, and the block of keys that leave next |
+| table.stet, bits.stet | The values, by ticket |
 
 A key is packed into 8 bytes while the spread of the priorities, times the number of arrivals since the oldest entry, stays below about 2^57. Otherwise it takes 16, until the queue is nearly empty or is rebuilt. The answers are the same, but a priority such as `Int.max_value()` among small ones costs speed and memory.
 

@@ -9,13 +9,13 @@
 
 pub module
 
-part src/contents, src/proofs/contents
+part contents, proofs/contents
 
-import ./src/block { Key }
-import ./src/key_queue { KeyQueue, numbered, ready_keys_are_first }
-import ./src/lists { has_no_repeats }
-import ./src/network { block_size }
-import ./src/table { Table }
+import ./block { Key }
+import ./key_queue { KeyQueue, numbered, ready_keys_are_first }
+import ./lists { has_no_repeats }
+import ./network { block_size }
+import ./table { Table }
 
 pub data Entry<T> { priority: Int, value: T }
 

@@ -25,7 +25,7 @@ pub fn KeyHeap.new() -> KeyHeap {
 }
 
 // Adds a block of keys, which can be in any order.
-pub fn KeyHeap.push(edit self, block: Block) {
+internal fn KeyHeap.push(edit self, block: Block) {
   proved require @is_valid() and has_no_repeats(@keys() + block.keys())
   claim @is_valid() and is_permutation(@keys(), (old self).keys() + block.keys())
 
@@ -37,7 +37,7 @@ pub fn KeyHeap.push(edit self, block: Block) {
 
 // Moves the heap's first keys to `block`, in order, or returns false if it's empty. `prefetch` is
 // given each of their tickets.
-pub fn KeyHeap.pop(edit self, edit block: Block, prefetch: fn(Int)) -> Bool {
+internal fn KeyHeap.pop(edit self, edit block: Block, prefetch: fn(Int)) -> Bool {
   proved require @is_valid()
   claim @is_valid()
   claim if result {
@@ -63,7 +63,7 @@ pub fn KeyHeap.pop(edit self, edit block: Block, prefetch: fn(Int)) -> Bool {
 }
 
 // Returns where all the blocks are, in no particular order.
-pub fn KeyHeap.block_ids(self) -> List<NodeId> {
+internal fn KeyHeap.block_ids(self) -> List<NodeId> {
   proved require @is_valid()
   claim @keys() == result.flat_map(id => @keys_at(id))
 

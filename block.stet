@@ -46,7 +46,7 @@ pub simd fn Block.sort(edit self) {
 
 // Takes two sorted blocks, and leaves the lower half of their keys here and the upper half in
 // `high`, both sorted.
-pub simd fn Block.split_with(edit self, edit high: Block) {
+internal simd fn Block.split_with(edit self, edit high: Block) {
   proved require are_in_order(@keys()) and are_in_order(high.keys())
   claim are_in_order(@keys()) and are_in_order(high.keys()) and @last().rank() <= high.key(0).rank()
   claim is_permutation(@keys() + high.keys(), (old self).keys() + (old high).keys())

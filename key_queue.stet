@@ -40,7 +40,7 @@ pub inline fn KeyQueue.first(self) -> Key? {
   if @start < block_size { @front.key(@start) } else { none }
 }
 
-pub inline fn KeyQueue.push(edit self, key: Key) {
+internal inline fn KeyQueue.push(edit self, key: Key) {
   proved require @is_valid() and has_no_repeats(@keys() + [key])
   claim @is_valid() and is_permutation(@keys(), (old self).keys() + [key])
 
@@ -57,7 +57,7 @@ pub inline fn KeyQueue.push(edit self, key: Key) {
 
 // Adds a key for each item. Their tickets count up from `first_ticket`, which is higher than any so
 // far.
-pub simd fn KeyQueue.push_all<Item>(
+internal simd fn KeyQueue.push_all<Item>(
   edit self,
   items: [Item],
   first_ticket: Int,
@@ -152,7 +152,7 @@ pub inline fn KeyQueue.ready_key(self, at: Size) -> Key {
 }
 
 // Removes the first `count` keys. `prefetch` is given the tickets that will leave soon.
-pub inline fn KeyQueue.remove_ready(edit self, count: Size, prefetch: fn(Int)) {
+internal inline fn KeyQueue.remove_ready(edit self, count: Size, prefetch: fn(Int)) {
   require count <= @ready_count()
   proved require @is_valid()
 
@@ -169,7 +169,7 @@ pub inline fn KeyQueue.remove_ready(edit self, count: Size, prefetch: fn(Int)) {
 }
 
 // Rebuilds the queue with just the keys that pass a test, and frees the room that the others took.
-pub fn KeyQueue.retain(edit self, keep: fn(Key) -> Bool) {
+internal fn KeyQueue.retain(edit self, keep: fn(Key) -> Bool) {
   proved require @is_valid()
   claim @is_valid() and is_permutation(@keys(), (old self).keys().filter(keep))
 

@@ -59,7 +59,7 @@ pub fn BlockHeap.is_empty(self) -> Bool {
 pub fn BlockHeap.is_mostly_unused(self) -> Bool { 2 * @unused.size > @blocks.size }
 
 // Returns where all the blocks are, in no particular order.
-pub fn BlockHeap.block_ids(self) -> List<NodeId> {
+internal fn BlockHeap.block_ids(self) -> List<NodeId> {
   proved require @is_valid()
   claim every id in result { 0 <= id < @blocks.size }
   claim @ranks() == result.flat_map(id => ranks_of(@blocks[id]))
@@ -88,7 +88,7 @@ pub fn BlockHeap.block_ids(self) -> List<NodeId> {
 
 // Changes how every key is written, which has to leave them in the same order. `change` is also
 // given the stale rows of unused blocks.
-pub inline fn BlockHeap.recode(edit self, change: fn(R) -> R) {
+internal inline fn BlockHeap.recode(edit self, change: fn(R) -> R) {
   proved require @is_valid()
   claim @has_shape_of(old self)
   claim every id in 0..@blocks.size {
@@ -102,7 +102,7 @@ pub inline fn BlockHeap.recode(edit self, change: fn(R) -> R) {
 }
 
 // Adds a block of keys, which can be in any order.
-pub inline fn BlockHeap.push(edit self, block: Rows<R>) {
+internal inline fn BlockHeap.push(edit self, block: Rows<R>) {
   proved require @is_valid() and has_no_repeats(@ranks() + ranks_of(block))
   claim @is_valid() and is_permutation(@ranks(), (old self).ranks() + ranks_of(block))
 
@@ -161,7 +161,7 @@ fn BlockHeap.add_tree(edit self, leaf: NodeId) {
 // so those calls are spread among the splits that mend the heap.
 //
 // For proofs, it returns the rows that `widen` was given.
-pub fn BlockHeap.pop(
+internal fn BlockHeap.pop(
   edit self,
   edit block: Block,
   widen: fn(R) -> WideRow,
