@@ -1,6 +1,9 @@
 // Keys, and blocks of them.
 import ./network { Lane, Picks, Rank, Row, block_rows, block_size, lanes, pick, ranks_of }
 
+// Any Int. A proof's own Ints have no limit, and this keeps one within code's.
+pub type Priority = Int where Int.min_value() <= it <= Int.max_value()
+
 // An entry's place in the order. Tickets rise with each arrival, so they settle ties.
 pub data Key { priority: Int, ticket: Int }
 

@@ -11,7 +11,7 @@ pub module
 
 part contents, proofs/contents
 
-import ./block { Key }
+import ./block { Key, Priority }
 import ./key_queue { KeyQueue, numbered, ready_keys_are_first }
 import ./lists { has_no_repeats }
 import ./network { block_size }

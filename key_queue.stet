@@ -5,7 +5,7 @@
 
 part proofs/key_queue
 
-import ./block { Block, Key, Position, are_in_order }
+import ./block { Block, Key, Position, Priority, are_in_order }
 import ./key_heap { KeyHeap }
 import ./lists { has_no_repeats }
 import ./network { block_size }
@@ -424,7 +424,7 @@ pub spec fn KeyQueue.is_valid(self) -> Bool {
 }
 
 // The keys that some priorities get, if their tickets count up from one.
-pub spec fn numbered(priorities: [Int], first_ticket: Int) -> [Key] {
+pub spec fn numbered(priorities: [Priority], first_ticket: Int) -> [Key] {
   opaque
 
   require Int.min_value() <= first_ticket and first_ticket + priorities.size - 1 <= Int.max_value()

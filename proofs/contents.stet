@@ -2,11 +2,11 @@
 
 part of blockqueue
 
-spec fn key_of(handle: Handle, priorities: [Int]) -> Key {
+spec fn key_of(handle: Handle, priorities: [Priority]) -> Key {
   Key { priority: priorities.get(handle.ticket) else 0, ticket: handle.ticket }
 }
 
-spec fn is_sorted(line: [Handle], priorities: [Int]) -> Bool {
+spec fn is_sorted(line: [Handle], priorities: [Priority]) -> Bool {
   every b in 0..line.size {
     every a in 0..b {
       key_of(line[a], priorities).rank() < key_of(line[b], priorities).rank()
@@ -15,7 +15,7 @@ spec fn is_sorted(line: [Handle], priorities: [Int]) -> Bool {
 }
 
 // Whether each key has its entry's priority, and each entry in line has a key and is in its place.
-spec fn agree(keys: [Key], line: [Handle], priorities: [Int]) -> Bool {
+spec fn agree(keys: [Key], line: [Handle], priorities: [Priority]) -> Bool {
   opaque
 
   (every key in keys {
@@ -78,7 +78,7 @@ spec fn Contents.has_passed(self, count: Int, found: Int) -> Bool {
 }
 
 // A sorted line, with one more entry in its place.
-spec fn with_arrival(line: [Handle], priorities: [Int], handle: Handle) -> [Handle] {
+spec fn with_arrival(line: [Handle], priorities: [Priority], handle: Handle) -> [Handle] {
   opaque
 
   claim result.size == line.size + 1
@@ -91,7 +91,7 @@ spec fn with_arrival(line: [Handle], priorities: [Int], handle: Handle) -> [Hand
 }
 
 // The same, with the entry for each ticket in `first..end`.
-spec fn with_arrivals(line: [Handle], priorities: [Int], first: Int, end: Int) -> [Handle] {
+spec fn with_arrivals(line: [Handle], priorities: [Priority], first: Int, end: Int) -> [Handle] {
   opaque
 
   require 0 <= first <= end <= Int.max_value() + 1
@@ -129,10 +129,10 @@ proof fn keys_are_earlier<T: Owned>(contents: Contents<T>) {
 proof fn joining_the_line(
   keys: [Key],
   line: [Handle],
-  priorities: [Int],
+  priorities: [Priority],
   added: [Key],
   more_keys: [Key],
-  more_priorities: [Int],
+  more_priorities: [Priority],
 ) {
   (first, end) = (priorities.size, more_priorities.size)
 

@@ -6,6 +6,8 @@
 
 part of network
 
+type Column = [Rank; block_rows]
+
 spec fn row_copies<R: Row>(row: R, rank: Rank) -> Int {
   opaque
   lane_copies(row, 0, rank)
@@ -123,16 +125,9 @@ proof fn group_is_cut<R: Row>(rows: Rows<R>, from: Int, width: Int, limit: Rank)
 
 // Whether the keys that are below a limit are the first `top` and the last `bottom` of a column. At
 // a `base` of 0 a key has to be among either, and at 1 among both.
-spec fn is_bitonic<R: Row>(
-  rows: Rows<R>,
-  lane: Lane,
-  limit: Rank,
-  top: Int,
-  bottom: Int,
-  base: Int,
-) -> Bool {
+spec fn is_bitonic(column: Column, limit: Rank, top: Int, bottom: Int, base: Int) -> Bool {
   every i in 0..block_rows {
-    (rows[i].rank(lane) < limit) == (base < Int(i < top) + Int(block_rows - 1 - i < bottom))
+    (column[i] < limit) == (base < Int(i < top) + Int(block_rows - 1 - i < bottom))
   }
 }
 
@@ -142,25 +137,48 @@ spec fn is_bitonic_row<R: Row>(row: R, limit: Rank, top: Int, bottom: Int, base:
   }
 }
 
+spec fn column_of<R: Row>(rows: Rows<R>, k: Lane) -> Column {
+  [
+    rows[0].rank(k),
+    rows[1].rank(k),
+    rows[2].rank(k),
+    rows[3].rank(k),
+    rows[4].rank(k),
+    rows[5].rank(k),
+    rows[6].rank(k),
+    rows[7].rank(k),
+  ]
+}
+
+spec fn min_max(a: Rank, b: Rank) -> (Rank, Rank) { (min(a, b), max(a, b)) }
+
+// What `merge_columns` does to one column. Plain numbers are much quicker to reason about.
+spec fn merged(column: Column) -> Column {
+  var (a, e) = min_max(column[0], column[4])
+  var (b, f) = min_max(column[1], column[5])
+  var (c, g) = min_max(column[2], column[6])
+  var (d, h) = min_max(column[3], column[7])
+  (a, c) = min_max(a, c)
+  (b, d) = min_max(b, d)
+  (e, g) = min_max(e, g)
+  (f, h) = min_max(f, h)
+  [min(a, b), max(a, b), min(c, d), max(c, d), min(e, f), max(e, f), min(g, h), max(g, h)]
+}
+
+proof fn merged_is_cut(column: Column, limit: Rank, top: Int, bottom: Int, base: Int) {
+  require 0 <= top < block_rows,
+    0 <= bottom < block_rows,
+    is_bitonic(column, limit, top, bottom, base)
+  claim every i in 0..block_rows {
+    (merged(column)[i] < limit) == (block_rows * base + i < top + bottom)
+  }
+}
+
 // These say what each stage does. The lemma after each one applies it to a single limit.
 
 spec fn has_merged_columns<R: Row>(after: Rows<R>, before: Rows<R>) -> Bool {
   opaque
-  every k in 0..lanes {
-    every limit: Rank {
-      every top in 0..block_rows {
-        every bottom in 0..block_rows {
-          every base in -1..3 {
-            if is_bitonic(before, k, limit, top, bottom, base) {
-              every i in 0..block_rows {
-                (after[i].rank(k) < limit) == (block_rows * base + i < top + bottom)
-              }
-            }
-          }
-        }
-      }
-    }
-  }
+  every k in 0..lanes { column_of(after, k) == merged(column_of(before, k)) }
 }
 
 proof fn column_is_cut<R: Row>(
@@ -181,8 +199,10 @@ proof fn column_is_cut<R: Row>(
     (after[i].rank(lane) < limit) == (block_rows * place + i < a + b)
   }
 
-  base = max(-1, min(2, place - a / block_rows - b / block_rows))
-  prove is_bitonic(across, lane, limit, a % block_rows, b % block_rows, base)
+  base = place - a / block_rows - b / block_rows
+  prove every i in 0..block_rows { column_of(across, lane)[i] == across[i].rank(lane) }
+  prove every i in 0..block_rows { column_of(after, lane)[i] == after[i].rank(lane) }
+  merged_is_cut(column_of(across, lane), limit, a % block_rows, b % block_rows, base)
   unfold has_merged_columns(after, across)
 }
 
