@@ -70,10 +70,6 @@ pub inline fn Block.rows(self) -> [WideRow; block_rows] {
 
   var rows = [WideRow { priorities: [0; lanes], tickets: [0; lanes] }; block_rows]
   for i in 0..block_rows {
-    invariant every j in 0..i {
-      every k in 0..lanes { rows[j].key(k) == @key(j * lanes + k) }
-    }
-
     for k in 0..lanes { rows[i].priorities[k] = @priorities[i * lanes + k] }
     for k in 0..lanes { rows[i].tickets[k] = @tickets[i * lanes + k] }
   }
@@ -85,11 +81,7 @@ pub inline fn Block.rows(self) -> [WideRow; block_rows] {
 pub inline fn Block.set_rows(edit self, rows: [WideRow; block_rows]) {
   claim @has_rows(rows) and @keys() == keys_of(rows)
 
-  for i in 0..block_rows {
-    invariant every at in 0..i * lanes { @key(at) == rows[at / lanes].key(at % lanes) }
-
-    @set_row(i, rows[i])
-  }
+  for i in 0..block_rows { @set_row(i, rows[i]) }
 
   proof rows_have_keys(self, rows)
 }
@@ -112,7 +104,6 @@ inline fn Block.columns(self) -> [WideRow; block_rows] {
   rows = @rows()
   columns = network.transposed(rows)
   proof network.writing_keeps_order(rows, columns)
-  proof permutation_map(ranks_of(columns), ranks_of(rows), key_of_rank)
   columns
 }
 
@@ -234,5 +225,4 @@ proof fn splitting_keeps_keys(
 
   permutation_map(after, before, key_of_rank)
   map_join(ranks_of(lower), ranks_of(upper), key_of_rank)
-  map_join(ranks_of(a), ranks_of(b), key_of_rank)
 }

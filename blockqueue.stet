@@ -28,6 +28,8 @@ Handle is Equal
 pub type Percent = Int where 0 <= it <= 100
 
 pub type BlockQueue<T: Owned> { contents: Contents<T> }
+  // The keys and the values agree with the line, the first key has a value, and the canceled keys
+  // are within their share.
   claim @contents.is_valid() and @contents.is_settled()
   // An entry that has left or been canceled is never waiting again.
   claim every pub method {
@@ -56,14 +58,13 @@ pub proof fn line_is_in_order<T: Owned>(queue: BlockQueue<T>) {
         or (queue.priorities()[a] == queue.priorities()[b] and a < b)
     }
   }
-
-  line_is_sorted(queue.contents)
 }
 
 // Canceled entries are always within the chosen share of all that a queue holds.
 pub proof fn canceled_are_within_share<T: Owned>(queue: BlockQueue<T>) {
   claim 100 * queue.canceled_count() <= queue.share() * (queue.count() + queue.canceled_count())
 
+  // There are never fewer keys than values, so `canceled_count` can't panic.
   counting_keys(queue.contents)
 }
 
@@ -130,12 +131,7 @@ pub fn BlockQueue.push_all(edit self, take entries: List<Entry<T>>) -> ignorable
 
   first = @contents.values.next_ticket
   handles = List.filled_by(entries.size, at => Handle { ticket: first + at })
-  prove handles.is_empty() or handles[handles.size - 1].ticket == first + handles.size - 1
   @contents.add_all(entries)
-  prove every other: Handle {
-    if first <= other.ticket < first + handles.size { handles[other.ticket - first] == other }
-  }
-
   handles
 }
 

@@ -27,8 +27,6 @@ inline fn Contents.add(edit self, priority: Int, take value: T) -> Int {
 
   ticket = @values.insert(value)
   key = Key { priority, ticket }
-  proof keys_are_earlier(old self)
-  proof key_queue.new_tickets_are_new(@keys.keys(), [key], ticket)
   @keys.push(key)
   @priorities = proof_only(@priorities + [priority])
   @line = proof_only(with_arrivals(@line, @priorities, ticket, ticket + 1))
@@ -58,10 +56,6 @@ inline fn Contents.add_all(edit self, take entries: List<Entry<T>>) {
   @values.insert_all(entries, (take entry) => take entry.value)
   @priorities = proof_only(@priorities + priorities)
   @line = proof_only(with_arrivals(@line, @priorities, first, first + count))
-  prove every ticket in first..first + count { @values.has(ticket) } by {
-    prove identical(@values.get(first + (ticket - first)), some(old entries[ticket - first].value))
-  }
-
   proof adding_entries(old self, self, numbered(priorities, first))
 }
 
@@ -86,7 +80,6 @@ inline fn Contents.take_first(edit self, key: Key) -> Entry<T> {
   claim @is_valid() and @line == (old @line)[1..] and @has_lost_only(old @line[0], old self)
   claim (old self).is_waiting(old @line[0], result) and result.priority == key.priority
 
-  proof line_is_sorted(self)
   proof leaving_the_line(self, @line[0])
   value = @remove_value(Handle { ticket: key.ticket }) else panic("the first key has no value")
   Entry { priority: key.priority, value }
@@ -112,7 +105,6 @@ simd fn Contents.pop_while(
   loop {
     decreases most - batch.size
     invariant @is_valid() and @is_settled() and @has_given_up(batch, old self)
-    invariant batch.size <= most and every entry in batch { is_due(entry.priority) }
 
     proof first_key_is_first(self)
     run = @next_run(most - batch.size, is_due)
@@ -127,7 +119,6 @@ simd fn Contents.pop_while(
     for done, at in waiting[..found] {
       invariant @is_valid() and @has_given_up(batch, old self) and identical(@keys, start.keys)
       invariant batch.size == before + done and @line == start.line[done..]
-      invariant every entry in batch { is_due(entry.priority) }
 
       spec (earlier, taken) = (self, batch)
       batch.push(@take_first(@keys.ready_key(at)))
@@ -135,10 +126,8 @@ simd fn Contents.pop_while(
     }
 
     proof passed_keys_have_no_values(start, self, run, found)
-    spec emptied = self
     @remove_keys(run)
     @drop_canceled()
-    prove @has_given_up(batch, old self) by { unfold emptied.has_given_up(batch, old self) }
   }
 }
 
@@ -168,6 +157,7 @@ inline fn Contents.sift(self, run: Size, edit waiting: [u8; block_size]) -> Size
 
   var found = 0
   for at in 0..run {
+    // The keys found so far are those of the first entries in line.
     invariant 0 <= found <= at and @has_passed(at, found)
     invariant every i in 0..found {
       waiting[i] < run and @keys.ready()[waiting[i]] == key_of(@line[i], @priorities)
@@ -208,7 +198,6 @@ fn Contents.drop_first_or_rebuild(edit self) {
 
   while @keys.first() is some(key) and not @values.has(key.ticket) {
     decreases @keys.size
-    invariant @is_valid() and @has_same_entries(old self)
 
     @remove_keys(1)
   }
@@ -228,13 +217,7 @@ fn Contents.compact(edit self) {
   if @keys.size > @values.size {
     spec keys = @keys.keys()
     @keys.retain(key => @values.has(key.ticket))
-    proof permutation_partition(
-      keys,
-      key => not @values.has(key.ticket),
-      key => @values.has(key.ticket),
-    )
     proof dropping_keys(old self, self, keys.filter(key => not @values.has(key.ticket)))
-    proof ready_keys_are_first(@keys)
     proof counting_keys(self)
   }
 }

@@ -66,7 +66,6 @@ internal fn BlockHeap.block_ids(self) -> List<NodeId> {
 
   var is_used = List.filled(@blocks.size, true), ids = List<NodeId>()
   for at, id in @unused {
-    invariant is_used.size == @blocks.size
     invariant every other in 0..@blocks.size {
       is_used[other] == (@unused[..at].count_of(other) == 0)
     }
@@ -74,10 +73,8 @@ internal fn BlockHeap.block_ids(self) -> List<NodeId> {
     is_used[id] = false
   }
 
-  prove is_used == @is_used
   ids.reserve(@blocks.size)
   for id in 0..@blocks.size {
-    invariant every other in ids { 0 <= other < @blocks.size }
     invariant ranks_before(id, @blocks, @is_used) == ids.flat_map(other => ranks_of(@blocks[other]))
 
     if is_used[id] { ids.push(id) }
@@ -316,11 +313,6 @@ fn BlockHeap.make_chain(edit self, root: NodeId) {
 
   var id = root
   for _ in 0..@nodes.size {
-    invariant @is_forest()
-      and @has_same_roots(old self)
-      and is_permutation(@ranks(), (old self).ranks())
-      and @has(id)
-
     id = @link_children(id)
     if id == no_node { return }
   }
@@ -467,8 +459,6 @@ simd fn BlockHeap.split(edit self, low: NodeId, high: NodeId) {
     last: @nodes[low].last,
   }))
 
-  proof block_is_sound(@blocks, @is_used, low)
-  proof block_is_sound(@blocks, @is_used, high)
   (lower, upper) = network.split(@blocks[low], @blocks[high])
   proof splitting_blocks(@blocks, @is_used, low, high, lower, upper)
   network.store(lower, edit @blocks[low])

@@ -146,7 +146,6 @@ simd fn KeyHeap.push_wide(edit self, block: Block) {
   prove decoded(@packing, ranks_of(rows)) == block.keys()
   proof new_keys_have_new_ranks(@packing, @ranks(), ranks_of(rows))
   @wide.push(rows)
-  proof adding_ranks(@packing, @ranks(), (old self).ranks(), ranks_of(rows))
 }
 
 // Finds a packing for the heap's keys and a new block's, or moves to wide keys if there is none.
@@ -157,7 +156,6 @@ fn KeyHeap.make_fit(edit self, block: Block) {
     and can_hold(@packing, block.keys())
 
   packing = Packing.around(@extent_with(block))
-  proof lists.parts_have_no_repeats(@keys() + block.keys(), @keys(), block.keys())
 
   // Repacking in place passes over the unused blocks too. A heap that has shrunk is made anew, so
   // that it doesn't pay for its old size each time.
@@ -186,13 +184,10 @@ simd fn KeyHeap.extent_with(self, block: Block) -> Extent {
   extent.add(block)
   ids = @block_ids()
   for done, id in ids {
-    invariant every key in block.keys() { extent.has(key) }
     invariant every key in ids[..done].flat_map(other => @keys_at(other)) { extent.has(key) }
 
     @read_block(id, edit held)
     extent.add(held)
-    prove every key in held.keys() { extent.has(key) }
-    proof next_block(self, ids, done)
   }
 
   extent

@@ -75,7 +75,6 @@ internal simd fn KeyQueue.push_all<Item>(
       and @is_valid()
       and is_permutation(@keys(), (old self).keys() + added[..done])
 
-    proof tickets_are_earlier(@keys(), (old self).keys(), added, first_ticket, done)
     run = min(items.size - done, block_size - @buffered)
     prove numbered(items[done..done + run].map(priority_of), first_ticket + done)
       == added[done..done + run]
@@ -130,7 +129,6 @@ inline fn KeyQueue.push_run<Item>(
       @heap.keys() + @buffer.keys()[..end],
     )
     prove (old self).keys()[block_size - 1 - @start] == @front.last()
-    prove every key in added { @front.last().rank() <= key.rank() }
     @size += items.size
     @fill_buffer_to(end)
     proof lists.reordering_adds_no_repeats((old self).keys() + added, @keys())
@@ -190,8 +188,6 @@ internal fn KeyQueue.retain(edit self, keep: fn(Key) -> Bool) {
       ids[done + 1..].flat_map(other => @heap.keys_at(other)) + @strays(),
     )
     kept.push_some(block, 0, block_size, keep, proof_only(seen))
-    prove seen + block.keys()[0..block_size]
-      == @ready() + ids[..done + 1].flat_map(other => @heap.keys_at(other))
   }
 
   prove @keys() == @ready() + @heap.keys() + @buffer.keys()[0..@buffered]
@@ -262,10 +258,6 @@ inline fn KeyQueue.insert_in_front(edit self, key: Key) {
   var at = @start
   while at < block_size - 1 and @front.key(at + 1).is_before(key) {
     decreases block_size - at
-    invariant @start <= at < block_size
-    invariant every i in @start..at {
-      @front.keys()[i] == before[i + 1] and before[i + 1].rank() < key.rank()
-    }
 
     invariant every i in at + 1..block_size { @front.keys()[i] == before[i] }
 

@@ -115,15 +115,11 @@ proof fn line_is_sorted<T: Owned>(contents: Contents<T>) {
   require contents.is_valid()
   claim is_sorted(contents.line, contents.priorities)
   claim every handle in contents.line { 0 <= handle.ticket < contents.priorities.size }
-
-  unfold agree(contents.keys.keys(), contents.line, contents.priorities)
 }
 
 proof fn keys_are_earlier<T: Owned>(contents: Contents<T>) {
   require contents.is_valid()
   claim every key in contents.keys.keys() { key.ticket < contents.priorities.size }
-
-  unfold agree(contents.keys.keys(), contents.line, contents.priorities)
 }
 
 proof fn joining_the_line(
@@ -146,27 +142,7 @@ proof fn joining_the_line(
 
   claim agree(more_keys, with_arrivals(line, more_priorities, first, end), more_priorities)
 
-  unfold agree(keys, line, priorities)
-  longer = with_arrivals(line, more_priorities, first, end)
   permutation_has_same_items(more_keys, keys + added)
-  prove every handle in line {
-    key_of(handle, more_priorities) == key_of(handle, priorities)
-  }
-
-  prove is_sorted(line, more_priorities)
-  prove every key in keys + added {
-    0 <= key.ticket < end and more_priorities[key.ticket] == key.priority
-  }
-
-  prove every handle in longer {
-    0 <= handle.ticket < end and (keys + added).has(key_of(handle, more_priorities))
-  } by {
-    if not line.has(handle) {
-      prove added[handle.ticket - first] == key_of(handle, more_priorities)
-    }
-  }
-
-  unfold agree(more_keys, longer, more_priorities)
 }
 
 proof fn adding_entries<T: Owned>(before: Contents<T>, after: Contents<T>, added: [Key]) {
@@ -202,7 +178,6 @@ proof fn adding_entries<T: Owned>(before: Contents<T>, after: Contents<T>, added
   ready_keys_are_first(before.keys)
   ready_keys_are_first(after.keys)
   permutation_size(after.keys.keys(), before.keys.keys() + added)
-  prove (100 - after.max_canceled_percent) * added.size <= 100 * added.size
   if after.keys.ready().size > 0 {
     key_queue.first_is_old_or_added(before.keys, after.keys, added)
   }
@@ -218,10 +193,7 @@ proof fn leaving_the_line<T: Owned>(contents: Contents<T>, handle: Handle) {
   claim every other: Handle { rest.has(other) == (other != handle and line.has(other)) }
   claim line.first() != handle or rest == line[1..]
 
-  unfold agree(keys, line, priorities)
-  filter_is(line, other => other != handle)
   if line.find(handle) is some(at) {
-    prove line == line[..at] + [handle] + line[at + 1..]
     prove every other in line[..at] { other != handle }
     prove every other in line[at + 1..] { other != handle }
     prove rest == line[..at] + line[at + 1..]
@@ -242,14 +214,9 @@ proof fn dropping_keys<T: Owned>(before: Contents<T>, after: Contents<T>, droppe
   claim after.is_valid()
 
   unfold agree(before.keys.keys(), before.line, before.priorities)
-  permutation_has_same_items(before.keys.keys(), dropped + after.keys.keys())
   prove every handle in after.line { after.keys.keys().has(key_of(handle, after.priorities)) } by {
     prove before.values.has(handle.ticket)
-    prove not dropped.has(key_of(handle, after.priorities))
   }
-
-  prove every key in after.keys.keys() { before.keys.keys().has(key) }
-  unfold agree(after.keys.keys(), after.line, after.priorities)
 }
 
 // There's a key for each value, so any more keys than that are canceled ones.
@@ -262,11 +229,9 @@ proof fn counting_keys<T: Owned>(contents: Contents<T>) {
   claim contents.keys.size > values.size or contents.is_settled()
 
   unfold agree(keys, contents.line, contents.priorities)
-  ready_keys_are_first(contents.keys)
   waiting = keys.filter(key => values.has(key.ticket))
   lined = contents.line.map(handle => key_of(handle, contents.priorities))
   filter_is(keys, key => values.has(key.ticket))
-  permutation_partition(keys, key => values.has(key.ticket), key => not values.has(key.ticket))
   lists.parts_have_no_repeats(keys, waiting, keys.filter(key => not values.has(key.ticket)))
   lists.no_repeats_are_distinct(lined)
   prove every key in waiting { lined.has(key) } by {
@@ -279,7 +244,6 @@ proof fn counting_keys<T: Owned>(contents: Contents<T>) {
   }
 
   lists.same_items_are_reordered(waiting, lined)
-  permutation_size(waiting, lined)
 }
 
 // The next key either has no value, or is that of the next entry in line.
@@ -294,24 +258,15 @@ proof fn passing_a_key<T: Owned>(contents: Contents<T>, at: Int, found: Int) {
   (keys, line, priorities) = (contents.keys.keys(), contents.line, contents.priorities)
   unfold agree(keys, line, priorities)
   ready_keys_are_first(contents.keys)
-  lists.no_repeats_are_distinct(keys)
   prove keys[at] == key
     and (at == 0
       or (keys[at - 1] == contents.keys.ready()[at - 1] and keys[at - 1].rank() < key.rank()))
-  prove every i in found..line.size { key.rank() <= key_of(line[i], priorities).rank() } by {
-    place = keys.find(key_of(line[i], priorities)) else 0
-    prove keys[place] == key_of(line[i], priorities)
-    prove place >= at
-  }
+  prove every i in found..line.size { key.rank() <= key_of(line[i], priorities).rank() }
 
   if contents.values.has(key.ticket) {
     i = line.find(Handle { ticket: key.ticket }) else 0
     prove key_of(line[i], priorities) == key
     prove i == found
-  } else {
-    prove every i in 0..line.size { key_of(line[i], priorities) != key } by {
-      prove contents.values.has(line[i].ticket)
-    }
   }
 }
 
@@ -322,9 +277,7 @@ proof fn first_key_is_first<T: Owned>(contents: Contents<T>) {
     or contents.keys.ready()[0] == key_of(contents.line[0], contents.priorities)
   claim contents.line.is_empty() or 0 <= contents.line[0].ticket < contents.priorities.size
 
-  line_is_sorted(contents)
   counting_keys(contents)
-  ready_keys_are_first(contents.keys)
   if not contents.keys.ready().is_empty() { passing_a_key(contents, 0, 0) }
 }
 
@@ -337,17 +290,6 @@ proof fn passed_keys_have_no_values<T: Owned>(
   require before.is_valid(), before.has_passed(count, found), after.is_valid()
   require after.line == before.line[found..]
   claim every at in 0..count { not after.values.has(before.keys.ready()[at].ticket) }
-
-  unfold agree(before.keys.keys(), before.line, before.priorities)
-  ready_keys_are_first(before.keys)
-  prove every at in 0..count { not after.values.has(before.keys.ready()[at].ticket) } by {
-    key = before.keys.ready()[at]
-    prove key == before.keys.keys()[at]
-      and before.keys.ready()[count - 1] == before.keys.keys()[count - 1]
-    if after.line.find(Handle { ticket: key.ticket }) is some(i) {
-      prove key_of(before.line[found + i], before.priorities) == key
-    }
-  }
 }
 
 proof fn giving_up_one<T: Owned>(
@@ -363,8 +305,6 @@ proof fn giving_up_one<T: Owned>(
     identical(longer[..batch.size], batch),
     before.is_waiting(before.line[0], longer[batch.size])
   claim after.has_given_up(longer, start)
-
-  prove before.values.has(before.line[0].ticket) and before.line[0] == start.line[batch.size]
 }
 
 proof fn batch_has_left<T: Owned>(after: BlockQueue<T>, batch: [Entry<T>], before: BlockQueue<T>) {
@@ -376,13 +316,4 @@ proof fn batch_has_left<T: Owned>(after: BlockQueue<T>, batch: [Entry<T>], befor
   }
 
   line_is_sorted(before.contents)
-  prove every at in 0..batch.size { after.is_gone(before.line()[at]) } by {
-    if after.line().find(before.line()[at]) is some(i) {
-      prove before.line()[batch.size + i] == before.line()[at]
-    }
-  }
-
-  prove every at in 0..batch.size { before.holds(batch[at].value) } by {
-    prove identical(before.get(before.line()[at]), some(batch[at].value))
-  }
 }

@@ -221,9 +221,7 @@ proof fn growing_keeps_blocks<R: Row>(
   require every id in 0..blocks.size { identical(grown[id], blocks[id]) }
   claim are_sound(grown, now_used) and all_ranks(grown, now_used) == all_ranks(blocks, is_used)
 
-  unfold are_sound(blocks, is_used)
   same_blocks_same_ranks(blocks, is_used, grown, now_used, blocks.size)
-  unfold are_sound(grown, now_used)
 }
 
 proof fn removing_a_block<R: Row>(blocks: [Rows<R>], is_used: [Bool], id: Int) {
@@ -239,7 +237,6 @@ proof fn removing_a_block<R: Row>(blocks: [Rows<R>], is_used: [Bool], id: Int) {
     all_ranks(blocks, now_used) + ranks_of(blocks[id]),
   )
 
-  unfold are_sound(blocks, is_used)
   prove every rank: Rank {
     all_ranks(blocks, is_used).count_of(rank)
       == (all_ranks(blocks, now_used) + ranks_of(blocks[id])).count_of(rank)
@@ -252,7 +249,6 @@ proof fn removing_a_block<R: Row>(blocks: [Rows<R>], is_used: [Bool], id: Int) {
     all_ranks(blocks, now_used),
     ranks_of(blocks[id]),
   )
-  unfold are_sound(blocks, now_used)
 }
 
 proof fn adding_a_block<R: Row>(
@@ -273,7 +269,6 @@ proof fn adding_a_block<R: Row>(
   claim are_sound(after, now_used)
   claim is_permutation(all_ranks(after, now_used), all_ranks(blocks, is_used) + ranks_of(block))
 
-  unfold are_sound(blocks, is_used)
   prove every rank: Rank {
     all_ranks(after, now_used).count_of(rank)
       == (all_ranks(blocks, is_used) + ranks_of(block)).count_of(rank)
@@ -287,7 +282,6 @@ proof fn adding_a_block<R: Row>(
     all_ranks(blocks, is_used) + ranks_of(block),
     all_ranks(after, now_used),
   )
-  unfold are_sound(after, now_used)
 }
 
 proof fn block_is_sound<R: Row>(blocks: [Rows<R>], is_used: [Bool], id: Int) {
@@ -297,10 +291,8 @@ proof fn block_is_sound<R: Row>(blocks: [Rows<R>], is_used: [Bool], id: Int) {
     is_used[id]
   claim is_sorted(blocks[id]) and first_rank(blocks[id]) < last_rank(blocks[id])
 
-  unfold are_sound(blocks, is_used)
   rank = first_rank(blocks[id])
   changing_a_block(blocks, is_used, blocks, is_used.with_item_at(id, false), id, blocks.size, rank)
-  lists.is_there_once(all_ranks(blocks, is_used), rank)
   network.copies_are_counted(blocks[id], rank)
   network.ends_are_bounds(blocks[id])
 }
@@ -335,7 +327,6 @@ proof fn splitting_blocks<R: Row>(
     < last_rank(lower)
   claim last_rank(lower) <= last_rank(blocks[low]) and last_rank(upper) == last_rank(blocks[high])
 
-  unfold are_sound(blocks, is_used)
   halfway = blocks.with_item_at(low, lower)
   prove every rank: Rank {
     all_ranks(after, is_used).count_of(rank) == all_ranks(blocks, is_used).count_of(rank)
@@ -349,7 +340,6 @@ proof fn splitting_blocks<R: Row>(
   }
 
   lists.reordering_adds_no_repeats(all_ranks(blocks, is_used), all_ranks(after, is_used))
-  prove are_sound(after, is_used) by { unfold are_sound(after, is_used) }
   block_is_sound(after, is_used, low)
   network.halves_have_ends(blocks[low], blocks[high], lower, upper)
 }
@@ -376,7 +366,6 @@ proof fn block_of_rank<R: Row>(
   if end > 0 {
     block_of_rank(blocks, is_used, end - 1, rank, limit)
     if is_used[end - 1] {
-      block_is_sound(blocks, is_used, end - 1)
       network.ends_are_bounds(blocks[end - 1])
       network.copies_are_counted(blocks[end - 1], rank)
       count_of_positive(ranks_of(blocks[end - 1]), rank)
@@ -402,8 +391,6 @@ proof fn family_is_ordered<R: Row>(heap: BlockHeap<R>, id: Int) {
   claim node.right == no_node or heap.last(id) <= heap.first(node.right) < heap.last(node.right)
 
   starts_before_it_ends(heap, id)
-  if node.left != no_node { starts_before_it_ends(heap, node.left) }
-  if node.right != no_node { starts_before_it_ends(heap, node.right) }
 }
 
 proof fn roots_are_listed_once<R: Row>(heap: BlockHeap<R>) {
@@ -427,7 +414,6 @@ proof fn is_after_roots<R: Row>(heap: BlockHeap<R>, id: Int, leader: Int, limit:
   parent = heap.parents[id]
   if parent != no_node and parent != leader {
     starts_before_it_ends(heap, id)
-    starts_before_it_ends(heap, parent)
     is_after_roots(heap, parent, leader, limit)
   }
 }
@@ -443,12 +429,6 @@ proof fn first_root_is_first<R: Row>(heap: BlockHeap<R>, at: Int) {
 
   claim every id in 0..heap.blocks.size {
     if heap.has(id) and id != leader { heap.last(leader) <= heap.first(id) }
-  }
-
-  prove every root in 0..heap.blocks.size {
-    if heap.is_root(root) and root != leader { heap.last(leader) <= heap.first(root) }
-  } by {
-    count_range(heap.trees, tree => tree.root == root)
   }
 
   prove every id in 0..heap.blocks.size {
@@ -484,7 +464,6 @@ proof fn has_keys_if_it_has_trees<R: Row>(heap: BlockHeap<R>) {
     prove every id in 0..heap.blocks.size { not heap.is_used[id] } by { has_a_root(heap, id) }
   } else {
     roots_are_listed_once(heap)
-    prove heap.has(heap.trees[0].root)
   }
 }
 
@@ -507,7 +486,6 @@ pub proof fn recoding_keeps_order<R: Row>(
 
   size = before.blocks.size
   recoding_blocks(before.blocks, after.blocks, before.is_used, size, recoded)
-  unfold are_sound(before.blocks, before.is_used)
   lists.mapping_adds_no_repeats(before.ranks(), recoded)
   prove every id in 0..size {
     every i in 0..block_rows {
@@ -522,11 +500,9 @@ pub proof fn recoding_keeps_order<R: Row>(
   prove every id in 0..size {
     if before.is_used[id] { is_sorted(after.blocks[id]) }
   } by {
-    block_is_sound(before.blocks, before.is_used, id)
     network.same_order_is_sorted(before.blocks[id], after.blocks[id])
   }
 
-  prove are_sound(after.blocks, after.is_used) by { unfold are_sound(after.blocks, after.is_used) }
   prove every id in 0..size {
     every other in 0..size {
       if before.is_used[id] and before.is_used[other] and before.last(id) <= before.first(other) {
@@ -558,11 +534,7 @@ proof fn recoding_blocks<R: Row>(
   decreases end
   claim ranks_before(end, after, is_used) == ranks_before(end, before, is_used).map(recoded)
 
-  if end > 0 {
-    recoding_blocks(before, after, is_used, end - 1, recoded)
-    prove ranks_of(after[end - 1]) == ranks_of(before[end - 1]).map(recoded)
-    map_join(ranks_before(end - 1, before, is_used), ranks_of(before[end - 1]), recoded)
-  }
+  if end > 0 { recoding_blocks(before, after, is_used, end - 1, recoded) }
 }
 
 proof fn block_is_among<R: Row>(
@@ -578,6 +550,5 @@ proof fn block_is_among<R: Row>(
   claim all_ranks(blocks, is_used).has(rank)
 
   prove ranks_of(blocks[id])[row * lanes + lane] == rank
-  count_of_positive(ranks_of(blocks[id]), rank)
   changing_a_block(blocks, is_used, blocks, is_used.with_item_at(id, false), id, blocks.size, rank)
 }

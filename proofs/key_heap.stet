@@ -39,7 +39,6 @@ proof fn new_keys_have_new_ranks(packing: Packing?, held: [Rank], added: [Rank])
   require has_no_repeats(decoded(packing, held) + decoded(packing, added))
   claim has_no_repeats(held + added)
 
-  map_join(held, added, rank => key_for(packing, rank))
   lists.mapping_hides_no_repeats(held + added, rank => key_for(packing, rank))
 }
 
@@ -47,10 +46,6 @@ proof fn adding_ranks(packing: Packing?, whole: [Rank], held: [Rank], added: [Ra
   require is_permutation(whole, held + added)
   claim is_permutation(decoded(packing, whole), decoded(packing, held) + decoded(packing, added))
   claim are_codes(packing, whole) == (are_codes(packing, held) and are_codes(packing, added))
-
-  map_join(held, added, rank => key_for(packing, rank))
-  permutation_map(whole, held + added, rank => key_for(packing, rank))
-  permutation_has_same_items(whole, held + added)
 }
 
 proof fn ranks_keep_order(packing: Packing?, a: Rank, b: Rank) {
@@ -73,7 +68,6 @@ proof fn taking_ranks(packing: Packing?, whole: [Rank], left: [Rank], taken: [Ra
     decoded(packing, taken)[block_size - 1].rank() <= key.rank()
   }
 
-  adding_ranks(packing, whole, left, taken)
   prove every b in 0..block_size {
     every a in 0..b {
       key_for(packing, taken[a]).rank() <= key_for(packing, taken[b]).rank()
@@ -105,8 +99,6 @@ pub proof fn next_block(held: KeyHeap, ids: [NodeId], at: Int) {
   claim through == ids[..at].flat_map(id => held.keys_at(id)) + held.keys_at(ids[at])
   claim ids.flat_map(id => held.keys_at(id))
     == through + ids[at + 1..].flat_map(id => held.keys_at(id))
-
-  prove ids == ids[..at + 1] + ids[at + 1..]
 }
 
 proof fn repacking(
@@ -127,10 +119,6 @@ proof fn repacking(
 
   claim after.is_valid() and are_codes(next, after.ranks())
   claim decoded(next, after.ranks()) == decoded(previous, before.ranks())
-
-  prove every at in 0..before.ranks().size { next.has(previous.key_of(before.ranks()[at])) } by {
-    prove decoded(previous, before.ranks())[at] == previous.key_of(before.ranks()[at])
-  }
 
   prove every a in before.ranks() {
     every b in before.ranks() {

@@ -24,9 +24,6 @@ pub proof fn ready_keys_are_first(queue: KeyQueue) {
   claim every b in 0..keys.size {
     every a in 0..min(b, ready.size) { keys[a].rank() <= keys[b].rank() }
   }
-
-  prove ready.is_empty() or ready[ready.size - 1] == queue.front.last()
-  prove every a in 0..ready.size { ready[a].rank() <= queue.front.last().rank() }
 }
 
 proof fn tickets_are_earlier(
@@ -40,33 +37,18 @@ proof fn tickets_are_earlier(
   require every key in before { key.ticket < first_ticket }
   require every at in 0..added.size { added[at].ticket == first_ticket + at }
   claim every key in keys { key.ticket < first_ticket + done }
-
-  permutation_all(keys, before + added[..done], key => key.ticket < first_ticket + done)
 }
 
 pub proof fn new_tickets_are_new(keys: [Key], added: [Key], first_ticket: Int) {
   require has_no_repeats(keys), every key in keys { key.ticket < first_ticket }
   require every at in 0..added.size { added[at].ticket == first_ticket + at }
   claim has_no_repeats(keys + added)
-
-  lists.no_repeats_are_distinct(keys)
-  lists.no_repeats_are_distinct(keys + added)
 }
 
 proof fn inserting_keeps_order(before: [Key], key: Key, after: [Key]) {
   require are_in_order(before + after), every other in before { other.rank() <= key.rank() }
   require after.is_empty() or key.rank() <= after[0].rank()
   claim are_in_order(before + [key] + after)
-
-  all = before + after
-  prove every at in 0..after.size { key.rank() <= after[at].rank() } by {
-    prove all[before.size] == after[0] and all[before.size + at] == after[at]
-  }
-
-  longer = before + [key] + after
-  prove every at in 0..longer.size {
-    at == before.size or longer[at] == all[if at < before.size { at } else { at - 1 }]
-  }
 }
 
 spec fn padding(filler: Key, count: Int) -> [Key] {
@@ -89,10 +71,8 @@ proof fn padding_stays_first(sorted: [Key], keys: [Key]) {
 
   claim is_permutation(sorted[count..], keys)
 
-  permutation_count_of(sorted, keys + padding(earliest_filler, count), earliest_filler)
   prove every at in 0..count { sorted[at] == earliest_filler } by {
     prove sorted == sorted[..at] + sorted[at..]
-    if sorted[at] != earliest_filler { prove not sorted[at..].has(earliest_filler) }
   }
 
   prove sorted == padding(earliest_filler, count) + sorted[count..]
@@ -107,7 +87,6 @@ proof fn padding_stays_last(low: [Key], high: [Key], keys: [Key], buffered: Int)
 
   claim is_permutation(low + high[..buffered], keys)
 
-  permutation_count_of(low + high, keys + padding(latest_filler, count), latest_filler)
   prove every at in buffered..block_size { high[at] == latest_filler } by {
     prove high == high[..at + 1] + high[at + 1..]
     if high[at] != latest_filler {
@@ -126,10 +105,4 @@ pub proof fn first_is_old_or_added(before: KeyQueue, after: KeyQueue, added: [Ke
 
   ready_keys_are_first(before)
   ready_keys_are_first(after)
-  permutation_has_same_items(after.keys(), before.keys() + added)
-  first = after.keys()[0]
-  if not added.has(first) {
-    prove before.keys().has(first) and after.keys().has(before.keys()[0])
-    prove before.keys()[0].rank() <= first.rank() and first.rank() <= before.keys()[0].rank()
-  }
 }

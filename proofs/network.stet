@@ -99,11 +99,7 @@ proof fn group_rises<R: Row>(rows: Rows<R>, from: Int, width: Int, a: Int, b: In
   decreases b
   claim rank_at(rows, a) <= rank_at(rows, b)
 
-  if a < b {
-    group_rises(rows, from, width, a, b - 1)
-    unfold has_sorted_groups(rows, width)
-    prove rank_at(rows, b - 1) <= rank_at(rows, b) by { cases width, b % block_rows == 0 }
-  }
+  if a < b { group_rises(rows, from, width, a, b - 1) }
 }
 
 proof fn group_is_cut<R: Row>(rows: Rows<R>, from: Int, width: Int, limit: Rank) {
@@ -116,7 +112,6 @@ proof fn group_is_cut<R: Row>(rows: Rows<R>, from: Int, width: Int, limit: Rank)
   } by {
     n = block_rows * (k - from) + i
     prove rows[i].rank(k) == rank_at(rows, block_rows * from + n)
-    prove (k - from < share(count, i)) == (n < count)
     if n >= count {
       group_rises(rows, from, width, block_rows * from + count, block_rows * from + n)
     }
@@ -174,7 +169,7 @@ proof fn merged_is_cut(column: Column, limit: Rank, top: Int, bottom: Int, base:
   }
 }
 
-// These say what each stage does. The lemma after each one applies it to a single limit.
+// These say what each stage does.
 
 spec fn has_merged_columns<R: Row>(after: Rows<R>, before: Rows<R>) -> Bool {
   opaque
@@ -200,10 +195,7 @@ proof fn column_is_cut<R: Row>(
   }
 
   base = place - a / block_rows - b / block_rows
-  prove every i in 0..block_rows { column_of(across, lane)[i] == across[i].rank(lane) }
-  prove every i in 0..block_rows { column_of(after, lane)[i] == after[i].rank(lane) }
   merged_is_cut(column_of(across, lane), limit, a % block_rows, b % block_rows, base)
-  unfold has_merged_columns(after, across)
 }
 
 spec fn sorts_row<R: Row>(after: R, before: R) -> Bool {
@@ -225,8 +217,6 @@ proof fn row_is_cut<R: Row>(after: R, before: R, limit: Rank, top: Int, bottom: 
   require sorts_row(after, before), 0 <= top <= lanes, 0 <= bottom <= lanes, 0 <= base < 2
   require is_bitonic_row(before, limit, top, bottom, base)
   claim is_cut(after, 0, lanes, limit, top + bottom - lanes * base)
-
-  unfold sorts_row(after, before)
 }
 
 spec fn are_split<R: Row>(pair: (R, R), a: R, b: R) -> Bool {
@@ -240,14 +230,6 @@ spec fn are_split<R: Row>(pair: (R, R), a: R, b: R) -> Bool {
       }
     }
   }
-}
-
-proof fn split_rows_are_cut<R: Row>(pair: (R, R), a: R, b: R, limit: Rank, c: Int, d: Int) {
-  require are_split(pair, a, b), 0 <= c <= lanes, 0 <= d <= lanes
-  require is_cut(a, 0, lanes, limit, c), is_cut(b, 0, lanes, limit, d)
-  claim is_cut(pair.0, 0, lanes, limit, c + d) and is_cut(pair.1, 0, lanes, limit, c + d - lanes)
-
-  unfold are_split(pair, a, b)
 }
 
 spec fn are_merged<R: Row>(row: R, a: R, b: R, group: Int) -> Bool {
@@ -271,25 +253,6 @@ spec fn are_merged<R: Row>(row: R, a: R, b: R, group: Int) -> Bool {
   }
 }
 
-proof fn merged_row_is_cut<R: Row>(
-  row: R,
-  a: R,
-  b: R,
-  from: Int,
-  group: Int,
-  limit: Rank,
-  c: Int,
-  d: Int,
-) {
-  half = group / 2
-
-  require is_group(from, group), are_merged(row, a, b, group), 0 <= c <= half, 0 <= d <= half
-  require is_cut(a, from, half, limit, c), is_cut(b, from + half, half, limit, d)
-
-  claim is_cut(row, from, group, limit, c + d)
-  unfold are_merged(row, a, b, group)
-}
-
 // These put the stages together. In each, `across` is the state between two stages.
 
 proof fn rows_are_split<R: Row>(a: R, b: R, across: (R, R), after: (R, R)) {
@@ -311,8 +274,6 @@ proof fn rows_are_split<R: Row>(a: R, b: R, across: (R, R), after: (R, R)) {
     row_is_cut(after.0, across.0, limit, c, d, 0)
     row_is_cut(after.1, across.1, limit, c, d, 1)
   }
-
-  unfold are_split(after, a, b)
 }
 
 proof fn split_is_cut<R: Row>(
@@ -346,15 +307,6 @@ proof fn split_is_cut<R: Row>(
     count = share(a, i) + share(b, block_rows - 1 - i)
     is_cut(across.0[i], 0, lanes, limit, count)
       and is_cut(across.1[i], 0, lanes, limit, count - lanes)
-  } by {
-    split_rows_are_cut(
-      (across.0[i], across.1[i]),
-      low[i],
-      high[block_rows - 1 - i],
-      limit,
-      share(a, i),
-      share(b, block_rows - 1 - i),
-    )
   }
 
   prove every k in 0..lanes {
@@ -407,8 +359,6 @@ proof fn split_sorts<R: Row>(
   }
 
   split_is_cut(low, high, across, after, last_rank(after.0))
-  unfold has_sorted_groups(after.0, lanes)
-  unfold has_sorted_groups(after.1, lanes)
 }
 
 proof fn merged_keys_rise<R: Row>(
@@ -433,26 +383,13 @@ proof fn merged_keys_rise<R: Row>(
 
   half = group / 2
   limit = after[i].rank(k)
-  prove is_group(from, half) and is_group(from + half, half) and from + group <= lanes by {
-    cases group
-  }
+  prove is_group(from, half) and is_group(from + half, half) and from + group <= lanes
 
   (a, b) = (count_below(before, from, half, limit), count_below(before, from + half, half, limit))
   group_is_cut(before, from, half, limit)
   group_is_cut(before, from + half, half, limit)
   prove every r in 0..block_rows {
     is_cut(across[r], from, group, limit, share(a, r) + share(b, block_rows - 1 - r))
-  } by {
-    merged_row_is_cut(
-      across[r],
-      before[r],
-      before[block_rows - 1 - r],
-      from,
-      group,
-      limit,
-      share(a, r),
-      share(b, block_rows - 1 - r),
-    )
   }
 
   column_is_cut(across, after, k, k - from, limit, a, b)
@@ -479,8 +416,6 @@ proof fn merging_sorts<R: Row>(before: Rows<R>, across: Rows<R>, after: Rows<R>,
   } by {
     merged_keys_rise(before, across, after, k - k % group, group, 7, k - 1, 0, k)
   }
-
-  unfold has_sorted_groups(after, group)
 }
 
 // These are for the heap, which thinks of a block as a list of ranks.
@@ -496,14 +431,8 @@ pub proof fn copies_are_counted<R: Row>(rows: Rows<R>, rank: Rank) {
     prove every k in 0..lanes {
       ranks[..lanes * i + k + 1].count_of(rank)
         == ranks[..lanes * i + k].count_of(rank) + lane_copies(rows[i], k, rank)
-    } by {
-      unfold lane_copies(rows[i], k, rank)
     }
-
-    unfold row_copies(rows[i], rank)
   }
-
-  prove ranks[..block_size] == ranks
 }
 
 pub proof fn keys_rise<R: Row>(rows: Rows<R>, a: Int, b: Int) {
@@ -532,10 +461,6 @@ pub proof fn ends_are_bounds<R: Row>(rows: Rows<R>) {
   prove every rank: Rank { copies(rows, rank) == ranks.count_of(rank) } by {
     copies_are_counted(rows, rank)
   }
-
-  count_of_positive(ranks, ranks[0])
-  count_of_positive(ranks, ranks[block_size - 1])
-  if first_rank(rows) >= last_rank(rows) { lists.two_places_count_twice(ranks, 0, block_size - 1) }
 }
 
 pub proof fn same_copies_are_reordered<R: Row>(a: Rows<R>, b: Rows<R>) {
@@ -544,7 +469,6 @@ pub proof fn same_copies_are_reordered<R: Row>(a: Rows<R>, b: Rows<R>) {
 
   prove every rank: Rank { ranks_of(a).count_of(rank) == ranks_of(b).count_of(rank) } by {
     copies_are_counted(a, rank)
-    copies_are_counted(b, rank)
   }
 }
 
@@ -587,9 +511,6 @@ pub proof fn halves_have_ends<R: Row>(low: Rows<R>, high: Rows<R>, lower: Rows<R
     // Then all of `low` would be in `lower`, which would have no room for its own last key.
     prove every rank: Rank {
       ranks_of(low).count_of(rank) <= ranks_of(lower).count_of(rank)
-    } by {
-      copies_are_counted(low, rank)
-      copies_are_counted(lower, rank)
     }
 
     copies_are_counted(low, last_rank(lower))
@@ -629,7 +550,4 @@ pub proof fn same_order_is_sorted<R: Row>(before: Rows<R>, after: Rows<R>) {
   }
 
   claim is_sorted(after)
-
-  unfold has_sorted_groups(before, lanes)
-  unfold has_sorted_groups(after, lanes)
 }
