@@ -47,6 +47,8 @@ Each entry has a key, which is its priority and a ticket that rises with each ar
 | key_heap.stet | The choice between those two |
 | key_queue.stet | The buffer that gathers new keys into a block, and the block of keys that leave next |
 | table.stet, bits.stet | The values, by ticket |
+| contents.stet | The steps that keep the keys and the values together |
+| proofs/, lists.stet | Lemmas, which are never compiled |
 
 A key is packed into 8 bytes while the spread of the priorities, times the number of arrivals since the oldest entry, stays below about 2^57. Otherwise it takes 16, until the queue is nearly empty or is rebuilt. The answers are the same, but a priority such as `Int.max_value()` among small ones costs speed and memory.
 
@@ -77,12 +79,25 @@ Ten million Ints take about 170 MB, or 250 MB if their keys can't be packed. A r
 package.counts tells the compiler which branches are common. After a change to the busy code, make it again with `stet build bench/callers.stet -o tmp/callers --profile --for-package -- tmp/callers`.
 
 ## What's proved, and what's tested
-These are proved, for a queue of Ints:
-- A canceled entry is never returned. `peek`, `pop`, `pop_batch` and `pop_below` only give the values of waiting entries, and an entry that `pop` or `cancel` removed is never waiting again, whatever is called later.
-- `cancel` returns the entry's value if it's waiting, and leaves the other entries waiting with their values. So a stale handle cancels nothing.
-- `push` stores its value under a handle that's neither in use nor stale. Neither it, `pop` nor a rebuild changes what another handle refers to.
-- `pop_batch` returns no more than was asked for, and `pop_below` returns nothing at or past the deadline.
+These are proved for a queue of Ints, of any size and after any number of calls:
+- **Entries leave in order:** the smallest priority first, and equal priorities in the order they arrived. `peek` and `pop` give the first waiting entry, with the priority and the value that it was added with, and return none only if the queue is empty.
+- `pop_batch` returns the first entries in that order, as many as were asked for or all that there are. `pop_below` returns all those below the deadline, and no others. What either returns is gone, and everything else still waits with its value.
+- `push` and `push_all` store each entry under the handle that they return, which is neither in use nor stale, and leave the other entries alone. A list's entries arrive in its order.
+- `cancel` returns the entry's value if it's waiting, and leaves the others waiting in the same order. So a stale handle cancels nothing.
+- An entry that has left or been canceled is never waiting again, so it's never returned. An entry only stops waiting when it's returned or canceled, and no rebuild loses one or changes the order.
+- `count` is the number of waiting entries. After every call, canceled entries are within the share, and after `compact` there are none.
+- The next key to leave always has a value, so `peek` never panics.
 
-The rest is only tested: **the order in which entries leave**, that each comes back once with its own priority, that `push_all` stores each value under the handle that it returns, that a batch leaves out nothing, and that canceled entries stay within the share. The tests compare the queue with a plain heap, on generated calls and on two million entries, with keys packed and in full, and with and without AVX-512. They also try each part of the networks on all of its inputs of zeros and ones.
+The claims are in blockqueue.stet. They rest on proofs that the networks sort and keep their keys, that packing keeps a key and its order, and that the heap, the buffer and a rebuild lose no key.
 
-That the next key to leave has a value is checked on every call, and some indexes and counters are checked at run time.
+**Where the proofs stop.** Apart from `peek`'s, they're about calls that return. Some indexes and counters are checked at run time, and it's only tested that those checks never fail. The proofs are about the source code, and say nothing of time or memory, or of a handle from another queue.
+
+**These are only tested:**
+- That the queue doesn't rebuild before the share is exceeded, and just what `canceled_count` is below that.
+- That keys stay packed when they could be, and that the table's size follows the number of entries.
+- That the vector instructions give the same answers, with and without AVX-512.
+- Values other than Ints. To prove a claim for your own type, put it on a function of yours that calls the queue.
+
+The tests compare the queue with a plain heap, on generated calls, on two million entries and on batches of over a million, with keys packed and in full. They also try the keys and the table with tickets past 2^31, 2^32 and 2^53.
+
+If a function has a `proved require` and another module calls it, make it `internal` and not `pub`, or each user's release has to prove the package again. That's why the modules are beside blockqueue.stet, and test/user.sh checks it.
