@@ -164,3 +164,9 @@ test "a value can itself be none" {
   queue.push(2, none)
   expect queue.has(handles[0]) and queue.pop_batch(5).map(entry => entry.priority) == [1, 2]
 }
+
+test "a batch with no limit takes everything" {
+  limit = each(Int.max_value(), (1 << 56) + 1)
+  var queue = queue_of([(Int.max_value(), "b"), (1, "a")])
+  expect names(queue.pop_batch(limit)) == "a b"
+}
