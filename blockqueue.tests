@@ -170,3 +170,23 @@ test "a batch with no limit takes everything" {
   var queue = queue_of([(Int.max_value(), "b"), (1, "a")])
   expect names(queue.pop_batch(limit)) == "a b"
 }
+
+// A claim says nothing about an argument that a parameter's type refuses. So this test's types are
+// written from the README, and not taken from the methods.
+type Count = Int where it >= 0
+
+test "every priority, deadline and count is accepted" (
+  priorities: List<Int>,
+  deadline: Int,
+  count: Count,
+) {
+  entries = List.filled_by(priorities.size, n => Entry { priority: priorities[n], value: n })
+  var queue = BlockQueue<Int>.new()
+  for entry in entries { queue.push(entry.priority, entry.value) }
+  queue.push_all(entries)
+
+  line = (entries + entries).sorted_by(entry => entry.priority)
+  due = line.count(entry => entry.priority < deadline)
+  expect queue.pop_below(deadline) == line[..due]
+  expect queue.pop_batch(count) == line[due..].first_items(count)
+}
