@@ -27,7 +27,7 @@ demo/main.stet is a longer example. Build and run it with `stet build demo/main.
 | `push(priority, value)` | Adds an entry, and returns its `Handle`. A priority is any `Int`. |
 | `push_all(entries)` | Adds entries in the list's order, and returns their handles. |
 | `peek()`, `pop()` | Look at or take the most urgent entry. They return none if the queue is empty. |
-| `pop_batch(count)` | Takes the `count` most urgent entries, or all of them if there are fewer. |
+| `pop_batch(count)` | Takes the `count` most urgent entries, or all of them if there are fewer. `count` can't be negative. |
 | `pop_below(deadline)` | Takes every entry whose priority is less than `deadline`. |
 | `cancel(handle)` | Cancels an entry and returns its value, or returns none if it's no longer waiting. |
 | `has(handle)`, `get(handle)` | Say whether an entry is waiting, or return its value. |

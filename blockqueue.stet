@@ -176,14 +176,17 @@ pub inline fn BlockQueue.pop(edit self) -> Entry<T>? {
 
 // Removes the `count` most urgent entries, or all of them if there are fewer, and returns them in
 // order.
-pub fn BlockQueue.pop_batch(edit self, count: Size) -> List<Entry<T>> {
+pub fn BlockQueue.pop_batch(edit self, count: Int) -> List<Entry<T>> {
+  require count >= 0
+
   claim result.size == min(count, (old self).count())
   claim @has_given_up(result, old self)
   claim every entry in result { (old self).holds(entry.value) }
 
+  size = min(count, @count())
   var batch = List<Entry<T>>()
-  batch.reserve(min(count, @count()))
-  @contents.pop_while(count, _ => true, edit batch)
+  batch.reserve(size)
+  @contents.pop_while(size, _ => true, edit batch)
   proof batch_has_left(self, batch, old self)
   batch
 }
