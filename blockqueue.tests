@@ -1,3 +1,5 @@
+import sim
+
 fn drain(edit queue: BlockQueue<Text>) -> Text {
   var values = List<Text>()
   while queue.pop() is some(entry) { values.push(entry.value) }
@@ -189,4 +191,22 @@ test "every priority, deadline and count is accepted" (
   due = line.count(entry => entry.priority < deadline)
   expect queue.pop_below(deadline) == line[..due]
   expect queue.pop_batch(count) == line[due..].first_items(count)
+}
+
+// A copy takes as much memory as the keys do, including any blocks that they've left unused.
+fn bytes_for_keys(queue: BlockQueue<Int>) -> Int {
+  var copies = List<KeyQueue>()
+  copies.reserve(1)
+  sim.bytes_allocated(() => copies.push(queue.contents.keys))
+}
+
+test "compact frees the room of canceled keys that were dropped at the front" {
+  var queue = BlockQueue<Int>.new(max_canceled_percent: 100)
+  queue.push(0, 0)
+  for n in 1..5000 { queue.cancel(queue.push(n, n)) }
+  expect bytes_for_keys(queue) > 30_000
+
+  expect queue.pop()?.value == 0 and queue.canceled_count() == 0
+  queue.compact()
+  expect bytes_for_keys(queue) == bytes_for_keys(BlockQueue.new())
 }
