@@ -210,3 +210,34 @@ test "compact frees the room of canceled keys that were dropped at the front" {
   queue.compact()
   expect bytes_for_keys(queue) == bytes_for_keys(BlockQueue.new())
 }
+
+type Change = push(u8) | pop_batch(u8) | cancel_newest(u8) | cancel_oldest(u8)
+type Changes = List<Change> where it.size <= 30
+
+test "after compact, keys take at most twice the room that they need" (
+  changes: Changes,
+  share: Percent,
+  is_packed: Bool,
+) {
+  // A key's size includes its part of the node for its block.
+  (spread, key_bytes) = if is_packed { (1, 9) } else { (1 << 60, 17) }
+  var queue = BlockQueue<Int>.new(share), handles = Deque<Handle>()
+  for change in changes {
+    match change {
+      :push(count) => for n in 0..Int(count) { handles.push_back(queue.push(n % 5 * spread, n)) }
+      :pop_batch(count) => _ = queue.pop_batch(count)
+      :cancel_newest(count) => for _ in 0..count {
+        if handles.pop_back() is some(handle) { queue.cancel(handle) }
+      }
+      :cancel_oldest(count) => for _ in 0..count {
+        if handles.pop_front() is some(handle) { queue.cancel(handle) }
+      }
+    }
+  }
+
+  queue.compact()
+  expect bytes_for_keys(queue) <= 2 * key_bytes * queue.count()
+
+  // A caller may compact whenever it's idle, so doing it again mustn't rebuild.
+  expect sim.bytes_allocated(() => queue.compact()) == 0
+}
