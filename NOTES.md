@@ -17,4 +17,5 @@
 - `cancel` hands the value back at once. Only the entry's key, of 8 or 16 bytes, waits for a rebuild.
 - A canceled entry that reaches the front is dropped then, so `canceled_count` can fall without a rebuild.
 - Taking entries can cause a rebuild too, since it raises the share of the canceled ones.
-- A rebuild frees the room of canceled keys. The table of values keeps its largest size until the queue is dropped.
+- The room of keys that have left or been dropped is kept for new ones, and a rebuild frees it. With nothing canceled, `compact` only rebuilds if more than half of the room for keys is unused, so it's cheap to call again.
+- The table of values keeps its largest size until the queue is dropped.

@@ -94,7 +94,7 @@ The claims are in blockqueue.stet. They rest on proofs that the networks sort an
 
 **These are only tested:**
 - That the queue doesn't rebuild before the share is exceeded, and just what `canceled_count` is below that.
-- That keys stay packed when they could be, and that the table's size follows the number of entries.
+- That keys stay packed when they could be, that `compact` frees their unused room, and that the table's size follows the number of entries.
 - That the vector instructions give the same answers, with and without AVX-512.
 - Values other than Ints. To prove a claim for your own type, put it on a function of yours that calls the queue.
 

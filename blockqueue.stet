@@ -225,7 +225,8 @@ pub inline fn BlockQueue.cancel(edit self, handle: Handle) -> ignorable T? {
 }
 
 // Rebuilds the queue without its canceled entries now, as a caller might when it's idle. The order
-// and the handles of the others stay the same.
+// and the handles of the others stay the same. If there are none, it only rebuilds if most of its
+// room for keys is unused.
 pub fn BlockQueue.compact(edit self) {
   claim identical(@contents.values, old @contents.values)
   claim @line() == (old self).line() and @canceled_count() == 0

@@ -209,12 +209,13 @@ inline fn Contents.has_too_many_canceled(self, after_taking: Size = 0) -> Bool {
   100 * (@values.size - after_taking) < (100 - @max_canceled_percent) * (@keys.size - after_taking)
 }
 
+// Keys that have left the front, canceled or not, leave room behind that only a rebuild frees.
 fn Contents.compact(edit self) {
   proved require @is_valid()
   claim @is_valid() and @is_settled() and @has_same_entries(old self) and @keys.size == @values.size
 
   proof counting_keys(self)
-  if @keys.size > @values.size {
+  if @keys.size > @values.size or @keys.is_mostly_unused() {
     spec keys = @keys.keys()
     @keys.retain(key => @values.has(key.ticket))
     proof dropping_keys(old self, self, keys.filter(key => not @values.has(key.ticket)))

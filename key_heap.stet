@@ -62,6 +62,10 @@ internal fn KeyHeap.pop(edit self, edit block: Block, prefetch: fn(Int)) -> Bool
   true
 }
 
+pub fn KeyHeap.is_mostly_unused(self) -> Bool {
+  @packed.is_mostly_unused() or @wide.is_mostly_unused()
+}
+
 // Returns where all the blocks are, in no particular order.
 internal fn KeyHeap.block_ids(self) -> List<NodeId> {
   proved require @is_valid()

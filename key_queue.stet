@@ -166,6 +166,8 @@ internal inline fn KeyQueue.remove_ready(edit self, count: Size, prefetch: fn(In
   proof lists.reordering_adds_no_repeats(left, @keys())
 }
 
+pub fn KeyQueue.is_mostly_unused(self) -> Bool { @heap.is_mostly_unused() }
+
 // Rebuilds the queue with just the keys that pass a test, and frees the room that the others took.
 internal fn KeyQueue.retain(edit self, keep: fn(Key) -> Bool) {
   proved require @is_valid()
