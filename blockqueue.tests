@@ -91,6 +91,15 @@ test "a stale handle cancels nothing, even after its memory is reused" {
   }
 }
 
+test "a handle from a queue that has had more entries doesn't cause a panic" {
+  var busier = BlockQueue<Int>.new(), queue = queue_of([(1, "a")])
+  for handle in push_200(edit busier)[1..] {
+    expect not queue.has(handle) and queue.get(handle) is none and queue.cancel(handle) is none
+  }
+
+  expect drain(edit queue) == "a"
+}
+
 // Returns the handles of 200 entries with equal priorities, whose values count up from 0.
 fn push_200(edit queue: BlockQueue<Int>) -> List<Handle> {
   List.filled_by(200, n => queue.push(7, n))
