@@ -4,6 +4,9 @@
 - **What is a priority?** The spec doesn't say. Here it's any `Int`, and the smallest leaves first, so a deadline can be its own priority. Floats aren't supported.
 - **Is an entry that's due exactly at the deadline "below" it?** Here it isn't, so it stays.
 - **What is "the chosen share" a share of?** Here it's a whole percentage of all the entries that the queue holds, canceled or not. Reaching the share doesn't cause a rebuild, and exceeding it does.
+- **Should a handle from another queue be refused?** Here it isn't, and it cancels whichever entry has the same arrival number. That includes a handle kept from before a queue was replaced, or put back to an earlier copy. Refusing it needs an id for each queue, which the caller would have to pass to `new`, or grant the package `Random` for. A copy would still share its original's id.
+- **Should a share of 0 be allowed?** Here it is, and nearly every cancel then rebuilds, as the spec asks. Canceling 10,000 of 100,000 entries takes about 11 s, against 0.03 s at a share of 1.
+- **Should `compact` shrink the table of values too?** Here it doesn't, so a queue that once held ten million Ints keeps about 90 MB until it's dropped.
 
 ## Rules that must always hold
 1. Entries leave in the order that a plain heap gives: the smallest priority first, and equal priorities in the order they arrived.

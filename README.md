@@ -34,7 +34,9 @@ demo/main.stet is a longer example. Build and run it with `stet build demo/main.
 | `count()`, `is_empty()` | Count the waiting entries, which leaves out the canceled ones. |
 | `canceled_count()`, `compact()` | Count the canceled entries that still take up room, or rebuild without them now. |
 
-Use a handle only with the queue that it came from. To change an entry's priority, cancel it and push its value again.
+To change an entry's priority, cancel it and push its value again.
+
+Use a handle only with the queue that it came from. Handles are numbered by arrival, so one from another queue can cancel an unrelated entry, with no warning. If you replace a queue with a new one, drop its handles. If you go back to an earlier copy, drop those that you've been given since.
 
 ## How it works
 Each entry has a key, which is its priority and a ticket that rises with each arrival. Values stay in a table, and only keys move.
@@ -74,7 +76,7 @@ bench/main.stet makes single calls, with priorities spread over 2^40, so its lar
 
 Batches are faster than single calls. For a queue of a hundred entries or fewer, a binary heap is usually faster. An entry that waits while several times the queue's size come and go has its value moved to a Map, where it's slower to reach.
 
-Ten million Ints take about 170 MB, or 250 MB if their keys can't be packed. A rebuild happens inside the call that goes over the share, and takes time in proportion to the queue's size, so a very low share makes canceling slow. Keys that outgrow their packing are repacked inside a push, which takes time in proportion to the size too, but is rare.
+Ten million Ints take about 170 MB, or 250 MB if their keys can't be packed. While a queue rebuilds or unpacks its keys, it holds two copies of them, so those ten million can briefly take 260 to 420 MB. A rebuild happens inside the call that goes over the share, and takes time in proportion to the queue's size, so a very low share makes canceling slow. Keys that outgrow their packing are repacked inside a push, which takes time in proportion to the size too, but is rare.
 
 package.counts tells the compiler which branches are common. After a change to the busy code, make it again with `stet build bench/callers.stet -o tmp/callers --profile --for-package -- tmp/callers`.
 
@@ -90,11 +92,11 @@ These are proved for a queue of Ints, of any size and after any number of calls:
 
 The claims are in blockqueue.stet. They rest on proofs that the networks sort and keep their keys, that packing keeps a key and its order, and that the heap, the buffer and a rebuild lose no key.
 
-**Where the proofs stop.** Apart from `peek`'s, they're about calls that return. Some indexes and counters are checked at run time, and it's only tested that those checks never fail. The proofs are about the source code, and say nothing of time or memory, or of a handle from another queue.
+**Where the proofs stop.** Apart from `peek`'s, they're about calls that return. It's only tested that the other calls always end, and that their run-time checks on indexes and counters never fail. The proofs are about the source code, and say nothing of time or memory, or of a handle from another queue.
 
 **These are only tested:**
 - That the queue doesn't rebuild before the share is exceeded, and just what `canceled_count` is below that.
-- That keys stay packed when they could be, that `compact` frees their unused room, and that the table's size follows the number of entries.
+- That keys stay packed when they could be, that `compact` frees their unused room, and that the table only grows as the number of entries does.
 - That the vector instructions give the same answers, with and without AVX-512.
 - Values other than Ints. To prove a claim for your own type, put it on a function of yours that calls the queue.
 
