@@ -168,6 +168,34 @@ internal inline fn KeyQueue.remove_ready(edit self, count: Size, prefetch: fn(In
 
 pub fn KeyQueue.is_mostly_unused(self) -> Bool { @heap.is_mostly_unused() }
 
+// Lists the keys that pass a test, in no particular order. `prefetch` is given most of the tickets
+// a little before their keys are tested.
+internal fn KeyQueue.filter(self, keep: fn(Key) -> Bool, prefetch: fn(Int)) -> List<Key> {
+  proved require @is_valid()
+  claim result == @keys().filter(keep)
+
+  var kept = List<Key>(), block = Block.new()
+  list_some(@front, @start, block_size, keep, edit kept)
+  for id in @heap.block_ids() {
+    @heap.read_block(id, edit block)
+    for ticket in block.tickets { prefetch(ticket) }
+    list_some(block, 0, block_size, keep, edit kept)
+  }
+
+  list_some(@buffer, 0, @buffered, keep, edit kept)
+  kept
+}
+
+// Adds to a list those of a block's keys in `from..to` that pass a test.
+fn list_some(block: Block, from: Size, to: Size, keep: fn(Key) -> Bool, edit kept: List<Key>) {
+  proved require from <= to <= block_size
+  claim kept == old kept + block.keys()[from..to].filter(keep)
+
+  for at in from..to {
+    if keep(block.key(at)) { kept.push(block.key(at)) }
+  }
+}
+
 // Rebuilds the queue with just the keys that pass a test, and frees the room that the others took.
 internal fn KeyQueue.retain(edit self, keep: fn(Key) -> Bool) {
   proved require @is_valid()

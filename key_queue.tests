@@ -16,7 +16,14 @@ fn priority_for(pattern: Pattern, ticket: Int, edit rng: random.Rng) -> Int {
   }
 }
 
-type Step = push(Pattern, u8) | push_all(Pattern, u8) | remove(u8) | drop_multiples(u8)
+type Step =
+  | push(Pattern, u8)
+  | push_all(Pattern, u8)
+  // Adds more copies of one of the keys.
+  | repeat(u8)
+  | remove(u8)
+  | drop_multiples(u8)
+
 type Steps = List<Step> where it.size <= 24
 
 // The model is sorted backward, so that its first key is at the end.
@@ -43,6 +50,14 @@ fn check_steps(steps: Steps, first_ticket: Int, seed: u64) {
         model = (model + pairs).sorted().reversed()
         ticket += count
       }
+      :repeat(count) => if not model.is_empty() {
+        at = rng.below(model.size)
+        (priority, repeated) = model[at]
+        for _ in 0..count {
+          queue.push(Key { priority, ticket: repeated })
+          model.insert(at, (priority, repeated))
+        }
+      }
       :remove(count) => for _ in 0..count { check_removal(edit queue, edit model) }
       :drop_multiples(number) => {
         divisor = 1 + Int(number) % 5
@@ -52,6 +67,8 @@ fn check_steps(steps: Steps, first_ticket: Int, seed: u64) {
     }
   }
 
+  listed = queue.filter(key => key.ticket % 3 != 0, _ => {}).map(key => (key.priority, key.ticket))
+  expect listed.sorted().reversed() == model.filter(pair => pair.1 % 3 != 0)
   while not model.is_empty() { check_removal(edit queue, edit model) }
   expect queue.first() is none
 }
@@ -81,4 +98,9 @@ test "keys stay in order when every one is the most urgent so far" {
     expect queue.first() == Key { priority: -ticket, ticket }
     queue.remove_ready(1, _ => {})
   }
+}
+
+test "a key can be there often enough to fill whole blocks" {
+  steps: Steps = [:push(each(Pattern.all), 200), :repeat(255), :repeat(255), :repeat(255)]
+  check_steps(steps, 0, 1)
 }
