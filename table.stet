@@ -71,6 +71,27 @@ pub fn Table.new() -> Table<T> {
   }
 }
 
+// Returns an empty table whose next ticket is the same as this one's, so that `put` can give it a
+// value for each of the tickets here. Its ring leaves out slots that would nearly all be empty.
+pub fn Table.empty_twin<T: Owned, U: Owned>(self) -> Table<U> {
+  claim every ticket: Int { not result.has(ticket) }
+  claim result.size == 0 and result.next_ticket == @next_ticket
+
+  ring_size = min(@next_ticket - @first_ticket, slots_per_straggler * @size)
+  var held = Bits.new()
+  held.reserve(ring_size)
+  Table {
+    slots: List.filled_by(ring_size, _ => none),
+    ring_size,
+    held,
+    first_ticket: @next_ticket - ring_size,
+    next_ticket: @next_ticket,
+    lap_start: @next_ticket - ring_size,
+    stragglers: Map(),
+    size: 0,
+  }
+}
+
 // Stores a value, and returns a ticket that's higher than any before it.
 pub inline fn Table.insert(edit self, take value: T) -> Int {
   claim result == old @next_ticket and @next_ticket == result + 1 and @size == old @size + 1
@@ -122,6 +143,26 @@ pub inline fn Table.insert_all<T: Owned, Item: Owned>(
   @held.add_range(@next_ticket - @first_ticket, count)
   @next_ticket += count
   @size += count
+}
+
+// Stores a value under a ticket that has been issued, in place of any that's there.
+pub inline fn Table.put(edit self, ticket: Int, take value: T) {
+  require 0 <= ticket < @next_ticket
+
+  claim identical(@get(ticket), some(old value)) and @next_ticket == old @next_ticket
+  claim every other: Int {
+    other == ticket or identical(@get(other), (old self).get(other))
+  }
+
+  claim @size == old @size + Int(not (old self).has(ticket))
+
+  @size += Int(not @has(ticket))
+  if ticket < @first_ticket {
+    @stragglers[ticket] = value
+  } else {
+    @slots[@slot_of(ticket)] = value
+    @held.add(ticket - @first_ticket)
+  }
 }
 
 pub inline fn Table.get(self, ticket: Int) -> read T? {

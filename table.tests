@@ -1,5 +1,6 @@
-// A removal's number picks one of the tickets issued so far, whether or not it's still in use.
-type Step = insert(u8) | insert_all(u8) | remove(u16) | come_and_go(u8)
+// The number for `remove` or `put` picks one of the tickets issued so far, whether or not it's
+// still in use.
+type Step = insert(u8) | insert_all(u8) | remove(u16) | come_and_go(u8) | put(u16) | move_to_twin
 type Steps = List<Step> where it.size <= 40
 
 test "it behaves like a Map whose keys only rise" (steps: Steps) {
@@ -27,6 +28,15 @@ test "it behaves like a Map whose keys only rise" (steps: Steps) {
       :come_and_go(count) => for _ in 0..count {
         issued.push(table.insert("brief"))
         expect table.remove(issued[issued.size - 1]) == "brief"
+      }
+      :put(pick) => if not issued.is_empty() {
+        ticket = issued[Int(pick) % issued.size]
+        table.put(ticket, "put {pick}")
+        model[ticket] = "put {pick}"
+      }
+      :move_to_twin => {
+        table = table.empty_twin()
+        for ticket, value in model { table.put(ticket, value) }
       }
     }
 
@@ -87,4 +97,16 @@ test "tickets go on past 2^31, 2^32 and 2^53" {
   }
 
   expect table.size == 1 and table.get(stays) == -1
+}
+
+test "a twin's size follows how many values there are, and not how many there once were" {
+  var table = Table<Int>.new()
+  for n in 0..5000 { expect table.insert(n) == n }
+  for n in 1..4999 { expect table.remove(n) == n }
+
+  var twin: Table<Text> = table.empty_twin()
+  twin.put(0, "first")
+  twin.put(4999, "last")
+  expect twin.slots.size <= 128 and twin.insert("next") == 5000
+  expect twin.get(0) == "first" and twin.get(4999) == "last" and twin.size == 3
 }
