@@ -224,6 +224,17 @@ pub inline fn BlockQueue.cancel(edit self, handle: Handle) -> ignorable T? {
   value
 }
 
+// Returns an entry's priority, or none if the entry has left or been canceled.
+//
+// A queue only starts to track priorities by handle when one is first asked for or changed. That
+// call takes time in proportion to the queue's size, and is why this one edits the queue.
+pub inline fn BlockQueue.get_priority(edit self, handle: Handle) -> Int? {
+  claim result == if @has(handle) { @priority_of(handle) } else { none }
+  claim @has_same_entries(old self) and @canceled_count() == (old self).canceled_count()
+
+  @contents.get_priority(handle)
+}
+
 // Rebuilds the queue without its canceled entries now, as a caller might when it's idle. The order
 // and the handles of the others stay the same. If there are none, it only rebuilds if most of its
 // room for keys is unused.
@@ -270,6 +281,16 @@ pub spec fn BlockQueue.holds(self, value: T) -> Bool {
 
 pub spec fn BlockQueue.differs_only_in(self, handle: Handle, before: BlockQueue<T>) -> Bool {
   every other: Handle { other == handle or identical(@get(other), before.get(other)) }
+}
+
+pub spec fn BlockQueue.has_same_entries(self, before: BlockQueue<T>) -> Bool {
+  @has_same_values(before) and @priorities() == before.priorities() and @line() == before.line()
+}
+
+// Whether the same entries are waiting, with the same handles and values.
+pub spec fn BlockQueue.has_same_values(self, before: BlockQueue<T>) -> Bool {
+  @count() == before.count()
+    and every handle: Handle { identical(@get(handle), before.get(handle)) }
 }
 
 // Whether a batch is the entries that were first in line, those are gone, and all the others still

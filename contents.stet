@@ -9,6 +9,8 @@ type Contents<T: Owned> {
   keys: KeyQueue,
   values: Table<T>,
   max_canceled_percent: Percent,
+  // The priority of each waiting entry, from when one is first asked for or changed.
+  tracked: Table<Int>? = none,
   // By ticket, the priority that each entry was given.
   priorities: ProofOnly<List<Int>> = proof_only([]),
   // The waiting entries, in the order that they should leave.
@@ -26,6 +28,7 @@ inline fn Contents.add(edit self, priority: Int, take value: T) -> Int {
   }
 
   ticket = @values.insert(value)
+  if edit @tracked is some(tracked) { _ = tracked.insert(priority) }
   key = Key { priority, ticket }
   @keys.push(key)
   @priorities = proof_only(@priorities + [priority])
@@ -53,6 +56,10 @@ inline fn Contents.add_all(edit self, take entries: List<Entry<T>>) {
   spec priorities = entries.map(entry => entry.priority)
   proof keys_are_earlier(self)
   @keys.push_all(entries, @values.next_ticket, entry => entry.priority)
+  if edit @tracked is some(tracked) {
+    tracked.insert_all(entries.map(entry => entry.priority), (take priority) => priority)
+  }
+
   @values.insert_all(entries, (take entry) => take entry.value)
   @priorities = proof_only(@priorities + priorities)
   @line = proof_only(with_arrivals(@line, @priorities, first, first + count))
@@ -68,6 +75,7 @@ inline fn Contents.remove_value(edit self, handle: Handle) -> T? {
   claim identical(result, (old @values).get(handle.ticket))
 
   proof leaving_the_line(self, handle)
+  if edit @tracked is some(tracked) { _ = tracked.remove(handle.ticket) }
   value = @values.remove(handle.ticket)
   @line = proof_only(@line.filter(other => other != handle))
   value
@@ -83,6 +91,22 @@ inline fn Contents.take_first(edit self, key: Key) -> Entry<T> {
   proof leaving_the_line(self, @line[0])
   value = @remove_value(Handle { ticket: key.ticket }) else panic("the first key has no value")
   Entry { priority: key.priority, value }
+}
+
+inline fn Contents.get_priority(edit self, handle: Handle) -> Int? {
+  if @tracked is none and @values.has(handle.ticket) { @start_tracking() }
+  tracked = try @tracked
+  try tracked.get(handle.ticket)
+}
+
+// No priority has changed yet, so each waiting entry has just one key to read it from.
+fn Contents.start_tracking(edit self) {
+  var tracked: Table<Int> = @values.empty_twin()
+  for key in @keys.filter(key => @values.has(key.ticket), _ => {}) {
+    tracked.put(key.ticket, key.priority)
+  }
+
+  @tracked = tracked
 }
 
 // Moves entries to an empty batch while they're due, until it has `most`. The result is the same as
@@ -178,7 +202,11 @@ inline fn Contents.remove_keys(edit self, count: Size) {
   claim @keys.size == old @keys.size - count
   claim @is_valid() and @has_same_entries(old self)
 
-  @keys.remove_ready(count, ticket => @values.prefetch(ticket))
+  @keys.remove_ready(count, ticket => {
+    @values.prefetch(ticket)
+    if @tracked is some(tracked) { tracked.prefetch(ticket) }
+  })
+
   proof dropping_keys(old self, self, (old @keys).ready()[..count])
 }
 

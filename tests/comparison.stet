@@ -19,6 +19,9 @@ pub type Step =
   | cancel_first(u8)
   | compact
 
+// The calls that make a queue track its priorities.
+pub type PriorityStep = ask_any(u8)
+
 pub type Comparison {
   queue: BlockQueue<Int>,
   plain: PlainQueue,
@@ -68,6 +71,14 @@ pub fn Comparison.run(edit self, step: Step) {
   @check_state()
 }
 
+pub fn Comparison.run_priority_step(edit self, step: PriorityStep) {
+  match step {
+    :ask_any(count) => for _ in 0..min(count, @pushed) { @ask(@rng.below(@pushed)) }
+  }
+
+  @check_state()
+}
+
 // A Step's batch is small, but these three take one of any size.
 pub fn Comparison.push_all(edit self, pattern: Pattern, count: Size) {
   entries = List.filled_by(count, _ => @new_entry(pattern))
@@ -106,6 +117,10 @@ fn Comparison.cancel(edit self, arrival: Int) {
   check(@queue.get(handle) == if @plain.has(arrival) { some(arrival) } else { none }, "get")
   check(@queue.cancel(handle) == @plain.cancel(arrival), "cancel")
   @check_state()
+}
+
+fn Comparison.ask(edit self, arrival: Int) {
+  check(@queue.get_priority(@handles[arrival]) == @plain.get_priority(arrival), "get_priority")
 }
 
 fn Comparison.check_state(self) {

@@ -7,6 +7,28 @@ test "the queue agrees with a plain heap" (steps: Steps, share: Percent, seed: u
   expect comparison.count() == 0
 }
 
+type MixedStep = plain(Step) | priority(PriorityStep)
+type MixedSteps = List<MixedStep> where it.size <= 30
+
+test "it still agrees once priorities are asked for or changed" (
+  before: Steps,
+  steps: MixedSteps,
+  share: Percent,
+  seed: u64,
+) {
+  var comparison = Comparison.new(share, seed)
+  for step in before.first_items(10) { comparison.run(step) }
+  for step in steps {
+    match step {
+      :plain(plain) => comparison.run(plain)
+      :priority(priority) => comparison.run_priority_step(priority)
+    }
+  }
+
+  comparison.drain()
+  expect comparison.count() == 0
+}
+
 test "batches of thousands agree with a plain heap" {
   pattern = each(Pattern.all)
   var comparison = Comparison.new(10, 1)

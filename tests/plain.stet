@@ -5,6 +5,7 @@ pub type PlainQueue {
   heap: Heap<(Int, Int)>,
   // By arrival number, whether the entry is still waiting.
   is_waiting: List<Bool>,
+  priorities: List<Int>,
   waiting: Int,
   max_canceled_percent: Int,
 }
@@ -12,7 +13,7 @@ pub type PlainQueue {
 fn is_earlier(a: (Int, Int), b: (Int, Int)) -> Bool { a < b }
 
 pub fn PlainQueue.new(max_canceled_percent: Int) -> PlainQueue {
-  PlainQueue { heap: Heap(), is_waiting: [], waiting: 0, max_canceled_percent }
+  PlainQueue { heap: Heap(), is_waiting: [], priorities: [], waiting: 0, max_canceled_percent }
 }
 
 pub fn PlainQueue.count(self) -> Int { @waiting }
@@ -21,11 +22,16 @@ pub fn PlainQueue.canceled_count(self) -> Int { @heap.size - @waiting }
 
 pub fn PlainQueue.has(self, arrival: Int) -> Bool { @is_waiting[arrival] }
 
+pub fn PlainQueue.get_priority(self, arrival: Int) -> Int? {
+  if @is_waiting[arrival] { @priorities[arrival] } else { none }
+}
+
 // Adds an entry, and returns its arrival number.
 pub fn PlainQueue.push(edit self, priority: Int) -> Int {
   arrival = @is_waiting.size
   @heap.push((priority, arrival), is_earlier)
   @is_waiting.push(true)
+  @priorities.push(priority)
   @waiting += 1
   arrival
 }
