@@ -38,10 +38,12 @@ pub type BlockQueue<T: Owned> { contents: Contents<T> }
     }
   }
 
-  // An entry keeps the priority that it was given, and the queue keeps its share.
-  claim every pub method {
-    (old self).priorities().is_prefix_of(@priorities()) and @share() == (old self).share()
+  // An entry keeps its priority until that's set or lowered.
+  claim every pub method except [set_priority, lower_priority] {
+    (old self).priorities().is_prefix_of(@priorities())
   }
+
+  claim every pub method { @share() == (old self).share() }
 
 // The line has each waiting entry once, and no others. The smallest priority is first, and equal
 // priorities are in the order they arrived.
@@ -85,7 +87,8 @@ pub fn BlockQueue.new(max_canceled_percent: Percent = 50) -> BlockQueue<T> {
 // Returns how many entries are waiting, which leaves out the canceled ones.
 pub fn BlockQueue.count(self) -> Size { @contents.values.size }
 
-// Returns how many canceled entries still take up room.
+// Returns how many canceled entries still take up room. The room that a change of priority leaves
+// behind counts as one.
 pub fn BlockQueue.canceled_count(self) -> Size { @contents.keys.size - @contents.values.size }
 
 pub fn BlockQueue.is_empty(self) -> Bool { @contents.values.size == 0 }
@@ -235,6 +238,27 @@ pub inline fn BlockQueue.get_priority(edit self, handle: Handle) -> Int? {
   @contents.get_priority(handle)
 }
 
+// Gives an entry another priority, and returns the one that it had. It keeps its handle, and its
+// place among equal priorities. If the entry has left or been canceled, this returns none and
+// changes nothing.
+pub inline fn BlockQueue.set_priority(edit self, handle: Handle, priority: Int) -> ignorable Int? {
+  previous = try @contents.get_priority(handle)
+  if priority != previous { @contents.change_priority(handle, priority) }
+  previous
+}
+
+// Does the same, but only changes the priority if the new one is smaller. It returns the priority
+// that the entry had either way.
+pub inline fn BlockQueue.lower_priority(
+  edit self,
+  handle: Handle,
+  priority: Int,
+) -> ignorable Int? {
+  previous = try @contents.get_priority(handle)
+  if priority < previous { @contents.change_priority(handle, priority) }
+  previous
+}
+
 // Rebuilds the queue without its canceled entries now, as a caller might when it's idle. The order
 // and the handles of the others stay the same. If there are none, it only rebuilds if most of its
 // room for keys is unused.
@@ -250,7 +274,7 @@ pub fn BlockQueue.compact(edit self) {
 // The handles of the waiting entries, in the order that they'll leave.
 pub spec fn BlockQueue.line(self) -> [Handle] { @contents.line }
 
-// The priority that each entry so far was given, in the order they arrived.
+// The latest priority of each entry so far, in the order they arrived.
 pub spec fn BlockQueue.priorities(self) -> [Int] { @contents.priorities }
 
 // How many entries arrived before this one.

@@ -3,15 +3,20 @@
 
 part of blockqueue
 
-// Canceling an entry removes its value at once, but leaves its key behind. Such keys are dropped by
-// a rebuild or as they reach the front, so the first key always has a value between calls.
+// A key is current if its entry is waiting and has that priority. Canceling an entry removes its
+// value at once, and changing its priority adds a new key, but both leave the old key behind. Such
+// keys are dropped by a rebuild or as they reach the front, so the first key is always current
+// between calls.
+//
+// After a change back to an earlier priority, an entry can have several copies of its current key.
+// They leave side by side, and only the first finds the value.
 type Contents<T: Owned> {
   keys: KeyQueue,
   values: Table<T>,
   max_canceled_percent: Percent,
   // The priority of each waiting entry, from when one is first asked for or changed.
   tracked: Table<Int>? = none,
-  // By ticket, the priority that each entry was given.
+  // By ticket, each entry's latest priority.
   priorities: ProofOnly<List<Int>> = proof_only([]),
   // The waiting entries, in the order that they should leave.
   line: ProofOnly<List<Handle>> = proof_only([]),
@@ -109,6 +114,18 @@ fn Contents.start_tracking(edit self) {
   @tracked = tracked
 }
 
+inline fn Contents.change_priority(edit self, handle: Handle, priority: Int) {
+  edit tracked = @tracked else panic("priorities aren't tracked")
+  tracked.put(handle.ticket, priority)
+  @keys.push(Key { priority, ticket: handle.ticket })
+  if @keys.first()?.ticket == handle.ticket or @has_too_many_canceled() { @drop_canceled() }
+}
+
+inline fn Contents.is_current(self, key: Key) -> Bool {
+  tracked = @tracked else return @values.has(key.ticket)
+  tracked.get(key.ticket) == key.priority
+}
+
 // Moves entries to an empty batch while they're due, until it has `most`. The result is the same as
 // from one pop after another, but the keys are taken a run at a time.
 simd fn Contents.pop_while(
@@ -170,8 +187,8 @@ inline fn Contents.next_run(self, most: Size, is_due: fn(Int) -> Bool) -> Size {
   if @has_too_many_canceled(after_taking: run) { min(run, 1) } else { run }
 }
 
-// Lists which of the first `run` keys have values, and returns how many do. Canceled keys come in
-// no pattern, so this has no branch.
+// Lists which of the first `run` keys are current and aren't copies, and returns how many are.
+// Canceled keys come in no pattern, so this has no branch on them.
 inline fn Contents.sift(self, run: Size, edit waiting: [u8; block_size]) -> Size {
   proved require @is_valid() and run <= @keys.ready().size
   claim result <= run and @has_passed(run, result)
@@ -189,7 +206,9 @@ inline fn Contents.sift(self, run: Size, edit waiting: [u8; block_size]) -> Size
 
     proof passing_a_key(self, at, found)
     waiting[found] = u8(at)
-    found += Int(@values.has(@keys.ready_key(at).ticket))
+    key = @keys.ready_key(at)
+    is_copy = @tracked is not none and at > 0 and key == @keys.ready_key(at - 1)
+    found += Int(@is_current(key) & (not is_copy))
   }
 
   found
@@ -224,7 +243,7 @@ fn Contents.drop_first_or_rebuild(edit self) {
   proved require @is_valid()
   claim @is_valid() and @is_settled() and @has_same_entries(old self)
 
-  while @keys.first() is some(key) and not @values.has(key.ticket) {
+  while @keys.first() is some(key) and not @is_current(key) {
     decreases @keys.size
 
     @remove_keys(1)
@@ -243,7 +262,17 @@ fn Contents.compact(edit self) {
   claim @is_valid() and @is_settled() and @has_same_entries(old self) and @keys.size == @values.size
 
   proof counting_keys(self)
-  if @keys.size > @values.size or @keys.is_mostly_unused() {
+  if @keys.size == @values.size and not @keys.is_mostly_unused() { return }
+  if @tracked is some(tracked) {
+    var current = @keys.filter(key => @is_current(key), ticket => tracked.prefetch(ticket))
+    @keys = KeyQueue.new()
+    if current.size > @values.size {
+      current.sort_by_int(key => key.ticket)
+      current.dedup()
+    }
+
+    for key in current { @keys.push(key) }
+  } else {
     spec keys = @keys.keys()
     @keys.retain(key => @values.has(key.ticket))
     proof dropping_keys(old self, self, keys.filter(key => not @values.has(key.ticket)))

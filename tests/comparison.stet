@@ -3,7 +3,7 @@ import blockqueue { BlockQueue, Entry, Handle, Percent }
 import random
 import ./plain { PlainQueue }
 
-// How a group of new entries gets its priorities.
+// How a group of new or changed entries gets its priorities.
 pub type Pattern = scattered | soon | in_seconds | few_values | rising | falling | extreme
 
 pub type Step =
@@ -20,7 +20,16 @@ pub type Step =
   | compact
 
 // The calls that make a queue track its priorities.
-pub type PriorityStep = ask_any(u8)
+pub type PriorityStep =
+  | ask_any(u8)
+  | change(Direction, Target, Pattern, u8)
+  // Moves an entry away from its priority and back again, this many times.
+  | go_back(Target, u8)
+
+pub type Direction = set | lower
+
+// Which entries a step changes. Only `first` is sure to be waiting.
+pub type Target = anywhere | first | newest_few
 
 pub type Comparison {
   queue: BlockQueue<Int>,
@@ -74,6 +83,17 @@ pub fn Comparison.run(edit self, step: Step) {
 pub fn Comparison.run_priority_step(edit self, step: PriorityStep) {
   match step {
     :ask_any(count) => for _ in 0..min(count, @pushed) { @ask(@rng.below(@pushed)) }
+    :change(direction, target, pattern, count) => for _ in 0..count {
+      if @pick(target) is some(arrival) { @change(direction, arrival, @new_priority(pattern)) }
+    }
+    :go_back(target, count) => {
+      arrival = @pick(target) else return
+      priority = @plain.get_priority(arrival) else return
+      for _ in 0..count {
+        @change(:set, arrival, @new_priority(:soon))
+        @change(:set, arrival, priority)
+      }
+    }
   }
 
   @check_state()
@@ -123,6 +143,35 @@ fn Comparison.ask(edit self, arrival: Int) {
   check(@queue.get_priority(@handles[arrival]) == @plain.get_priority(arrival), "get_priority")
 }
 
+fn Comparison.change(edit self, direction: Direction, arrival: Int, priority: Int) {
+  handle = @handles[arrival]
+  answer = match direction {
+    :set => @queue.set_priority(handle, priority)
+    :lower => @queue.lower_priority(handle, priority)
+  }
+
+  check(answer == @change_plain(direction, arrival, priority), "a change")
+  @ask(arrival)
+  @check_state()
+}
+
+fn Comparison.change_plain(edit self, direction: Direction, arrival: Int, priority: Int) -> Int? {
+  match direction {
+    :set => @plain.set_priority(arrival, priority)
+    :lower => @plain.lower_priority(arrival, priority)
+  }
+}
+
+// Returns an arrival number, or none if there are no entries to pick from.
+fn Comparison.pick(edit self, target: Target) -> Int? {
+  if @pushed == 0 { return none }
+  match target {
+    :anywhere => @rng.below(@pushed)
+    :first => @plain.peek().map(first => first.1)
+    :newest_few => @pushed - 1 - @rng.below(min(@pushed, 5))
+  }
+}
+
 fn Comparison.check_state(self) {
   check(@queue.canceled_count() == @plain.canceled_count(), "canceled_count")
   check(@queue.canceled_count() * (100 - @share) <= @queue.count() * @share, "the share")
@@ -133,7 +182,13 @@ fn Comparison.check_state(self) {
 
 // Adds an entry to the plain queue, and returns it for the real one.
 fn Comparison.new_entry(edit self, pattern: Pattern) -> Entry<Int> {
-  priority = match pattern {
+  priority = @new_priority(pattern)
+  @pushed += 1
+  Entry { priority, value: @plain.push(priority) }
+}
+
+fn Comparison.new_priority(edit self, pattern: Pattern) -> Int {
+  match pattern {
     :scattered => @rng.between(-1_000_000, 1_000_000)
     :soon => @after_first(@rng.below(300))
     :in_seconds => @after_first(@rng.below(5_000_000_000))
@@ -142,9 +197,6 @@ fn Comparison.new_entry(edit self, pattern: Pattern) -> Entry<Int> {
     :falling => -@pushed
     :extreme => [Int.min_value(), Int.max_value() - 1, Int.max_value()][@rng.below(3)]
   }
-
-  @pushed += 1
-  Entry { priority, value: @plain.push(priority) }
 }
 
 // Returns a priority a little after the first entry's, or the last one that there is.

@@ -1,42 +1,47 @@
-// The queue that SPEC.md describes, as a plain binary heap. It shares no code with the package.
+// The queue that SPEC.md and README.md describe, as a plain binary heap. It shares no code with the
+// package.
+
+// The arrival number is also the entry's value. An item is out of date once its entry has had more
+// changes than this.
+data Item { priority: Int, arrival: Int, changes: Int = 0 }
 
 pub type PlainQueue {
-  // Each item is a priority and an arrival number. The number is also the entry's value.
-  heap: Heap<(Int, Int)>,
-  // By arrival number, whether the entry is still waiting.
-  is_waiting: List<Bool>,
-  priorities: List<Int>,
+  heap: Heap<Item>,
+  // By arrival number, the entry's latest item if it's still waiting.
+  latest: List<Item?>,
   waiting: Int,
   max_canceled_percent: Int,
 }
 
-fn is_earlier(a: (Int, Int), b: (Int, Int)) -> Bool { a < b }
+fn is_earlier(a: Item, b: Item) -> Bool {
+  (a.priority, a.arrival, -a.changes) < (b.priority, b.arrival, -b.changes)
+}
 
 pub fn PlainQueue.new(max_canceled_percent: Int) -> PlainQueue {
-  PlainQueue { heap: Heap(), is_waiting: [], priorities: [], waiting: 0, max_canceled_percent }
+  PlainQueue { heap: Heap(), latest: [], waiting: 0, max_canceled_percent }
 }
 
 pub fn PlainQueue.count(self) -> Int { @waiting }
 
 pub fn PlainQueue.canceled_count(self) -> Int { @heap.size - @waiting }
 
-pub fn PlainQueue.has(self, arrival: Int) -> Bool { @is_waiting[arrival] }
+pub fn PlainQueue.has(self, arrival: Int) -> Bool { @latest[arrival] is not none }
 
-pub fn PlainQueue.get_priority(self, arrival: Int) -> Int? {
-  if @is_waiting[arrival] { @priorities[arrival] } else { none }
-}
+pub fn PlainQueue.get_priority(self, arrival: Int) -> Int? { @latest[arrival]?.priority }
 
 // Adds an entry, and returns its arrival number.
 pub fn PlainQueue.push(edit self, priority: Int) -> Int {
-  arrival = @is_waiting.size
-  @heap.push((priority, arrival), is_earlier)
-  @is_waiting.push(true)
-  @priorities.push(priority)
+  item = Item { priority, arrival: @latest.size }
+  @heap.push(item, is_earlier)
+  @latest.push(item)
   @waiting += 1
-  arrival
+  item.arrival
 }
 
-pub fn PlainQueue.peek(self) -> (Int, Int)? { try @heap.peek() }
+// Returns a priority and an arrival number.
+pub fn PlainQueue.peek(self) -> (Int, Int)? {
+  @heap.peek().map(item => (item.priority, item.arrival))
+}
 
 pub fn PlainQueue.pop(edit self) -> (Int, Int)? {
   first = try @peek()
@@ -46,12 +51,34 @@ pub fn PlainQueue.pop(edit self) -> (Int, Int)? {
 
 // Returns the entry's value, if it was waiting.
 pub fn PlainQueue.cancel(edit self, arrival: Int) -> Int? {
-  if not @is_waiting[arrival] { return none }
-  @is_waiting[arrival] = false
+  if not @has(arrival) { return none }
+  @latest[arrival] = none
   @waiting -= 1
-  while @peek() is some(first) and not @is_waiting[first.1] { @heap.pop(is_earlier) }
-  if @canceled_count() > @heap.size * @max_canceled_percent / 100 { @compact() }
+  @settle()
   arrival
 }
 
-pub fn PlainQueue.compact(edit self) { @heap.retain(item => @is_waiting[item.1], is_earlier) }
+pub fn PlainQueue.set_priority(edit self, arrival: Int, priority: Int) -> Int? {
+  before = try @latest[arrival]
+  if priority != before.priority {
+    item = Item { priority, arrival, changes: before.changes + 1 }
+    @heap.push(item, is_earlier)
+    @latest[arrival] = item
+    @settle()
+  }
+
+  before.priority
+}
+
+pub fn PlainQueue.lower_priority(edit self, arrival: Int, priority: Int) -> Int? {
+  @set_priority(arrival, min(priority, try @get_priority(arrival)))
+}
+
+pub fn PlainQueue.compact(edit self) {
+  @heap.retain(item => @latest[item.arrival] == item, is_earlier)
+}
+
+fn PlainQueue.settle(edit self) {
+  while @heap.peek() is some(first) and @latest[first.arrival] != first { @heap.pop(is_earlier) }
+  if @canceled_count() > @heap.size * @max_canceled_percent / 100 { @compact() }
+}

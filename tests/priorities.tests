@@ -1,5 +1,15 @@
 import blockqueue { BlockQueue, Entry, Handle }
 
+fn show(entries: [Entry<Text>]) -> Text {
+  entries.map(entry => "{entry.value} at {entry.priority}").join(", ")
+}
+
+fn take_all(edit queue: BlockQueue<Text>) -> Text {
+  var entries = List<Entry<Text>>()
+  while queue.pop() is some(entry) { entries.push(entry) }
+  show(entries)
+}
+
 test "a handle tells its entry's priority, whether it came before or after the first question" {
   var queue = BlockQueue<Int>.new()
   var handles: List<Handle> = List.filled_by(200, n => queue.push(n % 7 - 3, n))
@@ -12,4 +22,96 @@ test "a handle tells its entry's priority, whether it came before or after the f
     priority = if n < 200 { n % 7 - 3 } else { n - 200 }
     expect queue.get_priority(handle) == if n == 0 or n == 100 { none } else { some(priority) }
   }
+}
+
+test "an entry leaves at its latest priority, and keeps its handle and its value" {
+  var queue = BlockQueue<Text>.new()
+  (a, b, c) = (queue.push(30, "a"), queue.push(20, "b"), queue.push(10, "c"))
+  expect queue.set_priority(a, 5) == 30 and queue.set_priority(c, 25) == 10
+  expect queue.get_priority(a) == 5 and queue.get_priority(b) == 20 and queue.get_priority(c) == 25
+  expect queue.count() == 3 and queue.get(a) == "a"
+  expect take_all(edit queue) == "a at 5, b at 20, c at 25"
+}
+
+test "among equal priorities, an entry keeps the place of its first arrival" {
+  var queue = BlockQueue<Text>.new()
+  (a, _, c, _) = (queue.push(9, "a"), queue.push(5, "b"), queue.push(1, "c"), queue.push(5, "d"))
+  queue.set_priority(c, 5)
+  queue.set_priority(a, 5)
+  expect take_all(edit queue) == "a at 5, b at 5, c at 5, d at 5"
+}
+
+test "lowering never raises, and a call that leaves the priority alone takes no room" {
+  var queue = BlockQueue<Text>.new()
+  (a, _) = (queue.push(10, "a"), queue.push(7, "b"))
+  expect queue.lower_priority(a, 12) == 10 and queue.lower_priority(a, 10) == 10
+  expect queue.set_priority(a, 10) == 10 and queue.canceled_count() == 0
+  expect queue.lower_priority(a, 6) == 10 and queue.lower_priority(a, 8) == 6
+  expect take_all(edit queue) == "a at 6, b at 7"
+}
+
+test "an entry that goes back to an earlier priority leaves once" {
+  var queue = BlockQueue<Text>.new(max_canceled_percent: 100)
+  (_, b, _) = (queue.push(1, "a"), queue.push(10, "b"), queue.push(20, "c"))
+  for (priority, answer) in [(30, 10), (10, 30), (30, 10), (10, 30)] {
+    expect queue.set_priority(b, priority) == answer
+  }
+
+  expect queue.count() == 3 and queue.canceled_count() <= 4
+  if each(false, true) {
+    queue.compact()
+    expect queue.canceled_count() == 0
+  }
+
+  expect show(queue.pop_batch(10)) == "a at 1, b at 10, c at 20" and queue.pop() is none
+}
+
+test "peeking and a deadline go by the latest priority" {
+  var queue = BlockQueue<Text>.new()
+  (a, _, c) = (queue.push(10, "a"), queue.push(20, "b"), queue.push(60, "c"))
+  queue.set_priority(a, 50)
+  queue.set_priority(c, 49)
+  expect queue.peek() is some(next) and next.value == "b" and next.priority == 20
+  expect show(queue.pop_below(50)) == "b at 20, c at 49"
+  expect queue.cancel(a) == "a" and queue.is_empty()
+}
+
+test "a change doesn't bring back an entry that has left or been canceled" {
+  var queue = BlockQueue<Text>.new()
+  (a, b, c) = (queue.push(1, "a"), queue.push(2, "b"), queue.push(3, "c"))
+  if each(false, true) { expect queue.get_priority(c) == 3 }
+  expect queue.pop()?.value == "a"
+  queue.cancel(b)
+  queue.push(4, "d")
+  for gone in [a, b] {
+    expect queue.get_priority(gone) is none
+    expect queue.set_priority(gone, 0) is none and queue.lower_priority(gone, 0) is none
+  }
+
+  expect take_all(edit queue) == "c at 3, d at 4"
+}
+
+test "a million changes stay within the share" {
+  var queue = BlockQueue<Int>.new()
+  handles: List<Handle> = List.filled_by(1000, n => queue.push(0, n))
+  for t in 0..1_000_000 {
+    queue.set_priority(handles[t % 1000], -(t + 1))
+    expect queue.count() == 1000 and queue.canceled_count() <= 1000
+  }
+
+  for n in reverse 0..1000 {
+    expect queue.pop() == Entry { priority: -999_001 - n, value: n }
+  }
+
+  expect queue.is_empty()
+}
+
+unique type Job { number: Int }
+
+test "a change doesn't copy the value" {
+  var queue = BlockQueue<Job>.new()
+  handles: List<Handle> = List.filled_by(100, number => queue.push(0, Job { number }))
+  queue.set_priority(handles[0], 1)
+  queue.lower_priority(handles[99], -1)
+  expect queue.pop()?.value.number == 99 and queue.pop()?.value.number == 1
 }
