@@ -25,6 +25,8 @@ pub type Handle { ticket: Int }
 
 Handle is Equal
 
+pub data NewPriority { handle: Handle, priority: Int }
+
 pub type Percent = Int where 0 <= it <= 100
 
 pub type BlockQueue<T: Owned> { contents: Contents<T> }
@@ -39,7 +41,7 @@ pub type BlockQueue<T: Owned> { contents: Contents<T> }
   }
 
   // An entry keeps its priority until that's set or lowered.
-  claim every pub method except [set_priority, lower_priority] {
+  claim every pub method except [set_priority, lower_priority, set_priorities, lower_priorities] {
     (old self).priorities().is_prefix_of(@priorities())
   }
 
@@ -257,6 +259,25 @@ pub inline fn BlockQueue.lower_priority(
   previous = try @contents.get_priority(handle)
   if priority < previous { @contents.change_priority(handle, priority) }
   previous
+}
+
+// Calls `set_priority` for each item in order, and returns the answers.
+pub fn BlockQueue.set_priorities(edit self, changes: [NewPriority]) -> ignorable List<Int?> {
+  var answers = List<Int?>()
+  answers.reserve(changes.size)
+  for change in changes { answers.push(@set_priority(change.handle, change.priority)) }
+  answers
+}
+
+// Calls `lower_priority` for each item in order, and returns the answers.
+pub fn BlockQueue.lower_priorities(edit self, changes: [NewPriority]) -> ignorable List<Int?> {
+  var answers = List<Int?>()
+  answers.reserve(changes.size)
+  for change in changes {
+    answers.push(@lower_priority(change.handle, change.priority))
+  }
+
+  answers
 }
 
 // Rebuilds the queue without its canceled entries now, as a caller might when it's idle. The order

@@ -100,6 +100,17 @@ test "a handle from a queue that has had more entries doesn't cause a panic" {
   expect drain(edit queue) == "a"
 }
 
+test "nor does asking for or changing that handle's priority" {
+  var busier = BlockQueue<Int>.new(), queue = queue_of([(1, "a")])
+  handles = push_200(edit busier)
+  if each(false, true) { expect queue.get_priority(handles[0]) == 1 }
+  for handle in handles[1..] {
+    expect queue.get_priority(handle) is none and queue.set_priority(handle, 0) is none
+  }
+
+  expect drain(edit queue) == "a"
+}
+
 // Returns the handles of 200 entries with equal priorities, whose values count up from 0.
 fn push_200(edit queue: BlockQueue<Int>) -> List<Handle> {
   List.filled_by(200, n => queue.push(7, n))

@@ -1,5 +1,5 @@
 // Makes the same calls on a BlockQueue and a PlainQueue, and panics if they ever disagree.
-import blockqueue { BlockQueue, Entry, Handle, Percent }
+import blockqueue { BlockQueue, Entry, Handle, NewPriority, Percent }
 import random
 import ./plain { PlainQueue }
 
@@ -23,6 +23,7 @@ pub type Step =
 pub type PriorityStep =
   | ask_any(u8)
   | change(Direction, Target, Pattern, u8)
+  | change_all(Direction, Target, Pattern, u8)
   // Moves an entry away from its priority and back again, this many times.
   | go_back(Target, u8)
 
@@ -86,6 +87,7 @@ pub fn Comparison.run_priority_step(edit self, step: PriorityStep) {
     :change(direction, target, pattern, count) => for _ in 0..count {
       if @pick(target) is some(arrival) { @change(direction, arrival, @new_priority(pattern)) }
     }
+    :change_all(direction, target, pattern, count) => @change_all(direction, target, pattern, count)
     :go_back(target, count) => {
       arrival = @pick(target) else return
       priority = @plain.get_priority(arrival) else return
@@ -99,7 +101,7 @@ pub fn Comparison.run_priority_step(edit self, step: PriorityStep) {
   @check_state()
 }
 
-// A Step's batch is small, but these three take one of any size.
+// A Step's batch is small, but these four take one of any size.
 pub fn Comparison.push_all(edit self, pattern: Pattern, count: Size) {
   entries = List.filled_by(count, _ => @new_entry(pattern))
   handles = @queue.push_all(entries)
@@ -123,6 +125,29 @@ pub fn Comparison.pop_below(edit self, deadline: Int) {
   }
 
   check(@queue.pop_below(deadline).map(pair_of) == expected, "pop_below")
+  @check_state()
+}
+
+pub fn Comparison.change_all(
+  edit self,
+  direction: Direction,
+  target: Target,
+  pattern: Pattern,
+  count: Size,
+) {
+  var changes = List<NewPriority>(), expected = List<Int?>()
+  while changes.size < count and @pick(target) is some(arrival) {
+    priority = @new_priority(pattern)
+    changes.push(NewPriority { handle: @handles[arrival], priority })
+    expected.push(@change_plain(direction, arrival, priority))
+  }
+
+  answers = match direction {
+    :set => @queue.set_priorities(changes)
+    :lower => @queue.lower_priorities(changes)
+  }
+
+  check(answers == expected, "a list of changes")
   @check_state()
 }
 

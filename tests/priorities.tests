@@ -1,4 +1,4 @@
-import blockqueue { BlockQueue, Entry, Handle }
+import blockqueue { BlockQueue, Entry, Handle, NewPriority }
 
 fn show(entries: [Entry<Text>]) -> Text {
   entries.map(entry => "{entry.value} at {entry.priority}").join(", ")
@@ -89,6 +89,23 @@ test "a change doesn't bring back an entry that has left or been canceled" {
   }
 
   expect take_all(edit queue) == "c at 3, d at 4"
+}
+
+fn changes_of(pairs: [(Handle, Int)]) -> List<NewPriority> {
+  pairs.map(((handle, priority)) => NewPriority { handle, priority })
+}
+
+test "a list may be empty, name an entry twice, or name one that's gone" {
+  (smallest, largest) = (Int.min_value(), Int.max_value())
+  var queue = BlockQueue<Text>.new()
+  (a, b, c) = (queue.push(10, "a"), queue.push(20, "b"), queue.push(30, "c"))
+  queue.cancel(b)
+  expect queue.set_priorities(changes_of([(c, 1), (b, 0), (a, largest), (c, 40)]))
+    == [some(30), none, some(10), some(1)]
+  expect queue.lower_priorities(changes_of([(c, 50), (a, smallest), (a, 0)]))
+    == [some(40), some(largest), some(smallest)]
+  expect queue.set_priorities([]).is_empty() and queue.lower_priorities([]).is_empty()
+  expect take_all(edit queue) == "a at {smallest}, c at 40"
 }
 
 test "a million changes stay within the share" {
