@@ -1,9 +1,9 @@
-// Times two ordinary callers, a best-first search and a scheduler. Its arguments name the ones to
-// run. It prints a hash of all that the queue returned, and logs the time, so that `stet profile`
-// can check that two builds agree.
+// Times three ordinary callers: a best-first search, a scheduler and a server's timeouts. Its
+// arguments name the ones to run. It prints a hash of all that the queue returned, and logs the
+// time, so that `stet profile` can check that two builds agree.
 import random
 
-import blockqueue { BlockQueue, Entry, Handle }
+import blockqueue { BlockQueue, Entry, Handle, NewPriority }
 
 // Hashes what comes out of a queue.
 type Tally { hash: u64 = 0 }
@@ -64,13 +64,40 @@ fn schedule(edit rng: random.Rng, edit tally: Tally) {
   tally.record(queue.count())
 }
 
-type Caller = search | scheduler
+const connections = 1_000_000
+
+// Keeps a timeout for each connection. Traffic puts it off, and a request to close brings it
+// nearer.
+fn time_out(edit rng: random.Rng, edit tally: Tally) {
+  var queue = BlockQueue<Int>.new(), now = 0
+  var handles = queue.push_all(List.filled_by(connections, connection => {
+    Entry { priority: rng.below(longest_wait), value: connection }
+  }))
+
+  for _ in 0..10_000 {
+    now += millisecond
+    queue.set_priorities(List.filled_by(rng.between(100, 900), _ => {
+      NewPriority { handle: handles[rng.below(connections)], priority: now + longest_wait }
+    }))
+
+    for _ in 0..rng.between(5, 15) {
+      queue.lower_priority(handles[rng.below(connections)], now + longest_wait / 5)
+    }
+
+    for entry in queue.pop_below(now) {
+      tally.record(entry.value)
+      handles[entry.value] = queue.push(now + longest_wait, entry.value)
+    }
+  }
+}
+
+type Caller = search | scheduler | timeouts
 
 fn main() -> u8 {
   var callers = List<Caller>()
   for arg in Env.args() {
     caller = Caller.all.first_where(each => arg == each.name) else {
-      Log.line("each argument has to be `search` or `scheduler`")
+      Log.line("each argument has to be `search`, `scheduler` or `timeouts`")
       return 2
     }
 
@@ -84,6 +111,7 @@ fn main() -> u8 {
     match caller {
       :search => for _ in 0..10 { search(edit rng, edit tally) }
       :scheduler => schedule(edit rng, edit tally)
+      :timeouts => time_out(edit rng, edit tally)
     }
 
     Log.line("{caller} took {(Clock.monotonic() - start).ms()} ms")
