@@ -33,7 +33,7 @@ inline fn Contents.add(edit self, priority: Int, take value: T) -> Int {
   }
 
   ticket = @values.insert(value)
-  if edit @tracked is some(tracked) { _ = tracked.insert(priority) }
+  if edit @tracked is some(tracked) { track(edit tracked, priority) }
   key = Key { priority, ticket }
   @keys.push(key)
   @priorities = proof_only(@priorities + [priority])
@@ -80,7 +80,7 @@ inline fn Contents.remove_value(edit self, handle: Handle) -> T? {
   claim identical(result, (old @values).get(handle.ticket))
 
   proof leaving_the_line(self, handle)
-  if edit @tracked is some(tracked) { _ = tracked.remove(handle.ticket) }
+  if edit @tracked is some(tracked) { untrack(edit tracked, handle.ticket) }
   value = @values.remove(handle.ticket)
   @line = proof_only(@line.filter(other => other != handle))
   value
@@ -104,14 +104,21 @@ inline fn Contents.get_priority(edit self, handle: Handle) -> Int? {
   try tracked.get(handle.ticket)
 }
 
-// No priority has changed yet, so each waiting entry has just one key to read it from.
 fn Contents.start_tracking(edit self) {
   var tracked: Table<Int> = @values.empty_twin()
-  for key in @keys.filter(key => @values.has(key.ticket), _ => {}) {
-    tracked.put(key.ticket, key.priority)
-  }
-
+  for key in @current_keys() { tracked.put(key.ticket, key.priority) }
   @tracked = tracked
+}
+
+// These two stay out of line, so that they don't slow down a queue that tracks nothing.
+fn track(edit tracked: Table<Int>, priority: Int) {
+  hint.no_inline()
+  _ = tracked.insert(priority)
+}
+
+fn untrack(edit tracked: Table<Int>, ticket: Int) {
+  hint.no_inline()
+  _ = tracked.remove(ticket)
 }
 
 inline fn Contents.change_priority(edit self, handle: Handle, priority: Int) {
@@ -124,6 +131,10 @@ inline fn Contents.change_priority(edit self, handle: Handle, priority: Int) {
 inline fn Contents.is_current(self, key: Key) -> Bool {
   tracked = @tracked else return @values.has(key.ticket)
   tracked.get(key.ticket) == key.priority
+}
+
+inline fn prefetch_priority(tracked: Table<Int>?, ticket: Int) {
+  if tracked is some(priorities) { priorities.prefetch(ticket) }
 }
 
 // Moves entries to an empty batch while they're due, until it has `most`. The result is the same as
@@ -223,7 +234,7 @@ inline fn Contents.remove_keys(edit self, count: Size) {
 
   @keys.remove_ready(count, ticket => {
     @values.prefetch(ticket)
-    if @tracked is some(tracked) { tracked.prefetch(ticket) }
+    prefetch_priority(@tracked, ticket)
   })
 
   proof dropping_keys(old self, self, (old @keys).ready()[..count])
@@ -263,19 +274,26 @@ fn Contents.compact(edit self) {
 
   proof counting_keys(self)
   if @keys.size == @values.size and not @keys.is_mostly_unused() { return }
-  if @tracked is some(tracked) {
-    var current = @keys.filter(key => @is_current(key), ticket => tracked.prefetch(ticket))
-    @keys = KeyQueue.new()
-    if current.size > @values.size {
-      current.sort_by_int(key => key.ticket)
-      current.dedup()
-    }
-
-    for key in current { @keys.push(key) }
-  } else {
+  if @tracked is none {
     spec keys = @keys.keys()
     @keys.retain(key => @values.has(key.ticket))
     proof dropping_keys(old self, self, keys.filter(key => not @values.has(key.ticket)))
-    proof counting_keys(self)
+  } else {
+    current = @current_keys()
+    @keys = KeyQueue.new()
+    for key in current { @keys.push(key) }
   }
+
+  proof counting_keys(self)
+}
+
+// Lists each waiting entry's current key once.
+fn Contents.current_keys(self) -> List<Key> {
+  var current = @keys.filter(key => @is_current(key), ticket => prefetch_priority(@tracked, ticket))
+  if current.size > @values.size {
+    current.sort_by_int(key => key.ticket)
+    current.dedup()
+  }
+
+  current
 }
