@@ -10,7 +10,7 @@ cd "$user"
 cp "$package/package.stet" .
 mkdir src
 cat > src/main.stet <<'END'
-import local/blockqueue { BlockQueue, Entry }
+import local/blockqueue { BlockQueue, Entry, NewPriority }
 
 unique type Job { name: Text, weight: F64, tags: Map<Text, Int> }
 
@@ -19,7 +19,12 @@ fn job(name: Str) -> Job { Job { name, weight: 1.0, tags: Map() } }
 fn main() {
   var jobs = BlockQueue<Job>.new()
   jobs.push_all([Entry { priority: 30, value: job("c") }, Entry { priority: 5, value: job("a") }])
-  jobs.push(5, job("b"))
+  b = jobs.push(50, job("b"))
+  jobs.set_priority(b, 40)
+  jobs.lower_priority(b, 35)
+  jobs.set_priorities([NewPriority { handle: b, priority: 60 }])
+  jobs.lower_priorities([NewPriority { handle: b, priority: 5 }])
+  if jobs.get_priority(b) != 5 { panic("the priority didn't change") }
   _ = jobs.cancel(jobs.push(20, job("canceled")))
   jobs.compact()
   if jobs.pop() is some(entry) { Console.print(entry.value.name) }

@@ -3,7 +3,7 @@ import random
 
 import blockqueue { Percent }
 
-import ./comparison { Comparison, Pattern, Step }
+import ./comparison { Comparison, Direction, Pattern, PriorityStep, Step, Target }
 
 fn any_push(patterns: [Pattern], edit rng: random.Rng) -> Step {
   pattern = patterns[rng.below(patterns.size)]
@@ -20,6 +20,19 @@ fn any_removal(edit rng: random.Rng) -> Step {
     3 => :cancel_first(count)
     4 => :cancel_newest(count)
     else => :cancel_any(count)
+  }
+}
+
+fn any_change(patterns: [Pattern], edit rng: random.Rng) -> PriorityStep {
+  direction = Direction.all[rng.below(Direction.all.size)]
+  target = Target.all[rng.below(Target.all.size)]
+  pattern = patterns[rng.below(patterns.size)]
+  count = u8(rng.below(256))
+  match rng.below(6) {
+    0 => :ask_any(count)
+    1 => :go_back(target, count)
+    2 | 3 => :change_all(direction, target, pattern, count)
+    else => :change(direction, target, pattern, count)
   }
 }
 
@@ -65,6 +78,24 @@ fn compare_batches(pattern: Pattern) {
   Console.print("batches of over a million, with {pattern.name} priorities: same order")
 }
 
+// Changes priorities while entries come and go, and then in lists of twice the queue's size.
+fn compare_changes(size: Int, share: Percent, patterns: [Pattern]) {
+  var rng = random.new(size), comparison = Comparison.new(share, rng.next())
+  while comparison.count() < size { comparison.run(any_push(patterns, edit rng)) }
+  for _ in 0..size / 200 + 1000 {
+    comparison.run(
+      if comparison.count() < size { any_push(patterns, edit rng) } else { any_removal(edit rng) }
+    )
+
+    comparison.run_priority_step(any_change(patterns, edit rng))
+  }
+
+  comparison.change_all(:set, :anywhere, :few_values, 2 * size)
+  comparison.change_all(:lower, :anywhere, :scattered, 2 * size)
+  comparison.drain()
+  Console.print("{size.with_commas()} entries that change, at a share of {share}%: same order")
+}
+
 fn main() {
   // One extreme priority makes the heap hold all its keys in full, and not packed.
   for patterns in [Pattern.all.list(), Pattern.all.filter(pattern => pattern is not :extreme)] {
@@ -73,6 +104,10 @@ fn main() {
     compare(100_000, 100, patterns)
     compare(200_000, 50, patterns)
     compare(2_000_000, 10, patterns)
+    compare_changes(300, 0, patterns)
+    compare_changes(5000, 10, patterns)
+    compare_changes(50_000, 100, patterns)
+    compare_changes(1_000_000, 50, patterns)
   }
 
   compare_batches(:scattered)
