@@ -32,7 +32,7 @@ pub data NewPriority { handle: Handle, priority: Int }
 pub type Percent = Int where 0 <= it <= 100
 
 pub type BlockQueue<T: Owned> { contents: Contents<T> }
-  // The keys and the values agree with the line, the first key has a value, and the canceled keys
+  // The keys and the values agree with the line, the first key is current, and the canceled keys
   // are within their share.
   claim @contents.is_valid() and @contents.is_settled()
   // An entry that has left or been canceled is never waiting again.
@@ -69,9 +69,6 @@ pub proof fn line_is_in_order<T: Owned>(queue: BlockQueue<T>) {
 // Canceled entries are always within the chosen share of all that a queue holds.
 pub proof fn canceled_are_within_share<T: Owned>(queue: BlockQueue<T>) {
   claim 100 * queue.canceled_count() <= queue.share() * (queue.count() + queue.canceled_count())
-
-  // There are never fewer keys than values, so `canceled_count` can't panic.
-  counting_keys(queue.contents)
 }
 
 // Returns an empty queue, which rebuilds itself whenever more than `max_canceled_percent` of the
@@ -93,7 +90,12 @@ pub fn BlockQueue.count(self) -> Size { @contents.values.size }
 
 // Returns how many canceled entries still take up room. The room that a change of priority leaves
 // behind counts as one.
-pub fn BlockQueue.canceled_count(self) -> Size { @contents.keys.size - @contents.values.size }
+pub fn BlockQueue.canceled_count(self) -> Size {
+  claim never panics
+
+  proof counting_keys(@contents)
+  @contents.keys.size - @contents.values.size
+}
 
 pub fn BlockQueue.is_empty(self) -> Bool { @contents.values.size == 0 }
 
@@ -236,7 +238,7 @@ pub inline fn BlockQueue.cancel(edit self, handle: Handle) -> ignorable T? {
 // A queue only starts to track priorities by handle when one is first asked for or changed. That
 // call takes time in proportion to the queue's size, and is why this one edits the queue.
 pub inline fn BlockQueue.get_priority(edit self, handle: Handle) -> Int? {
-  claim result == if @has(handle) { @priority_of(handle) } else { none }
+  claim result == @waiting_priority(handle)
   claim @has_same_entries(old self) and @canceled_count() == (old self).canceled_count()
 
   @contents.get_priority(handle)
@@ -246,6 +248,13 @@ pub inline fn BlockQueue.get_priority(edit self, handle: Handle) -> Int? {
 // place among equal priorities. If the entry has left or been canceled, this returns none and
 // changes nothing.
 pub inline fn BlockQueue.set_priority(edit self, handle: Handle, priority: Int) -> ignorable Int? {
+  claim result == (old self).waiting_priority(handle)
+  claim if result is none {
+    identical(self, old self)
+  } else {
+    @has_changed(handle, priority, old self)
+  }
+
   previous = try @contents.get_priority(handle)
   if priority != previous { @contents.change_priority(handle, priority) }
   previous
@@ -258,6 +267,13 @@ pub inline fn BlockQueue.lower_priority(
   handle: Handle,
   priority: Int,
 ) -> ignorable Int? {
+  claim result == (old self).waiting_priority(handle)
+  claim if result is some(before) {
+    @has_changed(handle, min(before, priority), old self)
+  } else {
+    identical(self, old self)
+  }
+
   previous = try @contents.get_priority(handle)
   if priority < previous { @contents.change_priority(handle, priority) }
   previous
@@ -265,17 +281,30 @@ pub inline fn BlockQueue.lower_priority(
 
 // Calls `set_priority` for each item in order, and returns the answers.
 pub fn BlockQueue.set_priorities(edit self, changes: [NewPriority]) -> ignorable List<Int?> {
+  claim @has_made(changes, false, result, old self)
+
   var answers = List<Int?>()
   answers.reserve(changes.size)
-  for change in changes { answers.push(@set_priority(change.handle, change.priority)) }
+  for done, change in changes {
+    invariant @has_made(changes[..done], false, answers, old self)
+    invariant @share() == (old self).share()
+
+    answers.push(@set_priority(change.handle, change.priority))
+  }
+
   answers
 }
 
 // Calls `lower_priority` for each item in order, and returns the answers.
 pub fn BlockQueue.lower_priorities(edit self, changes: [NewPriority]) -> ignorable List<Int?> {
+  claim @has_made(changes, true, result, old self)
+
   var answers = List<Int?>()
   answers.reserve(changes.size)
-  for change in changes {
+  for done, change in changes {
+    invariant @has_made(changes[..done], true, answers, old self)
+    invariant @share() == (old self).share()
+
     answers.push(@lower_priority(change.handle, change.priority))
   }
 
@@ -305,6 +334,11 @@ pub spec fn Handle.arrival(self) -> Int { @ticket }
 
 pub spec fn BlockQueue.priority_of(self, handle: Handle) -> Int? {
   @priorities().get(handle.arrival())
+}
+
+// An entry's priority, or none if it isn't waiting.
+pub spec fn BlockQueue.waiting_priority(self, handle: Handle) -> Int? {
+  if @has(handle) { @priority_of(handle) } else { none }
 }
 
 pub spec fn BlockQueue.first_handle(self) -> Handle? { @line().first() }
@@ -337,7 +371,69 @@ pub spec fn BlockQueue.has_same_entries(self, before: BlockQueue<T>) -> Bool {
 // Whether the same entries are waiting, with the same handles and values.
 pub spec fn BlockQueue.has_same_values(self, before: BlockQueue<T>) -> Bool {
   @count() == before.count()
+    and @priorities().size == before.priorities().size
     and every handle: Handle { identical(@get(handle), before.get(handle)) }
+}
+
+// Whether a waiting entry now has a priority, and nothing else has changed but the room that it
+// left behind. The new order follows from `line_is_in_order`.
+pub spec fn BlockQueue.has_changed(
+  self,
+  handle: Handle,
+  priority: Int,
+  before: BlockQueue<T>,
+) -> Bool {
+  @has_same_values(before)
+    and @priority_of(handle) == priority
+    and (every other: Handle {
+      other == handle or @priority_of(other) == before.priority_of(other)
+    })
+    and @canceled_count() <= before.canceled_count() + Int(before.priority_of(handle) != priority)
+}
+
+// Whether a list of changes was made and answered one at a time.
+pub spec fn BlockQueue.has_made(
+  self,
+  changes: [NewPriority],
+  only_lower: Bool,
+  answers: [Int?],
+  before: BlockQueue<T>,
+) -> Bool {
+  @has_same_values(before)
+    and answers.size == changes.size
+    and (every at, change in changes {
+      answers[at] == before.priority_after(change.handle, changes[..at], only_lower)
+    })
+    and (every handle: Handle {
+      @waiting_priority(handle) == before.priority_after(handle, changes, only_lower)
+    })
+    and @canceled_count() <= before.canceled_count() + before.count_effective(changes, only_lower)
+}
+
+// The priority that an entry would have after some changes, or none if it isn't waiting.
+pub spec fn BlockQueue.priority_after(
+  self,
+  handle: Handle,
+  changes: [NewPriority],
+  only_lower: Bool,
+) -> Int? {
+  last = changes.last() else return @waiting_priority(handle)
+  earlier = try @priority_after(handle, changes[..changes.size - 1], only_lower)
+  if last.handle != handle or (only_lower and last.priority >= earlier) {
+    earlier
+  } else {
+    last.priority
+  }
+}
+
+// How many of some changes would give their entry a different priority.
+pub spec fn BlockQueue.count_effective(self, changes: [NewPriority], only_lower: Bool) -> Int {
+  last = changes.last() else return 0
+  earlier = changes[..changes.size - 1]
+  @count_effective(earlier, only_lower) + Int(
+    @priority_after(last.handle, changes, only_lower)
+      != @priority_after(last.handle, earlier, only_lower)
+  )
 }
 
 // Whether a batch is the entries that were first in line, those are gone, and all the others still

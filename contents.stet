@@ -99,14 +99,44 @@ inline fn Contents.take_first(edit self, key: Key) -> Entry<T> {
 }
 
 inline fn Contents.get_priority(edit self, handle: Handle) -> Int? {
+  proved require @is_valid()
+  claim @is_valid() and identical(self, Contents { ..old self, tracked: @tracked })
+  claim result == @waiting_priority(handle.ticket)
+  claim if result is none { identical(self, old self) } else { @tracked is not none }
+
+  proof line_is_sorted(self)
   if @tracked is none and @values.has(handle.ticket) { @start_tracking() }
   tracked = try @tracked
   try tracked.get(handle.ticket)
 }
 
 fn Contents.start_tracking(edit self) {
+  proved require @is_valid()
+  claim @tracked is not none
+  claim @is_valid() and identical(self, Contents { ..old self, tracked: @tracked })
+
   var tracked: Table<Int> = @values.empty_twin()
-  for key in @current_keys() { tracked.put(key.ticket, key.priority) }
+  current = @current_keys()
+  proof lined_keys_are_live(self)
+  prove every key: Key { current.has(key) == @is_live(key) }
+  for done, key in current {
+    invariant tracked.next_ticket == @priorities.size
+    invariant every ticket: Int {
+      not tracked.has(ticket) or tracked.get(ticket) == @waiting_priority(ticket)
+    }
+
+    invariant every earlier in current[..done] { tracked.has(earlier.ticket) }
+
+    tracked.put(key.ticket, key.priority)
+  }
+
+  proof line_is_sorted(self)
+  prove every ticket: Int {
+    if @values.has(ticket) { tracked.has(ticket) }
+  } by {
+    prove current.has(key_of(Handle { ticket }, @priorities))
+  }
+
   @tracked = tracked
 }
 
@@ -121,14 +151,26 @@ fn untrack(edit tracked: Table<Int>, ticket: Int) {
   _ = tracked.remove(ticket)
 }
 
+// Gives a waiting entry a new key, and leaves its old one.
 inline fn Contents.change_priority(edit self, handle: Handle, priority: Int) {
-  edit tracked = @tracked else panic("priorities aren't tracked")
-  tracked.put(handle.ticket, priority)
-  @keys.push(Key { priority, ticket: handle.ticket })
+  proved require @is_valid() and @is_settled() and @tracked is not none
+  proved require @waiting_priority(handle.ticket) is not none
+  claim @is_valid() and @is_settled() and @max_canceled_percent == old @max_canceled_percent
+  claim @priorities == (old @priorities).with_item_at(handle.ticket, priority)
+  claim identical(@values, old @values) and @keys.size <= old @keys.size + 1
+
+  if edit @tracked is some(tracked) { tracked.put(handle.ticket, priority) }
+  key = Key { priority, ticket: handle.ticket }
+  @keys.push(key)
+  @priorities = proof_only(@priorities.with_item_at(handle.ticket, priority))
+  @line = proof_only(with_arrival(@line.filter(other => other != handle), @priorities, handle))
+  proof changing_a_priority(old self, self, key)
   if @keys.first()?.ticket == handle.ticket or @has_too_many_canceled() { @drop_canceled() }
 }
 
 inline fn Contents.is_current(self, key: Key) -> Bool {
+  claim if @is_valid() and @keys.keys().has(key) { result == @is_live(key) }
+
   tracked = @tracked else return @values.has(key.ticket)
   tracked.get(key.ticket) == key.priority
 }
@@ -163,7 +205,7 @@ simd fn Contents.pop_while(
     if run == 0 { return }
     found = @sift(run, edit waiting)
 
-    // The first key has a value, so each run takes at least one entry.
+    // The first key is current, so each run takes at least one entry.
     prove found > 0
     batch.reserve(found)
     spec start = self
@@ -177,7 +219,7 @@ simd fn Contents.pop_while(
       proof giving_up_one(old self, earlier, self, taken, batch)
     }
 
-    proof passed_keys_have_no_values(start, self, run, found)
+    proof passed_keys_are_dead(start, self, run, found)
     @remove_keys(run)
     @drop_canceled()
   }
@@ -216,6 +258,7 @@ inline fn Contents.sift(self, run: Size, edit waiting: [u8; block_size]) -> Size
     }
 
     proof passing_a_key(self, at, found)
+    proof if @tracked is none { untracked_keys_are_unchanged(self, at) }
     waiting[found] = u8(at)
     key = @keys.ready_key(at)
     is_copy = @tracked is not none and at > 0 and key == @keys.ready_key(at - 1)
@@ -228,7 +271,7 @@ inline fn Contents.sift(self, run: Size, edit waiting: [u8; block_size]) -> Size
 // Values are scattered through the table, so each is fetched some time before its turn.
 inline fn Contents.remove_keys(edit self, count: Size) {
   proved require @is_valid() and count <= @keys.ready().size
-  proved require every at in 0..count { not @values.has(@keys.ready()[at].ticket) }
+  proved require every at in 0..count { not @is_live(@keys.ready()[at]) }
   claim @keys.size == old @keys.size - count
   claim @is_valid() and @has_same_entries(old self)
 
@@ -244,7 +287,10 @@ inline fn Contents.remove_keys(edit self, count: Size) {
 // canceled ones.
 inline fn Contents.drop_canceled(edit self) {
   proved require @is_valid()
-  claim @is_valid() and @is_settled() and @has_same_entries(old self)
+  claim @is_valid()
+    and @is_settled()
+    and @has_same_entries(old self)
+    and @keys.size <= old @keys.size
 
   proof counting_keys(self)
   if @keys.size != @values.size { @drop_first_or_rebuild() }
@@ -252,14 +298,19 @@ inline fn Contents.drop_canceled(edit self) {
 
 fn Contents.drop_first_or_rebuild(edit self) {
   proved require @is_valid()
-  claim @is_valid() and @is_settled() and @has_same_entries(old self)
+  claim @is_valid()
+    and @is_settled()
+    and @has_same_entries(old self)
+    and @keys.size <= old @keys.size
 
   while @keys.first() is some(key) and not @is_current(key) {
     decreases @keys.size
+    invariant @is_valid() and @has_same_entries(old self) and @keys.size <= old @keys.size
 
     @remove_keys(1)
   }
 
+  proof counting_keys(self)
   if @has_too_many_canceled() { @compact() }
 }
 
@@ -275,23 +326,36 @@ fn Contents.compact(edit self) {
   proof counting_keys(self)
   if @keys.size == @values.size and not @keys.is_mostly_unused() { return }
   if @tracked is none {
-    spec keys = @keys.keys()
+    proof unchanged_keys_are_lined(self)
     @keys.retain(key => @values.has(key.ticket))
-    proof dropping_keys(old self, self, keys.filter(key => not @values.has(key.ticket)))
   } else {
     current = @current_keys()
     @keys = KeyQueue.new()
-    for key in current { @keys.push(key) }
+    for done, key in current {
+      invariant @has_same_entries(old self)
+        and @keys.is_valid()
+        and is_permutation(@keys.keys(), current[..done])
+
+      @keys.push(key)
+      prove current[..done + 1] == current[..done] + [key]
+    }
   }
 
-  proof counting_keys(self)
+  proof rebuilding(old self, self)
 }
 
 // Lists each waiting entry's current key once.
 fn Contents.current_keys(self) -> List<Key> {
+  proved require @is_valid()
+  claim is_permutation(result, @lined_keys())
+
   var current = @keys.filter(key => @is_current(key), ticket => prefetch_priority(@tracked, ticket))
+  proof lined_keys_are_live(self)
+  prove every key: Key { current.has(key) == @is_live(key) }
+  proof lists.distinct_items_take_room(@lined_keys(), current)
   if current.size > @values.size {
     current.sort_by_int(key => key.ticket)
+    proof dropping_copies(self, current)
     current.dedup()
   }
 

@@ -7,7 +7,6 @@
 part proofs/heap
 
 import ./block { Block, WideRow }
-import ./lists { has_no_repeats }
 import ./network {
   Rank, Row, Rows, block_rows, block_size, copies, first_rank, is_sorted, lanes, last_rank,
   ranks_of,
@@ -38,9 +37,10 @@ pub type BlockHeap<R: Row> {
   trees: List<Tree> = [],
   // How many blocks have left since a tree last reached `chain_rank`.
   recent_pops: Int = 0,
-  // For each node, whether it's in a tree, and which node has it as a child.
+  // For each node, whether it's in a tree, which node has it as a child, and its weight.
   is_used: ProofOnly<List<Bool>> = proof_only([]),
   parents: ProofOnly<List<NodeId>> = proof_only([]),
+  weights: ProofOnly<List<Weight>> = proof_only([]),
 }
 
 pub fn BlockHeap.new() -> BlockHeap<R> {
@@ -100,7 +100,7 @@ internal inline fn BlockHeap.recode(edit self, change: fn(R) -> R) {
 
 // Adds a block of keys, which can be in any order.
 internal inline fn BlockHeap.push(edit self, block: Rows<R>) {
-  proved require @is_valid() and has_no_repeats(@ranks() + ranks_of(block))
+  proved require @is_valid()
   claim @is_valid() and is_permutation(@ranks(), (old self).ranks() + ranks_of(block))
 
   id = @take_unused(block[0])
@@ -109,6 +109,7 @@ internal inline fn BlockHeap.push(edit self, block: Rows<R>) {
   @nodes[id] = Node { last: last_key(@blocks[id]) }
   @is_used = proof_only(@is_used.with_item_at(id, true))
   @parents = proof_only(@parents.with_item_at(id, no_node))
+  @weights = proof_only(@weights.with_item_at(id, Weight { value: 1 }))
   proof adding_a_block(before.blocks, before.is_used, id, @blocks[id], block)
   @add_tree(id)
 }
@@ -124,6 +125,7 @@ inline fn BlockHeap.take_unused(edit self, filler: R) -> NodeId {
   @nodes.push(Node { last: filler.key(0) })
   @is_used = proof_only(@is_used + [false])
   @parents = proof_only(@parents + [no_node])
+  @weights = proof_only(@weights + [Weight { value: 1 }])
   proof growing_keeps_blocks(old @blocks, old @is_used, @blocks, @is_used)
   @nodes.size - 1
 }
@@ -340,6 +342,7 @@ inline fn BlockHeap.link_children(edit self, id: NodeId) -> NodeId {
 // The root that gets the lower half of the two blocks takes the other as a child, and its own two
 // children are linked in turn. `meanwhile` is called between the splits.
 fn BlockHeap.link(edit self, a: NodeId, b: NodeId, meanwhile: fn()) -> NodeId {
+  spec weight = (old self).weight(a) + (old self).weight(b)
   proved require @is_forest() and @can_link(a, b)
   claim terminates
   claim @is_forest() and @has_same_lists(old self) and is_permutation(@ranks(), (old self).ranks())
@@ -349,14 +352,14 @@ fn BlockHeap.link(edit self, a: NodeId, b: NodeId, meanwhile: fn()) -> NodeId {
   }
 
   claim result == no_node or @first(result) >= (old self).floor(a, b)
-  claim @is_unchanged_below((old self).floor(a, b), old self)
+  claim @weight(result) == weight and @is_unchanged_above(weight, old self)
 
   if a == no_node or b == no_node { return max(a, b) }
   spec floor = @floor(a, b)
   var (parent, child) = @by_last_key(a, b)
   root = parent
   loop {
-    decreases (1 << 127) - @last(parent)
+    decreases @weight(parent) + @weight(child)
     invariant @is_forest()
       and @has_same_lists(old self)
       and is_permutation(@ranks(), (old self).ranks())
@@ -368,7 +371,16 @@ fn BlockHeap.link(edit self, a: NodeId, b: NodeId, meanwhile: fn()) -> NodeId {
 
     invariant child == a or child == b or not (old self).is_root(child)
     invariant floor <= @first(root) and floor <= @first(parent) and floor <= @first(child)
-    invariant @is_unchanged_below(floor, old self)
+    invariant @is_unchanged_above(weight, old self)
+    invariant every id in 0..@blocks.size {
+      (@weight(id) > weight) == ((old self).weight(id) > weight)
+    }
+
+    invariant if parent == root {
+      @weight(parent) + @weight(child) == weight
+    } else {
+      @weight(parent) + @weight(child) < @weight(root) and @weight(root) == weight
+    }
 
     proof starts_before_it_ends(self, parent)
     proof starts_before_it_ends(self, child)
@@ -391,11 +403,15 @@ inline fn BlockHeap.adopt(
     id == parent or id == child or identical(@nodes[id], old @nodes[id])
   }
 
+  claim every id in 0..@blocks.size {
+    @weight(id) == (old self).weight(id) + if id == parent { (old self).weight(child) } else { 0 }
+  }
+
   claim if result is some(next) {
     @can_adopt(next.0, next.1)
       and not (old self).is_root(next.1)
       and (old self).last(parent) <= min(@first(next.0), @first(next.1))
-      and (old self).last(parent) < @last(next.0)
+      and @weight(next.0) + @weight(next.1) < (old self).weight(parent)
   }
 
   claim every id in 0..@blocks.size {
@@ -425,6 +441,8 @@ inline fn BlockHeap.adopt(
   }
 
   @parents = proof_only(@parents.with_item_at(child, parent))
+  @weights =
+    proof_only(@weights.with_item_at(parent, Weight { value: @weight(parent) + @weight(child) }))
   @split(parent, child)
   next
 }
@@ -452,7 +470,9 @@ simd fn BlockHeap.split(edit self, low: NodeId, high: NodeId) {
   claim @has_sound_blocks()
     and @has_same_lists(old self)
     and is_permutation(@ranks(), (old self).ranks())
-  claim @is_split_of(old self, low, high) and @parents == old @parents
+  claim @is_split_of(old self, low, high)
+    and @parents == old @parents
+    and identical(@weights, old @weights)
   claim R.rank_of(@nodes[low].last) == @last(low)
   claim identical(@nodes, (old @nodes).with_item_at(low, Node {
     ..old @nodes[low],

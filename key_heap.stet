@@ -6,7 +6,6 @@ part proofs/key_heap
 
 import ./block { Block, Key, WideRow, are_in_order, key_of_rank }
 import ./heap { BlockHeap, NodeId }
-import ./lists { has_no_repeats }
 import ./network { Rank, Rows, block_rows, block_size, lanes, ranks_of }
 import ./packing { Extent, PackedRow, Packing, is_word, words_keep_order }
 
@@ -26,12 +25,11 @@ pub fn KeyHeap.new() -> KeyHeap {
 
 // Adds a block of keys, which can be in any order.
 internal fn KeyHeap.push(edit self, block: Block) {
-  proved require @is_valid() and has_no_repeats(@keys() + block.keys())
+  proved require @is_valid()
   claim @is_valid() and is_permutation(@keys(), (old self).keys() + block.keys())
 
   if @push_packed(block) { return }
   if @wide.is_empty() { @make_fit(block) }
-  proof lists.reordering_adds_no_repeats((old self).keys() + block.keys(), @keys() + block.keys())
   @push_either(block)
 }
 
@@ -95,9 +93,7 @@ pub simd fn KeyHeap.read_block(self, id: NodeId, edit block: Block) {
 }
 
 fn KeyHeap.push_either(edit self, block: Block) {
-  proved require @is_valid()
-    and has_no_repeats(@keys() + block.keys())
-    and can_hold(@packing, block.keys())
+  proved require @is_valid() and can_hold(@packing, block.keys())
   claim @is_valid() and is_permutation(@keys(), (old self).keys() + block.keys())
   claim identical(@packing, old @packing)
 
@@ -106,7 +102,7 @@ fn KeyHeap.push_either(edit self, block: Block) {
 
 // Returns false if the keys don't fit.
 simd fn KeyHeap.push_packed(edit self, block: Block) -> Bool {
-  proved require @is_valid() and has_no_repeats(@keys() + block.keys())
+  proved require @is_valid()
   claim result == (@packing is not none and can_hold(@packing, block.keys()))
   claim @is_valid() and identical(@packing, old @packing)
   claim if result {
@@ -134,27 +130,25 @@ simd fn KeyHeap.push_packed(edit self, block: Block) -> Bool {
 
   prove every at in 0..block_size { ranks_of(packed)[at] == packing.word_of(block.keys()[at]) }
   prove decoded(@packing, ranks_of(packed)) == block.keys()
-  proof new_keys_have_new_ranks(@packing, @ranks(), ranks_of(packed))
   @packed.push(packed)
   proof adding_ranks(@packing, @ranks(), (old self).ranks(), ranks_of(packed))
   true
 }
 
 simd fn KeyHeap.push_wide(edit self, block: Block) {
-  proved require @is_valid() and has_no_repeats(@keys() + block.keys()) and @packing is none
+  proved require @is_valid() and @packing is none
   claim @is_valid()
     and is_permutation(@keys(), (old self).keys() + block.keys())
     and @packing is none
 
   rows = block.rows()
   prove decoded(@packing, ranks_of(rows)) == block.keys()
-  proof new_keys_have_new_ranks(@packing, @ranks(), ranks_of(rows))
   @wide.push(rows)
 }
 
 // Finds a packing for the heap's keys and a new block's, or moves to wide keys if there is none.
 fn KeyHeap.make_fit(edit self, block: Block) {
-  proved require @is_valid() and has_no_repeats(@keys() + block.keys())
+  proved require @is_valid()
   claim @is_valid()
     and is_permutation(@keys(), (old self).keys())
     and can_hold(@packing, block.keys())
@@ -199,7 +193,7 @@ simd fn KeyHeap.extent_with(self, block: Block) -> Extent {
 
 // Returns a heap with the same keys, and another packing.
 fn KeyHeap.remade(self, packing: Packing?) -> KeyHeap {
-  proved require @is_valid() and has_no_repeats(@keys()) and can_hold(packing, @keys())
+  proved require @is_valid() and can_hold(packing, @keys())
   claim result.is_valid()
     and is_permutation(result.keys(), @keys())
     and identical(result.packing, packing)
@@ -215,11 +209,6 @@ fn KeyHeap.remade(self, packing: Packing?) -> KeyHeap {
 
     @read_block(id, edit held)
     proof next_block(self, ids, done)
-    proof lists.parts_have_no_repeats(
-      @keys(),
-      remade.keys() + held.keys(),
-      ids[done + 1..].flat_map(other => @keys_at(other)),
-    )
     remade.push_either(held)
   }
 

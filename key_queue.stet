@@ -1,13 +1,12 @@
 // A priority queue of single keys, on top of a heap that only deals in whole blocks.
 //
 // Keys arrive in `buffer`, which joins the heap when it's full, and leave from `front`, which is
-// refilled from the heap when it's empty.
+// refilled from the heap when it's empty. A key may be there more than once.
 
 part proofs/key_queue
 
 import ./block { Block, Key, Position, Priority, are_in_order }
 import ./key_heap { KeyHeap }
-import ./lists { has_no_repeats }
 import ./network { block_size }
 
 // These fill up a block that's being sorted. No key comes before the one, or after the other.
@@ -41,18 +40,16 @@ pub inline fn KeyQueue.first(self) -> Key? {
 }
 
 internal inline fn KeyQueue.push(edit self, key: Key) {
-  proved require @is_valid() and has_no_repeats(@keys() + [key])
+  proved require @is_valid()
   claim @is_valid() and is_permutation(@keys(), (old self).keys() + [key])
 
   if @is_all_in_front() or key.is_before(@front.last()) {
     @add_to_front(key)
   } else {
-    proof lists.parts_have_no_repeats(@keys() + [key], @ready(), @later() + [key])
     @add_to_buffer(key)
   }
 
   @size += 1
-  proof lists.reordering_adds_no_repeats((old self).keys() + [key], @keys())
 }
 
 // Adds a key for each item. Their tickets count up from `first_ticket`, which is higher than any so
@@ -114,24 +111,20 @@ inline fn KeyQueue.push_run<Item>(
     for at, item in items {
       invariant @is_valid() and is_permutation(@keys(), (old self).keys() + added[..at])
 
-      proof tickets_are_earlier(@keys(), (old self).keys(), added, first_ticket, at)
-      proof new_tickets_are_new(@keys(), [added[at]], first_ticket + at)
       @push(Key { priority: priority_of(item), ticket: first_ticket + at })
       prove added[..at + 1] == added[..at] + [added[at]]
     }
+
+    prove added[..items.size] == added
   } else {
     for k, edit ticket in @buffer.tickets[@buffered..end] { ticket = first_ticket + k }
     prove @buffer.keys()[..end] == (old self).strays() + added
-    proof new_tickets_are_new((old self).keys(), added, first_ticket)
-    proof lists.parts_have_no_repeats(
-      (old self).keys() + added,
-      @ready(),
-      @heap.keys() + @buffer.keys()[..end],
-    )
     prove (old self).keys()[block_size - 1 - @start] == @front.last()
     @size += items.size
+    spec (ready, held) = (@ready(), @heap.keys())
+    prove (old self).keys() + added == ready + (held + @buffer.keys()[..end])
     @fill_buffer_to(end)
-    proof lists.reordering_adds_no_repeats((old self).keys() + added, @keys())
+    prove @keys() == ready + @later()
   }
 }
 
@@ -160,10 +153,7 @@ internal inline fn KeyQueue.remove_ready(edit self, count: Size, prefetch: fn(In
   @start += count
   @size -= count
   prove (old self).keys() == (old self).ready()[..count] + @keys()
-  proof lists.parts_have_no_repeats((old self).keys(), (old self).ready()[..count], @keys())
-  spec left = @keys()
   if @start == block_size and @size > 0 { @refill_front(prefetch) }
-  proof lists.reordering_adds_no_repeats(left, @keys())
 }
 
 pub fn KeyQueue.is_mostly_unused(self) -> Bool { @heap.is_mostly_unused() }
@@ -176,7 +166,11 @@ internal fn KeyQueue.filter(self, keep: fn(Key) -> Bool, prefetch: fn(Int)) -> L
 
   var kept = List<Key>(), block = Block.new()
   list_some(@front, @start, block_size, keep, edit kept)
-  for id in @heap.block_ids() {
+  ids = @heap.block_ids()
+  for done, id in ids {
+    invariant kept == (@ready() + ids[..done].flat_map(other => @heap.keys_at(other))).filter(keep)
+
+    proof key_heap.next_block(@heap, ids, done)
     @heap.read_block(id, edit block)
     for ticket in block.tickets { prefetch(ticket) }
     list_some(block, 0, block_size, keep, edit kept)
@@ -192,6 +186,9 @@ fn list_some(block: Block, from: Size, to: Size, keep: fn(Key) -> Bool, edit kep
   claim kept == old kept + block.keys()[from..to].filter(keep)
 
   for at in from..to {
+    invariant kept == old kept + block.keys()[from..at].filter(keep)
+
+    prove block.keys()[from..at + 1] == block.keys()[from..at] + [block.key(at)]
     if keep(block.key(at)) { kept.push(block.key(at)) }
   }
 }
@@ -202,7 +199,6 @@ internal fn KeyQueue.retain(edit self, keep: fn(Key) -> Bool) {
   claim @is_valid() and is_permutation(@keys(), (old self).keys().filter(keep))
 
   var kept = KeyQueue.new(), block = Block.new()
-  proof lists.parts_have_no_repeats(@keys(), @ready(), @later())
   kept.push_some(@front, @start, block_size, keep, proof_only([]))
   ids = @heap.block_ids()
   for done, id in ids {
@@ -212,11 +208,6 @@ internal fn KeyQueue.retain(edit self, keep: fn(Key) -> Bool) {
 
     @heap.read_block(id, edit block)
     proof key_heap.next_block(@heap, ids, done)
-    proof lists.parts_have_no_repeats(
-      @keys(),
-      seen + block.keys(),
-      ids[done + 1..].flat_map(other => @heap.keys_at(other)) + @strays(),
-    )
     kept.push_some(block, 0, block_size, keep, proof_only(seen))
   }
 
@@ -234,7 +225,7 @@ fn KeyQueue.push_some(
   keep: fn(Key) -> Bool,
   seen: ProofOnly<List<Key>>,
 ) {
-  proved require from <= to <= block_size and has_no_repeats(seen + block.keys()[from..to])
+  proved require from <= to <= block_size
   proved require @is_valid() and is_permutation(@keys(), seen.filter(keep))
   claim @is_valid() and is_permutation(@keys(), (seen + block.keys()[from..to]).filter(keep))
 
@@ -245,18 +236,6 @@ fn KeyQueue.push_some(
 
     key = block.key(at)
     prove seen + block.keys()[from..at + 1] == done + [key]
-    prove seen + block.keys()[from..to] == done + [key] + block.keys()[at + 1..to]
-    proof lists.parts_have_no_repeats(
-      seen + block.keys()[from..to],
-      done + [key],
-      block.keys()[at + 1..to],
-    )
-    proof permutation_partition(done, keep, other => not keep(other))
-    proof lists.parts_have_no_repeats(
-      done + [key],
-      @keys() + [key],
-      done.filter(other => not keep(other)),
-    )
     if keep(key) { @push(key) }
   }
 }
@@ -264,14 +243,12 @@ fn KeyQueue.push_some(
 inline fn KeyQueue.is_all_in_front(self) -> Bool { @size == @ready_count() }
 
 fn KeyQueue.add_to_front(edit self, key: Key) {
-  proved require @is_ordered() and has_no_repeats(@keys() + [key])
+  proved require @is_ordered()
   proved require @later().is_empty() or key.rank() <= @front.last().rank()
   claim @is_ordered() and is_permutation(@keys(), (old self).keys() + [key]) and @size == old @size
 
   if @start == 0 {
-    proof lists.parts_have_no_repeats(@keys() + [key], @keys(), [key])
     @spill_front()
-    proof lists.parts_have_no_repeats((old self).keys() + [key], @ready(), @later() + [key])
     if @front.last().is_before(key) { return @add_to_buffer(key) }
   }
 
@@ -303,7 +280,7 @@ inline fn KeyQueue.insert_in_front(edit self, key: Key) {
 
 // Makes room in a full front, by moving its later half to the buffer.
 fn KeyQueue.spill_front(edit self) {
-  proved require @is_ordered() and has_no_repeats(@keys()) and @start == 0
+  proved require @is_ordered() and @start == 0
   claim @is_ordered()
     and is_permutation(@keys(), (old self).keys())
     and @size == old @size
@@ -315,12 +292,6 @@ fn KeyQueue.spill_front(edit self) {
     invariant @heap.is_valid() and @front == old @front and @size == old @size
     invariant is_permutation(@later(), (old self).later() + before[half..at])
 
-    prove before == before[..half] + before[half..at] + [before[at]] + before[at + 1..]
-    proof lists.parts_have_no_repeats(
-      (old self).keys(),
-      @later() + [before[at]],
-      before[..half] + before[at + 1..],
-    )
     @add_to_buffer(@front.key(at))
     prove before[half..at + 1] == before[half..at] + [before[at]]
   }
@@ -340,7 +311,7 @@ fn KeyQueue.spill_front(edit self) {
 }
 
 inline fn KeyQueue.add_to_buffer(edit self, key: Key) {
-  proved require @heap.is_valid() and has_no_repeats(@later() + [key])
+  proved require @heap.is_valid()
   claim @heap.is_valid() and is_permutation(@later(), (old self).later() + [key])
   claim @front == old @front and @start == old @start and @size == old @size
 
@@ -351,9 +322,7 @@ inline fn KeyQueue.add_to_buffer(edit self, key: Key) {
 
 // Counts the buffer's first `end` keys as there, and moves them to the heap if that's all of them.
 inline fn KeyQueue.fill_buffer_to(edit self, end: Size) {
-  proved require end <= block_size
-    and @heap.is_valid()
-    and has_no_repeats(@heap.keys() + @buffer.keys()[..end])
+  proved require end <= block_size and @heap.is_valid()
   claim @heap.is_valid()
     and is_permutation(@later(), (old @heap).keys() + (old @buffer).keys()[..end])
   claim @front == old @front and @start == old @start and @size == old @size
@@ -441,9 +410,7 @@ pub spec fn KeyQueue.ready(self) -> [Key] { @front.keys()[@start..] }
 // All the keys, starting with those.
 pub spec fn KeyQueue.keys(self) -> [Key] { @ready() + @later() }
 
-pub spec fn KeyQueue.is_valid(self) -> Bool {
-  @is_ordered() and has_no_repeats(@keys()) and @size == @keys().size
-}
+pub spec fn KeyQueue.is_valid(self) -> Bool { @is_ordered() and @size == @keys().size }
 
 // The keys that some priorities get, if their tickets count up from one.
 pub spec fn numbered(priorities: [Priority], first_ticket: Int) -> [Key] {

@@ -29,23 +29,19 @@ pub proof fn part_is_smaller<T: Exact>(piece: [T], whole: [T], item: T) {
   }
 }
 
-pub proof fn mapping_adds_no_repeats<T: Exact, U: Exact>(items: [T], f: fn(T) -> U) {
-  require has_no_repeats(items)
-  require every a in items {
-    every b in items { a == b or f(a) != f(b) }
+// A list with no repeats is no larger than one that has all of its items, and if it's as large, it
+// has the same ones.
+pub proof fn distinct_items_take_room<T: Exact>(piece: [T], whole: [T]) {
+  require has_no_repeats(piece), every item in piece { whole.has(item) }
+  claim piece.size < whole.size or is_permutation(whole, piece)
+
+  unfold has_no_repeats(piece)
+  prove every item in piece { piece.count_of(item) <= whole.count_of(item) }
+  if piece.size >= whole.size {
+    prove every item in whole { whole.count_of(item) == piece.count_of(item) } by {
+      part_is_smaller(piece, whole, item)
+    }
   }
-
-  claim has_no_repeats(items.map(f))
-
-  no_repeats_are_distinct(items)
-  no_repeats_are_distinct(items.map(f))
-}
-
-pub proof fn mapping_hides_no_repeats<T: Exact, U: Exact>(items: [T], f: fn(T) -> U) {
-  require has_no_repeats(items.map(f))
-  claim has_no_repeats(items)
-
-  no_repeats_are_distinct(items.map(f))
 }
 
 pub proof fn no_repeats_are_distinct<T: Exact>(items: [T]) {

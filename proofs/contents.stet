@@ -14,17 +14,40 @@ spec fn is_sorted(line: [Handle], priorities: [Priority]) -> Bool {
   }
 }
 
-// Whether each key has its entry's priority, and each entry in line has a key and is in its place.
+// The current key of each entry in line.
+spec fn Contents.lined_keys(self) -> [Key] { @line.map(handle => key_of(handle, @priorities)) }
+
+// This is `is_current` for claims, which needn't look at `tracked`.
+spec fn Contents.is_live(self, key: Key) -> Bool {
+  @values.has(key.ticket) and @priorities.get(key.ticket) == key.priority
+}
+
+// Whether each key is some entry's, and each entry in line has a current key and is in its place.
 spec fn agree(keys: [Key], line: [Handle], priorities: [Priority]) -> Bool {
   opaque
 
-  (every key in keys {
-    0 <= key.ticket < priorities.size and priorities[key.ticket] == key.priority
-  })
+  (every key in keys { 0 <= key.ticket < priorities.size })
     and (every handle in line {
       0 <= handle.ticket < priorities.size and keys.has(key_of(handle, priorities))
     })
     and is_sorted(line, priorities)
+}
+
+// Whether each key is there once and has its entry's priority, as it does until one is changed.
+spec fn are_unchanged(keys: [Key], priorities: [Priority]) -> Bool {
+  opaque
+
+  has_no_repeats(keys) and every key in keys { priorities.get(key.ticket) == key.priority }
+}
+
+// Whether a table has the priority of each waiting entry, and nothing else.
+spec fn Contents.is_tracked_by(self, tracked: Table<Int>) -> Bool {
+  tracked.next_ticket == @priorities.size
+    and every ticket: Int { tracked.get(ticket) == @waiting_priority(ticket) }
+}
+
+spec fn Contents.waiting_priority(self, ticket: Int) -> Int? {
+  if @values.has(ticket) { @priorities.get(ticket) } else { none }
 }
 
 spec fn Contents.is_valid(self) -> Bool {
@@ -32,12 +55,17 @@ spec fn Contents.is_valid(self) -> Bool {
     and agree(@keys.keys(), @line, @priorities)
     and @values.size == @line.size
     and @values.next_ticket == @priorities.size
-    and every ticket: Int { @values.has(ticket) == @line.has(Handle { ticket }) }
+    and (every ticket: Int { @values.has(ticket) == @line.has(Handle { ticket }) })
+    and if @tracked is some(tracked) {
+      @is_tracked_by(tracked)
+    } else {
+      are_unchanged(@keys.keys(), @priorities)
+    }
 }
 
-// Whether the first key has a value, and the canceled ones are within their share.
+// Whether the first key is current, and the canceled ones are within their share.
 spec fn Contents.is_settled(self) -> Bool {
-  (@keys.ready().is_empty() or @values.has(@keys.ready()[0].ticket))
+  (@keys.ready().is_empty() or @is_live(@keys.ready()[0]))
     and 100 * @values.size >= (100 - @max_canceled_percent) * @keys.size
 }
 
@@ -51,7 +79,7 @@ spec fn Contents.has_same_entries(self, before: Contents<T>) -> Bool {
 }
 
 spec fn Contents.has_lost_only(self, handle: Handle, before: Contents<T>) -> Bool {
-  identical(self, Contents { ..before, values: @values, line: @line })
+  identical(self, Contents { ..before, values: @values, tracked: @tracked, line: @line })
     and not @values.has(handle.ticket)
     and every other: Int {
       other == handle.ticket or identical(@values.get(other), before.values.get(other))
@@ -141,8 +169,21 @@ proof fn joining_the_line(
   }
 
   claim agree(more_keys, with_arrivals(line, more_priorities, first, end), more_priorities)
+  claim if are_unchanged(keys, priorities) { are_unchanged(more_keys, more_priorities) }
 
   permutation_has_same_items(more_keys, keys + added)
+  if are_unchanged(keys, priorities) {
+    unfold agree(keys, line, priorities)
+    unfold are_unchanged(keys, priorities)
+    new_tickets_are_new(keys, added, first)
+    lists.reordering_adds_no_repeats(keys + added, more_keys)
+  }
+}
+
+proof fn new_tickets_are_new(keys: [Key], added: [Key], first_ticket: Int) {
+  require has_no_repeats(keys), every key in keys { key.ticket < first_ticket }
+  require every at in 0..added.size { added[at].ticket == first_ticket + at }
+  claim has_no_repeats(keys + added)
 }
 
 proof fn adding_entries<T: Owned>(before: Contents<T>, after: Contents<T>, added: [Key]) {
@@ -163,6 +204,12 @@ proof fn adding_entries<T: Owned>(before: Contents<T>, after: Contents<T>, added
   require after.values.size == before.values.size + added.size
   require every ticket: Int {
     after.values.has(ticket) == (first <= ticket < end or before.values.has(ticket))
+  }
+
+  require if after.tracked is some(tracked) {
+    after.is_tracked_by(tracked)
+  } else {
+    before.tracked is none
   }
 
   claim after.is_valid() and after.is_settled()
@@ -207,66 +254,208 @@ proof fn leaving_the_line<T: Owned>(contents: Contents<T>, handle: Handle) {
   unfold agree(keys, rest, priorities)
 }
 
+proof fn moving_in_line(
+  keys: [Key],
+  rest: [Handle],
+  priorities: [Priority],
+  handle: Handle,
+  priority: Priority,
+  more_keys: [Key],
+) {
+  require agree(keys, rest, priorities), not rest.has(handle), 0 <= handle.ticket < priorities.size
+  require is_permutation(more_keys, keys + [Key { priority, ticket: handle.ticket }])
+
+  changed = priorities.with_item_at(handle.ticket, priority)
+  claim agree(more_keys, with_arrival(rest, changed, handle), changed)
+
+  unfold agree(keys, rest, priorities)
+  permutation_has_same_items(more_keys, keys + [Key { priority, ticket: handle.ticket }])
+  prove every other in rest { key_of(other, changed) == key_of(other, priorities) }
+  prove is_sorted(rest, changed)
+}
+
+proof fn changing_a_priority<T: Owned>(before: Contents<T>, after: Contents<T>, key: Key) {
+  handle = Handle { ticket: key.ticket }
+  rest = before.line.filter(other => other != handle)
+
+  require before.is_valid(), before.is_settled(), before.values.has(key.ticket)
+  require 0 <= key.ticket < before.priorities.size
+  require identical(after.values, before.values), after.keys.is_valid()
+  require is_permutation(after.keys.keys(), before.keys.keys() + [key])
+  require after.priorities == before.priorities.with_item_at(key.ticket, key.priority)
+  require after.line == with_arrival(rest, after.priorities, handle)
+  require after.tracked is some(tracked) and after.is_tracked_by(tracked)
+
+  claim after.is_valid() and after.keys.size == before.keys.size + 1
+  claim after.keys.ready().size > 0
+    and (after.keys.ready()[0].ticket == key.ticket or after.is_live(after.keys.ready()[0]))
+
+  leaving_the_line(before, handle)
+  moving_in_line(
+    before.keys.keys(),
+    rest,
+    before.priorities,
+    handle,
+    key.priority,
+    after.keys.keys(),
+  )
+  ready_keys_are_first(before.keys)
+  ready_keys_are_first(after.keys)
+  permutation_size(after.keys.keys(), before.keys.keys() + [key])
+  key_queue.first_is_old_or_added(before.keys, after.keys, [key])
+}
+
 proof fn dropping_keys<T: Owned>(before: Contents<T>, after: Contents<T>, dropped: [Key]) {
   require before.is_valid(), after.has_same_entries(before), after.keys.is_valid()
   require is_permutation(before.keys.keys(), dropped + after.keys.keys())
-  require every key in dropped { not before.values.has(key.ticket) }
+  require every key in dropped { not before.is_live(key) }
   claim after.is_valid()
 
   unfold agree(before.keys.keys(), before.line, before.priorities)
   prove every handle in after.line { after.keys.keys().has(key_of(handle, after.priorities)) } by {
-    prove before.values.has(handle.ticket)
+    prove before.is_live(key_of(handle, after.priorities))
+  }
+
+  if before.tracked is none {
+    unfold are_unchanged(before.keys.keys(), before.priorities)
+    lists.parts_have_no_repeats(before.keys.keys(), dropped, after.keys.keys())
+    prove are_unchanged(after.keys.keys(), after.priorities)
+  }
+}
+
+// The line gives each current key once.
+proof fn lined_keys_are_live<T: Owned>(contents: Contents<T>) {
+  require contents.is_valid()
+
+  lined = contents.lined_keys()
+  claim has_no_repeats(lined) and lined.size == contents.values.size
+  claim every key: Key { lined.has(key) == contents.is_live(key) }
+  claim every key in lined { contents.keys.keys().has(key) }
+
+  unfold agree(contents.keys.keys(), contents.line, contents.priorities)
+  lists.no_repeats_are_distinct(lined)
+  prove every key: Key {
+    if contents.is_live(key) { lined.has(key) }
+  } by {
+    at = contents.line.find(Handle { ticket: key.ticket }) else 0
+    prove lined[at] == key
+  }
+
+  prove every at in 0..lined.size { contents.is_live(lined[at]) } by {
+    prove contents.values.has(contents.line[at].ticket)
   }
 }
 
 // There's a key for each value, so any more keys than that are canceled ones.
 proof fn counting_keys<T: Owned>(contents: Contents<T>) {
   require contents.is_valid()
+  claim contents.values.size <= contents.keys.size
+  claim contents.keys.size > contents.values.size or contents.is_settled()
 
-  (keys, values) = (contents.keys.keys(), contents.values)
-  claim values.size == keys.count(key => values.has(key.ticket))
-    and values.size <= contents.keys.size
-  claim contents.keys.size > values.size or contents.is_settled()
-
-  unfold agree(keys, contents.line, contents.priorities)
-  waiting = keys.filter(key => values.has(key.ticket))
-  lined = contents.line.map(handle => key_of(handle, contents.priorities))
-  filter_is(keys, key => values.has(key.ticket))
-  lists.parts_have_no_repeats(keys, waiting, keys.filter(key => not values.has(key.ticket)))
-  lists.no_repeats_are_distinct(lined)
-  prove every key in waiting { lined.has(key) } by {
-    at = contents.line.find(Handle { ticket: key.ticket }) else 0
-    prove lined[at] == key
-  }
-
-  prove every at in 0..lined.size { waiting.has(lined[at]) } by {
-    prove values.has(contents.line[at].ticket)
-  }
-
-  lists.same_items_are_reordered(waiting, lined)
+  ready_keys_are_first(contents.keys)
+  lined_keys_are_live(contents)
+  lists.distinct_items_take_room(contents.lined_keys(), contents.keys.keys())
 }
 
-// The next key either has no value, or is that of the next entry in line.
+// Until a priority is changed, the keys that have values are the current ones, with no copies.
+proof fn unchanged_keys_are_lined<T: Owned>(contents: Contents<T>) {
+  require contents.is_valid(), contents.tracked is none
+
+  (keys, values) = (contents.keys.keys(), contents.values)
+  waiting = keys.filter(key => values.has(key.ticket))
+  claim is_permutation(waiting, contents.lined_keys())
+
+  unfold are_unchanged(keys, contents.priorities)
+  lined_keys_are_live(contents)
+  filter_is(keys, key => values.has(key.ticket))
+  lists.parts_have_no_repeats(keys, waiting, keys.filter(key => not values.has(key.ticket)))
+  lists.same_items_are_reordered(waiting, contents.lined_keys())
+}
+
+// Copies of a current key are side by side once the keys are sorted by ticket.
+proof fn dropping_copies<T: Owned>(contents: Contents<T>, sorted: [Key]) {
+  require contents.is_valid(), every key: Key { sorted.has(key) == contents.is_live(key) }
+  require every b in 0..sorted.size {
+    every a in 0..b { sorted[a].ticket <= sorted[b].ticket }
+  }
+
+  claim is_permutation(sorted.deduped(), contents.lined_keys())
+
+  lined_keys_are_live(contents)
+  deduped_tickets_rise(sorted)
+  lists.no_repeats_are_distinct(sorted.deduped())
+  lists.same_items_are_reordered(sorted.deduped(), contents.lined_keys())
+}
+
+proof fn deduped_tickets_rise(keys: [Key]) {
+  require every b in 0..keys.size {
+    every a in 0..b { keys[a].ticket < keys[b].ticket or keys[a] == keys[b] }
+  }
+
+  decreases keys.size
+
+  deduped = keys.deduped()
+  claim every key: Key { deduped.has(key) == keys.has(key) }
+  claim every b in 0..deduped.size {
+    every a in 0..b { deduped[a].ticket < deduped[b].ticket }
+  }
+
+  if keys.size > 0 { deduped_tickets_rise(keys[..keys.size - 1]) }
+}
+
+proof fn rebuilding<T: Owned>(before: Contents<T>, after: Contents<T>) {
+  require before.is_valid(), after.has_same_entries(before), after.keys.is_valid()
+  require is_permutation(after.keys.keys(), before.lined_keys())
+  claim after.is_valid() and after.is_settled() and after.keys.size == after.values.size
+
+  lined_keys_are_live(before)
+  permutation_size(after.keys.keys(), before.lined_keys())
+  permutation_has_same_items(after.keys.keys(), before.lined_keys())
+  lists.reordering_adds_no_repeats(before.lined_keys(), after.keys.keys())
+  unfold agree(before.keys.keys(), before.line, before.priorities)
+  prove agree(after.keys.keys(), after.line, after.priorities)
+  prove are_unchanged(after.keys.keys(), after.priorities)
+  counting_keys(after)
+}
+
+proof fn untracked_keys_are_unchanged<T: Owned>(contents: Contents<T>, at: Int) {
+  ready = contents.keys.ready()
+
+  require contents.is_valid(), contents.tracked is none, 0 <= at < ready.size
+
+  claim contents.priorities.get(ready[at].ticket) == ready[at].priority
+  claim at == 0 or ready[at - 1] != ready[at]
+
+  ready_keys_are_first(contents.keys)
+  unfold are_unchanged(contents.keys.keys(), contents.priorities)
+  lists.no_repeats_are_distinct(contents.keys.keys())
+}
+
+// The next key either is that of the next entry in line, or isn't current, or is a copy.
 proof fn passing_a_key<T: Owned>(contents: Contents<T>, at: Int, found: Int) {
   require contents.is_valid(), contents.has_passed(at, found), at < contents.keys.ready().size
 
   key = contents.keys.ready()[at]
-  claim contents.has_passed(at + 1, found + Int(contents.values.has(key.ticket)))
-  claim not contents.values.has(key.ticket)
-    or key == key_of(contents.line[found], contents.priorities)
+  is_next = contents.is_live(key) and (at == 0 or contents.keys.ready()[at - 1] != key)
+  claim contents.has_passed(at + 1, found + Int(is_next))
+  claim not is_next or key == key_of(contents.line[found], contents.priorities)
 
   (keys, line, priorities) = (contents.keys.keys(), contents.line, contents.priorities)
   unfold agree(keys, line, priorities)
   ready_keys_are_first(contents.keys)
   prove keys[at] == key
     and (at == 0
-      or (keys[at - 1] == contents.keys.ready()[at - 1] and keys[at - 1].rank() < key.rank()))
+      or (keys[at - 1] == contents.keys.ready()[at - 1] and keys[at - 1].rank() <= key.rank()))
   prove every i in found..line.size { key.rank() <= key_of(line[i], priorities).rank() }
 
-  if contents.values.has(key.ticket) {
+  if is_next {
     i = line.find(Handle { ticket: key.ticket }) else 0
     prove key_of(line[i], priorities) == key
     prove i == found
+  } else {
+    prove every i in found..line.size { key.rank() < key_of(line[i], priorities).rank() } by {
+      prove contents.is_live(key_of(line[i], priorities))
+    }
   }
 }
 
@@ -281,15 +470,17 @@ proof fn first_key_is_first<T: Owned>(contents: Contents<T>) {
   if not contents.keys.ready().is_empty() { passing_a_key(contents, 0, 0) }
 }
 
-proof fn passed_keys_have_no_values<T: Owned>(
+proof fn passed_keys_are_dead<T: Owned>(
   before: Contents<T>,
   after: Contents<T>,
   count: Int,
   found: Int,
 ) {
   require before.is_valid(), before.has_passed(count, found), after.is_valid()
-  require after.line == before.line[found..]
-  claim every at in 0..count { not after.values.has(before.keys.ready()[at].ticket) }
+  require after.line == before.line[found..], after.priorities == before.priorities
+  claim every at in 0..count { not after.is_live(before.keys.ready()[at]) }
+
+  ready_keys_are_first(before.keys)
 }
 
 proof fn giving_up_one<T: Owned>(

@@ -1,9 +1,12 @@
 // Why the heap keeps its keys, and gives up the first of them.
 //
-// Each node knows its parent, for proofs. No key is there twice, so a node ends strictly later than
-// its parent does. That rules out a cycle, and so every node is under some root.
+// Each node knows its parent, for proofs. Keys can repeat, so their order doesn't rule out a cycle.
+// But each node also has a weight, which is more than its children's put together, and so every
+// node is under some root.
 
 part of heap
+
+spec data Weight { value: Int }
 
 // The ranks of the keys in the used blocks before `end`.
 spec fn ranks_before<R: Row>(end: Int, blocks: [Rows<R>], is_used: [Bool]) -> [Rank] {
@@ -18,21 +21,20 @@ spec fn all_ranks<R: Row>(blocks: [Rows<R>], is_used: [Bool]) -> [Rank] {
   ranks_before(blocks.size, blocks, is_used)
 }
 
-// Whether each used block is sorted, and no key is there twice.
+// Whether each used block is sorted.
 spec fn are_sound<R: Row>(blocks: [Rows<R>], is_used: [Bool]) -> Bool {
   opaque
 
-  is_used.size == blocks.size
-    and has_no_repeats(all_ranks(blocks, is_used))
-    and every id in 0..blocks.size {
-      if is_used[id] { is_sorted(blocks[id]) }
-    }
+  is_used.size == blocks.size and every id in 0..blocks.size {
+    if is_used[id] { is_sorted(blocks[id]) }
+  }
 }
 
 spec fn BlockHeap.has_sound_blocks(self) -> Bool {
   @nodes.size == @blocks.size
     and @is_used.size == @blocks.size
     and @parents.size == @blocks.size
+    and @weights.size == @blocks.size
     and are_sound(@blocks, @is_used)
 }
 
@@ -52,6 +54,16 @@ spec fn BlockHeap.last(self, id: Int) -> Rank {
   if 0 <= id < @blocks.size { last_rank(@blocks[id]) } else { i128.max_value() }
 }
 
+spec fn BlockHeap.weight(self, id: Int) -> Int {
+  if 0 <= id < @weights.size { @weights[id].value } else { 0 }
+}
+
+// How much more a node weighs than its children.
+spec fn BlockHeap.spare_weight(self, id: Int) -> Int {
+  if not (0 <= id < @nodes.size) { return 0 }
+  @weight(id) - @weight(@nodes[id].left) - @weight(@nodes[id].right)
+}
+
 // No key of two trees comes before this.
 spec fn BlockHeap.floor(self, a: Int, b: Int) -> Rank { min(@first(a), @first(b)) }
 
@@ -60,6 +72,9 @@ spec fn BlockHeap.is_forest(self) -> Bool {
   @has_sound_blocks()
     and (every id in 0..@blocks.size {
       if @is_used[id] { R.rank_of(@nodes[id].last) == @last(id) }
+    })
+    and (every id in 0..@blocks.size {
+      if @is_used[id] { @weight(id) > 0 and @spare_weight(id) > 0 }
     })
     and (every id in 0..@blocks.size {
       node = @nodes[id]
@@ -106,6 +121,7 @@ spec fn BlockHeap.has_same_roots(self, before: BlockHeap<R>) -> Bool {
 pub spec fn BlockHeap.has_shape_of(self, before: BlockHeap<R>) -> Bool {
   @has_same_lists(before)
     and identical(@parents, before.parents)
+    and identical(@weights, before.weights)
     and @nodes.size == @blocks.size
     and before.nodes.size == @blocks.size
     and every id in 0..@blocks.size {
@@ -119,18 +135,21 @@ spec fn BlockHeap.can_link(self, a: Int, b: Int) -> Bool {
   (a == no_node or (@is_root(a) and a != b)) and (b == no_node or @is_root(b))
 }
 
-// Whether a root's keys could go under a node, and still come after those of that node's parent.
+// Whether a root could go under a node, given the keys and the weight of that node's parent.
 spec fn BlockHeap.can_adopt(self, parent: Int, child: Int) -> Bool {
   @has(parent)
     and @is_root(child)
     and parent != child
     and @last(parent) <= @last(child)
-    and (@is_root(parent) or (parent < @parents.size and @last(@parents[parent]) <= @first(child)))
+    and (@is_root(parent)
+      or (parent < @parents.size
+        and @last(@parents[parent]) <= @first(child)
+        and @weight(child) < @spare_weight(@parents[parent])))
 }
 
 spec fn BlockHeap.is_split_of(self, before: BlockHeap<R>, low: Int, high: Int) -> Bool {
   @first(low) >= before.floor(low, high)
-    and @first(low) < @last(low) <= min(before.last(low), @first(high))
+    and @first(low) <= @last(low) <= min(before.last(low), @first(high))
     and @last(high) == before.last(high)
     and @blocks.size == before.blocks.size
     and every id in 0..@blocks.size {
@@ -138,12 +157,23 @@ spec fn BlockHeap.is_split_of(self, before: BlockHeap<R>, low: Int, high: Int) -
     }
 }
 
-spec fn BlockHeap.is_unchanged_below(self, floor: Rank, before: BlockHeap<R>) -> Bool {
+spec fn BlockHeap.is_unchanged_above(self, weight: Int, before: BlockHeap<R>) -> Bool {
   every id in 0..min(min(@blocks.size, @nodes.size), min(before.blocks.size, before.nodes.size)) {
-    if before.last(id) <= floor {
-      identical(@blocks[id], before.blocks[id]) and identical(@nodes[id], before.nodes[id])
+    if before.weight(id) > weight {
+      identical(@blocks[id], before.blocks[id])
+        and identical(@nodes[id], before.nodes[id])
+        and @weight(id) == before.weight(id)
     }
   }
+}
+
+spec fn heaviest(weights: [Weight]) -> Int {
+  opaque
+
+  claim every weight in weights { weight.value <= result }
+
+  last = weights.last() else return 0
+  max(heaviest(weights[..weights.size - 1]), last.value)
 }
 
 spec fn orphaned(parents: [NodeId], id: Int) -> [NodeId] {
@@ -243,12 +273,6 @@ proof fn removing_a_block<R: Row>(blocks: [Rows<R>], is_used: [Bool], id: Int) {
   } by {
     changing_a_block(blocks, is_used, blocks, now_used, id, blocks.size, rank)
   }
-
-  lists.parts_have_no_repeats(
-    all_ranks(blocks, is_used),
-    all_ranks(blocks, now_used),
-    ranks_of(blocks[id]),
-  )
 }
 
 proof fn adding_a_block<R: Row>(
@@ -262,7 +286,6 @@ proof fn adding_a_block<R: Row>(
     is_used.size == blocks.size,
     0 <= id < blocks.size,
     not is_used[id]
-  require has_no_repeats(all_ranks(blocks, is_used) + ranks_of(block))
   require is_sorted(sorted), every rank: Rank { copies(sorted, rank) == copies(block, rank) }
 
   (after, now_used) = (blocks.with_item_at(id, sorted), is_used.with_item_at(id, true))
@@ -277,11 +300,6 @@ proof fn adding_a_block<R: Row>(
     network.copies_are_counted(sorted, rank)
     network.copies_are_counted(block, rank)
   }
-
-  lists.reordering_adds_no_repeats(
-    all_ranks(blocks, is_used) + ranks_of(block),
-    all_ranks(after, now_used),
-  )
 }
 
 proof fn block_is_sound<R: Row>(blocks: [Rows<R>], is_used: [Bool], id: Int) {
@@ -289,11 +307,8 @@ proof fn block_is_sound<R: Row>(blocks: [Rows<R>], is_used: [Bool], id: Int) {
     is_used.size == blocks.size,
     0 <= id < blocks.size,
     is_used[id]
-  claim is_sorted(blocks[id]) and first_rank(blocks[id]) < last_rank(blocks[id])
+  claim is_sorted(blocks[id]) and first_rank(blocks[id]) <= last_rank(blocks[id])
 
-  rank = first_rank(blocks[id])
-  changing_a_block(blocks, is_used, blocks, is_used.with_item_at(id, false), id, blocks.size, rank)
-  network.copies_are_counted(blocks[id], rank)
   network.ends_are_bounds(blocks[id])
 }
 
@@ -324,7 +339,7 @@ proof fn splitting_blocks<R: Row>(
     and is_permutation(all_ranks(after, is_used), all_ranks(blocks, is_used))
   claim min(first_rank(blocks[low]), first_rank(blocks[high]))
     <= first_rank(lower)
-    < last_rank(lower)
+    <= last_rank(lower)
   claim last_rank(lower) <= last_rank(blocks[low]) and last_rank(upper) == last_rank(blocks[high])
 
   halfway = blocks.with_item_at(low, lower)
@@ -339,7 +354,6 @@ proof fn splitting_blocks<R: Row>(
     network.copies_are_counted(blocks[high], rank)
   }
 
-  lists.reordering_adds_no_repeats(all_ranks(blocks, is_used), all_ranks(after, is_used))
   block_is_sound(after, is_used, low)
   network.halves_have_ends(blocks[low], blocks[high], lower, upper)
 }
@@ -377,7 +391,7 @@ proof fn block_of_rank<R: Row>(
 
 proof fn starts_before_it_ends<R: Row>(heap: BlockHeap<R>, id: Int) {
   require heap.has_sound_blocks(), heap.has(id)
-  claim heap.first(id) < heap.last(id)
+  claim heap.first(id) <= heap.last(id)
 
   block_is_sound(heap.blocks, heap.is_used, id)
 }
@@ -386,9 +400,9 @@ proof fn family_is_ordered<R: Row>(heap: BlockHeap<R>, id: Int) {
   require heap.is_forest(), heap.has(id)
 
   node = heap.nodes[id]
-  claim heap.first(id) < heap.last(id)
-  claim node.left == no_node or heap.last(id) <= heap.first(node.left) < heap.last(node.left)
-  claim node.right == no_node or heap.last(id) <= heap.first(node.right) < heap.last(node.right)
+  claim heap.first(id) <= heap.last(id)
+  claim node.left == no_node or heap.last(id) <= heap.first(node.left) <= heap.last(node.left)
+  claim node.right == no_node or heap.last(id) <= heap.first(node.right) <= heap.last(node.right)
 
   starts_before_it_ends(heap, id)
 }
@@ -408,7 +422,7 @@ proof fn is_after_roots<R: Row>(heap: BlockHeap<R>, id: Int, leader: Int, limit:
     if heap.is_root(root) and root != leader { limit <= heap.first(root) }
   }
 
-  decreases heap.last(id) + (1 << 127)
+  decreases heaviest(heap.weights) - heap.weight(id)
   claim limit <= heap.first(id)
 
   parent = heap.parents[id]
@@ -440,7 +454,7 @@ proof fn first_root_is_first<R: Row>(heap: BlockHeap<R>, at: Int) {
 
 proof fn has_a_root<R: Row>(heap: BlockHeap<R>, id: Int) {
   require heap.is_valid(), heap.has(id)
-  decreases heap.last(id) + (1 << 127)
+  decreases heaviest(heap.weights) - heap.weight(id)
   claim heap.trees.size > 0
 
   starts_before_it_ends(heap, id)
@@ -486,7 +500,6 @@ pub proof fn recoding_keeps_order<R: Row>(
 
   size = before.blocks.size
   recoding_blocks(before.blocks, after.blocks, before.is_used, size, recoded)
-  lists.mapping_adds_no_repeats(before.ranks(), recoded)
   prove every id in 0..size {
     every i in 0..block_rows {
       every k in 0..lanes {

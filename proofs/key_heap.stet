@@ -35,13 +35,6 @@ spec fn can_hold(packing: Packing?, keys: [Key]) -> Bool {
   }
 }
 
-proof fn new_keys_have_new_ranks(packing: Packing?, held: [Rank], added: [Rank]) {
-  require has_no_repeats(decoded(packing, held) + decoded(packing, added))
-  claim has_no_repeats(held + added)
-
-  lists.mapping_hides_no_repeats(held + added, rank => key_for(packing, rank))
-}
-
 proof fn adding_ranks(packing: Packing?, whole: [Rank], held: [Rank], added: [Rank]) {
   require is_permutation(whole, held + added)
   claim is_permutation(decoded(packing, whole), decoded(packing, held) + decoded(packing, added))

@@ -19,30 +19,11 @@ pub proof fn ready_keys_are_first(queue: KeyQueue) {
   require queue.is_valid()
 
   (ready, keys) = (queue.ready(), queue.keys())
-  claim queue.size == keys.size and has_no_repeats(keys) and ready.is_empty() == keys.is_empty()
+  claim queue.size == keys.size and ready.is_empty() == keys.is_empty()
   claim ready.size <= keys.size and ready == keys[..ready.size]
   claim every b in 0..keys.size {
     every a in 0..min(b, ready.size) { keys[a].rank() <= keys[b].rank() }
   }
-}
-
-proof fn tickets_are_earlier(
-  keys: [Key],
-  before: [Key],
-  added: [Key],
-  first_ticket: Int,
-  done: Int,
-) {
-  require 0 <= done <= added.size, is_permutation(keys, before + added[..done])
-  require every key in before { key.ticket < first_ticket }
-  require every at in 0..added.size { added[at].ticket == first_ticket + at }
-  claim every key in keys { key.ticket < first_ticket + done }
-}
-
-pub proof fn new_tickets_are_new(keys: [Key], added: [Key], first_ticket: Int) {
-  require has_no_repeats(keys), every key in keys { key.ticket < first_ticket }
-  require every at in 0..added.size { added[at].ticket == first_ticket + at }
-  claim has_no_repeats(keys + added)
 }
 
 proof fn inserting_keeps_order(before: [Key], key: Key, after: [Key]) {
