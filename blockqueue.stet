@@ -287,7 +287,6 @@ pub fn BlockQueue.set_priorities(edit self, changes: [NewPriority]) -> ignorable
   answers.reserve(changes.size)
   for done, change in changes {
     invariant @has_made(changes[..done], false, answers, old self)
-    invariant @share() == (old self).share()
 
     answers.push(@set_priority(change.handle, change.priority))
   }
@@ -303,7 +302,6 @@ pub fn BlockQueue.lower_priorities(edit self, changes: [NewPriority]) -> ignorab
   answers.reserve(changes.size)
   for done, change in changes {
     invariant @has_made(changes[..done], true, answers, old self)
-    invariant @share() == (old self).share()
 
     answers.push(@lower_priority(change.handle, change.priority))
   }

@@ -98,13 +98,13 @@ inline fn Contents.take_first(edit self, key: Key) -> Entry<T> {
   Entry { priority: key.priority, value }
 }
 
+// Returns a waiting entry's priority, and starts to track them all if this is the first time.
 inline fn Contents.get_priority(edit self, handle: Handle) -> Int? {
   proved require @is_valid()
   claim @is_valid() and identical(self, Contents { ..old self, tracked: @tracked })
   claim result == @waiting_priority(handle.ticket)
   claim if result is none { identical(self, old self) } else { @tracked is not none }
 
-  proof line_is_sorted(self)
   if @tracked is none and @values.has(handle.ticket) { @start_tracking() }
   tracked = try @tracked
   try tracked.get(handle.ticket)
@@ -118,7 +118,6 @@ fn Contents.start_tracking(edit self) {
   var tracked: Table<Int> = @values.empty_twin()
   current = @current_keys()
   proof lined_keys_are_live(self)
-  prove every key: Key { current.has(key) == @is_live(key) }
   for done, key in current {
     invariant tracked.next_ticket == @priorities.size
     invariant every ticket: Int {
@@ -130,11 +129,8 @@ fn Contents.start_tracking(edit self) {
     tracked.put(key.ticket, key.priority)
   }
 
-  proof line_is_sorted(self)
   prove every ticket: Int {
     if @values.has(ticket) { tracked.has(ticket) }
-  } by {
-    prove current.has(key_of(Handle { ticket }, @priorities))
   }
 
   @tracked = tracked
@@ -168,6 +164,7 @@ inline fn Contents.change_priority(edit self, handle: Handle, priority: Int) {
   if @keys.first()?.ticket == handle.ticket or @has_too_many_canceled() { @drop_canceled() }
 }
 
+// Until priorities are tracked, none has changed, so any key with a value is current.
 inline fn Contents.is_current(self, key: Key) -> Bool {
   claim if @is_valid() and @keys.keys().has(key) { result == @is_live(key) }
 
@@ -253,6 +250,8 @@ inline fn Contents.sift(self, run: Size, edit waiting: [u8; block_size]) -> Size
   for at in 0..run {
     // The keys found so far are those of the first entries in line.
     invariant 0 <= found <= at and @has_passed(at, found)
+
+    // And `waiting` says where each of them is.
     invariant every i in 0..found {
       waiting[i] < run and @keys.ready()[waiting[i]] == key_of(@line[i], @priorities)
     }
@@ -305,12 +304,10 @@ fn Contents.drop_first_or_rebuild(edit self) {
 
   while @keys.first() is some(key) and not @is_current(key) {
     decreases @keys.size
-    invariant @is_valid() and @has_same_entries(old self) and @keys.size <= old @keys.size
 
     @remove_keys(1)
   }
 
-  proof counting_keys(self)
   if @has_too_many_canceled() { @compact() }
 }
 
@@ -329,6 +326,7 @@ fn Contents.compact(edit self) {
     proof unchanged_keys_are_lined(self)
     @keys.retain(key => @values.has(key.ticket))
   } else {
+    // `retain` would keep every copy of a current key.
     current = @current_keys()
     @keys = KeyQueue.new()
     for done, key in current {

@@ -126,7 +126,6 @@ inline fn BlockHeap.take_unused(edit self, filler: R) -> NodeId {
   @is_used = proof_only(@is_used + [false])
   @parents = proof_only(@parents + [no_node])
   @weights = proof_only(@weights + [Weight { value: 1 }])
-  proof growing_keeps_blocks(old @blocks, old @is_used, @blocks, @is_used)
   @nodes.size - 1
 }
 
@@ -372,9 +371,6 @@ fn BlockHeap.link(edit self, a: NodeId, b: NodeId, meanwhile: fn()) -> NodeId {
     invariant child == a or child == b or not (old self).is_root(child)
     invariant floor <= @first(root) and floor <= @first(parent) and floor <= @first(child)
     invariant @is_unchanged_above(weight, old self)
-    invariant every id in 0..@blocks.size {
-      (@weight(id) > weight) == ((old self).weight(id) > weight)
-    }
 
     invariant if parent == root {
       @weight(parent) + @weight(child) == weight

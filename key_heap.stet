@@ -131,7 +131,6 @@ simd fn KeyHeap.push_packed(edit self, block: Block) -> Bool {
   prove every at in 0..block_size { ranks_of(packed)[at] == packing.word_of(block.keys()[at]) }
   prove decoded(@packing, ranks_of(packed)) == block.keys()
   @packed.push(packed)
-  proof adding_ranks(@packing, @ranks(), (old self).ranks(), ranks_of(packed))
   true
 }
 

@@ -207,11 +207,9 @@ internal fn KeyQueue.retain(edit self, keep: fn(Key) -> Bool) {
     invariant kept.is_valid() and is_permutation(kept.keys(), seen.filter(keep))
 
     @heap.read_block(id, edit block)
-    proof key_heap.next_block(@heap, ids, done)
     kept.push_some(block, 0, block_size, keep, proof_only(seen))
   }
 
-  prove @keys() == @ready() + @heap.keys() + @buffer.keys()[0..@buffered]
   kept.push_some(@buffer, 0, @buffered, keep, proof_only(@ready() + @heap.keys()))
   self = kept
 }

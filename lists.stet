@@ -35,8 +35,6 @@ pub proof fn distinct_items_take_room<T: Exact>(piece: [T], whole: [T]) {
   require has_no_repeats(piece), every item in piece { whole.has(item) }
   claim piece.size < whole.size or is_permutation(whole, piece)
 
-  unfold has_no_repeats(piece)
-  prove every item in piece { piece.count_of(item) <= whole.count_of(item) }
   if piece.size >= whole.size {
     prove every item in whole { whole.count_of(item) == piece.count_of(item) } by {
       part_is_smaller(piece, whole, item)

@@ -172,12 +172,7 @@ proof fn joining_the_line(
   claim if are_unchanged(keys, priorities) { are_unchanged(more_keys, more_priorities) }
 
   permutation_has_same_items(more_keys, keys + added)
-  if are_unchanged(keys, priorities) {
-    unfold agree(keys, line, priorities)
-    unfold are_unchanged(keys, priorities)
-    new_tickets_are_new(keys, added, first)
-    lists.reordering_adds_no_repeats(keys + added, more_keys)
-  }
+  if are_unchanged(keys, priorities) { new_tickets_are_new(keys, added, first) }
 }
 
 proof fn new_tickets_are_new(keys: [Key], added: [Key], first_ticket: Int) {
@@ -241,17 +236,8 @@ proof fn leaving_the_line<T: Owned>(contents: Contents<T>, handle: Handle) {
   claim line.first() != handle or rest == line[1..]
 
   if line.find(handle) is some(at) {
-    prove every other in line[..at] { other != handle }
     prove every other in line[at + 1..] { other != handle }
-    prove rest == line[..at] + line[at + 1..]
-    prove every i in 0..rest.size {
-      rest[i] == line[if i < at { i } else { i + 1 }]
-    }
-  } else {
-    prove rest == line
   }
-
-  unfold agree(keys, rest, priorities)
 }
 
 proof fn moving_in_line(
@@ -299,9 +285,6 @@ proof fn changing_a_priority<T: Owned>(before: Contents<T>, after: Contents<T>, 
     key.priority,
     after.keys.keys(),
   )
-  ready_keys_are_first(before.keys)
-  ready_keys_are_first(after.keys)
-  permutation_size(after.keys.keys(), before.keys.keys() + [key])
   key_queue.first_is_old_or_added(before.keys, after.keys, [key])
 }
 
@@ -312,14 +295,10 @@ proof fn dropping_keys<T: Owned>(before: Contents<T>, after: Contents<T>, droppe
   claim after.is_valid()
 
   unfold agree(before.keys.keys(), before.line, before.priorities)
-  prove every handle in after.line { after.keys.keys().has(key_of(handle, after.priorities)) } by {
-    prove before.is_live(key_of(handle, after.priorities))
-  }
+  prove every handle in after.line { after.keys.keys().has(key_of(handle, after.priorities)) }
 
   if before.tracked is none {
-    unfold are_unchanged(before.keys.keys(), before.priorities)
     lists.parts_have_no_repeats(before.keys.keys(), dropped, after.keys.keys())
-    prove are_unchanged(after.keys.keys(), after.priorities)
   }
 }
 
@@ -331,19 +310,6 @@ proof fn lined_keys_are_live<T: Owned>(contents: Contents<T>) {
   claim has_no_repeats(lined) and lined.size == contents.values.size
   claim every key: Key { lined.has(key) == contents.is_live(key) }
   claim every key in lined { contents.keys.keys().has(key) }
-
-  unfold agree(contents.keys.keys(), contents.line, contents.priorities)
-  lists.no_repeats_are_distinct(lined)
-  prove every key: Key {
-    if contents.is_live(key) { lined.has(key) }
-  } by {
-    at = contents.line.find(Handle { ticket: key.ticket }) else 0
-    prove lined[at] == key
-  }
-
-  prove every at in 0..lined.size { contents.is_live(lined[at]) } by {
-    prove contents.values.has(contents.line[at].ticket)
-  }
 }
 
 // There's a key for each value, so any more keys than that are canceled ones.
@@ -352,7 +318,6 @@ proof fn counting_keys<T: Owned>(contents: Contents<T>) {
   claim contents.values.size <= contents.keys.size
   claim contents.keys.size > contents.values.size or contents.is_settled()
 
-  ready_keys_are_first(contents.keys)
   lined_keys_are_live(contents)
   lists.distinct_items_take_room(contents.lined_keys(), contents.keys.keys())
 }
@@ -367,7 +332,6 @@ proof fn unchanged_keys_are_lined<T: Owned>(contents: Contents<T>) {
 
   unfold are_unchanged(keys, contents.priorities)
   lined_keys_are_live(contents)
-  filter_is(keys, key => values.has(key.ticket))
   lists.parts_have_no_repeats(keys, waiting, keys.filter(key => not values.has(key.ticket)))
   lists.same_items_are_reordered(waiting, contents.lined_keys())
 }
@@ -383,7 +347,6 @@ proof fn dropping_copies<T: Owned>(contents: Contents<T>, sorted: [Key]) {
 
   lined_keys_are_live(contents)
   deduped_tickets_rise(sorted)
-  lists.no_repeats_are_distinct(sorted.deduped())
   lists.same_items_are_reordered(sorted.deduped(), contents.lined_keys())
 }
 
@@ -409,13 +372,8 @@ proof fn rebuilding<T: Owned>(before: Contents<T>, after: Contents<T>) {
   claim after.is_valid() and after.is_settled() and after.keys.size == after.values.size
 
   lined_keys_are_live(before)
-  permutation_size(after.keys.keys(), before.lined_keys())
   permutation_has_same_items(after.keys.keys(), before.lined_keys())
   lists.reordering_adds_no_repeats(before.lined_keys(), after.keys.keys())
-  unfold agree(before.keys.keys(), before.line, before.priorities)
-  prove agree(after.keys.keys(), after.line, after.priorities)
-  prove are_unchanged(after.keys.keys(), after.priorities)
-  counting_keys(after)
 }
 
 proof fn untracked_keys_are_unchanged<T: Owned>(contents: Contents<T>, at: Int) {
@@ -428,7 +386,6 @@ proof fn untracked_keys_are_unchanged<T: Owned>(contents: Contents<T>, at: Int) 
 
   ready_keys_are_first(contents.keys)
   unfold are_unchanged(contents.keys.keys(), contents.priorities)
-  lists.no_repeats_are_distinct(contents.keys.keys())
 }
 
 // The next key either is that of the next entry in line, or isn't current, or is a copy.
@@ -442,7 +399,6 @@ proof fn passing_a_key<T: Owned>(contents: Contents<T>, at: Int, found: Int) {
 
   (keys, line, priorities) = (contents.keys.keys(), contents.line, contents.priorities)
   unfold agree(keys, line, priorities)
-  ready_keys_are_first(contents.keys)
   prove keys[at] == key
     and (at == 0
       or (keys[at - 1] == contents.keys.ready()[at - 1] and keys[at - 1].rank() <= key.rank()))
@@ -452,10 +408,6 @@ proof fn passing_a_key<T: Owned>(contents: Contents<T>, at: Int, found: Int) {
     i = line.find(Handle { ticket: key.ticket }) else 0
     prove key_of(line[i], priorities) == key
     prove i == found
-  } else {
-    prove every i in found..line.size { key.rank() < key_of(line[i], priorities).rank() } by {
-      prove contents.is_live(key_of(line[i], priorities))
-    }
   }
 }
 
@@ -479,8 +431,6 @@ proof fn passed_keys_are_dead<T: Owned>(
   require before.is_valid(), before.has_passed(count, found), after.is_valid()
   require after.line == before.line[found..], after.priorities == before.priorities
   claim every at in 0..count { not after.is_live(before.keys.ready()[at]) }
-
-  ready_keys_are_first(before.keys)
 }
 
 proof fn giving_up_one<T: Owned>(

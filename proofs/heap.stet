@@ -226,34 +226,6 @@ proof fn changing_a_block<R: Row>(
   if end > 0 { changing_a_block(a, a_used, b, b_used, id, end - 1, rank) }
 }
 
-proof fn same_blocks_same_ranks<R: Row>(
-  a: [Rows<R>],
-  a_used: [Bool],
-  b: [Rows<R>],
-  b_used: [Bool],
-  end: Int,
-) {
-  require 0 <= end <= min(min(a.size, a_used.size), min(b.size, b_used.size))
-  require every id in 0..end { identical(a[id], b[id]) and a_used[id] == b_used[id] }
-  decreases end
-  claim ranks_before(end, a, a_used) == ranks_before(end, b, b_used)
-
-  if end > 0 { same_blocks_same_ranks(a, a_used, b, b_used, end - 1) }
-}
-
-proof fn growing_keeps_blocks<R: Row>(
-  blocks: [Rows<R>],
-  is_used: [Bool],
-  grown: [Rows<R>],
-  now_used: [Bool],
-) {
-  require are_sound(blocks, is_used), grown.size == blocks.size + 1, now_used == is_used + [false]
-  require every id in 0..blocks.size { identical(grown[id], blocks[id]) }
-  claim are_sound(grown, now_used) and all_ranks(grown, now_used) == all_ranks(blocks, is_used)
-
-  same_blocks_same_ranks(blocks, is_used, grown, now_used, blocks.size)
-}
-
 proof fn removing_a_block<R: Row>(blocks: [Rows<R>], is_used: [Bool], id: Int) {
   require are_sound(blocks, is_used),
     is_used.size == blocks.size,
@@ -308,8 +280,6 @@ proof fn block_is_sound<R: Row>(blocks: [Rows<R>], is_used: [Bool], id: Int) {
     0 <= id < blocks.size,
     is_used[id]
   claim is_sorted(blocks[id]) and first_rank(blocks[id]) <= last_rank(blocks[id])
-
-  network.ends_are_bounds(blocks[id])
 }
 
 proof fn splitting_blocks<R: Row>(
@@ -382,7 +352,6 @@ proof fn block_of_rank<R: Row>(
     if is_used[end - 1] {
       network.ends_are_bounds(blocks[end - 1])
       network.copies_are_counted(blocks[end - 1], rank)
-      count_of_positive(ranks_of(blocks[end - 1]), rank)
     }
   }
 }
@@ -392,8 +361,6 @@ proof fn block_of_rank<R: Row>(
 proof fn starts_before_it_ends<R: Row>(heap: BlockHeap<R>, id: Int) {
   require heap.has_sound_blocks(), heap.has(id)
   claim heap.first(id) <= heap.last(id)
-
-  block_is_sound(heap.blocks, heap.is_used, id)
 }
 
 proof fn family_is_ordered<R: Row>(heap: BlockHeap<R>, id: Int) {
@@ -457,7 +424,6 @@ proof fn has_a_root<R: Row>(heap: BlockHeap<R>, id: Int) {
   decreases heaviest(heap.weights) - heap.weight(id)
   claim heap.trees.size > 0
 
-  starts_before_it_ends(heap, id)
   if heap.parents[id] != no_node { has_a_root(heap, heap.parents[id]) }
 }
 

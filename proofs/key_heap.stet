@@ -35,12 +35,6 @@ spec fn can_hold(packing: Packing?, keys: [Key]) -> Bool {
   }
 }
 
-proof fn adding_ranks(packing: Packing?, whole: [Rank], held: [Rank], added: [Rank]) {
-  require is_permutation(whole, held + added)
-  claim is_permutation(decoded(packing, whole), decoded(packing, held) + decoded(packing, added))
-  claim are_codes(packing, whole) == (are_codes(packing, held) and are_codes(packing, added))
-}
-
 proof fn ranks_keep_order(packing: Packing?, a: Rank, b: Rank) {
   require packing is none or (is_word(a) and is_word(b)), a <= b
   claim key_for(packing, a).rank() <= key_for(packing, b).rank()

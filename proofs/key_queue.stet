@@ -85,5 +85,4 @@ pub proof fn first_is_old_or_added(before: KeyQueue, after: KeyQueue, added: [Ke
   claim added.has(after.ready()[0]) or before.ready().first() == after.ready()[0]
 
   ready_keys_are_first(before)
-  ready_keys_are_first(after)
 }
