@@ -11,20 +11,22 @@
 =BlockQueue_pop_batch#4837ef54 e87f54cb 131072 404d80
 =BlockQueue_pop_below#8c2d6002 62aef67a 65536 30fd80
 =BlockQueue_push_all#77cc8e79 b27976ec 131072 0001801b7491eddc91abc3800001011b7401bb3401654d01585b012940013f3f011b74012273010001011b740137760100010110dd0193a201dbd3011b74012273010001011b7401377601000101232601ec7401cdcb01000001000001dbd3011b74012273010001011b7401d85b01585b01f57801000101f57801000101988c01b474013d0c01000001000101000101654d80585b722940803f3f7c1b748c22738c00017c1b748e37768e00017c10dd7f93a27fdbd37f1b748e22738e00017f1b749037769000017f232680ec7480cdcb80000001000001dbd3631b74742273740001631b7476d85b76585b01f57876000163f5787600016b988c76b474763d0c7600000100016330fd80
-=BlockQueue_set_priorities#a53066a5 5fee7ee5 8192 0001801b749210dd921b74655c2501ef01651b7465d4c565000101000165000265585b6510dd921b7492abc301000101000101000101ef01921b7492d4c59200010100029257309200019200010100010110dd9200019200010110dd9200019200010100010110dd92a3b89210dd92cb10921ed9925c25014ca2921b7492d4c592000101000192513592585b01f68b92f57892dc4492585b01345092000192585b8600019293a29275699200019200010110dd9200019200010110dd9210dd92e05b92a3b86e585b6e00016e000192000001000001000001000192000101bb3492000080
-=Contents_compact#a7eb3056 31bee274 4 10dd803e800100000110dd8070278043af7e0001801b74a8f578a8dc44a8585b913450a80001a8585b9c0001a83f7ea8000180585b01000080
+=BlockQueue_set_priorities#a53066a5 76b03cd5 8192 0001801b749210dd921b74655c2501ef01651b7465d4c565000101000165000265585b6510dd921b7492abc301000101000101000101ef01921b7492d4c59200010100029257309200019200010100010110dd9200019200010110dd9200019200010100010110dd92a3b89210dd92cb10921ed9925c25014ca2921b7492d4c592000101000192513592585b01f68b92000192000001f57892dc4492585b01345092000192585b8600019293a292c48b9200019200010110dd9200019200010110dd9210dd92e05b92a3b86e585b6e00016e000192000001000192000101bb3492000080
+=Contents_compact#a7eb3056 726f3268 4 10dd803e800100000110dd80585b0143af801b74a8f578a8dc44a8585b913450a80001a8585b9c0001a83f7ea8000180000080
 =Contents_drop_first_or_rebuild#e5a130ef ffbaf178 524288 0001801b748100018100010110dd8110dd811b7479abc301000101000101000101ef01791b7479d4c57900010100027957307900017900010100016710dd7900017900016710dd79253e790001791b74815c2570ef01811b7481d4c5810001010001810001810002811be57d86b97d1b746b585b6b00017d000001e05b80585b5e000080
-=Contents_pop_while#4e447c07 4ea56c0c 65536 000180c372861b7492345092bb3492e05b8610300100018610dd860000800001861b74924635921b748851008810dd921b7488abc301000101000101000101ef01881b7488d4c58800010100028818e98800018800010100017610dd8800018800017610dd88253e880001881b74915c2580ef01911b7491d4c591000101000191000191680b920001861b74914635911b7486585b01ef01861b7486f2a08600010158fe8600010100028670f68622a9860000010001010001861b7491585b80ef01911b7491f2a09100010158fe9100010100029170f69122a991000001000101abc391bb34910000011be58686b9861b7486585b86a3b886585b86000186000001
-=Contents_pop_while#8cfc0a3b 04254400 131072 000180c372821b7489000289bb3489e05b8210300100018210dd820000800001811b74894635891b740151000110dd891b7401abc301000101000101000101ef01011b7401d4c50100010100020118e90100010100010100010110dd0100010100010110dd01253e010001011b74895c2501ef01891b7489d4c589000101000189000189680b890001811b74894635891b7401585b01ef01011b7401f2a00100010158fe0100010100020170f60122a9010000010001010001011b7489585b01ef01891b7489f2a08900010158fe8900010100028970f68922a989000001000101abc389bb34890000011be58186b9811b747d585b7da3b881585b01000181000001
+=Contents_pop_while#4e447c07 35ba7955 65536 000180c372861b7492345092bb3492e05b8610300100018610dd860000800001861b74924635921b748851008810dd921b7488abc301000101000101000101ef01881b7488d4c58800010100028818e98800018800010100017610dd8800018800017610dd88253e880001881b74915c2580ef01911b7491d4c591000101000191000191680b920001861b7491463591585b861b7491585b80ef01911b7491f2a09100010158fe9100010100029170f69122a991000001000101abc391bb34910000011be58686b9861b7486585b86a3b886585b86000186000001
+=Contents_pop_while#8cfc0a3b fea098ae 131072 000180c372821b7489000289bb3489e05b8210300100018210dd820000800001811b74894635891b740151000110dd891b7401abc301000101000101000101ef01011b7401d4c50100010100020118e90100010100010100010110dd0100010100010110dd01253e010001011b74895c2501ef01891b7489d4c589000101000189000189680b890001811b7489463589585b011b7489585b01ef01891b7489f2a08900010158fe8900010100028970f68922a989000001000101abc389bb34890000011be58186b9811b747d585b7da3b881585b01000181000001
 =Contents_start_tracking#7382a832 305ac76c 1 43af801b74a8cb10a81ed9a85c2501ef01a81b74a8d4c5a80001010001a85135a8585b0129c3a8bb34a8000001000080
+=track#33b4fd0d e64a9044 524288 872580585b60f39180000101f57880000180988c01b47480b78280000001
+=untrack#d90b8936 3d25f642 524288 121680585b01ef01801b7480f2a08000010158fe8000010100028070f680357a80000001000101000080
 @./heap
 =BlockHeap_add_tree#0b6b332e d4e36f28 1048576 0001801b7482f578825f0c80f0808000010110dd801e4d70585b6d000170000180000080
 =BlockHeap_block_ids#208df796 07a1bfb4 8 0001801b748b90418b0001801b749c00029c00019cbb349c000080
 =BlockHeap_gather_first_keys#1ff35ca1 0439afa7 524288 2b0b801b74869f8c8600017dbb34860001801b7486d7088610dd830001813e0283476581585b8110dd8300018200017f00018300018610dd80000080000001
 =BlockHeap_is_empty#25d5fca7 8af4d7c1 524288 fcdf80
-=BlockHeap_link#696e3a2b 5208ef6a 262144 10dd8010dd80f2e7727c5d809e658510dd858e0c80585b7e1b748410df8400017e585b841b748b10df8a585b841b748b10df8afd3c84825185000184000080
-=BlockHeap_link#d1d4b859 5208ef6a 1048576 10dd8010dd80f2e7017c5d809e658110dd808e0c80585b7e1b748410df8400017e585b7e1b748410df84585b7e1b748410df84fd3c7e82518100017e000080
-=BlockHeap_link#e5ead7a8 3115fcab 524288 10dd8010dd80f2e7707c5d809e658610dd868e0c80585b801b748610df86000180585b851b748c10df8b585b851b748c10df8b9397851b748b5d758b038282bb348bbb3485000185825186000185000080
+=BlockHeap_link#696e3a2b 9574197c 262144 10dd8010dd80f2e7727c5d809e658510dd858e0c80585b7e1b748410df8400017e585b841b748b10df8a585b841b748b10df8afd3c84fd0985000184000080
+=BlockHeap_link#d1d4b859 9574197c 1048576 10dd8010dd80f2e7017c5d809e658110dd808e0c80585b7e1b748410df8400017e585b7e1b748410df84585b7e1b748410df84fd3c7efd098100017e000080
+=BlockHeap_link#e5ead7a8 191f20c9 524288 10dd8010dd80f2e7707c5d809e658610dd868e0c80585b801b748610df86000180585b851b748c10df8b585b851b748c10df8b9397851b748b5d758b038282bb348bbb3485000185fd0986000185000080
 =BlockHeap_make_chain#df451d2e adcdaae0 1024 0001801b7490566890000080bb3490000001
 =BlockHeap_pop#7671189e 725a6c0c 524288 de5c801b7489b72689038265bb348910dd8000015f000180b2a980
 =BlockHeap_split#3e015062 34f68b43 8388608 2b0b801b74869d3286585b01585b01585b8684d98643af0143af0143af8684d98643af0143af8643af0184d98643af8643af0143af0184d98600030143af0143af0143af0100010143af0143af86bb34860001801b7485bcc3841b74837ec9821b7485735f840001801b7485bcc3841b74837ec9821b7485735f840001801b7486bb34860001801b7486bb3486ce7f80
@@ -33,19 +35,17 @@
 =KeyHeap_extent_with#440c4197 e536c442 16 43af801b748c146a8c0001801b748c146a8c585b801b7496585b961b74a2146aa20001961b74a2146aa2bb3496000080
 =KeyHeap_pop#7ff2db4f 2262f160 524288 3e80803e800100000110dd80585b80585b01000080
 =KeyHeap_push#cf278d24 9d0b59b7 1048576 3e80800000803e8060585b602a3260
-=KeyHeap_push_packed#5518b6b7 f77d93ab 1048576 10dd800001801b74861b748ce9618c1b748ce9618cbb34860001801b74861b748cd5b68c1b748cd5b68cbb34861b748628a88610dd80cb52801b74860001861b748cb64d8cbb34861b7480f0807d00017f10dd8000017d07007f0001801b7486bb34860001801b74837ec9821b7485bcc3841b7485735f840001801b7483bcc3821b7483e203821b7484e203830001801b74859d6284585b84585b01585b01d15a8400030143af0143af0143af01585b01cb108400030143af0143af0143af01585b0100038400038443af8443af0143af0100018443af0143af01bb34840001801b7485bcc3841b74837ec9821b7485735f840001801b74859d6284585b01585b84585b01d15a8400030143af0143af0143af01585b01cb108400038443af8443af0143af01585b8400038400030143af0143af0143af0100010143af8443af01bb34840001801b7485bcc3841b74837ec9821b7485735f840001801b74859d6284585b01585b01585b84d15a8400038443af0143af8443af01585b84cb108400038443af8443af0143af01585b8400038400030143af0143af0143af0100010143af0143af84bb34840001801b7485bcc3841b74837ec9821b7485735f84988c801b7486bb3486b1298000005c00005f
+=KeyHeap_push_packed#5518b6b7 52139a8e 1048576 10dd800001801b74861b748ce9618c1b748ce9618cbb34860001801b74861b748cd5b68c1b748cd5b68cbb34861b748628a88610dd80cb52801b74860001861b748cb64d8cbb34861b7480f0807d00017f10dd8000017dcaa67f0001801b7486bb34860001801b74837ec9821b7485bcc3841b7485735f840001801b7483bcc3821b7483e203821b7484e203830001801b74859d6284585b84585b01585b01d15a8400030143af0143af0143af01585b01cb108400030143af0143af0143af01585b0100038400038443af8443af0143af0100018443af0143af01bb34840001801b7485bcc3841b74837ec9821b7485735f840001801b74859d6284585b01585b84585b01d15a8400030143af0143af0143af01585b01cb108400038443af8443af0143af01585b8400038400030143af0143af0143af0100010143af8443af01bb34840001801b7485bcc3841b74837ec9821b7485735f840001801b74859d6284585b01585b01585b84d15a8400038443af0143af8443af01585b84cb108400038443af8443af0143af01585b8400038400030143af0143af0143af0100010143af0143af84bb34840001801b7485bcc3841b74837ec9821b7485735f84988c801b7486bb34869eb78000005c00005f
 =KeyHeap_read_block#9405e0fd 22250a93 131072 10dd80988c801b74860001861b748c4f008c0001861b748ce9618c1b748ce9618cbb3486988c011b74010001011b7401e961011b7401e96101bb3401000101000080
 =KeyHeap_repack#6c92d1d8 39eb1aab 4 0001801b749a1b74a00001a01b74a64f00a60001a01b74a6b64da6bb34a010df9a000080
 @./key_queue
 =KeyQueue_add_to_front#73c7521a a0674f4e 4096 10dd802cb876345074000174585b01000074f080801b7489b81d893f7e89000080
-=KeyQueue_filter#75c72fcd b5bcec76 1 ba8a801b749c585b9c1b74a8bb34a8c6419c2a3280
-=KeyQueue_filter#bf3e46f5 59519ea0 4 ba8a801b749e585b9e1b74aae72aaac6419e2a3280
+=KeyQueue_filter#1cf2f2b9 70d55a13 4 ba8a801b749e585b9e1b74aa10ddaad692a9bb34aac6419e2a3280
 =KeyQueue_push_all#897b7c54 ca1c4bd6 131072 0001801b748670a8851b7491bb34910001851b749133f891f578851b74850001741b747fc2a17fdc447f585b7534507f00017f585b6900017f93a27f3d0c7f0000010001851b7491eddc9193a285756985000180585b85000185bb3485000001000080
 =KeyQueue_refill_front#77575bcc 36143456 524288 3e80800001801b748cbee78c1b748043af690000802a3201
 =KeyQueue_sort_buffer#b751f265 757d4307 128 0001801b7489bb34892a3280
 =KeyQueue_spill_front#812f503a faf52a65 128 0001801b748a34508a00018a585b7ebb348a1b748a3f7e8a000080
-=list_some#14d75d7b 269c98bd 65536 0001801b748ccb108c04768c1b748cabc301000101000101000101ef018c1b748cd4c58c00010100028c57308c00018c00010100017c10dd8c00018c00017c10dd8c253e8c00018c1b74015c2501ef01011b7401d4c50100010100010100010100028c00018abb348c000001000080
-=list_some#7e53a439 ba831b41 8192 0001801b748ccb108c1ed98c5c2501ef018c1b748cd4c58c00010100018c00028c00018cbb348c000001000080
+=list_some#60d5d56c 269c98bd 131072 0001801b748ccb108c04768c1b748cabc301000101000101000101ef018c1b748cd4c58c00010100028c57308c00018c00010100017c10dd8c00018c00017c10dd8c253e8c00018c1b74865c2501ef01861b7486d4c58600010100018600018600028c00018abb348c000001000080
 @./network
 =Row_in_order#0feee5aa 6fd615d9 16384 0001801b7486dc4486000183000185000286000183000185000286000183000185000286000183000185bb3486000080
 =Row_in_order#55fbebcf 964638b0 536870912 0001801b74861b74861b7486bb3486000080
