@@ -1,6 +1,6 @@
 # blockqueue
 
-A priority queue for Stet programs that keep many entries, such as searches and schedulers. The smallest priority leaves first, equal priorities leave in the order they arrived, and a waiting entry can be canceled.
+A priority queue for Stet programs that keep many entries, such as searches and schedulers. The smallest priority leaves first, equal priorities leave in the order they arrived, and a waiting entry can be canceled or given another priority.
 
 Add it with `stet add PATH/TO/blockqueue local/blockqueue`, and then:
 
@@ -31,15 +31,57 @@ demo/main.stet is a longer example. Build and run it with `stet build demo/main.
 | `pop_below(deadline)` | Takes every entry whose priority is less than `deadline`. |
 | `cancel(handle)` | Cancels an entry and returns its value, or returns none if it's no longer waiting. |
 | `has(handle)`, `get(handle)` | Say whether an entry is waiting, or return its value. |
+| `get_priority(handle)` | Returns an entry's priority, or none if it's no longer waiting. The queue has to be one that you can edit. |
+| `set_priority(handle, priority)` | Changes an entry's priority, and returns the one that it had, or none if it's no longer waiting. |
+| `lower_priority(handle, priority)` | Does the same if the new priority is smaller. It returns the one that the entry had either way. |
+| `set_priorities(changes)`, `lower_priorities(changes)` | Make those calls for each `NewPriority { handle, priority }` in a list's order, and return the answers. |
 | `count()`, `is_empty()` | Count the waiting entries, which leaves out the canceled ones. |
 | `canceled_count()`, `compact()` | Count the canceled entries that still take up room, or rebuild without them now. |
 
-To change an entry's priority, cancel it and push its value again.
-
 Use a handle only with the queue that it came from. Handles are numbered by arrival, so one from another queue can cancel an unrelated entry, with no warning. If you replace a queue with a new one, drop its handles. If you go back to an earlier copy, drop those that you've been given since.
 
+## Changing a priority
+An entry whose priority changes keeps its handle and its value. Among equal priorities, it keeps the place that its first arrival gave it. Each change may leave room behind, which counts as one canceled entry. A call that leaves the priority as it was leaves none.
+
+This search finds the shortest distance from home to each place. The queue holds the best distances so far, and ignores a route to a place that has already left it.
+
+```stet
+import local/blockqueue { BlockQueue, Handle }
+
+const places: List<Text> = ["home", "mill", "bridge", "market"]
+
+// One-way roads, as (from, to, miles).
+const roads = [(0, 1, 7), (0, 2, 2), (2, 1, 3), (2, 3, 9), (1, 3, 1), (1, 0, 7)]
+
+fn main() {
+  var queue = BlockQueue<Int>.new(), handles = Map<Int, Handle>()
+  handles[0] = queue.push(0, 0)
+  while queue.pop() is some(nearest) {
+    Console.print("{places[nearest.value]} {nearest.priority}")
+    for (from, to, miles) in roads {
+      if from != nearest.value { continue }
+      distance = nearest.priority + miles
+      if handles.get(to) is some(handle) {
+        queue.lower_priority(handle, distance)
+      } else {
+        handles[to] = queue.push(distance, to)
+      }
+    }
+  }
+}
+```
+
+It prints:
+
+```text
+home 0
+bridge 2
+mill 5
+market 6
+```
+
 ## How it works
-Each entry has a key, which is its priority and a ticket that rises with each arrival. Values stay in a table, and only keys move.
+Each entry has a key, which is its priority and a ticket that rises with each arrival. Values stay in a table, and only keys move. A change adds a new key, and a second table, of the latest priorities, tells which keys are out of date.
 
 | File | What it holds |
 |-|-|
@@ -48,7 +90,7 @@ Each entry has a key, which is its priority and a ticket that rises with each ar
 | block.stet, packing.stet | Keys in full, and packed into one word |
 | key_heap.stet | The choice between those two |
 | key_queue.stet | The buffer that gathers new keys into a block, and the block of keys that leave next |
-| table.stet, bits.stet | The values, by ticket |
+| table.stet, bits.stet | The values and the latest priorities, by ticket |
 | contents.stet | The steps that keep the keys and the values together |
 | proofs/, lists.stet | Lemmas, which are never compiled |
 
@@ -57,7 +99,7 @@ A key is packed into 8 bytes while the spread of the priorities, times the numbe
 ## Speed
 These times are from one core of a shared 2 GHz Xeon with AVX-512. With just AVX2, the queue takes about a fifth longer.
 
-bench/callers.stet has two ordinary callers, and its times include their own work. Run it with `stet build bench/callers.stet -o tmp/callers && tmp/callers`.
+bench/callers.stet has ordinary callers, and its times include their own work. Run it with `stet build bench/callers.stet -o tmp/callers && tmp/callers`.
 
 | Caller | Time | Peak memory |
 |-|-:|-:|
@@ -78,21 +120,53 @@ Batches are faster than single calls. For a queue of a hundred entries or fewer,
 
 Ten million Ints take about 170 MB, or 250 MB if their keys can't be packed. While a queue rebuilds or unpacks its keys, it holds two copies of them, so those ten million can briefly take 260 to 420 MB. A rebuild happens inside the call that goes over the share, and takes time in proportion to the queue's size, so a very low share makes canceling slow. Keys that outgrow their packing are repacked inside a push, which takes time in proportion to the size too, but is rare.
 
+### The cost of changing priorities
+These times are from a faster machine, one core of a shared AMD EPYC with AVX-512, so don't compare them with those above.
+
+A queue on which no priority is asked for or changed has no table of priorities. It takes the same memory as it did before those calls were added, and 0 to 6% more time in the benchmarks above.
+
+The first such call on a waiting entry makes that table, which takes 60 to 200 ms for ten million entries. After that, these are nanoseconds for each call or item, rebuilds included, on entries picked at random, with priorities spread over 2^24. Run `stet build bench/changes.stet -o tmp/changes && tmp/changes` for these and other spreads.
+
+| Entries | 1,000 | 1,000,000 | 10,000,000 |
+|-|-:|-:|-:|
+| `get` | 2 | 26 | 52 |
+| `get_priority` | 2 | 28 | 52 |
+| `cancel`, then `push` | 33 | 117 | 177 |
+| `set_priority` | 32 | 100 | 162 |
+| `set_priorities`, in lists of 256 | 33 | 78 | 123 |
+
+A change can take nearly twice as long as canceling and adding again if entries are changed in the order they arrived, or have waited long enough to move to the Map. At a share of 10, those in the Map took nearly three times as long.
+
+The table takes about 9 bytes for each entry, and stays until the queue is dropped. The first call and each rebuild also briefly list the current keys, at 16 bytes each.
+
+| Ten million Ints | Packed keys | Keys in full |
+|-|-:|-:|
+| Before the first call | 170 MB | 250 MB |
+| During it, and after it | 420 and 265 MB | 510 and 350 MB |
+| With as many old keys as the default share allows | 340 MB | 500 MB |
+| During a rebuild | 690 MB | 680 MB |
+
+bench/callers.stet's third caller keeps a million timeouts, and puts them off five million times. It takes 0.5 s and 100 MB.
+
 package.counts tells the compiler which branches are common. After a change to the busy code, make it again with `stet build bench/callers.stet -o tmp/callers --profile --for-package -- tmp/callers`.
 
 ## What's proved, and what's tested
-These are proved for a queue of Ints, of any size and after any number of calls:
-- **Entries leave in order:** the smallest priority first, and equal priorities in the order they arrived. `peek` and `pop` give the first waiting entry, with the priority and the value that it was added with, and return none only if the queue is empty.
+These are proved for a queue of Ints, of any size and after any number of calls, including changes of priority:
+- **Entries leave in order:** the smallest priority first, and equal priorities in the order they arrived. `peek` and `pop` give the first waiting entry, with its latest priority and the value that it was added with, and return none only if the queue is empty.
 - `pop_batch` returns the first entries in that order, as many as were asked for or all that there are. `pop_below` returns all those below the deadline, and no others. What either returns is gone, and everything else still waits with its value.
 - `push` and `push_all` store each entry under the handle that they return, which is neither in use nor stale, and leave the other entries alone. A list's entries arrive in its order.
 - `cancel` returns the entry's value if it's waiting, and leaves the others waiting in the same order. So a stale handle cancels nothing.
+- `get_priority` returns a waiting entry's latest priority, and changes no entry. `set_priority` and `lower_priority` return the priority that the entry had, and leave it with the new one, or for lowering the smaller of the two. Every handle, value and arrival stays as it was, and so do the count and the other priorities. If the entry isn't waiting, all three return none and change nothing.
+- A list of changes gives the answers, the priorities and so the order that the single calls would.
+- No other call changes a priority. However often it has changed, even back to an earlier one, an entry has just one place in the order.
+- A change adds at most one to `canceled_count`, and nothing if it leaves the priority as it was.
 - An entry that has left or been canceled is never waiting again, so it's never returned. An entry only stops waiting when it's returned or canceled, and no rebuild loses one or changes the order.
 - `count` is the number of waiting entries. After every call, canceled entries are within the share, and after `compact` there are none.
-- The next key to leave always has a value, so `peek` never panics.
+- The next key to leave always has a value, so `peek` never panics. Nor does `canceled_count`.
 
 The claims are in blockqueue.stet. They rest on proofs that the networks sort and keep their keys, that packing keeps a key and its order, and that the heap, the buffer and a rebuild lose no key.
 
-**Where the proofs stop.** Apart from `peek`'s, they're about calls that return. It's only tested that the other calls always end, and that their run-time checks on indexes and counters never fail. The proofs are about the source code, and say nothing of time or memory, or of a handle from another queue.
+**Where the proofs stop.** Apart from those two, they're about calls that return. It's only tested that the other calls always end, and that their run-time checks on indexes and counters never fail. The proofs are about the source code, and say nothing of time or memory, or of a handle from another queue.
 
 **These are only tested:**
 - That the queue doesn't rebuild before the share is exceeded, and just what `canceled_count` is below that.
@@ -100,6 +174,6 @@ The claims are in blockqueue.stet. They rest on proofs that the networks sort an
 - That the vector instructions give the same answers, with and without AVX-512.
 - Values other than Ints. To prove a claim for your own type, put it on a function of yours that calls the queue.
 
-The tests compare the queue with a plain heap, on generated calls, on two million entries and on batches of over a million, with keys packed and in full. They also try the keys and the table with tickets past 2^31, 2^32 and 2^53.
+The tests compare the queue with a plain heap, on generated calls, on two million entries, on a million whose priorities change and on batches of over a million, with keys packed and in full. They also try the keys and the table with tickets past 2^31, 2^32 and 2^53. test/readme.sh runs the search above.
 
 If a function has a `proved require` and another module calls it, make it `internal` and not `pub`, or each user's release has to prove the package again. That's why the modules are beside blockqueue.stet, and test/user.sh checks it.
