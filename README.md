@@ -171,6 +171,7 @@ The claims are in blockqueue.stet. They rest on proofs that the networks sort an
 **These are only tested:**
 - That the queue doesn't rebuild before the share is exceeded, and just what `canceled_count` is below that.
 - That keys stay packed when they could be, that `compact` frees their unused room, and that the table only grows as the number of entries does.
+- That there's no table of priorities until one is needed.
 - That the vector instructions give the same answers, with and without AVX-512.
 - Values other than Ints. To prove a claim for your own type, put it on a function of yours that calls the queue.
 

@@ -261,3 +261,13 @@ test "after compact, keys take at most twice the room that they need" (
   // A caller may compact whenever it's idle, so doing it again mustn't rebuild.
   expect sim.bytes_allocated(() => queue.compact()) == 0
 }
+
+test "a queue has no table of priorities until a waiting entry's is asked for or changed" {
+  var queue = BlockQueue<Int>.new()
+  handles = push_200(edit queue)
+  for handle in handles[50..] { queue.cancel(handle) }
+  expect queue.pop_batch(10).size == 10 and queue.set_priorities([]).is_empty()
+  expect queue.set_priority(handles[0], 1) is none and queue.contents.tracked is none
+
+  expect queue.get_priority(handles[10]) == 7 and queue.contents.tracked?.size == 40
+}
