@@ -11,8 +11,6 @@ pub module
 
 part contents, proofs/contents
 
-import hint
-
 import ./block { Key, Priority }
 import ./key_queue { KeyQueue, numbered, ready_keys_are_first }
 import ./lists { has_no_repeats }

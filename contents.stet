@@ -136,16 +136,10 @@ fn Contents.start_tracking(edit self) {
   @tracked = tracked
 }
 
-// These two stay out of line, so that they don't slow down a queue that tracks nothing.
-fn track(edit tracked: Table<Int>, priority: Int) {
-  hint.no_inline()
-  _ = tracked.insert(priority)
-}
+// These two aren't `inline`, so that they don't slow down a queue that tracks nothing.
+fn track(edit tracked: Table<Int>, priority: Int) { _ = tracked.insert(priority) }
 
-fn untrack(edit tracked: Table<Int>, ticket: Int) {
-  hint.no_inline()
-  _ = tracked.remove(ticket)
-}
+fn untrack(edit tracked: Table<Int>, ticket: Int) { _ = tracked.remove(ticket) }
 
 // Gives a waiting entry a new key, and leaves its old one.
 inline fn Contents.change_priority(edit self, handle: Handle, priority: Int) {

@@ -17,8 +17,8 @@
 =Contents_pop_while#4e447c07 35ba7955 65536 000180c372861b7492345092bb3492e05b8610300100018610dd860000800001861b74924635921b748851008810dd921b7488abc301000101000101000101ef01881b7488d4c58800010100028818e98800018800010100017610dd8800018800017610dd88253e880001881b74915c2580ef01911b7491d4c591000101000191000191680b920001861b7491463591585b861b7491585b80ef01911b7491f2a09100010158fe9100010100029170f69122a991000001000101abc391bb34910000011be58686b9861b7486585b86a3b886585b86000186000001
 =Contents_pop_while#8cfc0a3b fea098ae 131072 000180c372821b7489000289bb3489e05b8210300100018210dd820000800001811b74894635891b740151000110dd891b7401abc301000101000101000101ef01011b7401d4c50100010100020118e90100010100010100010110dd0100010100010110dd01253e010001011b74895c2501ef01891b7489d4c589000101000189000189680b890001811b7489463589585b011b7489585b01ef01891b7489f2a08900010158fe8900010100028970f68922a989000001000101abc389bb34890000011be58186b9811b747d585b7da3b881585b01000181000001
 =Contents_start_tracking#7382a832 305ac76c 1 43af801b74a8cb10a81ed9a85c2501ef01a81b74a8d4c5a80001010001a85135a8585b0129c3a8bb34a8000001000080
-=track#33b4fd0d e64a9044 524288 872580585b60f39180000101f57880000180988c01b47480b78280000001
-=untrack#d90b8936 3d25f642 524288 121680585b01ef01801b7480f2a08000010158fe8000010100028070f680357a80000001000101000080
+=track#33b4fd0d 3bc50aa4 524288 be7680585b60f39180000101f57880000180988c01b47480b78280000001
+=untrack#d90b8936 4eaeb741 524288 1b7480585b01ef01801b7480f2a08000010158fe8000010100028070f680357a80000001000101000080
 @./heap
 =BlockHeap_add_tree#0b6b332e d4e36f28 1048576 0001801b7482f578825f0c80f0808000010110dd801e4d70585b6d000170000180000080
 =BlockHeap_block_ids#208df796 07a1bfb4 8 0001801b748b90418b0001801b749c00029c00019cbb349c000080
