@@ -123,7 +123,7 @@ Ten million Ints take about 170 MB, or 250 MB if their keys can't be packed. Whi
 ### The cost of changing priorities
 These times are from a faster machine, one core of a shared AMD EPYC with AVX-512, so don't compare them with those above.
 
-A queue on which no priority is asked for or changed has no table of priorities. It takes the same memory as it did before those calls were added, and 0 to 6% more time in the benchmarks above.
+A queue on which no priority is asked for or changed has no table of priorities. It takes the same memory as it did before those calls were added, and typically 0 to 5% more time in the benchmarks above. The worst was 7%, for single calls on 1,000 entries.
 
 The first such call on a waiting entry makes that table, which takes 60 to 200 ms for ten million entries. After that, these are nanoseconds for each call or item, rebuilds included, on entries picked at random, with priorities spread over 2^24. Run `stet build bench/changes.stet -o tmp/changes && tmp/changes` for these and other spreads.
 
