@@ -92,6 +92,16 @@ pub fn Table.empty_twin<T: Owned, U: Owned>(self) -> Table<U> {
   }
 }
 
+// Drops every value, and frees all the room. Tickets go on from where they were, so none is issued
+// twice.
+pub fn Table.clear(edit self) {
+  claim every ticket: Int { not @has(ticket) }
+  claim @size == 0 and @next_ticket == old @next_ticket
+
+  next = @next_ticket
+  self = Table { ..Table<T>.new(), first_ticket: next, next_ticket: next, lap_start: next }
+}
+
 // Stores a value, and returns a ticket that's higher than any before it.
 pub inline fn Table.insert(edit self, take value: T) -> Int {
   claim result == old @next_ticket and @next_ticket == result + 1 and @size == old @size + 1

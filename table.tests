@@ -110,3 +110,25 @@ test "a twin's size follows how many values there are, and not how many there on
   expect twin.slots.size <= 128 and twin.insert("next") == 5000
   expect twin.get(0) == "first" and twin.get(4999) == "last" and twin.size == 3
 }
+
+// Leaves values in the ring and in the Map, with the ring partway through a lap.
+fn keep_one_in_20(edit table: Table<Int>, count: Int) {
+  for n in 0..count {
+    ticket = table.insert(n)
+    if n % 20 != 0 { expect table.remove(ticket) == n }
+  }
+}
+
+test "a cleared table is like a new one, but never issues a ticket again" {
+  used = each(0, 1, 63, 5000)
+  var table = Table<Int>.new(), fresh = Table<Int>.new()
+  keep_one_in_20(edit table, used)
+  table.clear()
+  expect table.size == 0 and table.slots.is_empty() and table.stragglers.is_empty()
+
+  keep_one_in_20(edit table, 3000)
+  keep_one_in_20(edit fresh, 3000)
+  expect table.slots == fresh.slots and table.stragglers.size == fresh.stragglers.size
+  for ticket in 0..used { expect table.remove(ticket) is none }
+  for n in 0..3000 { expect table.get(used + n) == fresh.get(n) }
+}
