@@ -33,7 +33,7 @@ pub type BlockQueue<T: Owned> { contents: Contents<T> }
   // The keys and the values agree with the line, the first key is current, and the canceled keys
   // are within their share.
   claim @contents.is_valid() and @contents.is_settled()
-  // An entry that has left or been canceled is never waiting again.
+  // An entry that has left, been canceled or been cleared away is never waiting again.
   claim every pub method {
     every handle: Handle {
       if (old self).is_gone(handle) { @is_gone(handle) }
@@ -317,6 +317,20 @@ pub fn BlockQueue.compact(edit self) {
   @contents.compact()
 }
 
+// Throws away every waiting entry, with its value, and returns how many there were. The queue frees
+// all its room and is as good as new, with the same share. A handle from before refers to nothing,
+// whatever is added later.
+pub fn BlockQueue.clear(edit self) -> ignorable Size {
+  claim result == (old self).count()
+  claim @line().is_empty() and @count() == 0 and @canceled_count() == 0
+  claim every handle: Handle { not @has(handle) }
+  claim every handle in (old self).line() { @is_gone(handle) }
+
+  count = @count()
+  @contents.clear()
+  count
+}
+
 // The claims above are written in terms of these definitions, which are never compiled.
 
 // The handles of the waiting entries, in the order that they'll leave.
@@ -346,7 +360,7 @@ pub spec fn BlockQueue.is_waiting(self, handle: Handle, entry: Entry<T>) -> Bool
   @priority_of(handle) == entry.priority and identical(@get(handle), some(entry.value))
 }
 
-// Whether a handle's entry has left or been canceled.
+// Whether a handle's entry has left, been canceled or been cleared away.
 pub spec fn BlockQueue.is_gone(self, handle: Handle) -> Bool {
   @contents.values.is_spent(handle.ticket)
 }

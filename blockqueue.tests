@@ -271,3 +271,36 @@ test "a queue has no table of priorities until a waiting entry's is asked for or
 
   expect queue.get_priority(handles[10]) == 7 and queue.contents.tracked?.size == 40
 }
+
+// Leaves a queue with canceled keys and, if it's asked to, a table of priorities.
+fn keep_busy(edit queue: BlockQueue<Int>, size: Size, spread: Int, changes_priorities: Bool) {
+  handles: List<Handle> = List.filled_by(size, n => queue.push(n % 5 * spread, n))
+  for n in 0..size by 3 { queue.cancel(handles[n]) }
+  if changes_priorities {
+    for n in 0..size by 4 { queue.set_priority(handles[n], 1) }
+  }
+
+  _ = queue.pop_batch(size / 2)
+}
+
+fn bytes_for_queue(queue: BlockQueue<Int>) -> Int {
+  var copies = List<BlockQueue<Int>>()
+  copies.reserve(1)
+  sim.bytes_allocated(() => copies.push(queue))
+}
+
+test "a cleared queue takes the memory of a new one, at once and after the same work" {
+  var queue = BlockQueue<Int>.new(), fresh = BlockQueue<Int>.new()
+  keep_busy(edit queue, 2000, spread: each(1, 1 << 60), changes_priorities: each(false, true))
+  if each(false, true) { _ = queue.pop_batch(2000) }
+  expect bytes_for_queue(queue) > 20_000
+
+  queue.clear()
+  expect bytes_for_queue(queue) == bytes_for_queue(fresh) and queue.contents.tracked is none
+
+  // Room that was kept for later wouldn't show in a copy, but would save some allocations here.
+  changes_priorities = each(false, true)
+  expect sim.bytes_allocated(() => keep_busy(edit queue, 1000, 1, changes_priorities))
+    == sim.bytes_allocated(() => keep_busy(edit fresh, 1000, 1, changes_priorities))
+  expect bytes_for_queue(queue) == bytes_for_queue(fresh)
+}

@@ -336,6 +336,19 @@ fn Contents.compact(edit self) {
   proof rebuilding(old self, self)
 }
 
+// Only the share and the next ticket are kept. If tickets started again from 0, an old handle would
+// refer to a new entry.
+fn Contents.clear(edit self) {
+  proved require @is_valid()
+  claim @is_valid() and @is_settled() and @max_canceled_percent == old @max_canceled_percent
+  claim @line.is_empty() and @keys.size == 0 and @priorities == old @priorities
+
+  @keys = KeyQueue.new()
+  @values.clear()
+  @tracked = none
+  @line = proof_only([])
+}
+
 // Lists each waiting entry's current key once.
 fn Contents.current_keys(self) -> List<Key> {
   proved require @is_valid()
