@@ -18,6 +18,8 @@ fn job(name: Str) -> Job { Job { name, weight: 1.0, tags: Map() } }
 
 fn main() {
   var jobs = BlockQueue<Job>.new()
+  jobs.push(1, job("cleared"))
+  if jobs.clear() != 1 { panic("the queue wasn't cleared") }
   jobs.push_all([Entry { priority: 30, value: job("c") }, Entry { priority: 5, value: job("a") }])
   b = jobs.push(50, job("b"))
   jobs.set_priority(b, 40)

@@ -151,6 +151,13 @@ pub fn Comparison.change_all(
   @check_state()
 }
 
+// This isn't a Step, or generated queues would seldom grow large. The old handles are kept, so
+// later steps try those too.
+pub fn Comparison.clear(edit self) {
+  check(@queue.clear() == @plain.clear(), "clear")
+  @check_state()
+}
+
 // Takes out all that's left, so that a lost or misplaced entry can't hide deep in the heap.
 pub fn Comparison.drain(edit self) {
   while @plain.count() > 0 { @pop_batch(255) }

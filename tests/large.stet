@@ -96,6 +96,22 @@ fn compare_changes(size: Int, share: Percent, patterns: [Pattern]) {
   Console.print("{size.with_commas()} entries that change, at a share of {share}%: same order")
 }
 
+// Clears a busy queue and fills it again. Its priorities change in every other round.
+fn compare_clearing(size: Int, patterns: [Pattern]) {
+  var rng = random.new(size), comparison = Comparison.new(10, rng.next())
+  for round in 0..4 {
+    comparison.clear()
+    while comparison.count() < size { comparison.run(any_push(patterns, edit rng)) }
+    for _ in 0..size / 500 {
+      comparison.run(any_removal(edit rng))
+      if round % 2 == 0 { comparison.run_priority_step(any_change(patterns, edit rng)) }
+    }
+  }
+
+  comparison.drain()
+  Console.print("{size.with_commas()} entries, cleared and added again: same order")
+}
+
 fn main() {
   // One extreme priority makes the heap hold all its keys in full, and not packed.
   for patterns in [Pattern.all.list(), Pattern.all.filter(pattern => pattern is not :extreme)] {
@@ -108,6 +124,7 @@ fn main() {
     compare_changes(5000, 10, patterns)
     compare_changes(50_000, 100, patterns)
     compare_changes(1_000_000, 50, patterns)
+    compare_clearing(200_000, patterns)
   }
 
   compare_batches(:scattered)

@@ -78,6 +78,13 @@ pub fn PlainQueue.compact(edit self) {
   @heap.retain(item => @latest[item.arrival] == item, is_earlier)
 }
 
+// Returns how many entries were waiting.
+pub fn PlainQueue.clear(edit self) -> Int {
+  @heap = Heap()
+  for edit item in @latest { item = none }
+  replace(edit @waiting, 0)
+}
+
 fn PlainQueue.settle(edit self) {
   while @heap.peek() is some(first) and @latest[first.arrival] != first { @heap.pop(is_earlier) }
   if @canceled_count() > @heap.size * @max_canceled_percent / 100 { @compact() }
