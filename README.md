@@ -37,8 +37,9 @@ demo/main.stet is a longer example. Build and run it with `stet build demo/main.
 | `set_priorities(changes)`, `lower_priorities(changes)` | Make those calls for each `NewPriority { handle, priority }` in a list's order, and return the answers. |
 | `count()`, `is_empty()` | Count the waiting entries, which leaves out the canceled ones. |
 | `canceled_count()`, `compact()` | Count the canceled entries that still take up room, or rebuild without them now. |
+| `clear()` | Throws away every waiting entry, frees the queue's room, and returns how many entries there were. |
 
-Use a handle only with the queue that it came from. Handles are numbered by arrival, so one from another queue can cancel an unrelated entry, with no warning. If you replace a queue with a new one, drop its handles. If you go back to an earlier copy, drop those that you've been given since.
+Use a handle only with the queue that it came from. Handles are numbered by arrival, so one from another queue can cancel an unrelated entry, with no warning. If you replace a queue with a new one, drop its handles, or clear it instead. If you go back to an earlier copy, drop those that you've been given since.
 
 ## Changing a priority
 An entry whose priority changes keeps its handle and its value. Among equal priorities, it keeps the place that its first arrival gave it. Each change may leave room behind, which counts as one canceled entry. A call that leaves the priority as it was leaves none.
@@ -79,6 +80,11 @@ bridge 2
 mill 5
 market 6
 ```
+
+## Clearing a queue
+`clear()` empties a queue without taking its entries, as when a search has reached its goal. Its answer leaves out canceled entries, and the room left by changes of priority. The queue keeps its share, and is then as fast and as small as a new one, however large it was and even if its priorities were changed. Clearing an empty queue returns 0, and frees its room too.
+
+A handle from before the clearing refers to nothing, like that of an entry that has left. It's safe to keep, and can't cancel or change an entry that's added later.
 
 ## How it works
 Each entry has a key, which is its priority and a ticket that rises with each arrival. Values stay in a table, and only keys move. A change adds a new key, and a second table, of the latest priorities, tells which keys are out of date.
@@ -137,7 +143,7 @@ The first such call on a waiting entry makes that table, which takes 60 to 200 m
 
 A change can take nearly twice as long as canceling and adding again if entries are changed in the order they arrived, or have waited long enough to move to the Map. At a share of 10, those in the Map took nearly three times as long.
 
-The table takes about 9 bytes for each entry, and stays until the queue is dropped. The first call and each rebuild also briefly list the current keys, at 16 bytes each.
+The table takes about 9 bytes for each entry, and stays until the queue is cleared or dropped. The first call and each rebuild also briefly list the current keys, at 16 bytes each.
 
 | Ten million Ints | Packed keys | Keys in full |
 |-|-:|-:|
@@ -148,10 +154,13 @@ The table takes about 9 bytes for each entry, and stays until the queue is dropp
 
 bench/callers.stet's third caller keeps a million timeouts, and puts them off five million times. It takes 0.5 s and 100 MB.
 
+### The cost of clearing
+Clearing costs what dropping the queue does. On the EPYC, five million Ints are cleared in under 1 ms, where taking them takes about 140 ms. Values that own memory are freed one at a time, so five million Texts take about 20 ms. Run `stet build bench/clearing.stet -o tmp/clearing && tmp/clearing` for the Ints.
+
 package.counts tells the compiler which branches are common. After a change to the busy code, make it again with `stet build bench/callers.stet -o tmp/callers --profile --for-package -- tmp/callers`.
 
 ## What's proved, and what's tested
-These are proved for a queue of Ints, of any size and after any number of calls, including changes of priority:
+These are proved for a queue of Ints, of any size and after any number of calls, including changes of priority and clearing:
 - **Entries leave in order:** the smallest priority first, and equal priorities in the order they arrived. `peek` and `pop` give the first waiting entry, with its latest priority and the value that it was added with, and return none only if the queue is empty.
 - `pop_batch` returns the first entries in that order, as many as were asked for or all that there are. `pop_below` returns all those below the deadline, and no others. What either returns is gone, and everything else still waits with its value.
 - `push` and `push_all` store each entry under the handle that they return, which is neither in use nor stale, and leave the other entries alone. A list's entries arrive in its order.
@@ -160,7 +169,8 @@ These are proved for a queue of Ints, of any size and after any number of calls,
 - A list of changes gives the answers, the priorities and so the order that the single calls would.
 - No other call changes a priority. However often it has changed, even back to an earlier one, an entry has just one place in the order.
 - A change adds at most one to `canceled_count`, and nothing if it leaves the priority as it was.
-- An entry that has left or been canceled is never waiting again, so it's never returned. An entry only stops waiting when it's returned or canceled, and no rebuild loses one or changes the order.
+- `clear` returns how many entries were waiting, and leaves none, with both counts at 0 and the same share. No later entry gets a handle from before. Later entries leave by just their priorities and the order they arrived, as they would from a new queue.
+- An entry that has left, been canceled or been cleared away is never waiting again, so it's never returned. An entry only stops waiting when it's returned, canceled or cleared away, and no rebuild loses one or changes the order.
 - `count` is the number of waiting entries. After every call, canceled entries are within the share, and after `compact` there are none.
 - The next key to leave always has a value, so `peek` never panics. Nor does `canceled_count`.
 
@@ -172,9 +182,10 @@ The claims are in blockqueue.stet. They rest on proofs that the networks sort an
 - That the queue doesn't rebuild before the share is exceeded, and just what `canceled_count` is below that.
 - That keys stay packed when they could be, that `compact` frees their unused room, and that the table only grows as the number of entries does.
 - That there's no table of priorities until one is needed.
+- That clearing frees all the room, and that the queue then takes the memory that a new one would for the same work. Its speed is only measured.
 - That the vector instructions give the same answers, with and without AVX-512.
 - Values other than Ints. To prove a claim for your own type, put it on a function of yours that calls the queue.
 
-The tests compare the queue with a plain heap, on generated calls, on two million entries, on a million whose priorities change and on batches of over a million, with keys packed and in full. They also try the keys and the table with tickets past 2^31, 2^32 and 2^53. test/readme.sh runs the search above.
+The tests compare the queue with a plain heap, on generated calls, on two million entries, on a million whose priorities change and on batches of over a million, with keys packed and in full. Some of those queues are cleared and used again. They also try the keys and the table with tickets past 2^31, 2^32 and 2^53. test/readme.sh runs the search above, and test/memory.sh checks a process's peak memory as it clears ten queues of five million entries, and one small queue a million times.
 
 If a function has a `proved require` and another module calls it, make it `internal` and not `pub`, or each user's release has to prove the package again. That's why the modules are beside blockqueue.stet, and test/user.sh checks it.
