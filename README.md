@@ -160,27 +160,29 @@ Clearing costs what dropping the queue does. On the EPYC, five million Ints are 
 package.counts tells the compiler which branches are common. After a change to the busy code, make it again with `stet build bench/callers.stet -o tmp/callers --profile --for-package -- tmp/callers`.
 
 ## What's proved, and what's tested
-These are proved for a queue of Ints, of any size and after any number of calls, including changes of priority and clearing:
+These are proved for a queue whose values are Ints, at any size and after any calls:
 - **Entries leave in order:** the smallest priority first, and equal priorities in the order they arrived. `peek` and `pop` give the first waiting entry, with its latest priority and the value that it was added with, and return none only if the queue is empty.
 - `pop_batch` returns the first entries in that order, as many as were asked for or all that there are. `pop_below` returns all those below the deadline, and no others. What either returns is gone, and everything else still waits with its value.
-- `push` and `push_all` store each entry under the handle that they return, which is neither in use nor stale, and leave the other entries alone. A list's entries arrive in its order.
-- `cancel` returns the entry's value if it's waiting, and leaves the others waiting in the same order. So a stale handle cancels nothing.
-- `get_priority` returns a waiting entry's latest priority, and changes no entry. `set_priority` and `lower_priority` return the priority that the entry had, and leave it with the new one, or for lowering the smaller of the two. Every handle, value and arrival stays as it was, and so do the count and the other priorities. If the entry isn't waiting, all three return none and change nothing.
-- A list of changes gives the answers, the priorities and so the order that the single calls would.
-- No other call changes a priority. However often it has changed, even back to an earlier one, an entry has just one place in the order.
-- A change adds at most one to `canceled_count`, and nothing if it leaves the priority as it was.
-- `clear` returns how many entries were waiting, and leaves none, with both counts at 0 and the same share. No later entry gets a handle from before. Later entries leave by just their priorities and the order they arrived, as they would from a new queue.
-- An entry that has left, been canceled or been cleared away is never waiting again, so it's never returned. An entry only stops waiting when it's returned, canceled or cleared away, and no rebuild loses one or changes the order.
+- `push` and `push_all` store each entry under a handle that the queue has never given before, and leave the other entries alone. A list's entries arrive in its order.
+- `cancel` returns the entry's value, and leaves the others waiting in the same order. If the entry is no longer waiting, it returns none and cancels nothing.
+- `get_priority` returns an entry's latest priority. `set_priority` and `lower_priority` return the priority that the entry had, and leave it with the new one, or for lowering the smaller of the two. If the entry isn't waiting, all three return none and change nothing.
+- A change keeps the entry's handle, its value and its place among equal priorities, and affects no other entry. It adds at most one to `canceled_count`, and nothing if the priority stays as it was.
+- A list of changes gives the same answers, and the same order of leaving, as the single calls would. Only setting or lowering ever changes a priority.
+- `clear` returns how many entries were waiting. It leaves `count` and `canceled_count` at 0, and keeps the share. Entries that are added afterward leave in the order that they'd leave a new queue.
+- **No entry is lost.** One only stops waiting when it's taken, canceled or cleared away, and no rebuild changes the order.
+- **No entry comes back.** Once it has been taken, canceled or cleared away, it's never returned, however often its priority was changed.
 - `count` is the number of waiting entries. After every call, canceled entries are within the share, and after `compact` there are none.
-- The next key to leave always has a value, so `peek` never panics. Nor does `canceled_count`.
+- `peek` and `canceled_count` never panic.
 
 The claims are in blockqueue.stet. They rest on proofs that the networks sort and keep their keys, that packing keeps a key and its order, and that the heap, the buffer and a rebuild lose no key.
 
-**Where the proofs stop.** Apart from those two, they're about calls that return. It's only tested that the other calls always end, and that their run-time checks on indexes and counters never fail. The proofs are about the source code, and say nothing of time or memory, or of a handle from another queue.
+**Where the proofs stop.** They're about the source code, and say nothing of time or memory, or of a handle from another queue.
 
 **These are only tested:**
-- That the queue doesn't rebuild before the share is exceeded, and just what `canceled_count` is below that.
-- That keys stay packed when they could be, that `compact` frees their unused room, and that the table only grows as the number of entries does.
+- That every call ends, and that calls other than `peek` and `canceled_count` don't panic. The rules above say what a call has done if it returns.
+- That the queue doesn't rebuild before the share is exceeded, and the exact value of `canceled_count`.
+- That keys stay packed when they could be, and that `compact` frees their unused room.
+- That the table of values doesn't keep growing while the number of entries stays the same. It can still grow to several times its first size, if many entries wait a long time.
 - That there's no table of priorities until one is needed.
 - That clearing frees all the room, and that the queue then takes the memory that a new one would for the same work. Its speed is only measured.
 - That the vector instructions give the same answers, with and without AVX-512.
@@ -188,4 +190,5 @@ The claims are in blockqueue.stet. They rest on proofs that the networks sort an
 
 The tests compare the queue with a plain heap, on generated calls, on two million entries, on a million whose priorities change and on batches of over a million, with keys packed and in full. Some of those queues are cleared and used again. They also try the keys and the table with tickets past 2^31, 2^32 and 2^53. test/readme.sh runs the search above, and test/memory.sh checks a process's peak memory as it clears ten queues of five million entries, and one small queue a million times.
 
+## Changing this package
 If a function has a `proved require` and another module calls it, make it `internal` and not `pub`, or each user's release has to prove the package again. That's why the modules are beside blockqueue.stet, and test/user.sh checks it.
