@@ -132,3 +132,46 @@ test "a change doesn't copy the value" {
   queue.lower_priority(handles[99], -1)
   expect queue.pop()?.value.number == 99 and queue.pop()?.value.number == 1
 }
+
+fn change_all(edit queue: BlockQueue<Int>, changes: [NewPriority], only_lower: Bool) -> List<Int?> {
+  if only_lower { queue.lower_priorities(changes) } else { queue.set_priorities(changes) }
+}
+
+test "one list can change 200,000 entries at a share of 0 or 1" {
+  (share, most_canceled) = each((0, 0), (1, 2020))
+  var queue = BlockQueue<Int>.new(share)
+  handles: List<Handle> = List.filled_by(200_000, n => queue.push(n, n))
+  changes = List.filled_by(200_000, n => NewPriority { handle: handles[n], priority: n - 1 })
+  expect change_all(edit queue, changes, each(false, true)) == List.filled_by(200_000, n => some(n))
+  expect queue.canceled_count() <= most_canceled
+  expect queue.pop_batch(200_001)
+    == List.filled_by(200_000, n => Entry { priority: n - 1, value: n })
+}
+
+test "one list can make a million changes to a thousand entries at a share of 0" {
+  var queue = BlockQueue<Int>.new(max_canceled_percent: 0)
+  handles: List<Handle> = List.filled_by(1000, n => queue.push(0, n))
+  answers = queue.set_priorities(List.filled_by(1_000_000, t => {
+    NewPriority { handle: handles[t % 1000], priority: -(t + 1) }
+  }))
+
+  expect answers[999] == 0 and answers[1000] == -1 and answers[999_999] == -999_000
+  expect queue.canceled_count() == 0
+  for n in reverse 0..1000 {
+    expect queue.pop() == Entry { priority: -999_001 - n, value: n }
+  }
+
+  expect queue.is_empty()
+}
+
+test "a list at a share of 0 leaves no room behind, even if it goes back to earlier priorities" {
+  var queue = BlockQueue<Text>.new(max_canceled_percent: 0)
+  (a, b, c, _) =
+    (queue.push(10, "a"), queue.push(20, "b"), queue.push(30, "c"), queue.push(20, "d"))
+  queue.cancel(c)
+  expect queue.set_priorities(changes_of([(a, 40), (b, 5), (c, 1), (b, 20), (a, 10), (a, 20)]))
+    == [some(10), some(20), none, some(5), some(40), some(10)]
+  expect queue.count() == 3 and queue.canceled_count() == 0
+  expect queue.peek() is some(next) and next.value == "a" and next.priority == 20
+  expect show(queue.pop_batch(10)) == "a at 20, b at 20, d at 20"
+}
