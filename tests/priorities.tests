@@ -1,4 +1,7 @@
-import blockqueue { BlockQueue, Entry, Handle, NewPriority }
+import random
+import sim
+
+import blockqueue { BlockQueue, Entry, Handle, NewPriority, Percent }
 
 fn show(entries: [Entry<Text>]) -> Text {
   entries.map(entry => "{entry.value} at {entry.priority}").join(", ")
@@ -174,4 +177,29 @@ test "a list at a share of 0 leaves no room behind, even if it goes back to earl
   expect queue.count() == 3 and queue.canceled_count() == 0
   expect queue.peek() is some(next) and next.value == "a" and next.priority == 20
   expect show(queue.pop_batch(10)) == "a at 20, b at 20, d at 20"
+}
+
+data ListShape { entries: u8, changes_per_entry: u8, priorities: u16, only_lower: Bool, seed: u64 }
+
+// Returns the bytes that a list of changes allocates, and those that a rebuild after it does. Every
+// rebuild allocates in proportion to its work, so this measures time without a clock.
+fn cost_of_list(take queue: BlockQueue<Int>, shape: ListShape) -> (Int, Int) {
+  var rng = random.new(shape.seed)
+  (size, priorities) = (Int(shape.entries) + 1, Int(shape.priorities) + 2)
+  handles: List<Handle> = List.filled_by(size, n => queue.push(rng.below(priorities), n))
+  changes = List.filled_by(size * (shape.changes_per_entry % 8 + 1), _ => {
+    NewPriority { handle: handles[rng.below(size)], priority: rng.below(priorities) }
+  })
+
+  list = sim.bytes_allocated(() => { _ = change_all(edit queue, changes, shape.only_lower) })
+  (list, sim.bytes_allocated(() => queue.compact()))
+}
+
+test "at any share, a list costs about what it does at the default, plus one rebuild" (
+  share: Percent,
+  shape: ListShape,
+) {
+  (at_default, rebuild) = cost_of_list(BlockQueue.new(), shape)
+  (at_share, _) = cost_of_list(BlockQueue.new(share), shape)
+  expect at_share <= 2 * (at_default + rebuild)
 }
