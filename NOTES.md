@@ -16,6 +16,7 @@ There are none.
 
 ## Other rules that a user would notice
 - The share is a whole percentage of all that the queue holds, canceled or not, and may be 0. Reaching it doesn't cause a rebuild, and exceeding it does.
+- At any share, a list of changes costs no more than about what it would at the default share, plus one rebuild. While it runs, a share below 50 counts as 50, and the queue rebuilds at its end if that leaves too many canceled entries.
 - `cancel` hands the value back at once. Only the entry's key, of 8 or 16 bytes, waits for a rebuild. A change leaves the entry's old key behind in the same way.
 - A canceled entry that reaches the front is dropped then, so `canceled_count` can fall without a rebuild.
 - Taking entries can cause a rebuild too, since it raises the share of the canceled ones.

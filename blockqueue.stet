@@ -29,6 +29,8 @@ pub data NewPriority { handle: Handle, priority: Int }
 
 pub type Percent = Int where 0 <= it <= 100
 
+const default_share = 50
+
 pub type BlockQueue<T: Owned> { contents: Contents<T> }
   // The keys and the values agree with the line, the first key is current, and the canceled keys
   // are within their share.
@@ -72,7 +74,7 @@ pub proof fn canceled_are_within_share<T: Owned>(queue: BlockQueue<T>) {
 // Returns an empty queue, which rebuilds itself whenever more than `max_canceled_percent` of the
 // entries that it holds are canceled. A lower share saves memory, and costs more rebuilds. At 100,
 // it never rebuilds by itself.
-pub fn BlockQueue.new(max_canceled_percent: Percent = 50) -> BlockQueue<T> {
+pub fn BlockQueue.new(max_canceled_percent: Percent = default_share) -> BlockQueue<T> {
   claim every handle: Handle { not result.has(handle) }
   claim result.line().is_empty()
     and result.priorities().is_empty()
@@ -277,33 +279,38 @@ pub inline fn BlockQueue.lower_priority(
   previous
 }
 
-// Calls `set_priority` for each item in order, and returns the answers.
+// Calls `set_priority` for each item in order, and returns the answers. At any share, that costs no
+// more than it would at the default one, plus one rebuild.
 pub fn BlockQueue.set_priorities(edit self, changes: [NewPriority]) -> ignorable List<Int?> {
   claim @has_made(changes, false, result, old self)
 
   var answers = List<Int?>()
   answers.reserve(changes.size)
+  share = @contents.relax_share()
   for done, change in changes {
     invariant @has_made(changes[..done], false, answers, old self)
 
     answers.push(@set_priority(change.handle, change.priority))
   }
 
+  @contents.restore_share(share)
   answers
 }
 
-// Calls `lower_priority` for each item in order, and returns the answers.
+// Does the same with `lower_priority`.
 pub fn BlockQueue.lower_priorities(edit self, changes: [NewPriority]) -> ignorable List<Int?> {
   claim @has_made(changes, true, result, old self)
 
   var answers = List<Int?>()
   answers.reserve(changes.size)
+  share = @contents.relax_share()
   for done, change in changes {
     invariant @has_made(changes[..done], true, answers, old self)
 
     answers.push(@lower_priority(change.handle, change.priority))
   }
 
+  @contents.restore_share(share)
   answers
 }
 

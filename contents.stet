@@ -158,6 +158,27 @@ inline fn Contents.change_priority(edit self, handle: Handle, priority: Int) {
   if @keys.first()?.ticket == handle.ticket or @has_too_many_canceled() { @drop_canceled() }
 }
 
+// The share only has to hold between calls, and a low one would rebuild again and again within a
+// list of changes. So this raises it to the default, and returns it for `restore_share`.
+fn Contents.relax_share(edit self) -> Percent {
+  proved require @is_valid() and @is_settled()
+  claim @is_valid() and @is_settled() and result == old @max_canceled_percent
+  claim identical(self, Contents { ..old self, max_canceled_percent: @max_canceled_percent })
+
+  share = @max_canceled_percent
+  @max_canceled_percent = max(share, default_share)
+  share
+}
+
+fn Contents.restore_share(edit self, share: Percent) {
+  proved require @is_valid()
+  claim @is_valid() and @is_settled() and @keys.size <= old @keys.size
+  claim @has_same_entries(Contents { ..old self, max_canceled_percent: share })
+
+  @max_canceled_percent = share
+  @drop_canceled()
+}
+
 // Until priorities are tracked, none has changed, so any key with a value is current.
 inline fn Contents.is_current(self, key: Key) -> Bool {
   claim if @is_valid() and @keys.keys().has(key) { result == @is_live(key) }

@@ -136,12 +136,14 @@ pub fn Comparison.change_all(
   count: Size,
 ) {
   var changes = List<NewPriority>(), expected = List<Int?>()
+  @plain.start_list()
   while changes.size < count and @pick(target) is some(arrival) {
     priority = @new_priority(pattern)
     changes.push(NewPriority { handle: @handles[arrival], priority })
     expected.push(@change_plain(direction, arrival, priority))
   }
 
+  @plain.end_list()
   answers = match direction {
     :set => @queue.set_priorities(changes)
     :lower => @queue.lower_priorities(changes)

@@ -11,6 +11,7 @@ pub type PlainQueue {
   latest: List<Item?>,
   waiting: Int,
   max_canceled_percent: Int,
+  is_in_list: Bool = false,
 }
 
 fn is_earlier(a: Item, b: Item) -> Bool {
@@ -74,6 +75,14 @@ pub fn PlainQueue.lower_priority(edit self, arrival: Int, priority: Int) -> Int?
   @set_priority(arrival, min(priority, try @get_priority(arrival)))
 }
 
+// The changes between these two calls are one list, which can use the default share until it ends.
+pub fn PlainQueue.start_list(edit self) { @is_in_list = true }
+
+pub fn PlainQueue.end_list(edit self) {
+  @is_in_list = false
+  @settle()
+}
+
 pub fn PlainQueue.compact(edit self) {
   @heap.retain(item => @latest[item.arrival] == item, is_earlier)
 }
@@ -87,5 +96,6 @@ pub fn PlainQueue.clear(edit self) -> Int {
 
 fn PlainQueue.settle(edit self) {
   while @heap.peek() is some(first) and @latest[first.arrival] != first { @heap.pop(is_earlier) }
-  if @canceled_count() > @heap.size * @max_canceled_percent / 100 { @compact() }
+  share = if @is_in_list { max(@max_canceled_percent, 50) } else { @max_canceled_percent }
+  if @canceled_count() > @heap.size * share / 100 { @compact() }
 }
