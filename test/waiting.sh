@@ -1,0 +1,10 @@
+#!/bin/sh
+set -e
+
+mkdir -p tmp
+stet build tests/waiting.stet -o tmp/waiting
+for size in 1000000 10000000; do
+  for workload in singly in_batches; do
+    tmp/waiting $workload $size
+  done
+done
