@@ -1,3 +1,4 @@
+import random
 import sim
 
 fn drain(edit queue: BlockQueue<Text>) -> Text {
@@ -303,4 +304,43 @@ test "a cleared queue takes the memory of a new one, at once and after the same 
   expect sim.bytes_allocated(() => keep_busy(edit queue, 1000, 1, changes_priorities))
     == sim.bytes_allocated(() => keep_busy(edit fresh, 1000, 1, changes_priorities))
   expect bytes_for_queue(queue) == bytes_for_queue(fresh)
+}
+
+// For `rounds` rounds, `stay` far-off entries arrive, and then `brief` urgent ones come and go.
+data Traffic { stay: u8, brief: u8, scale: u8, rounds: u8, takes_oldest: Bool }
+type Traffics = List<Traffic> where it.size <= 6
+
+// Once the queue has `most` entries, each far-off one that arrives takes the place of another.
+fn run_traffic(edit queue: BlockQueue<Int>, traffic: Traffic, most: Int, edit rng: random.Rng) {
+  scale = 1 << (traffic.scale % 7)
+  (stay, brief) = (Int(traffic.stay) * scale / 16, Int(traffic.brief) * scale / 4)
+  for _ in 0..(Int(traffic.rounds) + 1) * most / (16 * (stay + brief + 1)) + 1 {
+    for _ in 0..stay {
+      if queue.count() == most { _ = queue.pop() }
+      last = queue.peek()?.priority else 1
+      queue.push(last + if traffic.takes_oldest { most } else { rng.below(most) }, 0)
+    }
+
+    for _ in 0..brief {
+      queue.push(0, 1)
+      expect queue.pop()?.value == 1
+    }
+  }
+}
+
+test "however long entries wait, a queue takes at most 42 bytes for each" (
+  traffics: Traffics,
+  starts_full: Bool,
+  seed: u64,
+) {
+  most = 4000
+  var queue = BlockQueue<Int>.new(), rng = random.new(seed)
+  if starts_full {
+    for n in 0..most { queue.push(n + 1, 0) }
+  }
+
+  for traffic in traffics {
+    run_traffic(edit queue, traffic, most, edit rng)
+    expect bytes_for_queue(queue) <= 42 * most
+  }
 }
