@@ -72,6 +72,8 @@ pub inline fn Bits.remove(edit self, number: Int) -> Bool {
 // Returns how many of the numbers below `words * word_size` are in the set.
 pub fn Bits.count_below(self, words: Size) -> Int { @words[..words].sum(word => word.count_ones()) }
 
+pub fn Bits.count(self) -> Int { @count_below(@words.size) }
+
 // Returns whether the set has none of the `word_size` numbers from `at * word_size`.
 pub inline fn Bits.is_word_empty(self, at: Size) -> Bool {
   claim if result {

@@ -24,4 +24,5 @@ test "it behaves like a Set" (steps: Steps) {
   }
 
   for number in -70..330 { expect bits.has(number) == model.has(number) }
+  expect bits.count() == model.size
 }

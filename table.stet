@@ -3,8 +3,11 @@
 //
 // Tickets count up from 0, so one gives an entry's order of arrival, and is a handle that can't go
 // stale. The recent tickets have a slot each in a ring, which needn't store them. A value that's
-// still waiting when its slot is needed again moves to a Map, and the ring grows to keep that rare.
+// still waiting when its slot is needed again becomes a straggler, and the ring grows to keep that
+// rare. But if its old values outlast the new ones, the whole ring is put on a shelf.
 import ./bits { Bits, word_size }
+import ./shelf { Shelf }
+import ./stragglers { Stragglers }
 
 // The ring grows, and frees its oldest slots, by this share of its size at a time. A step is a
 // whole number of the words in `held`.
@@ -16,6 +19,9 @@ const slots_per_straggler = 64
 
 // But once the ring has this many slots for each value, it doesn't grow any more.
 const most_slots_per_value = 3
+
+// A shelf has a cost of its own, which fewer values than this aren't worth.
+const least_shelved = 256
 
 pub type Table<T: Owned> {
   // The ring, which has a slot for each ticket in `first_ticket..next_ticket`. Its last slots
@@ -30,7 +36,7 @@ pub type Table<T: Owned> {
   // The ticket of slot 0. Earlier ones are from the last lap, and are at the end of the ring.
   lap_start: Int,
   // The values whose tickets are before `first_ticket`.
-  stragglers: Map<Int, T>,
+  stragglers: Stragglers<T>,
   pub readonly size: Size,
 }
   claim 0 <= @first_ticket <= @next_ticket <= @first_ticket + @ring_size
@@ -66,7 +72,7 @@ pub fn Table.new() -> Table<T> {
     first_ticket: 0,
     next_ticket: 0,
     lap_start: 0,
-    stragglers: Map(),
+    stragglers: Stragglers.new(),
     size: 0,
   }
 }
@@ -87,7 +93,7 @@ pub fn Table.empty_twin<T: Owned, U: Owned>(self) -> Table<U> {
     first_ticket: @next_ticket - ring_size,
     next_ticket: @next_ticket,
     lap_start: @next_ticket - ring_size,
-    stragglers: Map(),
+    stragglers: @stragglers.empty_twin(slots_per_straggler),
     size: 0,
   }
 }
@@ -168,7 +174,7 @@ pub inline fn Table.put(edit self, ticket: Int, take value: T) {
 
   @size += Int(not @has(ticket))
   if ticket < @first_ticket {
-    @stragglers[ticket] = value
+    @stragglers.put(ticket, value)
   } else {
     @slots[@slot_of(ticket)] = value
     @held.add(ticket - @first_ticket)
@@ -200,8 +206,9 @@ pub inline fn Table.remove(edit self, ticket: Int) -> T? {
   @slots[@slot_of(ticket)].take()
 }
 
-// Starts loading what `remove` will read for a ticket into the cache, if it's in the ring.
+// Starts loading what `remove` will read for a ticket into the cache, unless it's in the Map.
 pub inline fn Table.prefetch(self, ticket: Int) {
+  if @stragglers.has_shelves() and ticket < @first_ticket { return @stragglers.prefetch(ticket) }
   @held.prefetch(ticket - @first_ticket)
 
   // A slot can lie across two cache lines, so this also asks for the start of the next one.
@@ -211,7 +218,7 @@ pub inline fn Table.prefetch(self, ticket: Int) {
 }
 
 fn Table.remove_straggler(edit self, ticket: Int) -> T? {
-  value = try @stragglers.swap_remove(ticket)
+  value = try @stragglers.remove(ticket)
   @size -= 1
   value
 }
@@ -232,6 +239,7 @@ fn Table.make_room(edit self, count: Size) {
   claim @room() >= count and @next_ticket == old @next_ticket
   claim every ticket: Int { identical(@get(ticket), (old self).get(ticket)) }
 
+  if @is_clogged() { @shelve_ring() }
   step_words = @ring_size / (steps_in_ring * word_size) + 1
   while @room() < count {
     decreases count - @room()
@@ -243,11 +251,35 @@ fn Table.make_room(edit self, count: Size) {
       @grow(max(step_words * word_size, count - @room()))
     }
   }
+
+  @stragglers.tidy()
 }
 
 fn Table.should_free(self, words: Size, coming: Size) -> Bool {
-  @ring_size >= most_slots_per_value * (@size + coming)
-    or @held.count_below(words) * slots_per_straggler <= words * word_size
+  @ring_size >= most_slots_per_value * (@size + coming) or @are_nearly_empty(words)
+}
+
+// Whether the oldest slots have hardly any values.
+fn Table.are_nearly_empty(self, words: Size) -> Bool {
+  @held.count_below(words) * slots_per_straggler <= words * word_size
+}
+
+// Whether the ring's old values are outlasting its new ones, so that growing would only add empty
+// slots. To keep the shelves few, it also has to have a fair part of all the values.
+fn Table.is_clogged(self) -> Bool {
+  words = (@next_ticket - @first_ticket) / word_size
+  if @are_nearly_empty(words.ceil_div(steps_in_ring)) { return false }
+  in_ring = @held.count()
+  in_ring >= max(least_shelved, @size / 8) and 8 * @held.count_below(words / 2) >= 5 * in_ring
+}
+
+// Makes the ring into a shelf, and starts a new one. The values stay in the memory that they're in.
+fn Table.shelve_ring(edit self) {
+  (first, end, first_slot) = (@first_ticket, @next_ticket, @slot_of(@first_ticket))
+  var slots = @slots.take()
+  slots.rotate_left(first_slot)
+  @stragglers.add_shelf(Shelf.of_slots(first, end, slots, replace(edit @held, Bits.new())))
+  (@ring_size, @first_ticket, @lap_start) = (0, end, end)
 }
 
 fn Table.free_oldest(edit self, words: Size) {
@@ -268,7 +300,7 @@ fn Table.free_oldest(edit self, words: Size) {
       if not @held.has(number) { continue }
       ticket = @first_ticket + number
       slot = wrapped(ticket - @lap_start, @slots.size)
-      @stragglers[ticket] = @slots[slot].take() else panic("a held ticket has no value")
+      @stragglers.put(ticket, @slots[slot].take() else panic("a held ticket has no value"))
     }
   }
 
@@ -276,12 +308,12 @@ fn Table.free_oldest(edit self, words: Size) {
   @first_ticket += words * word_size
 }
 
-// Whether the values of a ring's first `count` tickets have moved to the Map, and no others have.
+// Whether the values of a ring's first `count` tickets have become stragglers, and no others have.
 spec fn are_moved<T: Owned>(
   before: Table<T>,
   count: Int,
   slots: [T?],
-  stragglers: Map<Int, T>,
+  stragglers: Stragglers<T>,
 ) -> Bool {
   end = before.first_ticket + count
   (every ticket: Int {

@@ -1,3 +1,5 @@
+import random
+
 // The number for `remove` or `put` picks one of the tickets issued so far, whether or not it's
 // still in use.
 type Step = insert(u8) | insert_all(u8) | remove(u16) | come_and_go(u8) | put(u16) | move_to_twin
@@ -124,11 +126,74 @@ test "a cleared table is like a new one, but never issues a ticket again" {
   var table = Table<Int>.new(), fresh = Table<Int>.new()
   keep_one_in_20(edit table, used)
   table.clear()
-  expect table.size == 0 and table.slots.is_empty() and table.stragglers.is_empty()
+  expect table.size == 0
+    and table.slots.is_empty()
+    and table.stragglers == Table<Int>.new().stragglers
 
   keep_one_in_20(edit table, 3000)
   keep_one_in_20(edit fresh, 3000)
-  expect table.slots == fresh.slots and table.stragglers.size == fresh.stragglers.size
+  expect table.slots == fresh.slots and table.size == fresh.size
   for ticket in 0..used { expect table.remove(ticket) is none }
   for n in 0..3000 { expect table.get(used + n) == fresh.get(n) }
+}
+
+// These steps are large enough to make shelves, and to thin them out.
+type LongStep =
+  // Leaves one value waiting in each run of up to 2^n tickets.
+  | keep_some(u8, u8)
+  | wait(u8)
+  | remove_some(u8)
+  | put_some(u8)
+  | move_to_twin
+
+type LongSteps = List<LongStep> where it.size <= 12
+
+fn come_and_go(edit table: Table<Int>, count: Int) {
+  for n in 0..count { expect table.remove(table.insert(n)) == n }
+}
+
+test "it still behaves like a Map when many values wait a long time" (steps: LongSteps, seed: u64) {
+  var table = Table<Int>.new(), model = Map<Int, Int>(), rng = random.new(seed)
+  for step in steps {
+    match step {
+      :keep_some(count, n) => for value in 0..300 + 2 * Int(count) {
+        model[table.insert(value)] = value
+        come_and_go(edit table, rng.below(1 << (n % 8)))
+      }
+      :wait(count) => come_and_go(edit table, 20 * Int(count))
+      :remove_some(chance) => for ticket in model.keys() {
+        if rng.below(255) < chance { expect table.remove(ticket) == model.swap_remove(ticket) }
+      }
+      :put_some(count) => for value in 0..min(count, table.next_ticket) {
+        ticket = rng.below(table.next_ticket)
+        table.put(ticket, -value)
+        model[ticket] = -value
+      }
+      :move_to_twin => {
+        table = table.empty_twin()
+        for ticket, value in model { table.put(ticket, value) }
+      }
+    }
+
+    expect table.size == model.size
+  }
+
+  for ticket in -1..table.next_ticket + 1 {
+    expect table.get(ticket) == model.get(ticket) and table.has(ticket) == model.has(ticket)
+  }
+}
+
+test "values that outlast the newer ones are shelved, wherever the ring's lap starts" {
+  var table = Table<Int>.new()
+  for n in 0..2000 { expect table.insert(n) == n }
+  for n in 0..2000 { expect table.remove(n) == n }
+  come_and_go(edit table, each(0, 1, 700, 1999))
+  tickets = List.filled_by(2000, n => table.insert(n))
+  come_and_go(edit table, 1000)
+  expect table.stragglers.has_shelves() and table.ring_size <= word_size
+  for n, ticket in tickets { expect table.remove(ticket) == n }
+
+  // An empty shelf is dropped as more values arrive.
+  come_and_go(edit table, 100)
+  expect not table.stragglers.has_shelves()
 }

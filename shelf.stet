@@ -1,0 +1,72 @@
+// Holds values that have left a table's ring, from one stretch of tickets, without storing those.
+import ./bits { Bits }
+
+pub type Shelf<T: Owned> {
+  pub readonly first_ticket: Int,
+  pub readonly end_ticket: Int,
+  slots: List<T?>,
+  // The slots that have a value.
+  held: Bits,
+  pub readonly size: Size,
+}
+
+// Takes over a slot for each ticket in `first_ticket..end_ticket`, without copying them.
+pub fn Shelf.of_slots(
+  first_ticket: Int,
+  end_ticket: Int,
+  take slots: List<T?>,
+  take held: Bits,
+) -> Shelf<T> {
+  size = held.count()
+  Shelf { first_ticket, end_ticket, slots, held, size }
+}
+
+// Returns an empty shelf that has slots for the same tickets.
+pub fn Shelf.empty_twin<T: Owned, U: Owned>(self) -> Shelf<U> {
+  var held = Bits.new()
+  held.reserve(@slots.size)
+  Shelf {
+    first_ticket: @first_ticket,
+    end_ticket: @end_ticket,
+    slots: List.filled_by(@slots.size, _ => none),
+    held,
+    size: 0,
+  }
+}
+
+pub inline fn Shelf.covers(self, ticket: Int) -> Bool { @first_ticket <= ticket < @end_ticket }
+
+// Whether there are more than so many slots for each value.
+pub inline fn Shelf.is_thinner_than(self, slots_per_value: Size) -> Bool {
+  @slots.size > slots_per_value * @size
+}
+
+pub inline fn Shelf.has(self, ticket: Int) -> Bool { @held.has(ticket - @first_ticket) }
+
+pub inline fn Shelf.get(self, ticket: Int) -> read T? {
+  if not @has(ticket) { return none }
+  if @slots[ticket - @first_ticket] is some(value) { value } else { none }
+}
+
+// Stores a value, in place of any that its ticket has.
+pub inline fn Shelf.put(edit self, ticket: Int, take value: T) {
+  require @covers(ticket)
+
+  @size += Int(not @has(ticket))
+  @slots[ticket - @first_ticket] = value
+  @held.add(ticket - @first_ticket)
+}
+
+pub inline fn Shelf.remove(edit self, ticket: Int) -> T? {
+  if not @held.remove(ticket - @first_ticket) { return none }
+  @size -= 1
+  @slots[ticket - @first_ticket].take()
+}
+
+// Starts loading what `remove` will read for a ticket into the cache.
+pub inline fn Shelf.prefetch(self, ticket: Int) {
+  slot = ticket - @first_ticket
+  @held.prefetch(slot)
+  @slots.prefetch(slot)
+  @slots.prefetch(slot + 1)
+}
