@@ -5,7 +5,7 @@ There are none.
 
 ## Rules that must always hold
 1. Entries leave in the order that a plain heap gives: the smallest priority first, and equal priorities in the order they arrived. An entry goes by its latest priority, and a change isn't a new arrival.
-2. Every entry that I add and don't cancel or clear away comes back exactly once, with its latest priority and its own value. That holds however often I change its priority, even back to an earlier one, and its handle works until then.
+2. Every entry that I add and don't cancel or clear away comes back exactly once, with its latest priority and its own value. That holds however often I change its priority, even back to an earlier one, and however long it waits, and its handle works until then.
 3. A canceled entry is never returned, and nor is one that was waiting when I cleared the queue.
 4. Canceling affects only the entry that I name. A handle whose entry has left, was canceled or was cleared away cancels nothing.
 5. A batch has as many entries as I asked for, unless the queue runs out. Taking what's below a deadline takes all of those entries, and no others.
@@ -21,6 +21,7 @@ There are none.
 - A canceled entry that reaches the front is dropped then, so `canceled_count` can fall without a rebuild.
 - Taking entries can cause a rebuild too, since it raises the share of the canceled ones.
 - The room of keys that have left or been dropped is kept for new ones, and a rebuild frees it. With nothing canceled, `compact` only rebuilds if more than half of the room for keys is unused, so it's cheap to call again.
-- The table of values keeps its largest size until the queue is cleared or dropped, and `compact` doesn't shrink it.
+- The table of values keeps its largest size for recent entries until they wait long enough to be set aside, or the queue is cleared or dropped. The room of those that were set aside is freed as later entries arrive. `compact` doesn't shrink either.
+- With no priority asked for or changed, ten million Ints that wait while urgent entries come and go take 420 MB at most, however many those are, and smaller queues in proportion.
 - A queue on which no priority is asked for or changed pays at most about a twentieth for those calls, in time or memory. After the first of them, asking costs about what `get` does, and a change about what canceling and adding again does.
 - Clearing frees all of a queue's room, even if it's already empty, and costs about what dropping it does. The queue keeps its share, and is then as fast and as small as a new one, even if priorities were changed before.

@@ -284,8 +284,8 @@ fn keep_busy(edit queue: BlockQueue<Int>, size: Size, spread: Int, changes_prior
   _ = queue.pop_batch(size / 2)
 }
 
-fn bytes_for_queue(queue: BlockQueue<Int>) -> Int {
-  var copies = List<BlockQueue<Int>>()
+fn bytes_for_queue<T: Owned + Copy>(queue: BlockQueue<T>) -> Int {
+  var copies = List<BlockQueue<T>>()
   copies.reserve(1)
   sim.bytes_allocated(() => copies.push(queue))
 }
@@ -306,19 +306,33 @@ test "a cleared queue takes the memory of a new one, at once and after the same 
   expect bytes_for_queue(queue) == bytes_for_queue(fresh)
 }
 
-// For `rounds` rounds, `stay` far-off entries arrive, and then `brief` urgent ones come and go.
+// Again and again, some far-off entries arrive, and then some urgent ones come and go.
 data Traffic { stay: u8, brief: u8, scale: u8, rounds: u8, takes_oldest: Bool }
 type Traffics = List<Traffic> where it.size <= 6
 
-// Once the queue has `most` entries, each far-off one that arrives takes the place of another.
-fn run_traffic(edit queue: BlockQueue<Int>, traffic: Traffic, most: Int, edit rng: random.Rng) {
+const most_waiting = 4000
+
+// What an empty queue and an empty set of shards take.
+const fixed_bytes = 14_000
+
+// Once the queue is full, a far-off entry only arrives if it `replaces` another.
+fn run_traffic(
+  edit queue: BlockQueue<u32>,
+  traffic: Traffic,
+  replaces: Bool,
+  edit rng: random.Rng,
+) {
   scale = 1 << (traffic.scale % 7)
   (stay, brief) = (Int(traffic.stay) * scale / 16, Int(traffic.brief) * scale / 4)
-  for _ in 0..(Int(traffic.rounds) + 1) * most / (16 * (stay + brief + 1)) + 1 {
+  for _ in 0..(Int(traffic.rounds) + 1) * most_waiting / (16 * (stay + brief + 1)) + 1 {
     for _ in 0..stay {
-      if queue.count() == most { _ = queue.pop() }
-      last = queue.peek()?.priority else 1
-      queue.push(last + if traffic.takes_oldest { most } else { rng.below(most) }, 0)
+      if queue.count() == most_waiting {
+        if not replaces { break }
+        _ = queue.pop()
+      }
+
+      delay = if traffic.takes_oldest { most_waiting } else { rng.below(most_waiting) }
+      queue.push((queue.peek()?.priority else 1) + delay, 0)
     }
 
     for _ in 0..brief {
@@ -328,19 +342,23 @@ fn run_traffic(edit queue: BlockQueue<Int>, traffic: Traffic, most: Int, edit rn
   }
 }
 
-test "however long entries wait, a queue takes at most 42 bytes for each" (
+test "however long entries wait, a queue's room stays in proportion to their number" (
   traffics: Traffics,
   starts_full: Bool,
+  replaces: Bool,
   seed: u64,
 ) {
-  most = 4000
-  var queue = BlockQueue<Int>.new(), rng = random.new(seed)
+  // An Int's slot takes 9 bytes in an optimized build, but 16 in a test, where a u32's takes 8.
+  var queue = BlockQueue<u32>.new(), rng = random.new(seed)
   if starts_full {
-    for n in 0..most { queue.push(n + 1, 0) }
+    for n in 0..most_waiting { queue.push(n + 1, 0) }
   }
 
   for traffic in traffics {
-    run_traffic(edit queue, traffic, most, edit rng)
-    expect bytes_for_queue(queue) <= 42 * most
+    run_traffic(edit queue, traffic, replaces, edit rng)
+
+    // Entries that keep being replaced need a large ring, which stays even if nearly all of them
+    // are later in the map. That's 25 bytes for each, and 24, and 9 for its key.
+    expect bytes_for_queue(queue) <= fixed_bytes + most_waiting * if replaces { 58 } else { 42 }
   }
 }

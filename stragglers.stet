@@ -1,17 +1,17 @@
 // Holds the values that were still waiting when they had to leave a table's ring.
 //
 // Those that left together, as a whole ring, are on a shelf. The rest are loose, in a map.
+import ./compact_map { CompactMap }
 import ./shelf { Shelf }
 
-// A shelf is given up once it has more than this many slots for each value.
-const thinnest_shelf = 4
+// With more slots than this for each value, a shelf takes more room than the map would.
+const thinnest_shelf = 3
 
 pub type Stragglers<T: Owned> {
   // In the order of their tickets.
   shelves: List<Shelf<T>> = [],
   // The values whose tickets have no slot on a shelf.
-  loose: Map<Int, T> = Map(),
-  has_thin_shelf: Bool = false,
+  loose: CompactMap<T> = CompactMap.new(),
 }
 
 pub fn Stragglers.new() -> Stragglers<T> { Stragglers {} }
@@ -23,70 +23,88 @@ pub fn Stragglers.empty_twin<T: Owned, U: Owned>(self, most_slots: Size) -> Stra
     if not shelf.is_thinner_than(most_slots) { shelves.push(shelf.empty_twin()) }
   }
 
-  Stragglers { shelves, has_thin_shelf: @has_thin_shelf }
+  Stragglers { shelves }
 }
 
 // Adds a shelf whose tickets are later than all those here.
-pub fn Stragglers.add_shelf(edit self, take shelf: Shelf<T>) {
-  if shelf.is_thinner_than(thinnest_shelf) { @has_thin_shelf = true }
-  @shelves.push(shelf)
+pub fn Stragglers.add_shelf(edit self, take shelf: Shelf<T>) { @shelves.push(shelf) }
+
+// There's often just one shelf, so this and the calls below try the first before they search. That
+// makes it about as fast as the ring.
+pub inline fn Stragglers.get(self, ticket: Int) -> read T? {
+  if @is_on_first_shelf(ticket) { @shelves[0].get(ticket) } else { @search(ticket) }
 }
 
 pub inline fn Stragglers.has(self, ticket: Int) -> Bool {
-  (@shelves.get(@shelf_for(ticket)) is some(shelf) and shelf.has(ticket)) or @loose.has(ticket)
-}
-
-pub inline fn Stragglers.get(self, ticket: Int) -> read T? {
-  if @shelves.get(@shelf_for(ticket)) is some(shelf) and shelf.get(ticket) is some(value) {
-    return value
-  }
-
-  @loose.get(ticket)
-}
-
-// Stores a value, in place of any that its ticket has.
-pub fn Stragglers.put(edit self, ticket: Int, take value: T) {
-  at = @shelf_for(ticket)
-  if at < @shelves.size and @shelves[at].covers(ticket) {
-    @shelves[at].put(ticket, value)
-  } else {
-    @loose[ticket] = value
-  }
+  if @is_on_first_shelf(ticket) { @shelves[0].has(ticket) } else { @search(ticket) is not none }
 }
 
 pub inline fn Stragglers.remove(edit self, ticket: Int) -> T? {
-  at = @shelf_for(ticket)
-  if at < @shelves.size and @shelves[at].remove(ticket) is some(value) {
-    if @shelves[at].is_thinner_than(thinnest_shelf) { @has_thin_shelf = true }
-    return value
+  if @is_on_first_shelf(ticket) { @shelves[0].remove(ticket) } else { @search_and_remove(ticket) }
+}
+
+// Starts loading what `remove` will read for a ticket into the cache.
+pub inline fn Stragglers.prefetch(self, ticket: Int) {
+  if @is_on_first_shelf(ticket) {
+    @shelves[0].prefetch(ticket)
+  } else {
+    @search_and_prefetch(ticket)
   }
-
-  @loose.swap_remove(ticket)
 }
 
-pub inline fn Stragglers.has_shelves(self) -> Bool { not @shelves.is_empty() }
+// Whether there may be too many to stay in the cache.
+pub inline fn Stragglers.are_many(self) -> Bool { not @shelves.is_empty() or @loose.is_large() }
 
-// Starts loading what `remove` will read for a ticket into the cache, if it's on a shelf.
-pub fn Stragglers.prefetch(self, ticket: Int) {
-  if @shelves.get(@shelf_for(ticket)) is some(shelf) { shelf.prefetch(ticket) }
+// Stores a value, in place of any that its ticket has.
+pub fn Stragglers.put(edit self, ticket: Int, take value: T) {
+  if @shelf_for(ticket) is some(at) {
+    @shelves[at].put(ticket, value)
+  } else {
+    @loose.put(ticket, value)
+  }
 }
 
-// Frees the room that values have left. `remove` doesn't, so that emptying a queue moves nothing.
-pub fn Stragglers.tidy(edit self) {
-  if not replace(edit @has_thin_shelf, false) { return }
+// Frees the room that values have left, given how many the whole table has. `remove` doesn't, so
+// that emptying a queue moves nothing.
+pub fn Stragglers.tidy(edit self, table_size: Size) {
+  @loose.tidy()
   for at in reverse 0..@shelves.size {
-    if @shelves[at].is_thinner_than(thinnest_shelf) { @give_up_shelf(at) }
+    // Moving takes room in both places, so it waits until these are a small part of the values.
+    if @shelves[at].is_thinner_than(thinnest_shelf) and @shelves[at].size <= table_size / 4 {
+      @give_up_shelf(at)
+    }
   }
 }
 
 fn Stragglers.give_up_shelf(edit self, at: Size) {
   var thin = @shelves.remove(at)
   for ticket in thin.first_ticket..thin.end_ticket {
-    if thin.remove(ticket) is some(value) { @loose[ticket] = value }
+    if thin.remove(ticket) is some(value) { @loose.put(ticket, value) }
   }
 }
 
-// Returns the position of the only shelf that could have a ticket, which may be past the last.
-inline fn Stragglers.shelf_for(self, ticket: Int) -> Size {
-  @shelves.partition_point(shelf => shelf.end_ticket <= ticket)
+fn Stragglers.search(self, ticket: Int) -> read T? {
+  if @shelf_for(ticket) is some(at) { @shelves[at].get(ticket) } else { @loose.get(ticket) }
+}
+
+fn Stragglers.search_and_remove(edit self, ticket: Int) -> T? {
+  if @shelf_for(ticket) is some(at) { @shelves[at].remove(ticket) } else { @loose.remove(ticket) }
+}
+
+fn Stragglers.search_and_prefetch(self, ticket: Int) {
+  if @shelf_for(ticket) is some(at) {
+    @shelves[at].prefetch(ticket)
+  } else {
+    @loose.prefetch(ticket)
+  }
+}
+
+inline fn Stragglers.is_on_first_shelf(self, ticket: Int) -> Bool {
+  @shelves.size > 0 and @shelves[0].covers(ticket)
+}
+
+// Returns the position of the shelf that has a slot for a ticket.
+inline fn Stragglers.shelf_for(self, ticket: Int) -> Size? {
+  at = @shelves.partition_point(shelf => shelf.end_ticket <= ticket)
+  if at < @shelves.size and @shelves[at].first_ticket <= ticket { at } else { none }
 }

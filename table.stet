@@ -20,6 +20,9 @@ const slots_per_straggler = 64
 // But once the ring has this many slots for each value, it doesn't grow any more.
 const most_slots_per_value = 3
 
+// Stragglers have room of their own, so they only count toward that up to one value in this many.
+const values_per_counted_straggler = 16
+
 // A shelf has a cost of its own, which fewer values than this aren't worth.
 const least_shelved = 256
 
@@ -206,9 +209,9 @@ pub inline fn Table.remove(edit self, ticket: Int) -> T? {
   @slots[@slot_of(ticket)].take()
 }
 
-// Starts loading what `remove` will read for a ticket into the cache, unless it's in the Map.
+// Starts loading what `remove` will read for a ticket into the cache.
 pub inline fn Table.prefetch(self, ticket: Int) {
-  if @stragglers.has_shelves() and ticket < @first_ticket { return @stragglers.prefetch(ticket) }
+  if @stragglers.are_many() and ticket < @first_ticket { return @stragglers.prefetch(ticket) }
   @held.prefetch(ticket - @first_ticket)
 
   // A slot can lie across two cache lines, so this also asks for the start of the next one.
@@ -217,7 +220,7 @@ pub inline fn Table.prefetch(self, ticket: Int) {
   @slots.prefetch(slot + 1)
 }
 
-fn Table.remove_straggler(edit self, ticket: Int) -> T? {
+inline fn Table.remove_straggler(edit self, ticket: Int) -> T? {
   value = try @stragglers.remove(ticket)
   @size -= 1
   value
@@ -252,11 +255,13 @@ fn Table.make_room(edit self, count: Size) {
     }
   }
 
-  @stragglers.tidy()
+  @stragglers.tidy(@size)
 }
 
 fn Table.should_free(self, words: Size, coming: Size) -> Bool {
-  @ring_size >= most_slots_per_value * (@size + coming) or @are_nearly_empty(words)
+  if @are_nearly_empty(words) { return true }
+  counted = min(@size, @held.count() + @size / values_per_counted_straggler)
+  @ring_size >= most_slots_per_value * (counted + coming)
 }
 
 // Whether the oldest slots have hardly any values.
@@ -270,7 +275,9 @@ fn Table.is_clogged(self) -> Bool {
   words = (@next_ticket - @first_ticket) / word_size
   if @are_nearly_empty(words.ceil_div(steps_in_ring)) { return false }
   in_ring = @held.count()
-  in_ring >= max(least_shelved, @size / 8) and 8 * @held.count_below(words / 2) >= 5 * in_ring
+  in_ring >= max(least_shelved, @size / 8)
+    and 3 * in_ring <= 2 * words * word_size
+    and 16 * @held.count_below(words / 2) >= 9 * in_ring
 }
 
 // Makes the ring into a shelf, and starts a new one. The values stay in the memory that they're in.
@@ -293,6 +300,14 @@ fn Table.free_oldest(edit self, words: Size) {
     invariant are_moved(old self, at * word_size, @slots, @stragglers)
 
     if @held.is_word_empty(at) { continue }
+
+    // This lets a word's values wait for their new slots all at once.
+    if @stragglers.are_many() {
+      for number in at * word_size..(at + 1) * word_size {
+        if @held.has(number) { @stragglers.prefetch(@first_ticket + number) }
+      }
+    }
+
     for number in at * word_size..(at + 1) * word_size {
       invariant @slots.size == old @slots.size
       invariant are_moved(old self, number, @slots, @stragglers)

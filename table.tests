@@ -190,10 +190,10 @@ test "values that outlast the newer ones are shelved, wherever the ring's lap st
   come_and_go(edit table, each(0, 1, 700, 1999))
   tickets = List.filled_by(2000, n => table.insert(n))
   come_and_go(edit table, 1000)
-  expect table.stragglers.has_shelves() and table.ring_size <= word_size
+  expect table.stragglers.are_many() and table.ring_size <= word_size
   for n, ticket in tickets { expect table.remove(ticket) == n }
 
   // An empty shelf is dropped as more values arrive.
   come_and_go(edit table, 100)
-  expect not table.stragglers.has_shelves()
+  expect not table.stragglers.are_many()
 }

@@ -112,6 +112,37 @@ fn compare_clearing(size: Int, patterns: [Pattern]) {
   Console.print("{size.with_commas()} entries, cleared and added again: same order")
 }
 
+// Far-off entries arrive with `between` urgent ones after each hundred, and then wait while more
+// come and go. Their priorities are first asked for before the wait, or else after it.
+fn compare_waiting(size: Int, between: Int, asks_first: Bool) {
+  var rng = random.new(size), comparison = Comparison.new(10, rng.next())
+  for round in 0..3 {
+    while comparison.count() < size {
+      comparison.push_all(:rising, 100)
+      come_and_go(edit comparison, between)
+      if asks_first { comparison.run_priority_step(:ask_any(1)) }
+    }
+
+    come_and_go(edit comparison, (round + 2) * size)
+    while comparison.count() > size / 10 {
+      comparison.run(any_removal(edit rng))
+      comparison.run_priority_step(any_change([Pattern.rising, :few_values], edit rng))
+      come_and_go(edit comparison, 100)
+    }
+  }
+
+  comparison.drain()
+  Console.print("{size.with_commas()} entries that wait, {between} urgent to each 100: same order")
+}
+
+fn come_and_go(edit comparison: Comparison, count: Int) {
+  for done in 0..count by 250 {
+    batch = min(count - done, 250)
+    comparison.push_all(:falling, batch)
+    comparison.pop_batch(batch)
+  }
+}
+
 fn main() {
   // One extreme priority makes the heap hold all its keys in full, and not packed.
   for patterns in [Pattern.all.list(), Pattern.all.filter(pattern => pattern is not :extreme)] {
@@ -125,6 +156,10 @@ fn main() {
     compare_changes(50_000, 100, patterns)
     compare_changes(1_000_000, 50, patterns)
     compare_clearing(200_000, patterns)
+  }
+
+  for between in [0, 100, 1000] {
+    for asks_first in [false, true] { compare_waiting(100_000, between, asks_first) }
   }
 
   compare_batches(:scattered)

@@ -8,7 +8,7 @@ import blockqueue { BlockQueue, Entry }
 // The README's 420 MB for ten million.
 const most_bytes_per_entry = 42
 
-type Workload = singly | in_batches
+type Workload = singly | in_batches | widely_spread | among_few | among_many
 
 fn peak_memory() -> Int {
   :ok(_, _, peak) = Process.resource_usage() else panic("the peak memory can't be read")
@@ -43,6 +43,19 @@ fn wait_in_batches(size: Int) {
   }
 }
 
+// Each far-off entry is followed by about `between` urgent ones, and then they all wait.
+fn arrive_among_urgent(size: Int, between: Int, spread: Int) {
+  var queue = BlockQueue<Int>.new(), rng = random.new(1), total = 0
+  for n in 0..size {
+    queue.push(1 + rng.below(spread), n)
+    come_and_go(edit queue, rng.below(2 * between + 1))
+  }
+
+  come_and_go(edit queue, 10 * size)
+  while queue.pop() is some(entry) { total += entry.value }
+  if total != size * (size - 1) / 2 { panic("an entry was lost") }
+}
+
 fn main() {
   [name, number] = Env.args() else panic("the arguments are a workload and a size")
   workload = Workload.all.first_where(each => name == each.name) else panic("no such workload")
@@ -50,6 +63,9 @@ fn main() {
   match workload {
     :singly => wait_singly(size)
     :in_batches => wait_in_batches(size)
+    :widely_spread => arrive_among_urgent(size, 0, 1 << 60)
+    :among_few => arrive_among_urgent(size, 1, 1_000_000)
+    :among_many => arrive_among_urgent(size, 10, 1_000_000)
   }
 
   peak = peak_memory()

@@ -1,0 +1,160 @@
+// A map from tickets to values, for when there may be millions. It takes about two thirds of the
+// room of a Map, and a value can be prefetched.
+
+// With up to this many values, a Map's room doesn't matter, and it's a little faster.
+const most_in_map = 1024
+
+// A shard holds two copies of its slots while it grows, so there are many, which grow one at a
+// time.
+const shard_count = 32
+
+// Even an empty shard has this many homes, and as many slots after them.
+const spare_slots = 8
+
+const no_ticket = -1
+
+pub type CompactMap<T: Owned> {
+  // The values are here until there are too many, and from then on in the shards.
+  few: Map<Int, T> = Map(),
+  shards: List<Shard<T>> = [],
+}
+
+// A hash table. A ticket's slot is the first, from its home on, that has it or has no ticket. It
+// keeps that slot when its value is removed, until the shard is made again.
+type Shard<T: Owned> {
+  tickets: List<Int>,
+  values: List<T?>,
+  // The first so many slots can be homes.
+  homes: Size,
+  // How many slots have a ticket, and how many have a value.
+  used: Size = 0,
+  size: Size = 0,
+}
+
+pub fn CompactMap.new() -> CompactMap<T> { CompactMap {} }
+
+pub inline fn CompactMap.get(self, ticket: Int) -> read T? {
+  if @shards.is_empty() { return @few.get(ticket) }
+  @shards[shard_of(ticket)].get(ticket)
+}
+
+pub inline fn CompactMap.has(self, ticket: Int) -> Bool { @get(ticket) is not none }
+
+// Stores a value, in place of any that its ticket has.
+pub fn CompactMap.put(edit self, ticket: Int, take value: T) {
+  require ticket >= 0
+
+  if @few.size == most_in_map { @move_to_shards() }
+  if @shards.is_empty() {
+    @few[ticket] = value
+  } else {
+    @shards[shard_of(ticket)].put(ticket, value)
+  }
+}
+
+pub inline fn CompactMap.remove(edit self, ticket: Int) -> T? {
+  if @shards.is_empty() { return @few.swap_remove(ticket) }
+  @shards[shard_of(ticket)].remove(ticket)
+}
+
+pub inline fn CompactMap.is_large(self) -> Bool { not @shards.is_empty() }
+
+// Starts loading what `remove` will read for a ticket into the cache, if the map is large.
+pub inline fn CompactMap.prefetch(self, ticket: Int) {
+  if @shards.get(shard_of(ticket)) is some(shard) { shard.prefetch(ticket) }
+}
+
+// Frees the room of the values that have been removed, if there's much of it.
+pub fn CompactMap.tidy(edit self) {
+  for edit shard in @shards {
+    if shard.homes > 2 * (shard.size + spare_slots) { shard.remake() }
+  }
+}
+
+fn CompactMap.move_to_shards(edit self) {
+  @shards = List.filled_by(shard_count, _ => Shard<T>.with_room(0))
+  for (ticket, value) in take replace(edit @few, Map()).into_list() {
+    @shards[shard_of(ticket)].put(ticket, value)
+  }
+}
+
+// One multiplication would put some evenly spaced tickets side by side.
+inline fn hash_of(ticket: Int) -> u64 {
+  mixed = u64.wrap(ticket) *% 0x9e37_79b9_7f4a_7c15
+  (mixed ^ (mixed >> 32)) *% 0x9e37_79b9_7f4a_7c15
+}
+
+inline fn shard_of(ticket: Int) -> Int { Int(hash_of(ticket) >> 28) % shard_count }
+
+// Returns an empty shard, which `count` values will leave seven tenths full.
+fn Shard.with_room(count: Size) -> Shard<T> {
+  homes = count * 10 / 7 + spare_slots
+  Shard {
+    tickets: List.filled(homes + spare_slots, no_ticket),
+    values: List.filled_by(homes + spare_slots, _ => none),
+    homes,
+  }
+}
+
+// Homes are in the order of the hashes, so growing reads and writes the slots in order.
+inline fn Shard.home_of(self, ticket: Int) -> Size {
+  Size(((hash_of(ticket) >> 32) *% u64(@homes)) >> 32)
+}
+
+// The slot is one past the last if the ticket would need a new one.
+inline fn Shard.slot_of(self, ticket: Int) -> Size {
+  var slot = @home_of(ticket)
+  @values.prefetch(slot)
+  while slot < @tickets.size and @tickets[slot] != ticket and @tickets[slot] != no_ticket {
+    slot += 1
+  }
+
+  slot
+}
+
+inline fn Shard.get(self, ticket: Int) -> read T? {
+  slot = @slot_of(ticket)
+  if slot < @values.size and @values[slot] is some(value) { value } else { none }
+}
+
+inline fn Shard.remove(edit self, ticket: Int) -> T? {
+  slot = @slot_of(ticket)
+  if slot == @values.size { return none }
+  value = try @values[slot].take()
+  @size -= 1
+  value
+}
+
+inline fn Shard.prefetch(self, ticket: Int) {
+  home = @home_of(ticket)
+  @tickets.prefetch(home)
+  @values.prefetch(home)
+}
+
+fn Shard.put(edit self, ticket: Int, take value: T) {
+  if 7 * @used >= 6 * @homes { @remake() }
+  @store(ticket, value)
+}
+
+inline fn Shard.store(edit self, ticket: Int, take value: T) {
+  slot = @slot_of(ticket)
+  if slot == @tickets.size {
+    @tickets.push(no_ticket)
+    @values.push(none)
+  }
+
+  @used += Int(@tickets[slot] == no_ticket)
+  @size += Int(@values[slot] is none)
+  @tickets[slot] = ticket
+  @values[slot] = value
+}
+
+// Forgets the tickets that have no value, and makes room for a fifth more than are left.
+fn Shard.remake(edit self) {
+  var remade = Shard<T>.with_room(@size)
+  for slot, ticket in @tickets {
+    if @values[slot].take() is some(value) { remade.store(ticket, value) }
+  }
+
+  self = remade
+}
