@@ -18,6 +18,7 @@ pub type CompactMap<T: Owned> {
   few: Map<Int, T> = Map(),
   shards: List<Shard<T>> = [],
 }
+  claim @shards.is_empty() or (@shards.size == shard_count and @few.is_empty())
 
 // A hash table. A ticket's slot is the first, from its home on, that has it or has no ticket. It
 // keeps that slot when its value is removed, until the shard is made again.
@@ -30,8 +31,24 @@ type Shard<T: Owned> {
   used: Size = 0,
   size: Size = 0,
 }
+  claim @values.size == @tickets.size
+  claim every slot, ticket in @tickets {
+    if ticket == no_ticket { @values[slot] is none } else { @is_reached(ticket, slot) }
+  }
 
-pub fn CompactMap.new() -> CompactMap<T> { CompactMap {} }
+// Whether a search for a ticket gets as far as a slot.
+spec fn Shard.is_reached(self, ticket: Int, slot: Int) -> Bool {
+  home = home_of(ticket, @homes)
+  home <= slot and every at in home..slot {
+    at < @tickets.size and @tickets[at] != ticket and @tickets[at] != no_ticket
+  }
+}
+
+pub fn CompactMap.new() -> CompactMap<T> {
+  claim every ticket: Int { not result.has(ticket) }
+
+  CompactMap {}
+}
 
 pub inline fn CompactMap.get(self, ticket: Int) -> read T? {
   if @shards.is_empty() { return @few.get(ticket) }
@@ -44,15 +61,21 @@ pub inline fn CompactMap.has(self, ticket: Int) -> Bool { @get(ticket) is not no
 pub fn CompactMap.put(edit self, ticket: Int, take value: T) {
   require ticket >= 0
 
-  if @few.size == most_in_map { @move_to_shards() }
-  if @shards.is_empty() {
-    @few[ticket] = value
-  } else {
-    @shards[shard_of(ticket)].put(ticket, value)
+  claim identical(@get(ticket), some(old value))
+  claim every other: Int {
+    other == ticket or identical(@get(other), (old self).get(other))
   }
+
+  if @shards.is_empty() and @few.size == most_in_map { @move_to_shards() }
+  if @shards.is_empty() { @few[ticket] = value } else { @put_in_shard(ticket, value) }
 }
 
 pub inline fn CompactMap.remove(edit self, ticket: Int) -> T? {
+  claim identical(result, (old self).get(ticket)) and @get(ticket) is none
+  claim every other: Int {
+    other == ticket or identical(@get(other), (old self).get(other))
+  }
+
   if @shards.is_empty() { return @few.swap_remove(ticket) }
   @shards[shard_of(ticket)].remove(ticket)
 }
@@ -66,15 +89,43 @@ pub inline fn CompactMap.prefetch(self, ticket: Int) {
 
 // Frees the room of the values that have been removed, if there's much of it.
 pub fn CompactMap.tidy(edit self) {
+  claim every ticket: Int { identical(@get(ticket), (old self).get(ticket)) }
+
   for edit shard in @shards {
     if shard.homes > 2 * (shard.size + spare_slots) { shard.remake() }
   }
 }
 
+inline fn CompactMap.put_in_shard(edit self, ticket: Int, take value: T) {
+  proved require @is_large()
+  claim @is_large() and identical(@get(ticket), some(old value))
+  claim every other: Int {
+    other == ticket or identical(@get(other), (old self).get(other))
+  }
+
+  @shards[shard_of(ticket)].put(ticket, value)
+}
+
 fn CompactMap.move_to_shards(edit self) {
+  proved require not @is_large()
+  claim every ticket: Int { identical(@get(ticket), (old self).get(ticket)) }
+
+  var few = replace(edit @few, Map())
   @shards = List.filled_by(shard_count, _ => Shard<T>.with_room(0))
-  for (ticket, value) in take replace(edit @few, Map()).into_list() {
-    @shards[shard_of(ticket)].put(ticket, value)
+  prove every ticket: Int { @get(ticket) is none }
+  while not few.is_empty() {
+    decreases few.size
+    invariant @is_large()
+    invariant every ticket: Int {
+      identical(
+        (old self).get(ticket),
+        if few.has(ticket) { few.get(ticket) } else { @get(ticket) },
+      )
+    }
+
+    ticket = few.key_at(few.size - 1)
+    value = few.swap_remove(ticket) else panic("a Map's key has no value")
+    @put_in_shard(ticket, value)
   }
 }
 
@@ -88,6 +139,8 @@ inline fn shard_of(ticket: Int) -> Int { Int(hash_of(ticket) >> 28) % shard_coun
 
 // Returns an empty shard, which `count` values will leave seven tenths full.
 fn Shard.with_room(count: Size) -> Shard<T> {
+  claim every ticket: Int { result.get(ticket) is none }
+
   homes = count * 10 / 7 + spare_slots
   Shard {
     tickets: List.filled(homes + spare_slots, no_ticket),
@@ -97,15 +150,21 @@ fn Shard.with_room(count: Size) -> Shard<T> {
 }
 
 // Homes are in the order of the hashes, so growing reads and writes the slots in order.
-inline fn Shard.home_of(self, ticket: Int) -> Size {
-  Size(((hash_of(ticket) >> 32) *% u64(@homes)) >> 32)
+inline fn home_of(ticket: Int, homes: Size) -> Size {
+  Size(((hash_of(ticket) >> 32) *% u64(homes)) >> 32)
 }
 
 // The slot is one past the last if the ticket would need a new one.
 inline fn Shard.slot_of(self, ticket: Int) -> Size {
-  var slot = @home_of(ticket)
+  claim @is_reached(ticket, result)
+  claim result >= @tickets.size or @tickets[result] == ticket or @tickets[result] == no_ticket
+
+  var slot = home_of(ticket, @homes)
   @values.prefetch(slot)
   while slot < @tickets.size and @tickets[slot] != ticket and @tickets[slot] != no_ticket {
+    decreases @tickets.size - slot
+    invariant @is_reached(ticket, slot)
+
     slot += 1
   }
 
@@ -113,11 +172,22 @@ inline fn Shard.slot_of(self, ticket: Int) -> Size {
 }
 
 inline fn Shard.get(self, ticket: Int) -> read T? {
+  claim every slot in 0..@tickets.size {
+    if @tickets[slot] == ticket { identical(result, @values[slot]) }
+  }
+
+  claim result is none or @tickets.has(ticket)
+
   slot = @slot_of(ticket)
   if slot < @values.size and @values[slot] is some(value) { value } else { none }
 }
 
 inline fn Shard.remove(edit self, ticket: Int) -> T? {
+  claim identical(result, (old self).get(ticket)) and @get(ticket) is none
+  claim every other: Int {
+    other == ticket or identical(@get(other), (old self).get(other))
+  }
+
   slot = @slot_of(ticket)
   if slot == @values.size { return none }
   value = try @values[slot].take()
@@ -126,17 +196,29 @@ inline fn Shard.remove(edit self, ticket: Int) -> T? {
 }
 
 inline fn Shard.prefetch(self, ticket: Int) {
-  home = @home_of(ticket)
+  home = home_of(ticket, @homes)
   @tickets.prefetch(home)
   @values.prefetch(home)
 }
 
 fn Shard.put(edit self, ticket: Int, take value: T) {
+  claim identical(@get(ticket), some(old value))
+  claim every other: Int {
+    other == ticket or identical(@get(other), (old self).get(other))
+  }
+
   if 7 * @used >= 6 * @homes { @remake() }
   @store(ticket, value)
 }
 
 inline fn Shard.store(edit self, ticket: Int, take value: T) {
+  require ticket != no_ticket
+
+  claim identical(@get(ticket), some(old value))
+  claim every other: Int {
+    other == ticket or identical(@get(other), (old self).get(other))
+  }
+
   slot = @slot_of(ticket)
   if slot == @tickets.size {
     @tickets.push(no_ticket)
@@ -151,8 +233,19 @@ inline fn Shard.store(edit self, ticket: Int, take value: T) {
 
 // Forgets the tickets that have no value, and makes room for a fifth more than are left.
 fn Shard.remake(edit self) {
+  claim every ticket: Int { identical(@get(ticket), (old self).get(ticket)) }
+
   var remade = Shard<T>.with_room(@size)
   for slot, ticket in @tickets {
+    invariant @values.size == @tickets.size
+    invariant every at in slot..@values.size { identical(@values[at], old @values[at]) }
+    invariant every other: Int {
+      identical(
+        remade.get(other),
+        if @tickets[..slot].has(other) { (old self).get(other) } else { none },
+      )
+    }
+
     if @values[slot].take() is some(value) { remade.store(ticket, value) }
   }
 

@@ -39,7 +39,7 @@ test "its room follows how many values it has, and their slots are near their ho
   expect compact.shards.sum(shard => shard.tickets.size) < 16_000
   probes = List.filled_by(10_000, at => (40_000 + at) * gap).sum(ticket => {
     shard = compact.shards[shard_of(ticket)]
-    shard.slot_of(ticket) - shard.home_of(ticket) + 1
+    shard.slot_of(ticket) - home_of(ticket, shard.homes) + 1
   })
 
   expect probes < 4 * 10_000

@@ -9,20 +9,34 @@ pub type Shelf<T: Owned> {
   held: Bits,
   pub readonly size: Size,
 }
+  claim 0 <= @first_ticket <= @end_ticket <= @first_ticket + @slots.size
+  claim every slot: Int {
+    if @held.holds(slot) {
+      slot < @end_ticket - @first_ticket and @slots[slot] is not none
+    }
+  }
 
 // Takes over a slot for each ticket in `first_ticket..end_ticket`, without copying them.
-pub fn Shelf.of_slots(
+internal fn Shelf.of_slots(
   first_ticket: Int,
   end_ticket: Int,
   take slots: List<T?>,
   take held: Bits,
 ) -> Shelf<T> {
+  proved require 0 <= first_ticket <= end_ticket <= first_ticket + slots.size
+  proved require every slot: Int {
+    if held.holds(slot) { slot < end_ticket - first_ticket and slots[slot] is not none }
+  }
+
   size = held.count()
   Shelf { first_ticket, end_ticket, slots, held, size }
 }
 
 // Returns an empty shelf that has slots for the same tickets.
 pub fn Shelf.empty_twin<T: Owned, U: Owned>(self) -> Shelf<U> {
+  claim result.first_ticket == @first_ticket and result.end_ticket == @end_ticket
+  claim every ticket: Int { not result.has(ticket) }
+
   var held = Bits.new()
   held.reserve(@slots.size)
   Shelf {
@@ -41,10 +55,14 @@ pub inline fn Shelf.is_thinner_than(self, slots_per_value: Size) -> Bool {
   @slots.size > slots_per_value * @size
 }
 
-pub inline fn Shelf.has(self, ticket: Int) -> Bool { @held.has(ticket - @first_ticket) }
+pub inline fn Shelf.has(self, ticket: Int) -> Bool {
+  claim result == (@get(ticket) is not none)
+
+  @covers(ticket) and @held.has(ticket - @first_ticket)
+}
 
 pub inline fn Shelf.get(self, ticket: Int) -> read T? {
-  if not @has(ticket) { return none }
+  if not @covers(ticket) or not @held.has(ticket - @first_ticket) { return none }
   if @slots[ticket - @first_ticket] is some(value) { value } else { none }
 }
 
@@ -52,12 +70,24 @@ pub inline fn Shelf.get(self, ticket: Int) -> read T? {
 pub inline fn Shelf.put(edit self, ticket: Int, take value: T) {
   require @covers(ticket)
 
+  claim identical(@get(ticket), some(old value))
+  claim every other: Int {
+    other == ticket or identical(@get(other), (old self).get(other))
+  }
+
   @size += Int(not @has(ticket))
   @slots[ticket - @first_ticket] = value
   @held.add(ticket - @first_ticket)
 }
 
 pub inline fn Shelf.remove(edit self, ticket: Int) -> T? {
+  require @covers(ticket)
+
+  claim identical(result, (old self).get(ticket)) and @get(ticket) is none
+  claim every other: Int {
+    other == ticket or identical(@get(other), (old self).get(other))
+  }
+
   if not @held.remove(ticket - @first_ticket) { return none }
   @size -= 1
   @slots[ticket - @first_ticket].take()

@@ -52,9 +52,7 @@ pub type Table<T: Owned> {
     }
   }
 
-  claim every ticket: Int {
-    if @stragglers.has(ticket) { 0 <= ticket < @first_ticket }
-  }
+  claim @stragglers.are_before(@first_ticket)
 
 // Whether a ticket's value has been removed.
 pub spec fn Table.is_spent(self, ticket: Int) -> Bool { ticket < @next_ticket and not @has(ticket) }
@@ -282,6 +280,8 @@ fn Table.is_clogged(self) -> Bool {
 
 // Makes the ring into a shelf, and starts a new one. The values stay in the memory that they're in.
 fn Table.shelve_ring(edit self) {
+  claim every ticket: Int { identical(@get(ticket), (old self).get(ticket)) }
+
   (first, end, first_slot) = (@first_ticket, @next_ticket, @slot_of(@first_ticket))
   var slots = @slots.take()
   slots.rotate_left(first_slot)
@@ -331,9 +331,10 @@ spec fn are_moved<T: Owned>(
   stragglers: Stragglers<T>,
 ) -> Bool {
   end = before.first_ticket + count
-  (every ticket: Int {
-    identical(stragglers.get(ticket), if ticket < end { before.get(ticket) } else { none })
-  })
+  stragglers.are_before(end)
+    and (every ticket: Int {
+      identical(stragglers.get(ticket), if ticket < end { before.get(ticket) } else { none })
+    })
     and every ticket in end..before.next_ticket {
       identical(slots[before.place_of(ticket)], before.slots[before.place_of(ticket)])
     }
