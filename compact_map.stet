@@ -112,10 +112,8 @@ fn CompactMap.move_to_shards(edit self) {
 
   var few = replace(edit @few, Map())
   @shards = List.filled_by(shard_count, _ => Shard<T>.with_room(0))
-  prove every ticket: Int { @get(ticket) is none }
   while not few.is_empty() {
     decreases few.size
-    invariant @is_large()
     invariant every ticket: Int {
       identical(
         (old self).get(ticket),
@@ -163,7 +161,6 @@ inline fn Shard.slot_of(self, ticket: Int) -> Size {
   @values.prefetch(slot)
   while slot < @tickets.size and @tickets[slot] != ticket and @tickets[slot] != no_ticket {
     decreases @tickets.size - slot
-    invariant @is_reached(ticket, slot)
 
     slot += 1
   }
@@ -237,8 +234,6 @@ fn Shard.remake(edit self) {
 
   var remade = Shard<T>.with_room(@size)
   for slot, ticket in @tickets {
-    invariant @values.size == @tickets.size
-    invariant every at in slot..@values.size { identical(@values[at], old @values[at]) }
     invariant every other: Int {
       identical(
         remade.get(other),

@@ -52,10 +52,6 @@ pub fn Stragglers.empty_twin<T: Owned, U: Owned>(self, most_slots: Size) -> Stra
         and every ticket: Int { not twin.has(ticket) }
     }
 
-    invariant every later in 0..shelves.size {
-      every earlier in 0..later { shelves[earlier].end_ticket <= shelves[later].first_ticket }
-    }
-
     if not shelf.is_thinner_than(most_slots) { shelves.push(shelf.empty_twin()) }
   }
 
@@ -162,8 +158,6 @@ fn Stragglers.give_up_shelf(edit self, at: Size) {
 
   var thin = @shelves.remove(at)
   for ticket in thin.first_ticket..thin.end_ticket {
-    invariant thin.first_ticket == old @shelves[at].first_ticket
-      and thin.end_ticket == old @shelves[at].end_ticket
     invariant every other: Int {
       other < ticket or identical(thin.get(other), (old @shelves[at]).get(other))
     }

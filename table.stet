@@ -296,7 +296,6 @@ fn Table.free_oldest(edit self, words: Size) {
   claim every ticket: Int { identical(@get(ticket), (old self).get(ticket)) }
 
   for at in 0..words {
-    invariant @slots.size == old @slots.size
     invariant are_moved(old self, at * word_size, @slots, @stragglers)
 
     if @held.is_word_empty(at) { continue }
@@ -309,7 +308,6 @@ fn Table.free_oldest(edit self, words: Size) {
     }
 
     for number in at * word_size..(at + 1) * word_size {
-      invariant @slots.size == old @slots.size
       invariant are_moved(old self, number, @slots, @stragglers)
 
       if not @held.has(number) { continue }
