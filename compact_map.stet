@@ -80,6 +80,9 @@ pub inline fn CompactMap.remove(edit self, ticket: Int) -> T? {
   @shards[shard_of(ticket)].remove(ticket)
 }
 
+// Whether it has neither values nor shards.
+pub inline fn CompactMap.is_new(self) -> Bool { @few.is_empty() and @shards.is_empty() }
+
 pub inline fn CompactMap.is_large(self) -> Bool { not @shards.is_empty() }
 
 // Starts loading what `remove` will read for a ticket into the cache, if the map is large.

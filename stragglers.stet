@@ -104,13 +104,16 @@ pub inline fn Stragglers.remove(edit self, ticket: Int) -> T? {
 }
 
 // Starts loading what `remove` will read for a ticket into the cache.
-pub inline fn Stragglers.prefetch(self, ticket: Int) {
+pub fn Stragglers.prefetch(self, ticket: Int) {
   if @is_on_first_shelf(ticket) {
     @shelves[0].prefetch(ticket)
   } else {
     @search_and_prefetch(ticket)
   }
 }
+
+// Whether there are sure to be none.
+pub inline fn Stragglers.are_absent(self) -> Bool { @shelves.is_empty() and @loose.is_new() }
 
 // Whether there may be too many to stay in the cache.
 pub inline fn Stragglers.are_many(self) -> Bool { not @shelves.is_empty() or @loose.is_large() }

@@ -209,7 +209,7 @@ pub inline fn Table.remove(edit self, ticket: Int) -> T? {
 
 // Starts loading what `remove` will read for a ticket into the cache.
 pub inline fn Table.prefetch(self, ticket: Int) {
-  if @stragglers.are_many() and ticket < @first_ticket { return @stragglers.prefetch(ticket) }
+  if ticket < @first_ticket { return @stragglers.prefetch(ticket) }
   @held.prefetch(ticket - @first_ticket)
 
   // A slot can lie across two cache lines, so this also asks for the start of the next one.
@@ -218,7 +218,7 @@ pub inline fn Table.prefetch(self, ticket: Int) {
   @slots.prefetch(slot + 1)
 }
 
-inline fn Table.remove_straggler(edit self, ticket: Int) -> T? {
+fn Table.remove_straggler(edit self, ticket: Int) -> T? {
   value = try @stragglers.remove(ticket)
   @size -= 1
   value
@@ -258,7 +258,7 @@ fn Table.make_room(edit self, count: Size) {
 
 fn Table.should_free(self, words: Size, coming: Size) -> Bool {
   if @are_nearly_empty(words) { return true }
-  counted = min(@size, @held.count() + @size / values_per_counted_straggler)
+  counted = min(@size, @count_in_ring() + @size / values_per_counted_straggler)
   @ring_size >= most_slots_per_value * (counted + coming)
 }
 
@@ -271,11 +271,18 @@ fn Table.are_nearly_empty(self, words: Size) -> Bool {
 // slots. To keep the shelves few, it also has to have a fair part of all the values.
 fn Table.is_clogged(self) -> Bool {
   words = (@next_ticket - @first_ticket) / word_size
-  if @are_nearly_empty(words.ceil_div(steps_in_ring)) { return false }
-  in_ring = @held.count()
+  in_ring = @count_in_ring()
   in_ring >= max(least_shelved, @size / 8)
+    // At least a third of the slots are empty.
     and 3 * in_ring <= 2 * words * word_size
+    // But freeing the oldest wouldn't be cheap.
+    and not @are_nearly_empty(words.ceil_div(steps_in_ring))
+    // And the older half has clearly more values than the newer.
     and 16 * @held.count_below(words / 2) >= 9 * in_ring
+}
+
+fn Table.count_in_ring(self) -> Int {
+  if @stragglers.are_absent() { @size } else { @held.count() }
 }
 
 // Makes the ring into a shelf, and starts a new one. The values stay in the memory that they're in.
