@@ -74,6 +74,17 @@ pub fn Bits.count_below(self, words: Size) -> Int { @words[..words].sum(word => 
 
 pub fn Bits.count(self) -> Int { @count_below(@words.size) }
 
+// Calls `visit` on each of the set's numbers among the `word_size` from `at * word_size`.
+pub inline fn Bits.each_in_word(self, at: Size, visit: fn(Int)) {
+  var rest = @words[at]
+  while rest != 0 {
+    decreases rest
+
+    visit(at * word_size + rest.trailing_zeros())
+    rest &= rest - 1
+  }
+}
+
 // Returns whether the set has none of the `word_size` numbers from `at * word_size`.
 pub inline fn Bits.is_word_empty(self, at: Size) -> Bool {
   claim if result {

@@ -25,4 +25,8 @@ test "it behaves like a Set" (steps: Steps) {
 
   for number in -70..330 { expect bits.has(number) == model.has(number) }
   expect bits.count() == model.size
+
+  var visited = List<Int>()
+  for at in 0..4 { bits.each_in_word(at, number => visited.push(number)) }
+  expect visited == model.keys().sorted()
 }

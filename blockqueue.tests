@@ -310,10 +310,10 @@ test "a cleared queue takes the memory of a new one, at once and after the same 
 data Traffic { stay: u8, brief: u8, scale: u8, rounds: u8, takes_oldest: Bool }
 type Traffics = List<Traffic> where it.size <= 6
 
-const most_waiting = 4000
+const most_waiting = 50_000
 
-// What an empty queue and an empty set of shards take.
-const fixed_bytes = 14_000
+// The ring keeps the slots that it was given for the first stragglers, which a small Map held.
+const fixed_bytes = 420_000
 
 // Once the queue is full, a far-off entry only arrives if it `replaces` another.
 fn run_traffic(

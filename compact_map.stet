@@ -2,7 +2,7 @@
 // room of a Map, and a value can be prefetched.
 
 // With up to this many values, a Map's room doesn't matter, and it's a little faster.
-const most_in_map = 1024
+const most_in_map = 16_384
 
 // A shard holds two copies of its slots while it grows, so there are many, which grow one at a
 // time.
@@ -21,7 +21,7 @@ pub type CompactMap<T: Owned> {
   claim @shards.is_empty() or (@shards.size == shard_count and @few.is_empty())
 
 // A hash table. A ticket's slot is the first, from its home on, that has it or has no ticket. It
-// keeps that slot when its value is removed, until the shard is made again.
+// keeps that slot when its value is removed, until another takes it or the shard is made again.
 type Shard<T: Owned> {
   tickets: List<Int>,
   values: List<T?>,
@@ -42,6 +42,16 @@ spec fn Shard.is_reached(self, ticket: Int, slot: Int) -> Bool {
   home <= slot and every at in home..slot {
     at < @tickets.size and @tickets[at] != ticket and @tickets[at] != no_ticket
   }
+}
+
+// Whether a slot is a ticket's own, or else the ticket has none and could have this one.
+spec fn Shard.can_store(self, slot: Size, ticket: Int) -> Bool {
+  @is_reached(ticket, slot)
+    and if ticket != no_ticket and @tickets.has(ticket) {
+      @tickets.get(slot) == ticket
+    } else {
+      slot >= @tickets.size or @values[slot] is none
+    }
 }
 
 pub fn CompactMap.new() -> CompactMap<T> {
@@ -208,18 +218,18 @@ fn Shard.put(edit self, ticket: Int, take value: T) {
   }
 
   if 7 * @used >= 6 * @homes { @remake() }
-  @store(ticket, value)
+  @store(@slot_for_storing(ticket), ticket, value)
 }
 
-inline fn Shard.store(edit self, ticket: Int, take value: T) {
+inline fn Shard.store(edit self, slot: Size, ticket: Int, take value: T) {
   require ticket != no_ticket
+  proved require @can_store(slot, ticket)
 
   claim identical(@get(ticket), some(old value))
   claim every other: Int {
     other == ticket or identical(@get(other), (old self).get(other))
   }
 
-  slot = @slot_of(ticket)
   if slot == @tickets.size {
     @tickets.push(no_ticket)
     @values.push(none)
@@ -229,6 +239,19 @@ inline fn Shard.store(edit self, ticket: Int, take value: T) {
   @size += Int(@values[slot] is none)
   @tickets[slot] = ticket
   @values[slot] = value
+}
+
+// A new ticket takes over the slot of one that has no value, so that remaking is seldom needed.
+inline fn Shard.slot_for_storing(self, ticket: Int) -> Size {
+  claim @can_store(result, ticket)
+
+  last = @slot_of(ticket)
+  if @tickets.get(last) == ticket { return last }
+  for slot in home_of(ticket, @homes)..last {
+    if @values[slot] is none { return slot }
+  }
+
+  last
 }
 
 // Forgets the tickets that have no value, and makes room for a fifth more than are left.
@@ -244,7 +267,7 @@ fn Shard.remake(edit self) {
       )
     }
 
-    if @values[slot].take() is some(value) { remade.store(ticket, value) }
+    if @values[slot].take() is some(value) { remade.store(remade.slot_of(ticket), ticket, value) }
   }
 
   self = remade

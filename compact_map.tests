@@ -4,9 +4,10 @@ import random
 type Step = put(u8) | remove(u8) | tidy
 type Steps = List<Step> where it.size <= 20
 
-test "it behaves like a Map" (steps: Steps, n: u8, seed: u64) {
+test "it behaves like a Map" (steps: Steps, starts_large: Bool, n: u8, seed: u64) {
   var compact = CompactMap<Text>.new(), model = Map<Int, Text>(), rng = random.new(seed)
   end = 1 << (11 + n % 52)
+  if starts_large { compact.move_to_shards() }
   for step in steps {
     match step {
       :put(count) => for value in 0..600 + 4 * Int(count) {
@@ -31,20 +32,20 @@ test "it behaves like a Map" (steps: Steps, n: u8, seed: u64) {
 test "its room follows how many values it has, and their slots are near their homes" {
   gap = each(1, 64, 10_946, 832_040, 1 << 32)
   var compact = CompactMap<Int>.new()
-  for n in 0..50_000 {
+  for n in 0..100_000 {
     compact.put(n * gap, n)
-    if n >= 10_000 { expect compact.remove((n - 10_000) * gap) == n - 10_000 }
+    if n >= 20_000 { expect compact.remove((n - 20_000) * gap) == n - 20_000 }
   }
 
-  expect compact.shards.sum(shard => shard.tickets.size) < 16_000
-  probes = List.filled_by(10_000, at => (40_000 + at) * gap).sum(ticket => {
+  expect compact.shards.sum(shard => shard.tickets.size) < 32_000
+  probes = List.filled_by(20_000, at => (80_000 + at) * gap).sum(ticket => {
     shard = compact.shards[shard_of(ticket)]
     shard.slot_of(ticket) - home_of(ticket, shard.homes) + 1
   })
 
-  expect probes < 4 * 10_000
+  expect probes < 4 * 20_000
 
-  for n in 40_000..49_000 { expect compact.remove(n * gap) == n }
+  for n in 80_000..99_000 { expect compact.remove(n * gap) == n }
   compact.tidy()
-  expect compact.shards.sum(shard => shard.tickets.size) < 2000
+  expect compact.shards.sum(shard => shard.tickets.size) < 2600
 }

@@ -67,11 +67,10 @@
 =Stragglers_tidy#d9929044 b0bbced0 1024 585b801b7480704a0156cf01585b01000101000080
 @./table
 =Table_are_nearly_empty#f3d723c6 4908fac1 1024 58c680
-=Table_count_in_ring#90f064fe ab268e81 2048 10dd8010dd80253e800001010001800001010002800000802a3201
 =Table_empty_twin#8f5e99f1 d5431455 1 cb8280ffa1801b74a8bb34a80df880000001
-=Table_free_oldest#c2d17a7a 922b8dae 128 0001801b74979e659710dd904e7490000290feab011b7401a526011b7401d4c5010001010002019c2701bb3401feab901b749ca5269c1b749cd4c59c00010100029c51be91585b91000001bb349cbb349710da80
+=Table_free_oldest#c2d17a7a 57d7898b 128 0001801b74979e659710dd904e7490000290000101a3b801785c01000101feab901b749ca5269c1b749cd4c59c00010100029c51be91585b91000001bb349cbb349710da80
 =Table_grow#80fa9797 9e68d214 1024 93a280d412800000801b7401bb34017d67011b7401c78a0115d7017d9701000001000001000001000001
-=Table_is_clogged#59030999 721f859b 1024 d76580f28480cb107acb107acb107abaff7a1b7401a0d001dbd3013e807a6c8074000080
+=Table_is_clogged#59030999 e7fd6d91 1024 0b948010dd80253e80000101000180000101000280000180585b01139780f28480cb107acb107acb107abaff7a1b7401a0d001dbd3013e807a6c8074000080
 =Table_make_room#bd26cd61 059be349 1024 3e8080585b018e0480654d82e765803e8080585b7aab5580ffa1800001800000012a3280
 =Table_remove_straggler#09eff949 cad7ef2e 32768 1b7480cb10017d9701000101000101000180000280ef01011b7401f2a00100010158fe0100010100020170f6011ded01000001000101000101585b8010dd8070f680b78280000001000001
-=Table_should_free#c8937f50 2706739b 1024 3e808000007ada3380
+=Table_should_free#c8937f50 2709b1d8 1024 3e808000007a10dd804e7480000280e8f001000180351c80

@@ -20,7 +20,8 @@ const slots_per_straggler = 64
 // But once the ring has this many slots for each value, it doesn't grow any more.
 const most_slots_per_value = 3
 
-// Stragglers have room of their own, so they only count toward that up to one value in this many.
+// Stragglers have room of their own. So if there are many, they only count toward that up to one
+// value in this many.
 const values_per_counted_straggler = 16
 
 // A shelf has a cost of its own, which fewer values than this aren't worth.
@@ -258,7 +259,12 @@ fn Table.make_room(edit self, count: Size) {
 
 fn Table.should_free(self, words: Size, coming: Size) -> Bool {
   if @are_nearly_empty(words) { return true }
-  counted = min(@size, @count_in_ring() + @size / values_per_counted_straggler)
+  counted = if @stragglers.are_many() {
+    min(@size, @held.count() + @size / values_per_counted_straggler)
+  } else {
+    @size
+  }
+
   @ring_size >= most_slots_per_value * (counted + coming)
 }
 
@@ -271,7 +277,7 @@ fn Table.are_nearly_empty(self, words: Size) -> Bool {
 // slots. To keep the shelves few, it also has to have a fair part of all the values.
 fn Table.is_clogged(self) -> Bool {
   words = (@next_ticket - @first_ticket) / word_size
-  in_ring = @count_in_ring()
+  in_ring = if @stragglers.are_absent() { @size } else { @held.count() }
   in_ring >= max(least_shelved, @size / 8)
     // At least a third of the slots are empty.
     and 3 * in_ring <= 2 * words * word_size
@@ -279,10 +285,6 @@ fn Table.is_clogged(self) -> Bool {
     and not @are_nearly_empty(words.ceil_div(steps_in_ring))
     // And the older half has clearly more values than the newer.
     and 16 * @held.count_below(words / 2) >= 9 * in_ring
-}
-
-fn Table.count_in_ring(self) -> Int {
-  if @stragglers.are_absent() { @size } else { @held.count() }
 }
 
 // Makes the ring into a shelf, and starts a new one. The values stay in the memory that they're in.
@@ -309,9 +311,7 @@ fn Table.free_oldest(edit self, words: Size) {
 
     // This lets a word's values wait for their new slots all at once.
     if @stragglers.are_many() {
-      for number in at * word_size..(at + 1) * word_size {
-        if @held.has(number) { @stragglers.prefetch(@first_ticket + number) }
-      }
+      @held.each_in_word(at, number => @stragglers.prefetch(@first_ticket + number))
     }
 
     for number in at * word_size..(at + 1) * word_size {

@@ -60,6 +60,7 @@ fn main() {
   [name, number] = Env.args() else panic("the arguments are a workload and a size")
   workload = Workload.all.first_where(each => name == each.name) else panic("no such workload")
   size = number.to_int() else panic("the size isn't a number")
+  at_start = peak_memory()
   match workload {
     :singly => wait_singly(size)
     :in_batches => wait_in_batches(size)
@@ -68,7 +69,7 @@ fn main() {
     :among_many => arrive_among_urgent(size, 10, 1_000_000)
   }
 
-  peak = peak_memory()
+  peak = peak_memory() - at_start
   Console.print("{size.with_commas()} entries, {workload.name}: a peak of {peak / 1_000_000} MB")
   if peak > most_bytes_per_entry * size { panic("entries that wait take too much memory") }
 }
