@@ -22,6 +22,6 @@ There are none.
 - Taking entries can cause a rebuild too, since it raises the share of the canceled ones.
 - The room of keys that have left or been dropped is kept for new ones, and a rebuild frees it. With nothing canceled, `compact` only rebuilds if more than half of the room for keys is unused, so it's cheap to call again.
 - The table of values keeps its largest size for recent entries until they wait long enough to be set aside, or the queue is cleared or dropped. The room of those that were set aside is freed as later entries arrive. `compact` doesn't shrink either.
-- With no priority asked for or changed, ten million Ints that wait while urgent entries come and go take 420 MB at most, however many those are, and smaller queues in proportion.
+- With no priority asked for or changed, ten million Ints that are added together, and then wait while urgent entries come and go, take 420 MB at most, however many those are, and smaller queues in proportion.
 - A queue on which no priority is asked for or changed pays at most about a twentieth for those calls, in time or memory. After the first of them, asking costs about what `get` does, and a change about what canceling and adding again does.
 - Clearing frees all of a queue's room, even if it's already empty, and costs about what dropping it does. The queue keeps its share, and is then as fast and as small as a new one, even if priorities were changed before.

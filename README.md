@@ -23,7 +23,7 @@ demo/main.stet is a longer example. Build and run it with `stet build demo/main.
 
 | Call | What it does |
 |-|-|
-| `new(max_canceled_percent = 50)` | Makes a queue that rebuilds whenever more than that share of what it holds is canceled. At 100, it never does. |
+| `new(max_canceled_percent = 50)` | Makes a queue that rebuilds whenever more than that share of what it holds is canceled. At 100, it never does. At 0, each single cancel or change rebuilds the whole queue, so see "Choosing a share". |
 | `push(priority, value)` | Adds an entry, and returns its `Handle`. A priority is any `Int`. |
 | `push_all(entries)` | Adds entries in the list's order, and returns their handles. |
 | `peek()`, `pop()` | Look at or take the most urgent entry. They return none if the queue is empty. |
@@ -40,6 +40,17 @@ demo/main.stet is a longer example. Build and run it with `stet build demo/main.
 | `clear()` | Throws away every waiting entry, frees the queue's room, and returns how many entries there were. |
 
 Use a handle only with the queue that it came from. Handles are numbered by arrival, so one from another queue can cancel an unrelated entry, with no warning. If you replace a queue with a new one, drop its handles, or clear it instead. If you go back to an earlier copy, drop those that you've been given since.
+
+## Choosing a share
+A rebuild takes time in proportion to the queue's size. **At a share of 0, nearly every single cancel or change causes one.** Each then costs about 4 ns for every entry in the queue if it's a cancel, and 7 ns if it's a change. With 200,000 entries that's about a millisecond for each call, so 0 is about a thousand times slower than 1.
+
+| Canceling 200,000 entries one at a time, at a share of | 0 | 1 | 10 | 50 |
+|-|-:|-:|-:|-:|
+| Time, on the EPYC below | 80 s | 90 ms | 14 ms | 4 ms |
+
+Choose the default, or a share from 1 to 10 if memory is tight. To have no canceled entries at some moment, call `compact()` then.
+
+A list of changes doesn't have that cost. While it runs, a share below 50 counts as 50, and it ends with a rebuild if your own share needs one. So at any share it takes no more time or memory than about what it would at the default, plus one rebuild. At a share of 0, a list that changes all 200,000 entries takes under 10 ms.
 
 ## Changing a priority
 An entry whose priority changes keeps its handle and its value. Among equal priorities, it keeps the place that its first arrival gave it. Each change may leave room behind, which counts as one canceled entry. A call that leaves the priority as it was leaves none.
@@ -97,6 +108,7 @@ Each entry has a key, which is its priority and a ticket that rises with each ar
 | key_heap.stet | The choice between those two |
 | key_queue.stet | The buffer that gathers new keys into a block, and the block of keys that leave next |
 | table.stet, bits.stet | The values and the latest priorities, by ticket |
+| stragglers.stet, shelf.stet, compact_map.stet | Those of them that have waited a long time |
 | contents.stet | The steps that keep the keys and the values together |
 | proofs/, lists.stet | Lemmas, which are never compiled |
 
@@ -122,13 +134,29 @@ bench/main.stet makes single calls, with priorities spread over 2^40, so its lar
 | Fill, cancel 3 in 4, drain | 96 (112) | 76 (872) | 103 (1,753) |
 | Add 256, take 16 | 31 (31) | 46 (49) | 43 (58) |
 
-Batches are faster than single calls. For a queue of a hundred entries or fewer, a binary heap is usually faster. An entry that waits while several times the queue's size come and go has its value moved to a Map, where it's slower to reach.
+Batches are faster than single calls. For a queue of a hundred entries or fewer, a binary heap is usually faster.
 
-Ten million Ints take about 170 MB, or 250 MB if their keys can't be packed. While a queue rebuilds or unpacks its keys, it holds two copies of them, so those ten million can briefly take 260 to 420 MB. A rebuild happens inside the call that goes over the share, and takes time in proportion to the queue's size, so a very low share makes canceling slow. Keys that outgrow their packing are repacked inside a push, which takes time in proportion to the size too, but is rare.
+**An empty queue takes about 2.8 KB,** and one with three Ints about 2.9 KB. So a million small queues, such as one for each connection, take about 2,750 MB. Use one shared queue for that, or the standard `Heap`.
+
+Ten million Ints take about 170 MB, or 250 MB if their keys can't be packed. While a queue rebuilds or unpacks its keys, it holds two copies of them, so those ten million can briefly take 260 to 420 MB. A rebuild happens inside the call that goes over the share, and takes time in proportion to the queue's size. Keys that outgrow their packing are repacked inside a push, which takes time in proportion to the size too, but is rare.
+
+### The cost of waiting a long time
+The times from here on are from a faster machine, one core of a shared AMD EPYC with AVX-512, so don't compare them with those above.
+
+Ten million Ints that wait while urgent entries come and go take **about 220 MB,** however many those are, and fewer take less in proportion. With keys in full they take 300 MB, and they briefly take 380 MB if their keys are unpacked while they wait. Their values stay where they are, and are about as fast to reach as new ones.
+
+Far-off entries that arrive thinly among urgent ones, with more than about two urgent ones to each, have their values moved to a hash table. That adds about 100 ns to each one's arrival, in a large queue, and they're slower to reach.
+
+| Ten million Ints, at random priorities | Peak memory | `get` | `pop` |
+|-|-:|-:|-:|
+| Just added | 170 MB | 50 ns | 35 ns |
+| Added together, and then left waiting | 220 MB | 50 ns | 40 ns |
+| Added with 1 or 2 urgent entries to each, and then left waiting | 290 to 380 MB | 60 ns | 45 ns |
+| The same, with 3 to 100 | 340 to 400 MB | 140 ns | 100 ns |
+
+The last two rows take 80 MB more with keys in full. If far-off entries also keep replacing each other, as timers with delays of every size do, allow up to about 600 MB. Run `stet build bench/waiting.stet -o tmp/waiting && tmp/waiting 10000000 24 0 300` for the second row, and see that file for the others.
 
 ### The cost of changing priorities
-These times are from a faster machine, one core of a shared AMD EPYC with AVX-512, so don't compare them with those above.
-
 A queue on which no priority is asked for or changed has no table of priorities. It takes the same memory as it did before those calls were added, and typically 0 to 5% more time in the benchmarks above. The worst was 7%, for single calls on 1,000 entries.
 
 The first such call on a waiting entry makes that table, which takes 60 to 200 ms for ten million entries. After that, these are nanoseconds for each call or item, rebuilds included, on entries picked at random, with priorities spread over 2^24. Run `stet build bench/changes.stet -o tmp/changes && tmp/changes` for these and other spreads.
@@ -141,9 +169,15 @@ The first such call on a waiting entry makes that table, which takes 60 to 200 m
 | `set_priority` | 32 | 100 | 162 |
 | `set_priorities`, in lists of 256 | 33 | 78 | 123 |
 
-A change can take nearly twice as long as canceling and adding again if entries are changed in the order they arrived, or have waited long enough to move to the Map. At a share of 10, those in the Map took nearly three times as long.
+A change can take nearly twice as long as canceling and adding again if entries are changed in the order they arrived, or have waited long enough to move to the hash table.
 
-The table takes about 9 bytes for each entry, and stays until the queue is cleared or dropped. The first call and each rebuild also briefly list the current keys, at 16 bytes each.
+**That table's size depends on how many entries have arrived, and not just on how many still wait.** It takes 9 bytes for each slot in the table of values, which has one for every recent arrival, even if that entry has left. That's as many slots as the most entries that the queue has held, or up to three times as many if entries come and go. It starts with at most 64 slots for each waiting entry, which is about 580 bytes, and an entry that's too old for a slot takes 25 to 40 bytes. It stays until the queue is cleared or dropped. The first call and each rebuild also briefly list the current keys, at 16 bytes each.
+
+| Of ten million Ints, those still waiting at the first call | All | 1,000,000 | 200,000 | 20,000 |
+|-|-:|-:|-:|-:|
+| That call adds to the peak | 245 MB | 107 MB | 94 MB | 13 MB |
+
+So plan by the most entries that the queue holds. This is for ten million that are all still waiting:
 
 | Ten million Ints | Packed keys | Keys in full |
 |-|-:|-:|
@@ -174,7 +208,7 @@ These are proved for a queue whose values are Ints, at any size and after any ca
 - `count` is the number of waiting entries. After every call, canceled entries are within the share, and after `compact` there are none.
 - `peek` and `canceled_count` never panic.
 
-The claims are in blockqueue.stet. They rest on proofs that the networks sort and keep their keys, that packing keeps a key and its order, and that the heap, the buffer and a rebuild lose no key.
+The claims are in blockqueue.stet. They rest on proofs that the networks sort and keep their keys, that packing keeps a key and its order, that the heap, the buffer and a rebuild lose no key, and that a value stays under its own ticket wherever it's moved.
 
 **Where the proofs stop.** They're about the source code, and say nothing of time or memory, or of a handle from another queue.
 
@@ -182,13 +216,14 @@ The claims are in blockqueue.stet. They rest on proofs that the networks sort an
 - That every call ends, and that calls other than `peek` and `canceled_count` don't panic. The rules above say what a call has done if it returns.
 - That the queue doesn't rebuild before the share is exceeded, and the exact value of `canceled_count`.
 - That keys stay packed when they could be, and that `compact` frees their unused room.
-- That the table of values doesn't keep growing while the number of entries stays the same. It can still grow to several times its first size, if many entries wait a long time.
+- That a list of changes costs about the same at any share.
+- That the table of values doesn't keep growing while the number of entries stays the same, and that ten million Ints which wait a long time stay within 420 MB, or fewer in proportion.
 - That there's no table of priorities until one is needed.
 - That clearing frees all the room, and that the queue then takes the memory that a new one would for the same work. Its speed is only measured.
 - That the vector instructions give the same answers, with and without AVX-512.
 - Values other than Ints. To prove a claim for your own type, put it on a function of yours that calls the queue.
 
-The tests compare the queue with a plain heap, on generated calls, on two million entries, on a million whose priorities change and on batches of over a million, with keys packed and in full. Some of those queues are cleared and used again. They also try the keys and the table with tickets past 2^31, 2^32 and 2^53. test/readme.sh runs the search above, and test/memory.sh checks a process's peak memory as it clears ten queues of five million entries, and one small queue a million times.
+The tests compare the queue with a plain heap, on generated calls, on two million entries, on a million whose priorities change and on batches of over a million, with keys packed and in full. Some of those queues are cleared and used again, and in some the entries wait a long time. They also try the keys and the table with tickets past 2^31, 2^32 and 2^53. test/readme.sh runs the search above, and test/memory.sh checks a process's peak memory as it clears ten queues of five million entries, and one small queue a million times. test/waiting.sh checks it as one million and ten million entries wait.
 
 ## Changing this package
 If a function has a `proved require` and another module calls it, make it `internal` and not `pub`, or each user's release has to prove the package again. That's why the modules are beside blockqueue.stet, and test/user.sh checks it.
