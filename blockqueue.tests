@@ -1,19 +1,7 @@
 import random
 import sim
 
-fn drain(edit queue: BlockQueue<Text>) -> Text {
-  var values = List<Text>()
-  while queue.pop() is some(entry) { values.push(entry.value) }
-  values.join(" ")
-}
-
-fn queue_of(pairs: [(Int, Str)]) -> BlockQueue<Text> {
-  var queue = BlockQueue<Text>.new()
-  queue.push_all(pairs.map(((priority, name)) => Entry<Text> { priority, value: name }))
-  queue
-}
-
-fn names(entries: [Entry<Text>]) -> Text { entries.map(entry => entry.value).join(" ") }
+import ./tests/helpers { Job, bytes_for, push_200, queue_of, show, take_all }
 
 test "an empty queue returns nothing" {
   var queue = BlockQueue<Text>.new()
@@ -30,7 +18,7 @@ test "the smallest priority leaves first, and ties leave in arrival order" {
 
   expect queue.count() == 5
   expect queue.peek() is some(first) and first.priority == -1 and first.value == "a"
-  expect drain(edit queue) == "a b c d e"
+  expect take_all(edit queue) == "a at -1, b at 2, c at 5, d at 5, e at 5"
 }
 
 test "every Int is a priority" {
@@ -42,8 +30,6 @@ test "every Int is a priority" {
   expect queue.is_empty()
 }
 
-unique type Job { number: Int }
-
 test "a value doesn't have to be copyable" {
   var queue = BlockQueue<Job>.new()
   for number in 0..100 { queue.push(-number, Job { number }) }
@@ -52,16 +38,16 @@ test "a value doesn't have to be copyable" {
 
 test "a batch is as large as was asked for, until the queue runs out" {
   var queue = queue_of([(3, "c"), (1, "a"), (3, "d"), (2, "b")])
-  expect names(queue.pop_batch(0)) == ""
-  expect names(queue.pop_batch(3)) == "a b c"
-  expect names(queue.pop_batch(1 << 56)) == "d"
+  expect show(queue.pop_batch(0)) == ""
+  expect show(queue.pop_batch(3)) == "a at 1, b at 2, c at 3"
+  expect show(queue.pop_batch(1 << 56)) == "d at 3"
 }
 
 test "an entry that's due exactly at the deadline stays" {
   var queue = queue_of([(10, "c"), (9, "b"), (-4, "a"), (11, "d")])
-  expect names(queue.pop_below(Int.min_value())) == ""
-  expect names(queue.pop_below(10)) == "a b"
-  expect drain(edit queue) == "c d"
+  expect show(queue.pop_below(Int.min_value())) == ""
+  expect show(queue.pop_below(10)) == "a at -4, b at 9"
+  expect take_all(edit queue) == "c at 10, d at 11"
 }
 
 test "a canceled entry is never returned, wherever it was" {
@@ -74,7 +60,7 @@ test "a canceled entry is never returned, wherever it was" {
   expect queue.cancel(middle) == "middle" and queue.cancel(last) == "last"
   expect queue.cancel(first) == "first"
   expect queue.count() == 2 and queue.peek()?.priority == 2
-  expect drain(edit queue) == "a b"
+  expect take_all(edit queue) == "a at 2, b at 2"
 }
 
 test "a stale handle cancels nothing, even after its memory is reused" {
@@ -82,13 +68,13 @@ test "a stale handle cancels nothing, even after its memory is reused" {
   left = queue.push(1, "left")
   canceled = queue.push(2, "canceled")
   queue.cancel(canceled)
-  expect drain(edit queue) == "left"
+  expect take_all(edit queue) == "left at 1"
 
   for _ in 0..100 {
     newest = queue.push(1, "newest")
     expect queue.cancel(left) is none and queue.cancel(canceled) is none
     expect queue.has(newest) and not queue.has(left)
-    expect drain(edit queue) == "newest"
+    expect take_all(edit queue) == "newest at 1"
   }
 }
 
@@ -98,7 +84,7 @@ test "a handle from a queue that has had more entries doesn't cause a panic" {
     expect not queue.has(handle) and queue.get(handle) is none and queue.cancel(handle) is none
   }
 
-  expect drain(edit queue) == "a"
+  expect take_all(edit queue) == "a at 1"
 }
 
 test "nor does asking for or changing that handle's priority" {
@@ -109,12 +95,7 @@ test "nor does asking for or changing that handle's priority" {
     expect queue.get_priority(handle) is none and queue.set_priority(handle, 0) is none
   }
 
-  expect drain(edit queue) == "a"
-}
-
-// Returns the handles of 200 entries with equal priorities, whose values count up from 0.
-fn push_200(edit queue: BlockQueue<Int>) -> List<Handle> {
-  List.filled_by(200, n => queue.push(7, n))
+  expect take_all(edit queue) == "a at 1"
 }
 
 test "the queue rebuilds once canceled entries exceed the share, and keeps its order" {
@@ -178,7 +159,7 @@ test "entries that outlast thousands of others keep their handles and their turn
 
   queue.push(9, "d")
   expect queue.cancel(lasting[1]) == "b" and queue.cancel(lasting[1]) is none
-  expect queue.get(lasting[2]) == "c" and names(queue.pop_batch(9)) == "a c d"
+  expect queue.get(lasting[2]) == "c" and show(queue.pop_batch(9)) == "a at 9, c at 9, d at 9"
 }
 
 test "a value can itself be none" {
@@ -191,7 +172,7 @@ test "a value can itself be none" {
 test "a batch with no limit takes everything" {
   limit = each(Int.max_value(), (1 << 56) + 1)
   var queue = queue_of([(Int.max_value(), "b"), (1, "a")])
-  expect names(queue.pop_batch(limit)) == "a b"
+  expect show(queue.pop_batch(limit)) == "a at 1, b at {Int.max_value()}"
 }
 
 // A claim says nothing about an argument that a parameter's type refuses. So this test's types are
@@ -214,22 +195,15 @@ test "every priority, deadline and count is accepted" (
   expect queue.pop_batch(count) == line[due..].first_items(count)
 }
 
-// A copy takes as much memory as the keys do, including any blocks that they've left unused.
-fn bytes_for_keys(queue: BlockQueue<Int>) -> Int {
-  var copies = List<KeyQueue>()
-  copies.reserve(1)
-  sim.bytes_allocated(() => copies.push(queue.contents.keys))
-}
-
 test "compact frees the room of canceled keys that were dropped at the front" {
   var queue = BlockQueue<Int>.new(max_canceled_percent: 100)
   queue.push(0, 0)
   for n in 1..5000 { queue.cancel(queue.push(n, n)) }
-  expect bytes_for_keys(queue) > 30_000
+  expect bytes_for(queue.contents.keys) > 30_000
 
   expect queue.pop()?.value == 0 and queue.canceled_count() == 0
   queue.compact()
-  expect bytes_for_keys(queue) == bytes_for_keys(BlockQueue.new())
+  expect bytes_for(queue.contents.keys) == bytes_for(KeyQueue.new())
 }
 
 type Change = push(u8) | pop_batch(u8) | cancel_newest(u8) | cancel_oldest(u8)
@@ -257,7 +231,7 @@ test "after compact, keys take at most twice the room that they need" (
   }
 
   queue.compact()
-  expect bytes_for_keys(queue) <= 2 * key_bytes * queue.count()
+  expect bytes_for(queue.contents.keys) <= 2 * key_bytes * queue.count()
 
   // A caller may compact whenever it's idle, so doing it again mustn't rebuild.
   expect sim.bytes_allocated(() => queue.compact()) == 0
@@ -284,26 +258,20 @@ fn keep_busy(edit queue: BlockQueue<Int>, size: Size, spread: Int, changes_prior
   _ = queue.pop_batch(size / 2)
 }
 
-fn bytes_for_queue<T: Owned + Copy>(queue: BlockQueue<T>) -> Int {
-  var copies = List<BlockQueue<T>>()
-  copies.reserve(1)
-  sim.bytes_allocated(() => copies.push(queue))
-}
-
 test "a cleared queue takes the memory of a new one, at once and after the same work" {
   var queue = BlockQueue<Int>.new(), fresh = BlockQueue<Int>.new()
   keep_busy(edit queue, 2000, spread: each(1, 1 << 60), changes_priorities: each(false, true))
   if each(false, true) { _ = queue.pop_batch(2000) }
-  expect bytes_for_queue(queue) > 20_000
+  expect bytes_for(queue) > 20_000
 
   queue.clear()
-  expect bytes_for_queue(queue) == bytes_for_queue(fresh) and queue.contents.tracked is none
+  expect bytes_for(queue) == bytes_for(fresh) and queue.contents.tracked is none
 
   // Room that was kept for later wouldn't show in a copy, but would save some allocations here.
   changes_priorities = each(false, true)
   expect sim.bytes_allocated(() => keep_busy(edit queue, 1000, 1, changes_priorities))
     == sim.bytes_allocated(() => keep_busy(edit fresh, 1000, 1, changes_priorities))
-  expect bytes_for_queue(queue) == bytes_for_queue(fresh)
+  expect bytes_for(queue) == bytes_for(fresh)
 }
 
 // Again and again, some far-off entries arrive, and then some urgent ones come and go.
@@ -359,6 +327,6 @@ test "however long entries wait, a queue's room stays in proportion to their num
 
     // Entries that keep being replaced need a large ring, which stays even if nearly all of them
     // are later in the map. That's 25 bytes for each, and 24, and 9 for its key.
-    expect bytes_for_queue(queue) <= fixed_bytes + most_waiting * if replaces { 58 } else { 42 }
+    expect bytes_for(queue) <= fixed_bytes + most_waiting * if replaces { 58 } else { 42 }
   }
 }

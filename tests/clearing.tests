@@ -1,10 +1,6 @@
 import blockqueue { BlockQueue, Entry, Handle, NewPriority }
 
-fn take_all(edit queue: BlockQueue<Text>) -> Text {
-  var entries = List<Text>()
-  while queue.pop() is some(entry) { entries.push("{entry.value} at {entry.priority}") }
-  entries.join(", ")
-}
+import ./helpers { Job, take_all }
 
 test "clearing answers how many entries were waiting, and leaves none" {
   var queue = BlockQueue<Text>.new()
@@ -75,8 +71,6 @@ test "a handle from before clearing refers to nothing, whatever is added later" 
 
   expect take_all(edit queue) == "a at 1, b at 2, c at 3"
 }
-
-unique type Job { number: Int }
 
 test "values that can't be copied can be cleared away" {
   var queue = BlockQueue<Job>.new()

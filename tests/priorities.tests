@@ -3,15 +3,7 @@ import sim
 
 import blockqueue { BlockQueue, Entry, Handle, NewPriority, Percent }
 
-fn show(entries: [Entry<Text>]) -> Text {
-  entries.map(entry => "{entry.value} at {entry.priority}").join(", ")
-}
-
-fn take_all(edit queue: BlockQueue<Text>) -> Text {
-  var entries = List<Entry<Text>>()
-  while queue.pop() is some(entry) { entries.push(entry) }
-  show(entries)
-}
+import ./helpers { Job, changes_of, show, take_all }
 
 test "a handle tells its entry's priority, whether it came before or after the first question" {
   var queue = BlockQueue<Int>.new()
@@ -94,10 +86,6 @@ test "a change doesn't bring back an entry that has left or been canceled" {
   expect take_all(edit queue) == "c at 3, d at 4"
 }
 
-fn changes_of(pairs: [(Handle, Int)]) -> List<NewPriority> {
-  pairs.map(((handle, priority)) => NewPriority { handle, priority })
-}
-
 test "a list may be empty, name an entry twice, or name one that's gone" {
   (smallest, largest) = (Int.min_value(), Int.max_value())
   var queue = BlockQueue<Text>.new()
@@ -125,8 +113,6 @@ test "a million changes stay within the share" {
 
   expect queue.is_empty()
 }
-
-unique type Job { number: Int }
 
 test "a change doesn't copy the value" {
   var queue = BlockQueue<Job>.new()
