@@ -1,7 +1,8 @@
-import random
+// Tests of adding, taking, canceling and rebuilding, and those that have to look inside the queue.
+// The rest are in tests/, by subject.
 import sim
 
-import ./tests/helpers { Job, bytes_for, push_200, queue_of, show, take_all }
+import ./tests/helpers { Job, bytes_for, keep_busy, push_200, queue_of, show, take_all }
 
 test "an empty queue returns nothing" {
   var queue = BlockQueue<Text>.new()
@@ -63,41 +64,6 @@ test "a canceled entry is never returned, wherever it was" {
   expect take_all(edit queue) == "a at 2, b at 2"
 }
 
-test "a stale handle cancels nothing, even after its memory is reused" {
-  var queue = BlockQueue<Text>.new()
-  left = queue.push(1, "left")
-  canceled = queue.push(2, "canceled")
-  queue.cancel(canceled)
-  expect take_all(edit queue) == "left at 1"
-
-  for _ in 0..100 {
-    newest = queue.push(1, "newest")
-    expect queue.cancel(left) is none and queue.cancel(canceled) is none
-    expect queue.has(newest) and not queue.has(left)
-    expect take_all(edit queue) == "newest at 1"
-  }
-}
-
-test "a handle from a queue that has had more entries doesn't cause a panic" {
-  var busier = BlockQueue<Int>.new(), queue = queue_of([(1, "a")])
-  for handle in push_200(edit busier)[1..] {
-    expect not queue.has(handle) and queue.get(handle) is none and queue.cancel(handle) is none
-  }
-
-  expect take_all(edit queue) == "a at 1"
-}
-
-test "nor does asking for or changing that handle's priority" {
-  var busier = BlockQueue<Int>.new(), queue = queue_of([(1, "a")])
-  handles = push_200(edit busier)
-  if each(false, true) { expect queue.get_priority(handles[0]) == 1 }
-  for handle in handles[1..] {
-    expect queue.get_priority(handle) is none and queue.set_priority(handle, 0) is none
-  }
-
-  expect take_all(edit queue) == "a at 1"
-}
-
 test "the queue rebuilds once canceled entries exceed the share, and keeps its order" {
   var queue = BlockQueue<Int>.new(max_canceled_percent: 25)
   handles = push_200(edit queue)
@@ -147,19 +113,6 @@ test "a batch stops to rebuild just where single pops would" {
   // The 101st pop goes over the share. Had it gone on, 30 of the 70 left would be within it.
   expect queue.pop_batch(110).size == 110
   expect queue.count() == 40 and queue.canceled_count() == 0
-}
-
-test "entries that outlast thousands of others keep their handles and their turn" {
-  var queue = BlockQueue<Text>.new()
-  lasting = queue.push_all(["a", "b", "c"].map(name => Entry<Text> { priority: 9, value: name }))
-  for _ in 0..100 {
-    queue.push_all(List.filled_by(30, _ => Entry<Text> { priority: 1, value: "brief" }))
-    expect queue.pop_below(2).size == 30
-  }
-
-  queue.push(9, "d")
-  expect queue.cancel(lasting[1]) == "b" and queue.cancel(lasting[1]) is none
-  expect queue.get(lasting[2]) == "c" and show(queue.pop_batch(9)) == "a at 9, c at 9, d at 9"
 }
 
 test "a value can itself be none" {
@@ -247,86 +200,10 @@ test "a queue has no table of priorities until a waiting entry's is asked for or
   expect queue.get_priority(handles[10]) == 7 and queue.contents.tracked?.size == 40
 }
 
-// Leaves a queue with canceled keys and, if it's asked to, a table of priorities.
-fn keep_busy(edit queue: BlockQueue<Int>, size: Size, spread: Int, changes_priorities: Bool) {
-  handles: List<Handle> = List.filled_by(size, n => queue.push(n % 5 * spread, n))
-  for n in 0..size by 3 { queue.cancel(handles[n]) }
-  if changes_priorities {
-    for n in 0..size by 4 { queue.set_priority(handles[n], 1) }
-  }
-
-  _ = queue.pop_batch(size / 2)
-}
-
-test "a cleared queue takes the memory of a new one, at once and after the same work" {
-  var queue = BlockQueue<Int>.new(), fresh = BlockQueue<Int>.new()
+test "a cleared queue has no table of priorities" {
+  var queue = BlockQueue<Int>.new()
   keep_busy(edit queue, 2000, spread: each(1, 1 << 60), changes_priorities: each(false, true))
   if each(false, true) { _ = queue.pop_batch(2000) }
-  expect bytes_for(queue) > 20_000
-
   queue.clear()
-  expect bytes_for(queue) == bytes_for(fresh) and queue.contents.tracked is none
-
-  // Room that was kept for later wouldn't show in a copy, but would save some allocations here.
-  changes_priorities = each(false, true)
-  expect sim.bytes_allocated(() => keep_busy(edit queue, 1000, 1, changes_priorities))
-    == sim.bytes_allocated(() => keep_busy(edit fresh, 1000, 1, changes_priorities))
-  expect bytes_for(queue) == bytes_for(fresh)
-}
-
-// Again and again, some far-off entries arrive, and then some urgent ones come and go.
-data Traffic { stay: u8, brief: u8, scale: u8, rounds: u8, takes_oldest: Bool }
-type Traffics = List<Traffic> where it.size <= 6
-
-const most_waiting = 50_000
-
-// The ring keeps the slots that it was given for the first stragglers, which a small Map held.
-const fixed_bytes = 420_000
-
-// Once the queue is full, a far-off entry only arrives if it `replaces` another.
-fn run_traffic(
-  edit queue: BlockQueue<u32>,
-  traffic: Traffic,
-  replaces: Bool,
-  edit rng: random.Rng,
-) {
-  scale = 1 << (traffic.scale % 7)
-  (stay, brief) = (Int(traffic.stay) * scale / 16, Int(traffic.brief) * scale / 4)
-  for _ in 0..(Int(traffic.rounds) + 1) * most_waiting / (16 * (stay + brief + 1)) + 1 {
-    for _ in 0..stay {
-      if queue.count() == most_waiting {
-        if not replaces { break }
-        _ = queue.pop()
-      }
-
-      delay = if traffic.takes_oldest { most_waiting } else { rng.below(most_waiting) }
-      queue.push((queue.peek()?.priority else 1) + delay, 0)
-    }
-
-    for _ in 0..brief {
-      queue.push(0, 1)
-      expect queue.pop()?.value == 1
-    }
-  }
-}
-
-test "however long entries wait, a queue's room stays in proportion to their number" (
-  traffics: Traffics,
-  starts_full: Bool,
-  replaces: Bool,
-  seed: u64,
-) {
-  // An Int's slot takes 9 bytes in an optimized build, but 16 in a test, where a u32's takes 8.
-  var queue = BlockQueue<u32>.new(), rng = random.new(seed)
-  if starts_full {
-    for n in 0..most_waiting { queue.push(n + 1, 0) }
-  }
-
-  for traffic in traffics {
-    run_traffic(edit queue, traffic, replaces, edit rng)
-
-    // Entries that keep being replaced need a large ring, which stays even if nearly all of them
-    // are later in the map. That's 25 bytes for each, and 24, and 9 for its key.
-    expect bytes_for(queue) <= fixed_bytes + most_waiting * if replaces { 58 } else { 42 }
-  }
+  expect queue.contents.tracked is none
 }

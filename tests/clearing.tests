@@ -1,6 +1,8 @@
+import sim
+
 import blockqueue { BlockQueue, Entry, Handle, NewPriority }
 
-import ./helpers { Job, take_all }
+import ./helpers { Job, bytes_for, keep_busy, take_all }
 
 test "clearing answers how many entries were waiting, and leaves none" {
   var queue = BlockQueue<Text>.new()
@@ -78,4 +80,20 @@ test "values that can't be copied can be cleared away" {
   expect queue.clear() == 100
   queue.push(1, Job { number: 100 })
   expect queue.pop()?.value.number == 100
+}
+
+test "a cleared queue takes the memory of a new one, at once and after the same work" {
+  var queue = BlockQueue<Int>.new(), fresh = BlockQueue<Int>.new()
+  keep_busy(edit queue, 2000, spread: each(1, 1 << 60), changes_priorities: each(false, true))
+  if each(false, true) { _ = queue.pop_batch(2000) }
+  expect bytes_for(queue) > 20_000
+
+  queue.clear()
+  expect bytes_for(queue) == bytes_for(fresh)
+
+  // Room that was kept for later wouldn't show in a copy, but would save some allocations here.
+  changes_priorities = each(false, true)
+  expect sim.bytes_allocated(() => keep_busy(edit queue, 1000, 1, changes_priorities))
+    == sim.bytes_allocated(() => keep_busy(edit fresh, 1000, 1, changes_priorities))
+  expect bytes_for(queue) == bytes_for(fresh)
 }

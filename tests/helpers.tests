@@ -39,3 +39,14 @@ pub fn bytes_for<T: Owned + Copy>(value: T) -> Int {
   copies.reserve(1)
   sim.bytes_allocated(() => copies.push(value))
 }
+
+// Leaves a queue with canceled keys and, if it's asked to, a table of priorities.
+pub fn keep_busy(edit queue: BlockQueue<Int>, size: Size, spread: Int, changes_priorities: Bool) {
+  handles: List<Handle> = List.filled_by(size, n => queue.push(n % 5 * spread, n))
+  for n in 0..size by 3 { queue.cancel(handles[n]) }
+  if changes_priorities {
+    for n in 0..size by 4 { queue.set_priority(handles[n], 1) }
+  }
+
+  _ = queue.pop_batch(size / 2)
+}

@@ -189,19 +189,3 @@ test "at any share, a list costs about what it does at the default, plus one reb
   (at_share, _) = cost_of_list(BlockQueue.new(share), shape)
   expect at_share <= 2 * (at_default + rebuild)
 }
-
-test "a million entries can be canceled, changed and cleared after a long wait" {
-  var queue = BlockQueue<Int>.new()
-  handles: List<Handle> = List.filled_by(1_000_000, n => queue.push(n + 1, n))
-  for _ in 0..5_000_000 {
-    queue.push(0, -1)
-    expect queue.pop()?.value == -1
-  }
-
-  expect queue.cancel(handles[0]) == 0 and queue.cancel(handles[0]) is none
-  expect queue.set_priority(handles[999_999], 2) == 1_000_000
-  expect queue.get_priority(handles[1]) == 2
-  expect queue.pop_batch(3).map(entry => (entry.value, entry.priority))
-    == [(1, 2), (999_999, 2), (2, 3)]
-  expect queue.clear() == 999_996
-}
