@@ -223,7 +223,9 @@ The claims are in blockqueue.stet. They rest on proofs that the networks sort an
 - That the vector instructions give the same answers, with and without AVX-512.
 - Values other than Ints. To prove a claim for your own type, put it on a function of yours that calls the queue.
 
-The tests compare the queue with a plain heap, on generated calls, on two million entries, on a million whose priorities change and on batches of over a million, with keys packed and in full. Some of those queues are cleared and used again, and in some the entries wait a long time. They also try the keys and the table with tickets past 2^31, 2^32 and 2^53. test/readme.sh runs the search above, and test/memory.sh checks a process's peak memory as it clears ten queues of five million entries, and one small queue a million times. test/waiting.sh checks it as one million and ten million entries wait.
+The tests compare the queue with a plain heap, on generated calls, on two million entries, on a million whose priorities change and on batches of over a million, with keys packed and in full. Some of those queues are cleared and used again, and in some the entries wait a long time. They also try the keys and the table with tickets past 2^31, 2^32 and 2^53. test/readme.sh runs the search above, and test/clearing.sh checks a process's peak memory as it clears ten queues of five million entries, and one small queue a million times. test/waiting.sh checks it as one million and ten million entries wait.
 
 ## Changing this package
 If a function has a `proved require` and another module calls it, make it `internal` and not `pub`, or each user's release has to prove the package again. That's why the modules are beside blockqueue.stet, and test/user.sh checks it.
+
+`stet test` runs the tests beside each module, and those in tests/, which call the queue as a user would. The folder test/ is for what only a built program shows. It has the scripts that `stet test --scripts` also runs, and the programs that they build.

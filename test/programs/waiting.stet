@@ -1,19 +1,15 @@
 // Checks the peak memory of a queue whose entries wait while urgent ones come and go. A process's
 // peak never falls, so test/waiting.sh runs this once for each workload and size.
 import random
-import unix { Process }
 
 import blockqueue { BlockQueue, Entry }
+
+import ./memory { peak_memory }
 
 // The README's 420 MB for ten million.
 const most_bytes_per_entry = 42
 
 type Workload = singly | in_batches | widely_spread | among_few | among_many
-
-fn peak_memory() -> Int {
-  :ok(_, _, peak) = Process.resource_usage() else panic("the peak memory can't be read")
-  peak
-}
 
 fn come_and_go(edit queue: BlockQueue<Int>, count: Int) {
   for n in 0..count {

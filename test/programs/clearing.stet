@@ -1,14 +1,9 @@
-// Checks that clearing gives a queue's memory back. test/memory.sh runs it.
-import unix { Process }
-
+// Checks that clearing gives a queue's memory back. test/clearing.sh runs it.
 import blockqueue { BlockQueue, Entry }
 
-const megabyte = 1_000_000
+import ./memory { peak_memory }
 
-fn peak_memory() -> Int {
-  :ok(_, _, peak) = Process.resource_usage() else panic("the peak memory can't be read")
-  peak
-}
+const megabyte = 1_000_000
 
 fn clear_three(edit queue: BlockQueue<Text>) {
   for (priority, name) in [(3, "a"), (1, "b"), (2, "c")] { queue.push(priority, name) }
