@@ -1,6 +1,6 @@
 import blockqueue { BlockQueue, Handle }
 
-import ./helpers { push_200, queue_of, take_all }
+import ./helpers { push_200, queue_of, show, take_all }
 
 test "a user can compare handles, and keep them in a Set" {
   var queue = BlockQueue<Int>.new()
@@ -41,4 +41,14 @@ test "asking for or changing a priority by a busier queue's handle doesn't cause
   }
 
   expect take_all(edit queue) == "a at 1"
+}
+
+test "a handle works in both a queue and its copy, and affects only the one that it's used on" {
+  var original = BlockQueue<Text>.new()
+  (a, b, c) = (original.push(1, "a"), original.push(2, "b"), original.push(3, "c"))
+  var copied = copy original
+  expect copied.cancel(a) == "a" and copied.set_priority(c, 0) == 3
+  expect original.cancel(b) == "b"
+  expect show(copied.pop_batch(10)) == "c at 0, b at 2"
+  expect show(original.pop_batch(10)) == "a at 1, c at 3"
 }

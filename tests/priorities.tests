@@ -61,6 +61,25 @@ test "an entry that goes back to an earlier priority leaves once" {
   expect show(queue.pop_batch(10)) == "a at 1, b at 10, c at 20" and queue.pop() is none
 }
 
+test "both keys that a change and its undoing leave behind count as canceled" {
+  var queue = BlockQueue<Text>.new(max_canceled_percent: 100)
+  (_, b, _) = (queue.push(1, "a"), queue.push(10, "b"), queue.push(20, "c"))
+  expect queue.set_priority(b, 30) == 10 and queue.set_priority(b, 10) == 30
+  expect queue.pop()?.value == "a" and queue.canceled_count() == 2
+  expect show(queue.pop_batch(10)) == "b at 10, c at 20"
+  expect queue.count() == 0 and queue.canceled_count() == 0
+}
+
+test "an entry at the largest priority is below no deadline until it's lowered" {
+  largest = Int.max_value()
+  var queue = BlockQueue<Text>.new()
+  (_, _, c) = (queue.push(largest, "a"), queue.push(largest - 1, "b"), queue.push(largest, "c"))
+  expect show(queue.pop_below(largest)) == "b at {largest - 1}"
+  expect queue.lower_priority(c, largest - 1) == largest
+  expect show(queue.pop_below(largest)) == "c at {largest - 1}"
+  expect queue.pop()?.value == "a"
+}
+
 test "peeking and a deadline go by the latest priority" {
   var queue = BlockQueue<Text>.new()
   (a, _, c) = (queue.push(10, "a"), queue.push(20, "b"), queue.push(60, "c"))
@@ -163,6 +182,19 @@ test "a list at a share of 0 leaves no room behind, even if it goes back to earl
   expect queue.count() == 3 and queue.canceled_count() == 0
   expect queue.peek() is some(next) and next.value == "a" and next.priority == 20
   expect show(queue.pop_batch(10)) == "a at 20, b at 20, d at 20"
+}
+
+test "a list that stays within the share doesn't rebuild, and the share still holds after it" {
+  var queue = BlockQueue<Text>.new(max_canceled_percent: 10)
+  handles: List<Handle> = List.filled_by(100, n => queue.push(n, "{n}"))
+  changes = handles[50..=54].map(handle => NewPriority { handle, priority: 200 })
+  expect queue.set_priorities(changes) == [some(50), some(51), some(52), some(53), some(54)]
+  expect queue.canceled_count() == 5
+
+  for handle in handles[60..=64] { queue.cancel(handle) }
+  expect queue.count() == 95 and queue.canceled_count() == 10
+  queue.cancel(handles[65])
+  expect queue.count() == 94 and queue.canceled_count() == 0
 }
 
 data ListShape { entries: u8, changes_per_entry: u8, priorities: u16, only_lower: Bool, seed: u64 }

@@ -3,7 +3,7 @@ import random
 
 import blockqueue { BlockQueue, Entry, Handle }
 
-import ./helpers { bytes_for, show }
+import ./helpers { bytes_for, show, take_all }
 
 test "entries that outlast thousands of others keep their handles and their turn" {
   var queue = BlockQueue<Text>.new()
@@ -16,6 +16,43 @@ test "entries that outlast thousands of others keep their handles and their turn
   queue.push(9, "d")
   expect queue.cancel(lasting[1]) == "b" and queue.cancel(lasting[1]) is none
   expect queue.get(lasting[2]) == "c" and show(queue.pop_batch(9)) == "a at 9, c at 9, d at 9"
+}
+
+fn come_and_go(edit queue: BlockQueue<Text>, count: Int) {
+  for _ in 0..count {
+    queue.push(0, "urgent")
+    expect queue.pop()?.value == "urgent"
+  }
+}
+
+test "tied entries keep their order across two long waits" {
+  var queue = BlockQueue<Text>.new(), handles = List<Handle>()
+  for first in [0, 1000] {
+    for n in first..first + 1000 { handles.push(queue.push(5, "{n}")) }
+    come_and_go(edit queue, 10_000)
+  }
+
+  expect queue.cancel(handles[0]) == "0"
+  expect queue.set_priority(handles[1999], 4) == 5 and queue.set_priority(handles[1], 6) == 5
+  expect show(queue.pop_batch(3)) == "1999 at 4, 2 at 5, 3 at 5"
+  expect queue.pop_below(6)
+    == List.filled_by(1995, at => Entry<Text> { priority: 5, value: "{4 + at}" })
+  expect take_all(edit queue) == "1 at 6"
+}
+
+test "entries that arrived thinly among urgent ones can be canceled, changed and cleared" {
+  var queue = BlockQueue<Text>.new(), handles = List<Handle>()
+  for n in 0..40_000 {
+    handles.push(queue.push(n + 1, "{n}"))
+    come_and_go(edit queue, 10)
+  }
+
+  expect queue.cancel(handles[0]) == "0" and queue.lower_priority(handles[39_999], 2) == 40_000
+  expect show(queue.pop_batch(3)) == "1 at 2, 39999 at 2, 2 at 3"
+  expect queue.clear() == 39_996
+
+  queue.push(1, "x")
+  expect queue.cancel(handles[3]) is none and queue.pop()?.value == "x"
 }
 
 test "a million entries can be canceled, changed and cleared after a long wait" {
