@@ -124,7 +124,7 @@ bench/callers.stet has ordinary callers, and its times include their own work. R
 | Ten searches, each of which adds 5 million entries in batches and takes 1 in 15 | 1.2 s | 87 MB |
 | A scheduler that adds 30 million tasks, cancels about a quarter and holds a million | 3.0 s | 43 MB |
 
-bench/main.stet makes single calls, with priorities spread over 2^40, so its larger queues can't pack their keys. These are nanoseconds for each entry, with the standard binary `Heap` in parentheses. Run it with `stet build bench/main.stet -o tmp/bench && tmp/bench 1000 1000000`.
+bench/versus_heap.stet makes single calls, with priorities spread over 2^40, so its larger queues can't pack their keys. These are nanoseconds for each entry, with the standard binary `Heap` in parentheses. Run it with `stet build bench/versus_heap.stet -o tmp/bench && tmp/bench 1000 1000000`.
 
 | Entries | 1,000 | 1,000,000 | 10,000,000 |
 |-|-:|-:|-:|

@@ -5,10 +5,7 @@ import random
 
 import blockqueue { BlockQueue, Entry, Handle, NewPriority }
 
-// Hashes what comes out of a queue.
-type Tally { hash: u64 = 0 }
-
-fn Tally.record(edit self, number: Int) { @hash = @hash *% 1_000_003 +% u64.wrap(number) }
+import ./common { Tally }
 
 // Adds hundreds of entries in each round and takes a few, so most of them never leave.
 fn search(edit rng: random.Rng, edit tally: Tally) {
@@ -106,7 +103,7 @@ fn main() -> u8 {
 
   if callers.is_empty() { callers = copy Caller.all }
   for caller in callers {
-    var rng = random.new(1), tally = Tally {}
+    var rng = random.new(1), tally = Tally.new()
     start = Clock.monotonic()
     match caller {
       :search => for _ in 0..10 { search(edit rng, edit tally) }

@@ -4,6 +4,8 @@ import random
 
 import blockqueue { BlockQueue, Entry, Handle, NewPriority }
 
+import ./common { column, lost, read_sizes }
+
 // Each workload makes at least this many calls, and enough for a few rebuilds.
 const least_calls = 4_000_000
 const list_size = 256
@@ -60,21 +62,8 @@ fn measure(workload: Workload, size: Int, priorities: Int) -> F64 {
   time.float_seconds() * 1e9 / F64(calls)
 }
 
-fn lost() -> never { panic("an entry was lost") }
-
 fn main() -> u8 {
-  var sizes = List<Int>()
-  for arg in Env.args() {
-    size = arg.to_int() else 0
-    if size < 1 {
-      Log.line("each argument has to be a queue size of 1 or more")
-      return 2
-    }
-
-    sizes.push(size)
-  }
-
-  if sizes.is_empty() { sizes = [1000, 1_000_000, 10_000_000] }
+  sizes = read_sizes([1000, 1_000_000, 10_000_000]) else return 2
   for size in sizes {
     heading = "{size.with_commas()} entries, in ns"
     Console.print(heading.pad_end(28) + Priorities.all.map(each => column(each.title)).join(""))
@@ -86,5 +75,3 @@ fn main() -> u8 {
 
   0
 }
-
-fn column(text: Str) -> Text { text.pad_start(14) }

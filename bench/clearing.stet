@@ -4,6 +4,8 @@ import random
 
 import blockqueue { BlockQueue }
 
+import ./common { column, read_sizes }
+
 const tries = 5
 
 table Workload | title: Str {
@@ -55,18 +57,7 @@ fn best_time(workload: Workload, size: Int, has_changes: Bool) -> Text {
 }
 
 fn main() -> u8 {
-  var sizes = List<Int>()
-  for arg in Env.args() {
-    size = arg.to_int() else 0
-    if size < 1 {
-      Log.line("each argument has to be a queue size of 1 or more")
-      return 2
-    }
-
-    sizes.push(size)
-  }
-
-  if sizes.is_empty() { sizes = [5_000_000] }
+  sizes = read_sizes([5_000_000]) else return 2
   for size in sizes {
     heading = "{size.with_commas()} entries, in ms"
     Console.print(heading.pad_end(32) + column("no changes") + column("changes"))
@@ -78,5 +69,3 @@ fn main() -> u8 {
 
   0
 }
-
-fn column(text: Str) -> Text { text.pad_start(14) }

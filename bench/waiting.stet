@@ -5,9 +5,11 @@
 // - how many urgent entries come between two of them, on average
 // - how many come after them all, as a percentage of their number
 import random
-import unix { Process }
 
 import blockqueue { BlockQueue, Handle }
+
+import ./common { lost }
+import /test/programs/memory { peak_memory }
 
 fn come_and_go(edit queue: BlockQueue<Int>, count: Int) {
   for _ in 0..count {
@@ -59,9 +61,6 @@ fn main() -> u8 {
 
   // This uses the answers, so that the reads can't be left out.
   if total < 0 { lost() }
-  :ok(_, _, peak) = Process.resource_usage() else panic("the peak memory can't be read")
-  Console.print("peak {(F64(peak) / 1e6).to_fixed(1)} MB")
+  Console.print("peak {(F64(peak_memory()) / 1e6).to_fixed(1)} MB")
   0
 }
-
-fn lost() -> never { panic("an entry was lost") }

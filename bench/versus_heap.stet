@@ -5,6 +5,8 @@ import random
 
 import blockqueue { BlockQueue, Handle }
 
+import ./common { Tally }
+
 // What the workloads need of a queue. Values are arrival numbers.
 trait Contender {
   add(edit self, priority: Int, arrival: Int)
@@ -72,35 +74,31 @@ table Workload | title: Str {
 const least_entries = 4_000_000
 const spread = 1 << 40
 
-// Counts the entries that went in, and hashes those that came out.
-type Tally { added: Int = 0, hash: u64 = 0 }
-
-fn Tally.take_from<Queue: Contender>(edit self, edit queue: Queue, count: Int) {
+fn take_some<Queue: Contender>(edit queue: Queue, count: Int, edit tally: Tally) {
   for _ in 0..count {
     (_, value) = queue.remove() else return
-    @record(value)
+    tally.record(value)
   }
 }
 
-fn Tally.record(edit self, value: Int) { @hash = @hash *% 1_000_003 +% u64(value) }
-
+// Returns how many entries it added.
 fn run<Queue: Contender>(
   workload: Workload,
   size: Int,
   edit queue: Queue,
   edit rng: random.Rng,
   edit tally: Tally,
-) {
-  tally.added += size
+) -> Int {
+  var added = size
   match workload {
     :drain | :ties => {
       priorities = if workload is :ties { 8 } else { spread }
       for arrival in 0..size { queue.add(rng.below(priorities), arrival) }
-      tally.take_from(edit queue, size)
+      take_some(edit queue, size, edit tally)
     }
     :search => for arrival in 0..size {
       queue.add(rng.below(spread), arrival)
-      if arrival % 256 == 255 { tally.take_from(edit queue, 16) }
+      if arrival % 256 == 255 { take_some(edit queue, 16, edit tally) }
     }
     :timers => {
       for arrival in 0..size { queue.add(rng.below(spread), arrival) }
@@ -111,7 +109,7 @@ fn run<Queue: Contender>(
         queue.add(now + rng.below(spread), arrival)
       }
 
-      tally.added += turns
+      added += turns
     }
     :cancels => {
       for arrival in 0..size { queue.add_cancelable(rng.below(spread), arrival) }
@@ -119,9 +117,11 @@ fn run<Queue: Contender>(
         if arrival % 4 != 0 { queue.cancel(arrival) }
       }
 
-      tally.take_from(edit queue, size)
+      take_some(edit queue, size, edit tally)
     }
   }
+
+  added
 }
 
 // Returns the nanoseconds for each entry that was added, and the hash of what came out.
@@ -130,14 +130,14 @@ fn measure<Queue: Contender>(
   size: Int,
   new_queue: fn() -> Queue,
 ) -> (F64, u64) {
-  var rng = random.new(1), tally = Tally {}
+  var rng = random.new(1), tally = Tally.new(), added = 0
   start = Clock.monotonic()
-  while tally.added < least_entries {
+  while added < least_entries {
     var queue = new_queue()
-    run(workload, size, edit queue, edit rng, edit tally)
+    added += run(workload, size, edit queue, edit rng, edit tally)
   }
 
-  ((Clock.monotonic() - start).float_seconds() * 1e9 / F64(tally.added), tally.hash)
+  ((Clock.monotonic() - start).float_seconds() * 1e9 / F64(added), tally.hash)
 }
 
 fn main() -> u8 {
@@ -161,7 +161,7 @@ fn main() -> u8 {
       (binary, binary_hash) = measure(workload, size, () => Binary {})
       (blocks, blocks_hash) = measure(workload, size, () => Blocks {})
       if blocks_hash != binary_hash { panic("the queues returned different entries") }
-      times = "heap {column(binary)}  blocks {column(blocks)}  speedup {column(binary / blocks)}"
+      times = "heap {figure(binary)}  blocks {figure(blocks)}  speedup {figure(binary / blocks)}"
       Console.print("  {workload.title.pad_end(28)} {times}")
     }
   }
@@ -169,4 +169,4 @@ fn main() -> u8 {
   0
 }
 
-fn column(number: F64) -> Text { number.to_fixed(1).pad_start(6) }
+fn figure(number: F64) -> Text { number.to_fixed(1).pad_start(6) }
