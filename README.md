@@ -109,6 +109,7 @@ Each entry has a key, which is its priority and a ticket that rises with each ar
 | key_queue.stet | The buffer that gathers new keys into a block, and the block of keys that leave next |
 | table.stet, bits.stet | The values and the latest priorities, by ticket |
 | stragglers.stet, shelf.stet, compact_map.stet | Those of them that have waited a long time |
+| room.stet | The rules for when those tables grow, set values aside and free room |
 | contents.stet | The steps that keep the keys and the values together |
 | proofs/, lists.stet | Lemmas, which are never compiled |
 

@@ -1,20 +1,15 @@
 // A map from tickets to values, for when there may be millions. It takes about two thirds of the
-// room of a Map, and a value can be prefetched.
-
-// With up to this many values, a Map's room doesn't matter, and it's a little faster.
-const most_in_map = 16_384
+// room of a Map, and a value can be prefetched. room.stet says how large it should be.
+import ./room { most_in_map, spare_slots }
 
 // A shard holds two copies of its slots while it grows, so there are many, which grow one at a
 // time.
 const shard_count = 32
 
-// Even an empty shard has this many homes, and as many slots after them.
-const spare_slots = 8
-
 const no_ticket = -1
 
 pub type CompactMap<T: Owned> {
-  // The values are here until there are too many, and from then on in the shards.
+  // The values are here until there are over `most_in_map`, and from then on in the shards.
   few: Map<Int, T> = Map(),
   shards: List<Shard<T>> = [],
 }
@@ -105,7 +100,7 @@ pub fn CompactMap.tidy(edit self) {
   claim every ticket: Int { identical(@get(ticket), (old self).get(ticket)) }
 
   for edit shard in @shards {
-    if shard.homes > 2 * (shard.size + spare_slots) { shard.remake() }
+    if room.is_shard_sparse(shard.homes, shard.size) { shard.remake() }
   }
 }
 
@@ -148,11 +143,11 @@ inline fn hash_of(ticket: Int) -> u64 {
 
 inline fn shard_of(ticket: Int) -> Int { Int(hash_of(ticket) >> 28) % shard_count }
 
-// Returns an empty shard, which `count` values will leave seven tenths full.
+// Returns an empty shard, with room for `count` values and some more.
 fn Shard.with_room(count: Size) -> Shard<T> {
   claim every ticket: Int { result.get(ticket) is none }
 
-  homes = count * 10 / 7 + spare_slots
+  homes = room.homes_for(count)
   Shard {
     tickets: List.filled(homes + spare_slots, no_ticket),
     values: List.filled_by(homes + spare_slots, _ => none),
@@ -217,7 +212,7 @@ fn Shard.put(edit self, ticket: Int, take value: T) {
     other == ticket or identical(@get(other), (old self).get(other))
   }
 
-  if 7 * @used >= 6 * @homes { @remake() }
+  if room.is_shard_full(@homes, @used) { @remake() }
   @store(@slot_for_storing(ticket), ticket, value)
 }
 
@@ -254,7 +249,7 @@ inline fn Shard.slot_for_storing(self, ticket: Int) -> Size {
   last
 }
 
-// Forgets the tickets that have no value, and makes room for a fifth more than are left.
+// Forgets the tickets that have no value, and sizes the shard for those that are left.
 fn Shard.remake(edit self) {
   claim every ticket: Int { identical(@get(ticket), (old self).get(ticket)) }
 

@@ -50,10 +50,7 @@ pub fn Shelf.empty_twin<T: Owned, U: Owned>(self) -> Shelf<U> {
 
 pub inline fn Shelf.covers(self, ticket: Int) -> Bool { @first_ticket <= ticket < @end_ticket }
 
-// Whether there are more than so many slots for each value.
-pub inline fn Shelf.is_thinner_than(self, slots_per_value: Size) -> Bool {
-  @slots.size > slots_per_value * @size
-}
+pub inline fn Shelf.slot_count(self) -> Size { @slots.size }
 
 pub inline fn Shelf.has(self, ticket: Int) -> Bool {
   claim result == (@get(ticket) is not none)

@@ -2,10 +2,8 @@
 //
 // Those that left together, as a whole ring, are on a shelf. The rest are loose, in a map.
 import ./compact_map { CompactMap }
+import ./room { StragglerAmount }
 import ./shelf { Shelf }
-
-// With more slots than this for each value, a shelf takes more room than the map would.
-const thinnest_shelf = 3
 
 pub type Stragglers<T: Owned> {
   // In the order of their tickets.
@@ -37,8 +35,8 @@ pub fn Stragglers.new() -> Stragglers<T> {
   Stragglers {}
 }
 
-// Returns an empty one with the same shelves, but for those with over `most_slots` for each value.
-pub fn Stragglers.empty_twin<T: Owned, U: Owned>(self, most_slots: Size) -> Stragglers<U> {
+// Returns an empty one with the same shelves, but for those that would be nearly empty.
+pub fn Stragglers.empty_twin<T: Owned, U: Owned>(self) -> Stragglers<U> {
   claim every ticket: Int { not result.has(ticket) }
   claim every end: Int {
     if @are_before(end) { result.are_before(end) }
@@ -52,7 +50,7 @@ pub fn Stragglers.empty_twin<T: Owned, U: Owned>(self, most_slots: Size) -> Stra
         and every ticket: Int { not twin.has(ticket) }
     }
 
-    if not shelf.is_thinner_than(most_slots) { shelves.push(shelf.empty_twin()) }
+    if shelf.slot_count() <= room.most_twin_slots(shelf.size) { shelves.push(shelf.empty_twin()) }
   }
 
   Stragglers { shelves }
@@ -112,11 +110,10 @@ pub fn Stragglers.prefetch(self, ticket: Int) {
   }
 }
 
-// Whether there are sure to be none.
-pub inline fn Stragglers.are_absent(self) -> Bool { @shelves.is_empty() and @loose.is_new() }
-
-// Whether there may be too many to stay in the cache.
-pub inline fn Stragglers.are_many(self) -> Bool { not @shelves.is_empty() or @loose.is_large() }
+pub inline fn Stragglers.amount(self) -> StragglerAmount {
+  if not @shelves.is_empty() or @loose.is_large() { return :many }
+  if @loose.is_new() { :absent } else { :few }
+}
 
 // Stores a value, in place of any that its ticket has.
 pub fn Stragglers.put(edit self, ticket: Int, take value: T) {
@@ -146,8 +143,7 @@ pub fn Stragglers.tidy(edit self, table_size: Size) {
 
   @loose.tidy()
   for at in reverse 0..@shelves.size {
-    // Moving takes room in both places, so it waits until these are a small part of the values.
-    if @shelves[at].is_thinner_than(thinnest_shelf) and @shelves[at].size <= table_size / 4 {
+    if room.should_give_up_shelf(@shelves[at].slot_count(), @shelves[at].size, table_size) {
       @give_up_shelf(at)
     }
   }

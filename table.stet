@@ -3,29 +3,12 @@
 //
 // Tickets count up from 0, so one gives an entry's order of arrival, and is a handle that can't go
 // stale. The recent tickets have a slot each in a ring, which needn't store them. A value that's
-// still waiting when its slot is needed again becomes a straggler, and the ring grows to keep that
-// rare. But if its old values outlast the new ones, the whole ring is put on a shelf.
+// still waiting when it has to leave the ring becomes a straggler. room.stet says when the ring
+// grows, frees its oldest slots or is put on a shelf.
 import ./bits { Bits, word_size }
+import ./room { Ring }
 import ./shelf { Shelf }
 import ./stragglers { Stragglers }
-
-// The ring grows, and frees its oldest slots, by this share of its size at a time. A step is a
-// whole number of the words in `held`.
-const steps_in_ring = 16
-
-// Moving a value to the Map costs far more than storing it did, so a step's slots are only freed if
-// at most one in this many has a value.
-const slots_per_straggler = 64
-
-// But once the ring has this many slots for each value, it doesn't grow any more.
-const most_slots_per_value = 3
-
-// Stragglers have room of their own. So if there are many, they only count toward that up to one
-// value in this many.
-const values_per_counted_straggler = 16
-
-// A shelf has a cost of its own, which fewer values than this aren't worth.
-const least_shelved = 256
 
 pub type Table<T: Owned> {
   // The ring, which has a slot for each ticket in `first_ticket..next_ticket`. Its last slots
@@ -85,7 +68,7 @@ pub fn Table.empty_twin<T: Owned, U: Owned>(self) -> Table<U> {
   claim every ticket: Int { not result.has(ticket) }
   claim result.size == 0 and result.next_ticket == @next_ticket
 
-  ring_size = min(@next_ticket - @first_ticket, slots_per_straggler * @size)
+  ring_size = min(@next_ticket - @first_ticket, room.most_twin_slots(@size))
   var held = Bits.new()
   held.reserve(ring_size)
   Table {
@@ -95,7 +78,7 @@ pub fn Table.empty_twin<T: Owned, U: Owned>(self) -> Table<U> {
     first_ticket: @next_ticket - ring_size,
     next_ticket: @next_ticket,
     lap_start: @next_ticket - ring_size,
-    stragglers: @stragglers.empty_twin(slots_per_straggler),
+    stragglers: @stragglers.empty_twin(),
     size: 0,
   }
 }
@@ -241,13 +224,13 @@ fn Table.make_room(edit self, count: Size) {
   claim @room() >= count and @next_ticket == old @next_ticket
   claim every ticket: Int { identical(@get(ticket), (old self).get(ticket)) }
 
-  if @is_clogged() { @shelve_ring() }
-  step_words = @ring_size / (steps_in_ring * word_size) + 1
+  if @ring().should_shelve() { @shelve_ring() }
+  step_words = room.step_words(@ring_size)
   while @room() < count {
     decreases count - @room()
 
-    oldest_words = min(step_words, (@next_ticket - @first_ticket) / word_size)
-    if oldest_words > 0 and @should_free(oldest_words, count) {
+    oldest_words = min(step_words, @used_words())
+    if oldest_words > 0 and @ring().should_free(oldest_words, count) {
       @free_oldest(oldest_words)
     } else {
       @grow(max(step_words * word_size, count - @room()))
@@ -257,34 +240,16 @@ fn Table.make_room(edit self, count: Size) {
   @stragglers.tidy(@size)
 }
 
-fn Table.should_free(self, words: Size, coming: Size) -> Bool {
-  if @are_nearly_empty(words) { return true }
-  counted = if @stragglers.are_many() {
-    min(@size, @held.count() + @size / values_per_counted_straggler)
-  } else {
-    @size
+inline fn Table.used_words(self) -> Int { (@next_ticket - @first_ticket) / word_size }
+
+inline fn Table.ring(self) -> Ring {
+  Ring {
+    slot_count: @ring_size,
+    held: @held,
+    used_words: @used_words(),
+    table_size: @size,
+    stragglers: @stragglers.amount(),
   }
-
-  @ring_size >= most_slots_per_value * (counted + coming)
-}
-
-// Whether the oldest slots have hardly any values.
-fn Table.are_nearly_empty(self, words: Size) -> Bool {
-  @held.count_below(words) * slots_per_straggler <= words * word_size
-}
-
-// Whether the ring's old values are outlasting its new ones, so that growing would only add empty
-// slots. To keep the shelves few, it also has to have a fair part of all the values.
-fn Table.is_clogged(self) -> Bool {
-  words = (@next_ticket - @first_ticket) / word_size
-  in_ring = if @stragglers.are_absent() { @size } else { @held.count() }
-  in_ring >= max(least_shelved, @size / 8)
-    // At least a third of the slots are empty.
-    and 3 * in_ring <= 2 * words * word_size
-    // But freeing the oldest wouldn't be cheap.
-    and not @are_nearly_empty(words.ceil_div(steps_in_ring))
-    // And the older half has clearly more values than the newer.
-    and 16 * @held.count_below(words / 2) >= 9 * in_ring
 }
 
 // Makes the ring into a shelf, and starts a new one. The values stay in the memory that they're in.
@@ -309,8 +274,8 @@ fn Table.free_oldest(edit self, words: Size) {
 
     if @held.is_word_empty(at) { continue }
 
-    // This lets a word's values wait for their new slots all at once.
-    if @stragglers.are_many() {
+    // This lets a word's values wait for their new slots all at once. A few stay in the cache.
+    if @stragglers.amount() is :many {
       @held.each_in_word(at, number => @stragglers.prefetch(@first_ticket + number))
     }
 

@@ -113,7 +113,7 @@ test "a twin's size follows how many values there are, and not how many there on
   expect twin.get(0) == "first" and twin.get(4999) == "last" and twin.size == 3
 }
 
-// Leaves values in the ring and in the Map, with the ring partway through a lap.
+// Leaves values in the ring and among the stragglers, with the ring partway through a lap.
 fn keep_one_in_20(edit table: Table<Int>, count: Int) {
   for n in 0..count {
     ticket = table.insert(n)
@@ -190,10 +190,10 @@ test "values that outlast the newer ones are shelved, wherever the ring's lap st
   come_and_go(edit table, each(0, 1, 700, 1999))
   tickets = List.filled_by(2000, n => table.insert(n))
   come_and_go(edit table, 1000)
-  expect table.stragglers.are_many() and table.ring_size <= word_size
+  expect table.stragglers.amount() is :many and table.ring_size <= word_size
   for n, ticket in tickets { expect table.remove(ticket) == n }
 
   // An empty shelf is dropped as more values arrive.
   come_and_go(edit table, 100)
-  expect not table.stragglers.are_many()
+  expect table.stragglers.amount() is not :many
 }
