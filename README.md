@@ -107,7 +107,7 @@ Each entry has a key, which is its priority and a ticket that rises with each ar
 | block.stet, packing.stet | Keys in full, and packed into one word |
 | key_heap.stet | The choice between those two |
 | key_queue.stet | The buffer that gathers new keys into a block, and the block of keys that leave next |
-| table.stet, bits.stet | The values and the latest priorities, by ticket |
+| table.stet, bit_set.stet | The values and the latest priorities, by ticket |
 | stragglers.stet, shelf.stet, compact_map.stet | Those of them that have waited a long time |
 | room.stet | The rules for when those tables grow, set values aside and free room |
 | contents.stet | The steps that keep the keys and the values together |

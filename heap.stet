@@ -1,7 +1,7 @@
 // A heap whose nodes are full, sorted blocks. No key in a node comes after any key in its children.
 //
 // It's kept as a few binary trees, much as a binomial heap is. A new block is a tree by itself, and
-// two trees of the same rank are linked into one. So a push takes about two splits on average
+// two trees of the same size class are linked into one. So a push takes about two splits on average
 // however large the heap is, and a key only moves toward a root as its turn comes near.
 
 part proofs/heap
@@ -19,13 +19,14 @@ const no_node = -1
 // The block's last key is repeated here, so that a path can be followed before its blocks load.
 data Node<K: Plain> { last: K, left: NodeId = no_node, right: NodeId = no_node }
 
-// A tree of rank r was made from 2^r blocks, and no path down it has more than r forks.
-data Tree { root: NodeId, rank: Int }
+// A tree of size class n was made from 2^n blocks, and no path down it has more than n forks.
+data Tree { root: NodeId, size_class: Int }
 
 // A large tree is slow to take keys from, since each block that leaves needs a whole path of others
-// from memory. So if at least half as many keys leave as arrive, a tree of this rank is sorted into
-// a chain while it's still in the cache. Most of its keys would have needed those splits anyway.
-const chain_rank = 8
+// from memory. So if at least half as many keys leave as arrive, a tree of this class is sorted
+// into a chain while it's still in the cache. Most of its keys would have needed those splits
+// anyway.
+const chain_size_class = 8
 
 const fetches_per_split = 8
 
@@ -33,9 +34,9 @@ pub type BlockHeap<R: Row> {
   pub readonly blocks: List<Rows<R>> = [],
   nodes: List<Node<R.Key>> = [],
   unused: List<NodeId> = [],
-  // From the highest rank to the lowest.
+  // From the largest size class to the smallest.
   trees: List<Tree> = [],
-  // How many blocks have left since a tree last reached `chain_rank`.
+  // How many blocks have left since a tree last reached `chain_size_class`.
   recent_pops: Int = 0,
   // For each node, whether it's in a tree, which node has it as a child, and its weight.
   is_used: ProofOnly<List<Bool>> = proof_only([]),
@@ -133,8 +134,8 @@ fn BlockHeap.add_tree(edit self, leaf: NodeId) {
   proved require @is_forest() and @is_root(leaf) and @lists_roots(leaf) and @lists_unused(no_node)
   claim @is_valid() and is_permutation(@ranks(), (old self).ranks())
 
-  var tree = Tree { root: leaf, rank: 0 }
-  while @trees.last() is some(other) and other.rank == tree.rank {
+  var tree = Tree { root: leaf, size_class: 0 }
+  while @trees.last() is some(other) and other.size_class == tree.size_class {
     decreases @trees.size
     invariant @is_forest()
       and @is_root(tree.root)
@@ -142,10 +143,10 @@ fn BlockHeap.add_tree(edit self, leaf: NodeId) {
       and @lists_unused(no_node)
     invariant is_permutation(@ranks(), (old self).ranks())
 
-    tree = Tree { root: @link(other.root, tree.root, () => {}), rank: tree.rank + 1 }
+    tree = Tree { root: @link(other.root, tree.root, () => {}), size_class: tree.size_class + 1 }
     @trees.pop()
-    if tree.rank == chain_rank {
-      if 2 * @recent_pops >= 1 << chain_rank { @make_chain(tree.root) }
+    if tree.size_class == chain_size_class {
+      if 2 * @recent_pops >= 1 << chain_size_class { @make_chain(tree.root) }
       @recent_pops = 0
     }
   }

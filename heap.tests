@@ -9,19 +9,22 @@ fn pairs_of(rows: [WideRow; block_rows]) -> List<Pair> {
   })
 }
 
-// Returns how many blocks a tree has. No path may have more forks than the tree's rank.
-fn check_tree(heap: BlockHeap<WideRow>, id: NodeId, above: List<Pair>, rank: Int) -> Int {
+// Returns how many blocks a tree has. No path may have more forks than the tree's size class.
+fn check_tree(heap: BlockHeap<WideRow>, id: NodeId, above: List<Pair>, size_class: Int) -> Int {
   if id == no_node { return 0 }
   node = heap.nodes[id]
   pairs = pairs_of(network.transposed(heap.blocks[id]))
-  expect rank >= 0 and (above + pairs).is_sorted() and node.last == last_key(heap.blocks[id])
-  below = if node.left == no_node or node.right == no_node { rank } else { rank - 1 }
+  expect size_class >= 0 and (above + pairs).is_sorted() and node.last == last_key(heap.blocks[id])
+  below = if node.left == no_node or node.right == no_node { size_class } else { size_class - 1 }
   1 + [node.left, node.right].sum(child => check_tree(heap, child, pairs, below))
 }
 
 fn check_shape(heap: BlockHeap<WideRow>, key_count: Int) {
-  expect every at in 1..heap.trees.size { heap.trees[at - 1].rank > heap.trees[at].rank }
-  linked = heap.trees.sum(tree => check_tree(heap, tree.root, [], tree.rank))
+  expect every at in 1..heap.trees.size {
+    heap.trees[at - 1].size_class > heap.trees[at].size_class
+  }
+
+  linked = heap.trees.sum(tree => check_tree(heap, tree.root, [], tree.size_class))
   expect linked * block_size == key_count and heap.block_ids().size == linked
 }
 
@@ -61,7 +64,7 @@ test "each pop returns the first keys of a sorted list" (seed: u64, spread: u16)
 
 test "a steady turnover sorts large trees into chains, and keeps the order" {
   var rng = random.new(1), heap = BlockHeap<WideRow>.new(), model = Heap<Pair>(), chains = 0
-  for step in 0..3 << chain_rank {
+  for step in 0..3 << chain_size_class {
     var block = Block.new()
     for at in 0..block_size {
       key = Key { priority: step + rng.below(400), ticket: step * block_size + at }
@@ -70,7 +73,7 @@ test "a steady turnover sorts large trees into chains, and keeps the order" {
     }
 
     heap.push(block.rows())
-    if heap.trees.last() is some(tree) and tree.rank == chain_rank {
+    if heap.trees.last() is some(tree) and tree.size_class == chain_size_class {
       chains += Int(heap.nodes[tree.root].right == no_node)
     }
 

@@ -16,10 +16,10 @@ const least_normal: u64 = 1 << 52
 // they outgrow a packing, and repacking costs little for each key, whatever comes.
 const least_spare_bits = 2
 
-type Bits = Int where 0 <= it <= word_bits
+type BitCount = Int where 0 <= it <= word_bits
 
 // The 2^bits numbers from `start`, all of which are Ints.
-type Range { start: Int, bits: Bits }
+type Range { start: Int, bits: BitCount }
   claim @start + (1 << @bits) - 1 <= Int.max_value()
 
 pub type Packing { priorities: Range, tickets: Range }
@@ -55,7 +55,7 @@ inline fn Spread.add_all(edit self, numbers: [Int; block_size]) {
 fn Spread.width(self) -> u64 { u64(i128(@most) - @least) }
 
 // Returns a range around the numbers. Most of its room is above them, since they usually rise.
-fn Spread.range(self, bits: Bits) -> Range {
+fn Spread.range(self, bits: BitCount) -> Range {
   proved require 0 <= @most - @least < 1 << bits
   claim result.bits == bits and result.has(@least) and result.has(@most)
 
@@ -251,14 +251,14 @@ pub proof fn words_keep_order(packing: Packing, a: Rank, b: Rank) {
   halves_keep_order(u64(a - least_normal), u64(b - least_normal), packing.tickets.bits)
 }
 
-proof fn halves_come_back(high: u64, low: u64, bits: Bits) {
+proof fn halves_come_back(high: u64, low: u64, bits: BitCount) {
   require high < 1 << (word_bits - bits), low < 1 << bits
 
   word = ((high <<% bits) | low) & ((1 << word_bits) - 1)
   claim word >> bits == high and word & ((u64(1) << bits) - 1) == low
 }
 
-proof fn halves_keep_order(a: u64, b: u64, bits: Bits) {
+proof fn halves_keep_order(a: u64, b: u64, bits: BitCount) {
   require a < 1 << word_bits, b < 1 << word_bits
 
   mask = (u64(1) << bits) - 1

@@ -8,7 +8,7 @@
 // - Otherwise it grows.
 //
 // After that, any shelf or part of the map that has lost most of its values gives its room back.
-import ./bits { Bits, word_size }
+import ./bit_set { BitSet, word_size }
 
 data Fraction { numerator: u8, denominator: u8 }
 
@@ -35,7 +35,7 @@ pub const most_in_map = 16_384
 pub data Ring {
   slot_count: Size,
   // Which slots have a value, from the oldest on.
-  held: read Bits,
+  held: read BitSet,
   // How many of the words in `held` have had all their tickets issued.
   used_words: Int,
   // How many values the whole table has, stragglers included.

@@ -1,12 +1,12 @@
 // Holds values that have left a table's ring, from one stretch of tickets, without storing those.
-import ./bits { Bits }
+import ./bit_set { BitSet }
 
 pub type Shelf<T: Owned> {
   pub readonly first_ticket: Int,
   pub readonly end_ticket: Int,
   slots: List<T?>,
   // The slots that have a value.
-  held: Bits,
+  held: BitSet,
   pub readonly size: Size,
 }
   claim 0 <= @first_ticket <= @end_ticket <= @first_ticket + @slots.size
@@ -21,7 +21,7 @@ internal fn Shelf.of_slots(
   first_ticket: Int,
   end_ticket: Int,
   take slots: List<T?>,
-  take held: Bits,
+  take held: BitSet,
 ) -> Shelf<T> {
   proved require 0 <= first_ticket <= end_ticket <= first_ticket + slots.size
   proved require every slot: Int {
@@ -37,7 +37,7 @@ pub fn Shelf.empty_twin<T: Owned, U: Owned>(self) -> Shelf<U> {
   claim result.first_ticket == @first_ticket and result.end_ticket == @end_ticket
   claim every ticket: Int { not result.has(ticket) }
 
-  var held = Bits.new()
+  var held = BitSet.new()
   held.reserve(@slots.size)
   Shelf {
     first_ticket: @first_ticket,

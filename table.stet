@@ -5,7 +5,7 @@
 // stale. The recent tickets have a slot each in a ring, which needn't store them. A value that's
 // still waiting when it has to leave the ring becomes a straggler. room.stet says when the ring
 // grows, frees its oldest slots or is put on a shelf.
-import ./bits { Bits, word_size }
+import ./bit_set { BitSet, word_size }
 import ./room { Ring }
 import ./shelf { Shelf }
 import ./stragglers { Stragglers }
@@ -17,7 +17,7 @@ pub type Table<T: Owned> {
   ring_size: Size,
   // The ring's tickets that have a value, less `first_ticket`. This is small enough to stay in the
   // cache, so a ticket that has none is turned away without a wait for its slot.
-  held: Bits,
+  held: BitSet,
   first_ticket: Int,
   pub readonly next_ticket: Int,
   // The ticket of slot 0. Earlier ones are from the last lap, and are at the end of the ring.
@@ -53,7 +53,7 @@ pub fn Table.new() -> Table<T> {
   Table {
     slots: [],
     ring_size: 0,
-    held: Bits.new(),
+    held: BitSet.new(),
     first_ticket: 0,
     next_ticket: 0,
     lap_start: 0,
@@ -69,7 +69,7 @@ pub fn Table.empty_twin<T: Owned, U: Owned>(self) -> Table<U> {
   claim result.size == 0 and result.next_ticket == @next_ticket
 
   ring_size = min(@next_ticket - @first_ticket, room.most_twin_slots(@size))
-  var held = Bits.new()
+  var held = BitSet.new()
   held.reserve(ring_size)
   Table {
     slots: List.filled_by(ring_size, _ => none),
@@ -259,7 +259,7 @@ fn Table.shelve_ring(edit self) {
   (first, end, first_slot) = (@first_ticket, @next_ticket, @slot_of(@first_ticket))
   var slots = @slots.take()
   slots.rotate_left(first_slot)
-  @stragglers.add_shelf(Shelf.of_slots(first, end, slots, replace(edit @held, Bits.new())))
+  @stragglers.add_shelf(Shelf.of_slots(first, end, slots, replace(edit @held, BitSet.new())))
   (@ring_size, @first_ticket, @lap_start) = (0, end, end)
 }
 

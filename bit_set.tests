@@ -2,7 +2,7 @@ type Step = add(u8) | add_range(u8, u8) | remove(u8) | shift_down(u8)
 type Steps = List<Step> where it.size <= 40
 
 test "it behaves like a Set" (steps: Steps) {
-  var bits = Bits.new(), model = Set<Int>()
+  var bits = BitSet.new(), model = Set<Int>()
   bits.reserve(256)
   for step in steps {
     match step {

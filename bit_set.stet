@@ -2,35 +2,35 @@
 
 pub const word_size = 64
 
-pub type Bits { words: List<u64> }
+pub type BitSet { words: List<u64> }
 
-pub fn Bits.new() -> Bits {
+pub fn BitSet.new() -> BitSet {
   claim every number: Int { not result.holds(number) }
 
-  Bits { words: [] }
+  BitSet { words: [] }
 }
 
 // Whether a number is in the set. This is `has` for claims, whose numbers have no limit.
-pub spec fn Bits.holds(self, number: Int) -> Bool {
+pub spec fn BitSet.holds(self, number: Int) -> Bool {
   0 <= number < word_size * @words.size and has_bit(@words[number / word_size], number % word_size)
 }
 
-pub inline fn Bits.has(self, number: Int) -> Bool {
+pub inline fn BitSet.has(self, number: Int) -> Bool {
   claim result == @holds(number)
 
   @words.get(number >> 6) is some(word) and ((word >> (number & 63)) & 1) == 1
 }
 
-pub inline fn Bits.prefetch(self, number: Int) { @words.prefetch(number >> 6) }
+pub inline fn BitSet.prefetch(self, number: Int) { @words.prefetch(number >> 6) }
 
 // Makes room for the numbers below `end`.
-pub fn Bits.reserve(edit self, end: Size) {
+pub fn BitSet.reserve(edit self, end: Size) {
   claim every number: Int { @holds(number) == (old self).holds(number) }
 
   @words.grow_to(end.ceil_div(word_size), 0)
 }
 
-pub inline fn Bits.add(edit self, number: Int) {
+pub inline fn BitSet.add(edit self, number: Int) {
   claim every other: Int {
     @holds(other) == (other == number or (old self).holds(other))
   }
@@ -39,7 +39,7 @@ pub inline fn Bits.add(edit self, number: Int) {
 }
 
 // Adds `count` numbers in a row.
-pub fn Bits.add_range(edit self, first: Size, count: Size) {
+pub fn BitSet.add_range(edit self, first: Size, count: Size) {
   claim every number: Int {
     @holds(number) == (first <= number < first + count or (old self).holds(number))
   }
@@ -57,7 +57,7 @@ pub fn Bits.add_range(edit self, first: Size, count: Size) {
 }
 
 // Removes a number, and returns whether it was there.
-pub inline fn Bits.remove(edit self, number: Int) -> Bool {
+pub inline fn BitSet.remove(edit self, number: Int) -> Bool {
   claim result == (old self).holds(number)
   claim every other: Int {
     @holds(other) == (other != number and (old self).holds(other))
@@ -70,12 +70,14 @@ pub inline fn Bits.remove(edit self, number: Int) -> Bool {
 }
 
 // Returns how many of the numbers below `words * word_size` are in the set.
-pub fn Bits.count_below(self, words: Size) -> Int { @words[..words].sum(word => word.count_ones()) }
+pub fn BitSet.count_below(self, words: Size) -> Int {
+  @words[..words].sum(word => word.count_ones())
+}
 
-pub fn Bits.count(self) -> Int { @count_below(@words.size) }
+pub fn BitSet.count(self) -> Int { @count_below(@words.size) }
 
 // Calls `visit` on each of the set's numbers among the `word_size` from `at * word_size`.
-pub inline fn Bits.each_in_word(self, at: Size, visit: fn(Int)) {
+pub inline fn BitSet.each_in_word(self, at: Size, visit: fn(Int)) {
   var rest = @words[at]
   while rest != 0 {
     decreases rest
@@ -86,7 +88,7 @@ pub inline fn Bits.each_in_word(self, at: Size, visit: fn(Int)) {
 }
 
 // Returns whether the set has none of the `word_size` numbers from `at * word_size`.
-pub inline fn Bits.is_word_empty(self, at: Size) -> Bool {
+pub inline fn BitSet.is_word_empty(self, at: Size) -> Bool {
   claim if result {
     every number in at * word_size..(at + 1) * word_size { not @holds(number) }
   }
@@ -95,7 +97,7 @@ pub inline fn Bits.is_word_empty(self, at: Size) -> Bool {
 }
 
 // Subtracts `words * word_size` from every number, and drops those that would be negative.
-pub fn Bits.shift_down(edit self, words: Size) {
+pub fn BitSet.shift_down(edit self, words: Size) {
   claim every number: Int {
     @holds(number) == (number >= 0 and (old self).holds(number + words * word_size))
   }
