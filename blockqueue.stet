@@ -32,7 +32,7 @@ pub type Percent = Int where 0 <= it <= 100
 const default_share = 50
 
 pub type BlockQueue<T: Owned> { contents: Contents<T> }
-  // The keys and the values agree with the line, the first key is current, and the canceled keys
+  // The keys and the values agree with the line, the first key is current, and the stale keys
   // are within their share.
   claim @contents.is_valid() and @contents.is_settled()
   // An entry that has left, been canceled or been cleared away is never waiting again.
@@ -179,7 +179,7 @@ pub inline fn BlockQueue.pop(edit self) -> Entry<T>? {
   key = try @contents.keys.first()
   entry = @contents.take_first(key)
   @contents.remove_keys(1)
-  @contents.drop_canceled()
+  @contents.drop_stale_keys()
   entry
 }
 
@@ -226,8 +226,8 @@ pub inline fn BlockQueue.cancel(edit self, handle: Handle) -> ignorable T? {
 
   // Neither test reads the entry's slot, so a run of cancels can wait for several slots at once.
   value = @contents.remove_value(handle)
-  if @contents.keys.first()?.ticket == handle.ticket or @contents.has_too_many_canceled() {
-    @contents.drop_canceled()
+  if @contents.keys.first()?.ticket == handle.ticket or @contents.has_too_many_stale_keys() {
+    @contents.drop_stale_keys()
   }
 
   value
@@ -344,7 +344,7 @@ pub fn BlockQueue.clear(edit self) -> ignorable Size {
 pub spec fn BlockQueue.line(self) -> [Handle] { @contents.line }
 
 // The latest priority of each entry so far, in the order they arrived.
-pub spec fn BlockQueue.priorities(self) -> [Int] { @contents.priorities }
+pub spec fn BlockQueue.priorities(self) -> [Int] { @contents.proof_priorities }
 
 // How many entries arrived before this one.
 pub spec fn Handle.arrival(self) -> Int { @ticket }

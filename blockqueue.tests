@@ -195,9 +195,9 @@ test "a queue has no table of priorities until a waiting entry's is asked for or
   handles = push_200(edit queue)
   for handle in handles[50..] { queue.cancel(handle) }
   expect queue.pop_batch(10).size == 10 and queue.set_priorities([]).is_empty()
-  expect queue.set_priority(handles[0], 1) is none and queue.contents.tracked is none
+  expect queue.set_priority(handles[0], 1) is none and queue.contents.tracked_priorities is none
 
-  expect queue.get_priority(handles[10]) == 7 and queue.contents.tracked?.size == 40
+  expect queue.get_priority(handles[10]) == 7 and queue.contents.tracked_priorities?.size == 40
 }
 
 test "a cleared queue has no table of priorities" {
@@ -205,5 +205,5 @@ test "a cleared queue has no table of priorities" {
   keep_busy(edit queue, 2000, spread: each(1, 1 << 60), changes_priorities: each(false, true))
   if each(false, true) { _ = queue.pop_batch(2000) }
   queue.clear()
-  expect queue.contents.tracked is none
+  expect queue.contents.tracked_priorities is none
 }

@@ -3,21 +3,22 @@
 
 part of blockqueue
 
-// A key is current if its entry is waiting and has that priority. Canceling an entry removes its
-// value at once, and changing its priority adds a new key, but both leave the old key behind. Such
-// keys are dropped by a rebuild or as they reach the front, so the first key is always current
-// between calls.
+// A key is current if its entry is waiting and has that priority, and otherwise it's stale.
+// Canceling an entry removes its value at once, and changing its priority adds a new key, but both
+// leave a stale key behind. Those are what a user knows as canceled entries. They're dropped by a
+// rebuild or as they reach the front, so the first key is always current between calls.
 //
 // After a change back to an earlier priority, an entry can have several copies of its current key.
-// They leave side by side, and only the first finds the value.
+// They leave side by side, and only the first finds the value, so the others count as stale.
 type Contents<T: Owned> {
   keys: KeyQueue,
   values: Table<T>,
   max_canceled_percent: Percent,
   // The priority of each waiting entry, from when one is first asked for or changed.
-  tracked: Table<Int>? = none,
-  // By ticket, each entry's latest priority.
-  priorities: ProofOnly<List<Int>> = proof_only([]),
+  tracked_priorities: Table<Int>? = none,
+  // By ticket, each entry's latest priority, even if it has gone. Like the line, this is only for
+  // proofs, and takes no room.
+  proof_priorities: ProofOnly<List<Int>> = proof_only([]),
   // The waiting entries, in the order that they should leave.
   line: ProofOnly<List<Handle>> = proof_only([]),
 }
@@ -26,29 +27,30 @@ type Contents<T: Owned> {
 inline fn Contents.add(edit self, priority: Int, take value: T) -> Int {
   proved require @is_valid() and @is_settled()
   claim @is_valid() and @is_settled() and @max_canceled_percent == old @max_canceled_percent
-  claim result == old @priorities.size and @priorities == old @priorities + [priority]
+  claim result == old @proof_priorities.size
+    and @proof_priorities == old @proof_priorities + [priority]
   claim @values.size == old @values.size + 1 and identical(@values.get(result), some(old value))
   claim every other: Int {
     other == result or identical(@values.get(other), (old @values).get(other))
   }
 
   ticket = @values.insert(value)
-  if edit @tracked is some(tracked) { track(edit tracked, priority) }
+  if edit @tracked_priorities is some(tracked) { track(edit tracked, priority) }
   key = Key { priority, ticket }
   @keys.push(key)
-  @priorities = proof_only(@priorities + [priority])
-  @line = proof_only(with_arrivals(@line, @priorities, ticket, ticket + 1))
+  @proof_priorities = proof_only(@proof_priorities + [priority])
+  @line = proof_only(with_arrivals(@line, @proof_priorities, ticket, ticket + 1))
   proof adding_entries(old self, self, [key])
   ticket
 }
 
 // Adds entries under consecutive tickets.
 inline fn Contents.add_all(edit self, take entries: List<Entry<T>>) {
-  spec first = old @priorities.size
+  spec first = old @proof_priorities.size
   spec count = old entries.size
   proved require @is_valid() and @is_settled() and first + count - 1 <= Int.max_value()
   claim @is_valid() and @is_settled() and @max_canceled_percent == old @max_canceled_percent
-  claim @priorities == old @priorities + (old entries).map(entry => entry.priority)
+  claim @proof_priorities == old @proof_priorities + (old entries).map(entry => entry.priority)
   claim @values.size == old @values.size + count
   claim every at in 0..count {
     identical(@values.get(first + at), some(old entries[at].value))
@@ -61,13 +63,13 @@ inline fn Contents.add_all(edit self, take entries: List<Entry<T>>) {
   spec priorities = entries.map(entry => entry.priority)
   proof keys_are_earlier(self)
   @keys.push_all(entries, @values.next_ticket, entry => entry.priority)
-  if edit @tracked is some(tracked) {
+  if edit @tracked_priorities is some(tracked) {
     tracked.insert_all(entries.map(entry => entry.priority), (take priority) => priority)
   }
 
   @values.insert_all(entries, (take entry) => take entry.value)
-  @priorities = proof_only(@priorities + priorities)
-  @line = proof_only(with_arrivals(@line, @priorities, first, first + count))
+  @proof_priorities = proof_only(@proof_priorities + priorities)
+  @line = proof_only(with_arrivals(@line, @proof_priorities, first, first + count))
   proof adding_entries(old self, self, numbered(priorities, first))
 }
 
@@ -80,7 +82,7 @@ inline fn Contents.remove_value(edit self, handle: Handle) -> T? {
   claim identical(result, (old @values).get(handle.ticket))
 
   proof leaving_the_line(self, handle)
-  if edit @tracked is some(tracked) { untrack(edit tracked, handle.ticket) }
+  if edit @tracked_priorities is some(tracked) { untrack(edit tracked, handle.ticket) }
   value = @values.remove(handle.ticket)
   @line = proof_only(@line.filter(other => other != handle))
   value
@@ -88,7 +90,7 @@ inline fn Contents.remove_value(edit self, handle: Handle) -> T? {
 
 // Returns the entry that's first in line, and leaves its key.
 inline fn Contents.take_first(edit self, key: Key) -> Entry<T> {
-  proved require @is_valid() and @line.size > 0 and key == key_of(@line[0], @priorities)
+  proved require @is_valid() and @line.size > 0 and key == key_of(@line[0], @proof_priorities)
   proved require @values.has(key.ticket)
   claim @is_valid() and @line == (old @line)[1..] and @has_lost_only(old @line[0], old self)
   claim (old self).is_waiting(old @line[0], result) and result.priority == key.priority
@@ -101,25 +103,27 @@ inline fn Contents.take_first(edit self, key: Key) -> Entry<T> {
 // Returns a waiting entry's priority, and starts to track them all if this is the first time.
 inline fn Contents.get_priority(edit self, handle: Handle) -> Int? {
   proved require @is_valid()
-  claim @is_valid() and identical(self, Contents { ..old self, tracked: @tracked })
+  claim @is_valid()
+    and identical(self, Contents { ..old self, tracked_priorities: @tracked_priorities })
   claim result == @waiting_priority(handle.ticket)
-  claim if result is none { identical(self, old self) } else { @tracked is not none }
+  claim if result is none { identical(self, old self) } else { @tracked_priorities is not none }
 
-  if @tracked is none and @values.has(handle.ticket) { @start_tracking() }
-  tracked = try @tracked
+  if @tracked_priorities is none and @values.has(handle.ticket) { @start_tracking() }
+  tracked = try @tracked_priorities
   try tracked.get(handle.ticket)
 }
 
 fn Contents.start_tracking(edit self) {
   proved require @is_valid()
-  claim @tracked is not none
-  claim @is_valid() and identical(self, Contents { ..old self, tracked: @tracked })
+  claim @tracked_priorities is not none
+  claim @is_valid()
+    and identical(self, Contents { ..old self, tracked_priorities: @tracked_priorities })
 
   var tracked: Table<Int> = @values.empty_twin()
   current = @current_keys()
   proof lined_keys_are_live(self)
   for done, key in current {
-    invariant tracked.next_ticket == @priorities.size
+    invariant tracked.next_ticket == @proof_priorities.size
     invariant every ticket: Int {
       not tracked.has(ticket) or tracked.get(ticket) == @waiting_priority(ticket)
     }
@@ -133,7 +137,7 @@ fn Contents.start_tracking(edit self) {
     if @values.has(ticket) { tracked.has(ticket) }
   }
 
-  @tracked = tracked
+  @tracked_priorities = tracked
 }
 
 // These two aren't `inline`, so that they don't slow down a queue that tracks nothing.
@@ -143,19 +147,20 @@ fn untrack(edit tracked: Table<Int>, ticket: Int) { _ = tracked.remove(ticket) }
 
 // Gives a waiting entry a new key, and leaves its old one.
 inline fn Contents.change_priority(edit self, handle: Handle, priority: Int) {
-  proved require @is_valid() and @is_settled() and @tracked is not none
+  proved require @is_valid() and @is_settled() and @tracked_priorities is not none
   proved require @waiting_priority(handle.ticket) is not none
   claim @is_valid() and @is_settled() and @max_canceled_percent == old @max_canceled_percent
-  claim @priorities == (old @priorities).with_item_at(handle.ticket, priority)
+  claim @proof_priorities == (old @proof_priorities).with_item_at(handle.ticket, priority)
   claim identical(@values, old @values) and @keys.size <= old @keys.size + 1
 
-  if edit @tracked is some(tracked) { tracked.put(handle.ticket, priority) }
+  if edit @tracked_priorities is some(tracked) { tracked.put(handle.ticket, priority) }
   key = Key { priority, ticket: handle.ticket }
   @keys.push(key)
-  @priorities = proof_only(@priorities.with_item_at(handle.ticket, priority))
-  @line = proof_only(with_arrival(@line.filter(other => other != handle), @priorities, handle))
+  @proof_priorities = proof_only(@proof_priorities.with_item_at(handle.ticket, priority))
+  @line =
+    proof_only(with_arrival(@line.filter(other => other != handle), @proof_priorities, handle))
   proof changing_a_priority(old self, self, key)
-  if @keys.first()?.ticket == handle.ticket or @has_too_many_canceled() { @drop_canceled() }
+  if @keys.first()?.ticket == handle.ticket or @has_too_many_stale_keys() { @drop_stale_keys() }
 }
 
 // The share only has to hold between calls, and a low one would rebuild again and again within a
@@ -176,14 +181,14 @@ fn Contents.restore_share(edit self, share: Percent) {
   claim @has_same_entries(Contents { ..old self, max_canceled_percent: share })
 
   @max_canceled_percent = share
-  @drop_canceled()
+  @drop_stale_keys()
 }
 
 // Until priorities are tracked, none has changed, so any key with a value is current.
 inline fn Contents.is_current(self, key: Key) -> Bool {
   claim if @is_valid() and @keys.keys().has(key) { result == @is_live(key) }
 
-  tracked = @tracked else return @values.has(key.ticket)
+  tracked = @tracked_priorities else return @values.has(key.ticket)
   tracked.get(key.ticket) == key.priority
 }
 
@@ -203,14 +208,16 @@ simd fn Contents.pop_while(
   proved require @is_valid() and @is_settled()
 
   claim terminates
-  claim @is_valid() and @is_settled() and @has_given_up(batch, old self)
+  claim @is_valid() and @is_settled() and @has_advanced_line(batch, old self)
   claim batch.size <= most and every entry in batch { is_due(entry.priority) }
-  claim batch.size == most or @line.is_empty() or not is_due(key_of(@line[0], @priorities).priority)
+  claim batch.size == most
+    or @line.is_empty()
+    or not is_due(key_of(@line[0], @proof_priorities).priority)
 
   var waiting = [u8(0); block_size]
   loop {
     decreases most - batch.size
-    invariant @is_valid() and @is_settled() and @has_given_up(batch, old self)
+    invariant @is_valid() and @is_settled() and @has_advanced_line(batch, old self)
 
     proof first_key_is_first(self)
     run = @next_run(most - batch.size, is_due)
@@ -223,17 +230,17 @@ simd fn Contents.pop_while(
     spec start = self
     spec before = batch.size
     for done, at in waiting[..found] {
-      invariant @is_valid() and @has_given_up(batch, old self) and identical(@keys, start.keys)
+      invariant @is_valid() and @has_advanced_line(batch, old self) and identical(@keys, start.keys)
       invariant batch.size == before + done and @line == start.line[done..]
 
       spec (earlier, taken) = (self, batch)
       batch.push(@take_first(@keys.ready_key(at)))
-      proof giving_up_one(old self, earlier, self, taken, batch)
+      proof advancing_by_one(old self, earlier, self, taken, batch)
     }
 
-    proof passed_keys_are_dead(start, self, run, found)
+    proof passed_keys_are_stale(start, self, run, found)
     @remove_keys(run)
-    @drop_canceled()
+    @drop_stale_keys()
   }
 }
 
@@ -249,16 +256,16 @@ inline fn Contents.next_run(self, most: Size, is_due: fn(Int) -> Bool) -> Size {
 
   // A rebuild has to come after the very entry that calls for it, or `canceled_count` would depend
   // on how entries were taken.
-  if @has_too_many_canceled(after_taking: run) { min(run, 1) } else { run }
+  if @has_too_many_stale_keys(after_taking: run) { min(run, 1) } else { run }
 }
 
 // Lists which of the first `run` keys are current and aren't copies, and returns how many are.
-// Canceled keys come in no pattern, so this has no branch on them.
+// Stale keys come in no pattern, so this has no branch on them.
 inline fn Contents.sift(self, run: Size, edit waiting: [u8; block_size]) -> Size {
   proved require @is_valid() and run <= @keys.ready().size
   claim result <= run and @has_passed(run, result)
   claim every i in 0..result {
-    waiting[i] < run and @keys.ready()[waiting[i]] == key_of(@line[i], @priorities)
+    waiting[i] < run and @keys.ready()[waiting[i]] == key_of(@line[i], @proof_priorities)
   }
 
   var found = 0
@@ -268,14 +275,14 @@ inline fn Contents.sift(self, run: Size, edit waiting: [u8; block_size]) -> Size
 
     // And `waiting` says where each of them is.
     invariant every i in 0..found {
-      waiting[i] < run and @keys.ready()[waiting[i]] == key_of(@line[i], @priorities)
+      waiting[i] < run and @keys.ready()[waiting[i]] == key_of(@line[i], @proof_priorities)
     }
 
     proof passing_a_key(self, at, found)
-    proof if @tracked is none { untracked_keys_are_unchanged(self, at) }
+    proof if @tracked_priorities is none { untracked_keys_are_unchanged(self, at) }
     waiting[found] = u8(at)
     key = @keys.ready_key(at)
-    is_copy = @tracked is not none and at > 0 and key == @keys.ready_key(at - 1)
+    is_copy = @tracked_priorities is not none and at > 0 and key == @keys.ready_key(at - 1)
     found += Int(@is_current(key) & (not is_copy))
   }
 
@@ -291,15 +298,15 @@ inline fn Contents.remove_keys(edit self, count: Size) {
 
   @keys.remove_ready(count, ticket => {
     @values.prefetch(ticket)
-    prefetch_priority(@tracked, ticket)
+    prefetch_priority(@tracked_priorities, ticket)
   })
 
   proof dropping_keys(old self, self, (old @keys).ready()[..count])
 }
 
 // This follows a pop as well as a cancel, since taking a waiting entry also raises the share of the
-// canceled ones.
-inline fn Contents.drop_canceled(edit self) {
+// stale keys.
+inline fn Contents.drop_stale_keys(edit self) {
   proved require @is_valid()
   claim @is_valid()
     and @is_settled()
@@ -323,10 +330,10 @@ fn Contents.drop_first_or_rebuild(edit self) {
     @remove_keys(1)
   }
 
-  if @has_too_many_canceled() { @compact() }
+  if @has_too_many_stale_keys() { @compact() }
 }
 
-inline fn Contents.has_too_many_canceled(self, after_taking: Size = 0) -> Bool {
+inline fn Contents.has_too_many_stale_keys(self, after_taking: Size = 0) -> Bool {
   100 * (@values.size - after_taking) < (100 - @max_canceled_percent) * (@keys.size - after_taking)
 }
 
@@ -337,7 +344,7 @@ fn Contents.compact(edit self) {
 
   proof counting_keys(self)
   if @keys.size == @values.size and not @keys.is_mostly_unused() { return }
-  if @tracked is none {
+  if @tracked_priorities is none {
     proof unchanged_keys_are_lined(self)
     @keys.retain(key => @values.has(key.ticket))
   } else {
@@ -362,11 +369,11 @@ fn Contents.compact(edit self) {
 fn Contents.clear(edit self) {
   proved require @is_valid()
   claim @is_valid() and @is_settled() and @max_canceled_percent == old @max_canceled_percent
-  claim @line.is_empty() and @keys.size == 0 and @priorities == old @priorities
+  claim @line.is_empty() and @keys.size == 0 and @proof_priorities == old @proof_priorities
 
   @keys = KeyQueue.new()
   @values.clear()
-  @tracked = none
+  @tracked_priorities = none
   @line = proof_only([])
 }
 
@@ -375,7 +382,8 @@ fn Contents.current_keys(self) -> List<Key> {
   proved require @is_valid()
   claim is_permutation(result, @lined_keys())
 
-  var current = @keys.filter(key => @is_current(key), ticket => prefetch_priority(@tracked, ticket))
+  var current =
+    @keys.filter(key => @is_current(key), ticket => prefetch_priority(@tracked_priorities, ticket))
   proof lined_keys_are_live(self)
   prove every key: Key { current.has(key) == @is_live(key) }
   proof lists.distinct_items_take_room(@lined_keys(), current)

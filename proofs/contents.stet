@@ -15,11 +15,13 @@ spec fn is_sorted(line: [Handle], priorities: [Priority]) -> Bool {
 }
 
 // The current key of each entry in line.
-spec fn Contents.lined_keys(self) -> [Key] { @line.map(handle => key_of(handle, @priorities)) }
+spec fn Contents.lined_keys(self) -> [Key] {
+  @line.map(handle => key_of(handle, @proof_priorities))
+}
 
-// This is `is_current` for claims, which needn't look at `tracked`.
+// This is `is_current` for claims, which needn't look at `tracked_priorities`.
 spec fn Contents.is_live(self, key: Key) -> Bool {
-  @values.has(key.ticket) and @priorities.get(key.ticket) == key.priority
+  @values.has(key.ticket) and @proof_priorities.get(key.ticket) == key.priority
 }
 
 // Whether each key is some entry's, and each entry in line has a current key and is in its place.
@@ -42,35 +44,35 @@ spec fn are_unchanged(keys: [Key], priorities: [Priority]) -> Bool {
 
 // Whether a table has the priority of each waiting entry, and nothing else.
 spec fn Contents.is_tracked_by(self, tracked: Table<Int>) -> Bool {
-  tracked.next_ticket == @priorities.size
+  tracked.next_ticket == @proof_priorities.size
     and every ticket: Int { tracked.get(ticket) == @waiting_priority(ticket) }
 }
 
 spec fn Contents.waiting_priority(self, ticket: Int) -> Int? {
-  if @values.has(ticket) { @priorities.get(ticket) } else { none }
+  if @values.has(ticket) { @proof_priorities.get(ticket) } else { none }
 }
 
 spec fn Contents.is_valid(self) -> Bool {
   @keys.is_valid()
-    and agree(@keys.keys(), @line, @priorities)
+    and agree(@keys.keys(), @line, @proof_priorities)
     and @values.size == @line.size
-    and @values.next_ticket == @priorities.size
+    and @values.next_ticket == @proof_priorities.size
     and (every ticket: Int { @values.has(ticket) == @line.has(Handle { ticket }) })
-    and if @tracked is some(tracked) {
+    and if @tracked_priorities is some(tracked) {
       @is_tracked_by(tracked)
     } else {
-      are_unchanged(@keys.keys(), @priorities)
+      are_unchanged(@keys.keys(), @proof_priorities)
     }
 }
 
-// Whether the first key is current, and the canceled ones are within their share.
+// Whether the first key is current, and the stale ones are within their share.
 spec fn Contents.is_settled(self) -> Bool {
   (@keys.ready().is_empty() or @is_live(@keys.ready()[0]))
     and 100 * @values.size >= (100 - @max_canceled_percent) * @keys.size
 }
 
 spec fn Contents.is_waiting(self, handle: Handle, entry: Entry<T>) -> Bool {
-  @priorities.get(handle.ticket) == entry.priority
+  @proof_priorities.get(handle.ticket) == entry.priority
     and identical(@values.get(handle.ticket), some(entry.value))
 }
 
@@ -79,15 +81,22 @@ spec fn Contents.has_same_entries(self, before: Contents<T>) -> Bool {
 }
 
 spec fn Contents.has_lost_only(self, handle: Handle, before: Contents<T>) -> Bool {
-  identical(self, Contents { ..before, values: @values, tracked: @tracked, line: @line })
+  identical(self, Contents {
+    ..before,
+    values: @values,
+    tracked_priorities: @tracked_priorities,
+    line: @line,
+  })
     and not @values.has(handle.ticket)
     and every other: Int {
       other == handle.ticket or identical(@values.get(other), before.values.get(other))
     }
 }
 
-spec fn Contents.has_given_up(self, batch: [Entry<T>], before: Contents<T>) -> Bool {
-  @priorities == before.priorities
+// Whether a batch is the entries that were first in line, the rest of the line is as it was, and no
+// value or priority is new. `batch_has_left` turns this into what a user is told.
+spec fn Contents.has_advanced_line(self, batch: [Entry<T>], before: Contents<T>) -> Bool {
+  @proof_priorities == before.proof_priorities
     and @max_canceled_percent == before.max_canceled_percent
     and batch.size <= before.line.size
     and @line == before.line[batch.size..]
@@ -101,7 +110,8 @@ spec fn Contents.has_given_up(self, batch: [Entry<T>], before: Contents<T>) -> B
 spec fn Contents.has_passed(self, count: Int, found: Int) -> Bool {
   0 <= found <= @line.size and 0 <= count <= @keys.ready().size and every i in 0..@line.size {
     (i < found)
-      == (count > 0 and key_of(@line[i], @priorities).rank() <= @keys.ready()[count - 1].rank())
+      == (count > 0
+        and key_of(@line[i], @proof_priorities).rank() <= @keys.ready()[count - 1].rank())
   }
 }
 
@@ -141,13 +151,13 @@ spec fn with_arrivals(line: [Handle], priorities: [Priority], first: Int, end: I
 
 proof fn line_is_sorted<T: Owned>(contents: Contents<T>) {
   require contents.is_valid()
-  claim is_sorted(contents.line, contents.priorities)
-  claim every handle in contents.line { 0 <= handle.ticket < contents.priorities.size }
+  claim is_sorted(contents.line, contents.proof_priorities)
+  claim every handle in contents.line { 0 <= handle.ticket < contents.proof_priorities.size }
 }
 
 proof fn keys_are_earlier<T: Owned>(contents: Contents<T>) {
   require contents.is_valid()
-  claim every key in contents.keys.keys() { key.ticket < contents.priorities.size }
+  claim every key in contents.keys.keys() { key.ticket < contents.proof_priorities.size }
 }
 
 proof fn joining_the_line(
@@ -182,7 +192,7 @@ proof fn new_tickets_are_new(keys: [Key], added: [Key], first_ticket: Int) {
 }
 
 proof fn adding_entries<T: Owned>(before: Contents<T>, after: Contents<T>, added: [Key]) {
-  (first, end) = (before.priorities.size, after.priorities.size)
+  (first, end) = (before.proof_priorities.size, after.proof_priorities.size)
 
   require before.is_valid(),
     before.is_settled(),
@@ -190,21 +200,21 @@ proof fn adding_entries<T: Owned>(before: Contents<T>, after: Contents<T>, added
   require after.keys.is_valid(), is_permutation(after.keys.keys(), before.keys.keys() + added)
   require end == first + added.size,
     end == after.values.next_ticket,
-    before.priorities.is_prefix_of(after.priorities)
+    before.proof_priorities.is_prefix_of(after.proof_priorities)
   require every at, key in added {
-    key.ticket == first + at and key.priority == after.priorities[first + at]
+    key.ticket == first + at and key.priority == after.proof_priorities[first + at]
   }
 
-  require after.line == with_arrivals(before.line, after.priorities, first, end)
+  require after.line == with_arrivals(before.line, after.proof_priorities, first, end)
   require after.values.size == before.values.size + added.size
   require every ticket: Int {
     after.values.has(ticket) == (first <= ticket < end or before.values.has(ticket))
   }
 
-  require if after.tracked is some(tracked) {
+  require if after.tracked_priorities is some(tracked) {
     after.is_tracked_by(tracked)
   } else {
-    before.tracked is none
+    before.tracked_priorities is none
   }
 
   claim after.is_valid() and after.is_settled()
@@ -212,10 +222,10 @@ proof fn adding_entries<T: Owned>(before: Contents<T>, after: Contents<T>, added
   joining_the_line(
     before.keys.keys(),
     before.line,
-    before.priorities,
+    before.proof_priorities,
     added,
     after.keys.keys(),
-    after.priorities,
+    after.proof_priorities,
   )
   ready_keys_are_first(before.keys)
   ready_keys_are_first(after.keys)
@@ -226,7 +236,7 @@ proof fn adding_entries<T: Owned>(before: Contents<T>, after: Contents<T>, added
 }
 
 proof fn leaving_the_line<T: Owned>(contents: Contents<T>, handle: Handle) {
-  (keys, line, priorities) = (contents.keys.keys(), contents.line, contents.priorities)
+  (keys, line, priorities) = (contents.keys.keys(), contents.line, contents.proof_priorities)
 
   require contents.is_valid()
 
@@ -265,12 +275,12 @@ proof fn changing_a_priority<T: Owned>(before: Contents<T>, after: Contents<T>, 
   rest = before.line.filter(other => other != handle)
 
   require before.is_valid(), before.is_settled(), before.values.has(key.ticket)
-  require 0 <= key.ticket < before.priorities.size
+  require 0 <= key.ticket < before.proof_priorities.size
   require identical(after.values, before.values), after.keys.is_valid()
   require is_permutation(after.keys.keys(), before.keys.keys() + [key])
-  require after.priorities == before.priorities.with_item_at(key.ticket, key.priority)
-  require after.line == with_arrival(rest, after.priorities, handle)
-  require after.tracked is some(tracked) and after.is_tracked_by(tracked)
+  require after.proof_priorities == before.proof_priorities.with_item_at(key.ticket, key.priority)
+  require after.line == with_arrival(rest, after.proof_priorities, handle)
+  require after.tracked_priorities is some(tracked) and after.is_tracked_by(tracked)
 
   claim after.is_valid() and after.keys.size == before.keys.size + 1
   claim after.keys.ready().size > 0
@@ -280,7 +290,7 @@ proof fn changing_a_priority<T: Owned>(before: Contents<T>, after: Contents<T>, 
   moving_in_line(
     before.keys.keys(),
     rest,
-    before.priorities,
+    before.proof_priorities,
     handle,
     key.priority,
     after.keys.keys(),
@@ -294,10 +304,12 @@ proof fn dropping_keys<T: Owned>(before: Contents<T>, after: Contents<T>, droppe
   require every key in dropped { not before.is_live(key) }
   claim after.is_valid()
 
-  unfold agree(before.keys.keys(), before.line, before.priorities)
-  prove every handle in after.line { after.keys.keys().has(key_of(handle, after.priorities)) }
+  unfold agree(before.keys.keys(), before.line, before.proof_priorities)
+  prove every handle in after.line {
+    after.keys.keys().has(key_of(handle, after.proof_priorities))
+  }
 
-  if before.tracked is none {
+  if before.tracked_priorities is none {
     lists.parts_have_no_repeats(before.keys.keys(), dropped, after.keys.keys())
   }
 }
@@ -312,7 +324,7 @@ proof fn lined_keys_are_live<T: Owned>(contents: Contents<T>) {
   claim every key in lined { contents.keys.keys().has(key) }
 }
 
-// There's a key for each value, so any more keys than that are canceled ones.
+// There's a key for each value, so any more keys than that are stale ones.
 proof fn counting_keys<T: Owned>(contents: Contents<T>) {
   require contents.is_valid()
   claim contents.values.size <= contents.keys.size
@@ -324,13 +336,13 @@ proof fn counting_keys<T: Owned>(contents: Contents<T>) {
 
 // Until a priority is changed, the keys that have values are the current ones, with no copies.
 proof fn unchanged_keys_are_lined<T: Owned>(contents: Contents<T>) {
-  require contents.is_valid(), contents.tracked is none
+  require contents.is_valid(), contents.tracked_priorities is none
 
   (keys, values) = (contents.keys.keys(), contents.values)
   waiting = keys.filter(key => values.has(key.ticket))
   claim is_permutation(waiting, contents.lined_keys())
 
-  unfold are_unchanged(keys, contents.priorities)
+  unfold are_unchanged(keys, contents.proof_priorities)
   lined_keys_are_live(contents)
   lists.parts_have_no_repeats(keys, waiting, keys.filter(key => not values.has(key.ticket)))
   lists.same_items_are_reordered(waiting, contents.lined_keys())
@@ -379,13 +391,13 @@ proof fn rebuilding<T: Owned>(before: Contents<T>, after: Contents<T>) {
 proof fn untracked_keys_are_unchanged<T: Owned>(contents: Contents<T>, at: Int) {
   ready = contents.keys.ready()
 
-  require contents.is_valid(), contents.tracked is none, 0 <= at < ready.size
+  require contents.is_valid(), contents.tracked_priorities is none, 0 <= at < ready.size
 
-  claim contents.priorities.get(ready[at].ticket) == ready[at].priority
+  claim contents.proof_priorities.get(ready[at].ticket) == ready[at].priority
   claim at == 0 or ready[at - 1] != ready[at]
 
   ready_keys_are_first(contents.keys)
-  unfold are_unchanged(contents.keys.keys(), contents.priorities)
+  unfold are_unchanged(contents.keys.keys(), contents.proof_priorities)
 }
 
 // The next key either is that of the next entry in line, or isn't current, or is a copy.
@@ -395,9 +407,9 @@ proof fn passing_a_key<T: Owned>(contents: Contents<T>, at: Int, found: Int) {
   key = contents.keys.ready()[at]
   is_next = contents.is_live(key) and (at == 0 or contents.keys.ready()[at - 1] != key)
   claim contents.has_passed(at + 1, found + Int(is_next))
-  claim not is_next or key == key_of(contents.line[found], contents.priorities)
+  claim not is_next or key == key_of(contents.line[found], contents.proof_priorities)
 
-  (keys, line, priorities) = (contents.keys.keys(), contents.line, contents.priorities)
+  (keys, line, priorities) = (contents.keys.keys(), contents.line, contents.proof_priorities)
   unfold agree(keys, line, priorities)
   prove keys[at] == key
     and (at == 0
@@ -415,41 +427,43 @@ proof fn first_key_is_first<T: Owned>(contents: Contents<T>) {
   require contents.is_valid(), contents.is_settled()
   claim contents.keys.ready().is_empty() == contents.line.is_empty()
   claim contents.line.is_empty()
-    or contents.keys.ready()[0] == key_of(contents.line[0], contents.priorities)
-  claim contents.line.is_empty() or 0 <= contents.line[0].ticket < contents.priorities.size
+    or contents.keys.ready()[0] == key_of(contents.line[0], contents.proof_priorities)
+  claim contents.line.is_empty() or 0 <= contents.line[0].ticket < contents.proof_priorities.size
 
   counting_keys(contents)
   if not contents.keys.ready().is_empty() { passing_a_key(contents, 0, 0) }
 }
 
-proof fn passed_keys_are_dead<T: Owned>(
+proof fn passed_keys_are_stale<T: Owned>(
   before: Contents<T>,
   after: Contents<T>,
   count: Int,
   found: Int,
 ) {
   require before.is_valid(), before.has_passed(count, found), after.is_valid()
-  require after.line == before.line[found..], after.priorities == before.priorities
+  require after.line == before.line[found..], after.proof_priorities == before.proof_priorities
   claim every at in 0..count { not after.is_live(before.keys.ready()[at]) }
 }
 
-proof fn giving_up_one<T: Owned>(
+proof fn advancing_by_one<T: Owned>(
   start: Contents<T>,
   before: Contents<T>,
   after: Contents<T>,
   batch: [Entry<T>],
   longer: [Entry<T>],
 ) {
-  require before.has_given_up(batch, start), before.line.size > 0, after.line == before.line[1..]
+  require before.has_advanced_line(batch, start),
+    before.line.size > 0,
+    after.line == before.line[1..]
   require after.has_lost_only(before.line[0], before)
   require longer.size == batch.size + 1,
     identical(longer[..batch.size], batch),
     before.is_waiting(before.line[0], longer[batch.size])
-  claim after.has_given_up(longer, start)
+  claim after.has_advanced_line(longer, start)
 }
 
 proof fn batch_has_left<T: Owned>(after: BlockQueue<T>, batch: [Entry<T>], before: BlockQueue<T>) {
-  require after.contents.has_given_up(batch, before.contents)
+  require after.contents.has_advanced_line(batch, before.contents)
   claim after.has_given_up(batch, before)
   claim every entry in batch { before.holds(entry.value) }
   claim every handle: Handle {
