@@ -179,7 +179,7 @@ pub inline fn BlockQueue.pop(edit self) -> Entry<T>? {
   key = try @contents.keys.first()
   entry = @contents.take_first(key)
   @contents.remove_keys(1)
-  @contents.drop_stale_keys()
+  @contents.drop_stale_keys(@contents.max_canceled_percent)
   entry
 }
 
@@ -224,12 +224,8 @@ pub inline fn BlockQueue.cancel(edit self, handle: Handle) -> ignorable T? {
   claim if result is not none { @is_gone(handle) }
   claim @line() == (old self).line().filter(other => other != handle)
 
-  // Neither test reads the entry's slot, so a run of cancels can wait for several slots at once.
   value = @contents.remove_value(handle)
-  if @contents.keys.first()?.ticket == handle.ticket or @contents.has_too_many_stale_keys() {
-    @contents.drop_stale_keys()
-  }
-
+  @contents.drop_stale_keys_after(handle, @contents.max_canceled_percent)
   value
 }
 
@@ -255,9 +251,12 @@ pub inline fn BlockQueue.set_priority(edit self, handle: Handle, priority: Int) 
     @has_changed(handle, priority, old self)
   }
 
-  previous = try @contents.get_priority(handle)
-  if priority != previous { @contents.change_priority(handle, priority) }
-  previous
+  @contents.change_priority(
+    handle,
+    priority,
+    only_lower: false,
+    share: @contents.max_canceled_percent,
+  )
 }
 
 // Does the same, but only changes the priority if the new one is smaller. It returns the priority
@@ -274,9 +273,12 @@ pub inline fn BlockQueue.lower_priority(
     identical(self, old self)
   }
 
-  previous = try @contents.get_priority(handle)
-  if priority < previous { @contents.change_priority(handle, priority) }
-  previous
+  @contents.change_priority(
+    handle,
+    priority,
+    only_lower: true,
+    share: @contents.max_canceled_percent,
+  )
 }
 
 // Calls `set_priority` for each item in order, and returns the answers. At any share, that costs no
@@ -284,34 +286,14 @@ pub inline fn BlockQueue.lower_priority(
 pub fn BlockQueue.set_priorities(edit self, changes: [NewPriority]) -> ignorable List<Int?> {
   claim @has_made(changes, false, result, old self)
 
-  var answers = List<Int?>()
-  answers.reserve(changes.size)
-  share = @contents.relax_share()
-  for done, change in changes {
-    invariant @has_made(changes[..done], false, answers, old self)
-
-    answers.push(@set_priority(change.handle, change.priority))
-  }
-
-  @contents.restore_share(share)
-  answers
+  @contents.change_priorities(changes, only_lower: false)
 }
 
 // Does the same with `lower_priority`.
 pub fn BlockQueue.lower_priorities(edit self, changes: [NewPriority]) -> ignorable List<Int?> {
   claim @has_made(changes, true, result, old self)
 
-  var answers = List<Int?>()
-  answers.reserve(changes.size)
-  share = @contents.relax_share()
-  for done, change in changes {
-    invariant @has_made(changes[..done], true, answers, old self)
-
-    answers.push(@lower_priority(change.handle, change.priority))
-  }
-
-  @contents.restore_share(share)
-  answers
+  @contents.change_priorities(changes, only_lower: true)
 }
 
 // Rebuilds the queue without its canceled entries now, as a caller might when it's idle. The order

@@ -13,6 +13,7 @@ part of blockqueue
 type Contents<T: Owned> {
   keys: KeyQueue,
   values: Table<T>,
+  // The user's share, which never changes.
   max_canceled_percent: Percent,
   // The priority of each waiting entry, from when one is first asked for or changed.
   tracked_priorities: Table<Int>? = none,
@@ -145,11 +146,51 @@ fn track(edit tracked: Table<Int>, priority: Int) { _ = tracked.insert(priority)
 
 fn untrack(edit tracked: Table<Int>, ticket: Int) { _ = tracked.remove(ticket) }
 
-// Gives a waiting entry a new key, and leaves its old one.
-inline fn Contents.change_priority(edit self, handle: Handle, priority: Int) {
-  proved require @is_valid() and @is_settled() and @tracked_priorities is not none
-  proved require @waiting_priority(handle.ticket) is not none
+// Sets or lowers an entry's priority, and returns the one that it had.
+inline fn Contents.change_priority(
+  edit self,
+  handle: Handle,
+  priority: Int,
+  only_lower: Bool,
+  share: Percent,
+) -> Int? {
+  previous = try @get_priority(handle)
+  is_change = if only_lower { priority < previous } else { priority != previous }
+  if is_change { @replace_key(handle, priority, share) }
+  previous
+}
+
+// Does that for each item of a list. The user's share only has to hold between calls, and a low one
+// would rebuild again and again, so the list goes by the default share until it ends.
+inline fn Contents.change_priorities(
+  edit self,
+  changes: [NewPriority],
+  only_lower: Bool,
+) -> List<Int?> {
+  spec before = (old self).as_queue(old @max_canceled_percent)
+  proved require @is_valid() and @is_settled()
   claim @is_valid() and @is_settled() and @max_canceled_percent == old @max_canceled_percent
+  claim @as_queue(@max_canceled_percent).has_made(changes, only_lower, result, before)
+
+  var answers = List<Int?>()
+  answers.reserve(changes.size)
+  share = max(@max_canceled_percent, default_share)
+  for done, change in changes {
+    invariant @is_valid() and @is_settled_at(share)
+    invariant @as_queue(share).has_made(changes[..done], only_lower, answers, before)
+
+    answers.push(@change_priority(change.handle, change.priority, only_lower, share))
+  }
+
+  @drop_stale_keys(@max_canceled_percent)
+  answers
+}
+
+// Gives a waiting entry a new key, and leaves its old one.
+inline fn Contents.replace_key(edit self, handle: Handle, priority: Int, share: Percent) {
+  proved require @is_valid() and @is_settled_at(share) and @tracked_priorities is not none
+  proved require @waiting_priority(handle.ticket) is not none
+  claim @is_valid() and @is_settled_at(share) and @max_canceled_percent == old @max_canceled_percent
   claim @proof_priorities == (old @proof_priorities).with_item_at(handle.ticket, priority)
   claim identical(@values, old @values) and @keys.size <= old @keys.size + 1
 
@@ -160,28 +201,7 @@ inline fn Contents.change_priority(edit self, handle: Handle, priority: Int) {
   @line =
     proof_only(with_arrival(@line.filter(other => other != handle), @proof_priorities, handle))
   proof changing_a_priority(old self, self, key)
-  if @keys.first()?.ticket == handle.ticket or @has_too_many_stale_keys() { @drop_stale_keys() }
-}
-
-// The share only has to hold between calls, and a low one would rebuild again and again within a
-// list of changes. So this raises it to the default, and returns it for `restore_share`.
-fn Contents.relax_share(edit self) -> Percent {
-  proved require @is_valid() and @is_settled()
-  claim @is_valid() and @is_settled() and result == old @max_canceled_percent
-  claim identical(self, Contents { ..old self, max_canceled_percent: @max_canceled_percent })
-
-  share = @max_canceled_percent
-  @max_canceled_percent = max(share, default_share)
-  share
-}
-
-fn Contents.restore_share(edit self, share: Percent) {
-  proved require @is_valid()
-  claim @is_valid() and @is_settled() and @keys.size <= old @keys.size
-  claim @has_same_entries(Contents { ..old self, max_canceled_percent: share })
-
-  @max_canceled_percent = share
-  @drop_stale_keys()
+  @drop_stale_keys_after(handle, share)
 }
 
 // Until priorities are tracked, none has changed, so any key with a value is current.
@@ -240,7 +260,7 @@ simd fn Contents.pop_while(
 
     proof passed_keys_are_stale(start, self, run, found)
     @remove_keys(run)
-    @drop_stale_keys()
+    @drop_stale_keys(@max_canceled_percent)
   }
 }
 
@@ -256,7 +276,7 @@ inline fn Contents.next_run(self, most: Size, is_due: fn(Int) -> Bool) -> Size {
 
   // A rebuild has to come after the very entry that calls for it, or `canceled_count` would depend
   // on how entries were taken.
-  if @has_too_many_stale_keys(after_taking: run) { min(run, 1) } else { run }
+  if @has_too_many_stale_keys(@max_canceled_percent, after_taking: run) { min(run, 1) } else { run }
 }
 
 // Lists which of the first `run` keys are current and aren't copies, and returns how many are.
@@ -304,23 +324,31 @@ inline fn Contents.remove_keys(edit self, count: Size) {
   proof dropping_keys(old self, self, (old @keys).ready()[..count])
 }
 
-// This follows a pop as well as a cancel, since taking a waiting entry also raises the share of the
-// stale keys.
-inline fn Contents.drop_stale_keys(edit self) {
+// Drops any stale keys at the front, and then rebuilds if those that are left exceed a share. This
+// follows a pop as well as a cancel, since taking a waiting entry also raises their share.
+inline fn Contents.drop_stale_keys(edit self, share: Percent) {
   proved require @is_valid()
   claim @is_valid()
-    and @is_settled()
+    and @is_settled_at(share)
     and @has_same_entries(old self)
     and @keys.size <= old @keys.size
 
   proof counting_keys(self)
-  if @keys.size != @values.size { @drop_first_or_rebuild() }
+  if @keys.size != @values.size { @drop_first_or_rebuild(share) }
 }
 
-fn Contents.drop_first_or_rebuild(edit self) {
+// Does the same when only one entry was canceled or changed, so no other's first key can be stale.
+// Neither test reads the entry's slot, so a run of such calls can wait for several slots at once.
+inline fn Contents.drop_stale_keys_after(edit self, handle: Handle, share: Percent) {
+  if @keys.first()?.ticket == handle.ticket or @has_too_many_stale_keys(share) {
+    @drop_stale_keys(share)
+  }
+}
+
+fn Contents.drop_first_or_rebuild(edit self, share: Percent) {
   proved require @is_valid()
   claim @is_valid()
-    and @is_settled()
+    and @is_settled_at(share)
     and @has_same_entries(old self)
     and @keys.size <= old @keys.size
 
@@ -330,11 +358,11 @@ fn Contents.drop_first_or_rebuild(edit self) {
     @remove_keys(1)
   }
 
-  if @has_too_many_stale_keys() { @compact() }
+  if @has_too_many_stale_keys(share) { @compact() }
 }
 
-inline fn Contents.has_too_many_stale_keys(self, after_taking: Size = 0) -> Bool {
-  100 * (@values.size - after_taking) < (100 - @max_canceled_percent) * (@keys.size - after_taking)
+inline fn Contents.has_too_many_stale_keys(self, share: Percent, after_taking: Size = 0) -> Bool {
+  100 * (@values.size - after_taking) < (100 - share) * (@keys.size - after_taking)
 }
 
 // Keys that have left the front, canceled or not, leave room behind that only a rebuild frees.

@@ -65,10 +65,19 @@ spec fn Contents.is_valid(self) -> Bool {
     }
 }
 
-// Whether the first key is current, and the stale ones are within their share.
-spec fn Contents.is_settled(self) -> Bool {
+// Whether the first key is current, and the stale ones are within a share.
+spec fn Contents.is_settled_at(self, share: Percent) -> Bool {
   (@keys.ready().is_empty() or @is_live(@keys.ready()[0]))
-    and 100 * @values.size >= (100 - @max_canceled_percent) * @keys.size
+    and 100 * @values.size >= (100 - share) * @keys.size
+}
+
+spec fn Contents.is_settled(self) -> Bool { @is_settled_at(@max_canceled_percent) }
+
+// A queue with these entries and some share, so that its terms can be used partway through a list.
+spec fn Contents.as_queue(self, share: Percent) -> BlockQueue<T> {
+  require @is_valid() and @is_settled_at(share)
+
+  BlockQueue { contents: Contents { ..self, max_canceled_percent: share } }
 }
 
 spec fn Contents.is_waiting(self, handle: Handle, entry: Entry<T>) -> Bool {
@@ -274,7 +283,7 @@ proof fn changing_a_priority<T: Owned>(before: Contents<T>, after: Contents<T>, 
   handle = Handle { ticket: key.ticket }
   rest = before.line.filter(other => other != handle)
 
-  require before.is_valid(), before.is_settled(), before.values.has(key.ticket)
+  require before.is_valid(), before.is_settled_at(100), before.values.has(key.ticket)
   require 0 <= key.ticket < before.proof_priorities.size
   require identical(after.values, before.values), after.keys.is_valid()
   require is_permutation(after.keys.keys(), before.keys.keys() + [key])
