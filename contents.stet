@@ -365,7 +365,13 @@ inline fn Contents.has_too_many_stale_keys(self, share: Percent, after_taking: S
   100 * (@values.size - after_taking) < (100 - share) * (@keys.size - after_taking)
 }
 
-// Keys that have left the front, canceled or not, leave room behind that only a rebuild frees.
+// Rebuilds without the stale keys. Keys that have left the front, stale or not, leave room behind
+// that only a rebuild frees.
+//
+// Once priorities can change, a current key can have copies. A test of one key at a time would keep
+// them all, so the keys are listed first, and the copies removed there. That way would do for any
+// queue, but it's slower, and its list takes 16 bytes for each key where a packed heap takes 8. So
+// a queue that can't have copies moves its keys straight to the new heap.
 fn Contents.compact(edit self) {
   proved require @is_valid()
   claim @is_valid() and @is_settled() and @has_same_entries(old self) and @keys.size == @values.size
@@ -376,7 +382,6 @@ fn Contents.compact(edit self) {
     proof unchanged_keys_are_lined(self)
     @keys.retain(key => @values.has(key.ticket))
   } else {
-    // `retain` would keep every copy of a current key.
     current = @current_keys()
     @keys = KeyQueue.new()
     for done, key in current {

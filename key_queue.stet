@@ -194,6 +194,10 @@ fn list_some(block: Block, from: Size, to: Size, keep: fn(Key) -> Bool, edit kep
 }
 
 // Rebuilds the queue with just the keys that pass a test, and frees the room that the others took.
+//
+// This and `push_some` are near copies of `filter` and `list_some`. Calling those would take the
+// time and memory of a list, as `Contents.compact` explains. And they can't share a walk that takes
+// a closure, since each loop's invariant has to say what has been kept so far.
 internal fn KeyQueue.retain(edit self, keep: fn(Key) -> Bool) {
   proved require @is_valid()
   claim @is_valid() and is_permutation(@keys(), (old self).keys().filter(keep))
