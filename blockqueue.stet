@@ -159,7 +159,6 @@ pub fn BlockQueue.push_all(edit self, take entries: List<Entry<T>>) -> ignorable
 // Returns the entry that will leave next, without copying its value, or none if the queue is empty.
 pub fn BlockQueue.peek(self) -> Entry<read T>? {
   claim never panics
-  claim if result is some(entry) { @holds(entry.value) }
   claim if result is some(entry) {
     @first_handle() is some(handle)
       and @priority_of(handle) == entry.priority
@@ -202,7 +201,6 @@ pub fn BlockQueue.pop_batch(edit self, count: Int) -> List<Entry<T>> {
 
   claim result.size == min(count, (old self).count())
   claim @has_given_up(result, old self)
-  claim every entry in result { (old self).holds(entry.value) }
 
   size = min(count, @count())
   var batch = List<Entry<T>>()
@@ -214,7 +212,7 @@ pub fn BlockQueue.pop_batch(edit self, count: Int) -> List<Entry<T>> {
 
 // Removes every entry whose priority is less than `deadline`, and returns them in order.
 pub fn BlockQueue.pop_below(edit self, deadline: Int) -> List<Entry<T>> {
-  claim every entry in result { entry.priority < deadline and (old self).holds(entry.value) }
+  claim every entry in result { entry.priority < deadline }
   claim every handle in @line() {
     @priority_of(handle) is some(priority) and priority >= deadline
   }

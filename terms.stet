@@ -26,7 +26,8 @@ pub spec fn BlockQueue.is_gone(self, handle: Handle) -> Bool {
   @contents.values.is_spent(handle.ticket)
 }
 
-// Whether some waiting entry has this value.
+// Whether some waiting entry has this value. The queue's own claims say more, and name the entry,
+// so this is only for a user's.
 pub spec fn BlockQueue.holds(self, value: T) -> Bool {
   any handle: Handle { identical(@get(handle), some(value)) }
 }

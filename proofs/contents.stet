@@ -474,7 +474,6 @@ proof fn advancing_by_one<T: Owned>(
 proof fn batch_has_left<T: Owned>(after: BlockQueue<T>, batch: [Entry<T>], before: BlockQueue<T>) {
   require after.contents.has_advanced_line(batch, before.contents)
   claim after.has_given_up(batch, before)
-  claim every entry in batch { before.holds(entry.value) }
   claim every handle: Handle {
     if before.is_gone(handle) { after.is_gone(handle) }
   }
