@@ -190,7 +190,7 @@ pub inline fn BlockQueue.pop(edit self) -> Entry<T>? {
   key = try @contents.keys.first()
   entry = @contents.take_first(key)
   @contents.remove_keys(1)
-  @contents.drop_stale_keys(@contents.max_canceled_percent)
+  @contents.drop_stale_keys()
   entry
 }
 
@@ -235,7 +235,7 @@ pub inline fn BlockQueue.cancel(edit self, handle: Handle) -> ignorable T? {
   claim @line() == (old self).line().filter(other => other != handle)
 
   value = @contents.remove_value(handle)
-  @contents.drop_stale_keys_after(handle, @contents.max_canceled_percent)
+  @contents.drop_stale_keys_after(handle)
   value
 }
 
@@ -261,12 +261,7 @@ pub inline fn BlockQueue.set_priority(edit self, handle: Handle, priority: Int) 
     @has_changed(handle, priority, old self)
   }
 
-  @contents.change_priority(
-    handle,
-    priority,
-    only_lower: false,
-    share: @contents.max_canceled_percent,
-  )
+  @contents.change_priority(handle, priority, only_lower: false)
 }
 
 // Does the same, but only changes the priority if the new one is smaller. It returns the priority
@@ -283,12 +278,7 @@ pub inline fn BlockQueue.lower_priority(
     identical(self, old self)
   }
 
-  @contents.change_priority(
-    handle,
-    priority,
-    only_lower: true,
-    share: @contents.max_canceled_percent,
-  )
+  @contents.change_priority(handle, priority, only_lower: true)
 }
 
 // Calls `set_priority` for each item in order, and returns the answers. At any share, that costs no

@@ -152,16 +152,15 @@ inline fn Contents.change_priority(
   handle: Handle,
   priority: Int,
   only_lower: Bool,
-  share: Percent,
+  in_list: Bool = false,
 ) -> Int? {
   previous = try @get_priority(handle)
   is_change = if only_lower { priority < previous } else { priority != previous }
-  if is_change { @replace_key(handle, priority, share) }
+  if is_change { @replace_key(handle, priority, in_list) }
   previous
 }
 
-// Does that for each item of a list. The user's share only has to hold between calls, and a low one
-// would rebuild again and again, so the list goes by the default share until it ends.
+// Does that for each item of a list, and returns the answers.
 inline fn Contents.change_priorities(
   edit self,
   changes: [NewPriority],
@@ -174,23 +173,27 @@ inline fn Contents.change_priorities(
 
   var answers = List<Int?>()
   answers.reserve(changes.size)
-  share = max(@max_canceled_percent, default_share)
+  spec share = @share_in_force(true)
   for done, change in changes {
     invariant @is_valid() and @is_settled_at(share)
     invariant @as_queue(share).has_made(changes[..done], only_lower, answers, before)
 
-    answers.push(@change_priority(change.handle, change.priority, only_lower, share))
+    answers.push(@change_priority(change.handle, change.priority, only_lower, in_list: true))
   }
 
-  @drop_stale_keys(@max_canceled_percent)
+  @drop_stale_keys()
   answers
 }
 
 // Gives a waiting entry a new key, and leaves its old one.
-inline fn Contents.replace_key(edit self, handle: Handle, priority: Int, share: Percent) {
-  proved require @is_valid() and @is_settled_at(share) and @tracked_priorities is not none
+inline fn Contents.replace_key(edit self, handle: Handle, priority: Int, in_list: Bool) {
+  proved require @is_valid()
+    and @is_settled_at(@share_in_force(in_list))
+    and @tracked_priorities is not none
   proved require @waiting_priority(handle.ticket) is not none
-  claim @is_valid() and @is_settled_at(share) and @max_canceled_percent == old @max_canceled_percent
+  claim @is_valid()
+    and @is_settled_at(@share_in_force(in_list))
+    and @max_canceled_percent == old @max_canceled_percent
   claim @proof_priorities == (old @proof_priorities).with_item_at(handle.ticket, priority)
   claim identical(@values, old @values) and @keys.size <= old @keys.size + 1
 
@@ -201,7 +204,7 @@ inline fn Contents.replace_key(edit self, handle: Handle, priority: Int, share: 
   @line =
     proof_only(with_arrival(@line.filter(other => other != handle), @proof_priorities, handle))
   proof changing_a_priority(old self, self, key)
-  @drop_stale_keys_after(handle, share)
+  @drop_stale_keys_after(handle, in_list)
 }
 
 // Until priorities are tracked, none has changed, so any key with a value is current.
@@ -260,7 +263,7 @@ simd fn Contents.pop_while(
 
     proof passed_keys_are_stale(start, self, run, found)
     @remove_keys(run)
-    @drop_stale_keys(@max_canceled_percent)
+    @drop_stale_keys()
   }
 }
 
@@ -276,7 +279,7 @@ inline fn Contents.next_run(self, most: Size, is_due: fn(Int) -> Bool) -> Size {
 
   // A rebuild has to come after the very entry that calls for it, or `canceled_count` would depend
   // on how entries were taken.
-  if @has_too_many_stale_keys(@max_canceled_percent, after_taking: run) { min(run, 1) } else { run }
+  if @exceeds(@max_canceled_percent, after_taking: run) { min(run, 1) } else { run }
 }
 
 // Lists which of the first `run` keys are current and aren't copies, and returns how many are.
@@ -324,31 +327,48 @@ inline fn Contents.remove_keys(edit self, count: Size) {
   proof dropping_keys(old self, self, (old @keys).ready()[..count])
 }
 
-// Drops any stale keys at the front, and then rebuilds if those that are left exceed a share. This
-// follows a pop as well as a cancel, since taking a waiting entry also raises their share.
-inline fn Contents.drop_stale_keys(edit self, share: Percent) {
+// Drops any stale keys at the front, and then rebuilds if those that are left exceed the share.
+// This follows a pop as well as a cancel, since taking a waiting entry also raises their share.
+inline fn Contents.drop_stale_keys(edit self, in_list: Bool = false) {
   proved require @is_valid()
   claim @is_valid()
-    and @is_settled_at(share)
+    and @is_settled_at(@share_in_force(in_list))
     and @has_same_entries(old self)
     and @keys.size <= old @keys.size
 
   proof counting_keys(self)
-  if @keys.size != @values.size { @drop_first_or_rebuild(share) }
-}
-
-// Does the same when only one entry was canceled or changed, so no other's first key can be stale.
-// Neither test reads the entry's slot, so a run of such calls can wait for several slots at once.
-inline fn Contents.drop_stale_keys_after(edit self, handle: Handle, share: Percent) {
-  if @keys.first()?.ticket == handle.ticket or @has_too_many_stale_keys(share) {
-    @drop_stale_keys(share)
+  if @keys.size != @values.size {
+    if in_list { @drop_within_list() } else { @drop_between_calls() }
   }
 }
 
-fn Contents.drop_first_or_rebuild(edit self, share: Percent) {
+// Does the same after one entry is canceled or changed, when the first key can only be stale if
+// it's that entry's. Neither test reads the entry's slot, so a run of such calls can wait for
+// several slots at once.
+inline fn Contents.drop_stale_keys_after(edit self, handle: Handle, in_list: Bool = false) {
+  if @keys.first()?.ticket == handle.ticket or @has_too_many_stale_keys(in_list) {
+    @drop_stale_keys(in_list)
+  }
+}
+
+// These two keep the work out of a caller's loop. One function that was passed `in_list` would do,
+// but the extra argument made a loop of pops and pushes about 3% slower.
+fn Contents.drop_between_calls(edit self) {
+  proved require @is_valid()
+
+  @drop_first_or_rebuild(in_list: false)
+}
+
+fn Contents.drop_within_list(edit self) {
+  proved require @is_valid()
+
+  @drop_first_or_rebuild(in_list: true)
+}
+
+inline fn Contents.drop_first_or_rebuild(edit self, in_list: Bool) {
   proved require @is_valid()
   claim @is_valid()
-    and @is_settled_at(share)
+    and @is_settled_at(@share_in_force(in_list))
     and @has_same_entries(old self)
     and @keys.size <= old @keys.size
 
@@ -358,10 +378,17 @@ fn Contents.drop_first_or_rebuild(edit self, share: Percent) {
     @remove_keys(1)
   }
 
-  if @has_too_many_stale_keys(share) { @compact() }
+  if @has_too_many_stale_keys(in_list) { @compact() }
 }
 
-inline fn Contents.has_too_many_stale_keys(self, share: Percent, after_taking: Size = 0) -> Bool {
+// The user's share only has to hold between calls, and a low one would rebuild again and again
+// within a list of changes. So until the list ends, the default has to be exceeded too.
+inline fn Contents.has_too_many_stale_keys(self, in_list: Bool) -> Bool {
+  (not in_list or @exceeds(default_share)) and @exceeds(@max_canceled_percent)
+}
+
+// Whether the stale keys are more than a share of all the keys.
+inline fn Contents.exceeds(self, share: Percent, after_taking: Size = 0) -> Bool {
   100 * (@values.size - after_taking) < (100 - share) * (@keys.size - after_taking)
 }
 

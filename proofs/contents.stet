@@ -73,6 +73,10 @@ spec fn Contents.is_settled_at(self, share: Percent) -> Bool {
 
 spec fn Contents.is_settled(self) -> Bool { @is_settled_at(@max_canceled_percent) }
 
+spec fn Contents.share_in_force(self, in_list: Bool) -> Percent {
+  if in_list { max(@max_canceled_percent, default_share) } else { @max_canceled_percent }
+}
+
 // A queue with these entries and some share, so that its terms can be used partway through a list.
 spec fn Contents.as_queue(self, share: Percent) -> BlockQueue<T> {
   require @is_valid() and @is_settled_at(share)
