@@ -240,6 +240,8 @@ simd fn Contents.pop_while(
   var waiting = [u8(0); block_size]
   loop {
     decreases most - batch.size
+
+    // Between runs, the queue is as that many single pops would have left it.
     invariant @is_valid() and @is_settled() and @has_advanced_line(batch, old self)
 
     proof first_key_is_first(self)

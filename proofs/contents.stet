@@ -343,6 +343,7 @@ proof fn counting_keys<T: Owned>(contents: Contents<T>) {
   claim contents.values.size <= contents.keys.size
   claim contents.keys.size > contents.values.size or contents.is_settled()
 
+  // The line gives a different key for each value, and the queue has all of those.
   lined_keys_are_live(contents)
   lists.distinct_items_take_room(contents.lined_keys(), contents.keys.keys())
 }
