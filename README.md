@@ -199,7 +199,7 @@ NOTES.md has the rules that must always hold.
 | room.stet | The rules for when those tables grow, set values aside and free room |
 | proofs/, lists.stet | Lemmas, which are never compiled |
 | tests/ | Tests that call the queue as a user would, and the plain heap that it's compared with. `stet test` runs these, and those beside each module |
-| test/ | Scripts for what only a built program shows, and the programs that they build. `stet test --scripts` runs these too |
+| test/ | Only scripts, since `stet test --scripts` looks for them there. They check what only a built program shows, mostly by building those in tests/programs/ |
 | bench/, demo/ | Benchmarks, which each say what they time, and a longer example |
 
 To run a benchmark or the demo, build it first, as in `stet build bench/versus_heap.stet -o tmp/bench && tmp/bench 1000 1000000`.

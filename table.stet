@@ -1,8 +1,8 @@
 // Holds the values of the waiting entries, each under its own ticket, so that the heap only has to
 // move keys.
 //
-// Tickets count up from 0, so one gives an entry's order of arrival, and is a handle that can't go
-// stale. The recent tickets have a slot each in a ring, which needn't store them. A value that's
+// Tickets count up from 0, so one gives an entry's order of arrival, and is a handle that's never
+// reused. The recent tickets have a slot each in a ring, which needn't store them. A value that's
 // still waiting when it has to leave the ring becomes a straggler. room.stet says when the ring
 // grows, frees its oldest slots or is put on a shelf.
 import ./bit_set { BitSet, word_size }

@@ -9,7 +9,7 @@ import random
 import blockqueue { BlockQueue, Handle }
 
 import ./common { lost }
-import /test/programs/memory { peak_memory }
+import /tests/programs/memory { peak_memory }
 
 fn come_and_go(edit queue: BlockQueue<Int>, count: Int) {
   for _ in 0..count {

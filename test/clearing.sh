@@ -3,5 +3,5 @@ set -e
 
 # Only a built program shows how much memory a process really holds.
 mkdir -p tmp
-stet build test/programs/clearing.stet -o tmp/clearing
+stet build tests/programs/clearing.stet -o tmp/clearing
 tmp/clearing

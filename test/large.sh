@@ -5,6 +5,6 @@ set -e
 # vector instructions, and the networks have a version with AVX-512 and one without.
 mkdir -p tmp
 for flag in "" --no-avx512; do
-  stet build test/programs/large.stet $flag -o tmp/large
+  stet build tests/programs/large.stet $flag -o tmp/large
   tmp/large
 done

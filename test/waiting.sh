@@ -2,7 +2,7 @@
 set -e
 
 mkdir -p tmp
-stet build test/programs/waiting.stet -o tmp/waiting
+stet build tests/programs/waiting.stet -o tmp/waiting
 for size in 1000000 10000000; do
   for workload in singly in_batches widely_spread among_few among_many; do
     tmp/waiting $workload $size

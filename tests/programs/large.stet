@@ -3,7 +3,7 @@ import random
 
 import blockqueue { Percent }
 
-import /tests/comparison { Comparison, Direction, Pattern, PriorityStep, Step, Target }
+import ../comparison { Comparison, Direction, Pattern, PriorityStep, Step, Target }
 
 fn any_push(patterns: [Pattern], edit rng: random.Rng) -> Step {
   pattern = patterns[rng.below(patterns.size)]
